@@ -1,0 +1,20 @@
+# Notes
+
+## Open questions about the spec
+- **Does an upgrade cost the hotel anything?** The spec gives no cost or lowest price, so every
+  offer counts as profit, and closing looks for the winners who pay most in total.
+- **Where is the hotel?** The spec gives no time zone. A stay counts as begun at 00:00 UTC on its
+  check-in date, which is before check-in time nearly everywhere.
+- **Are offers sealed from staff too?** We assume so. Until a round closes, staff can't tell that an
+  offer exists.
+- **Who takes the money?** The service records what each winner owes. It charges no card.
+
+## What must always hold
+1. No room type is oversold on any night because of an upgrade, and no upgrade takes a room that's
+   held for late sales.
+2. An upgrade covers my whole stay, in a better kind of room, and I get at most one.
+3. If I don't win, I keep my booking just as it was.
+4. I never lose a feature that I require, such as step-free access.
+5. If I win, I pay exactly what I offered, for the stay that I offered it for.
+6. Nobody else sees my offer before closing, and no other guest ever does.
+7. A round is settled once, and its results never change.
