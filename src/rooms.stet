@@ -1,7 +1,7 @@
 // The routes for room types and their stock.
 import error
 import json { Json }
-import server/http { Request, Response, Staff }
+import server/http { Request, Response, SignedIn, Staff }
 import server/verbs { Verbs }
 import ./hotel { Code, Features, Name, Rank, RoomCount, RoomType, Stock }
 import ./state { database }
@@ -9,8 +9,40 @@ import ./state { database }
 const max_room_types = 100
 
 pub fn add_routes(edit router: http.Router<Text>) {
-  router.write("PUT /desk/room-types/:code", put_room_type)
+  router.read("GET /room-types", list_for_guest)
+  router.read("GET /desk/room-types", list_for_desk)
+  router.write("PUT /desk/room-types/:code", save_room_type)
 }
+
+// Only the desk is shown `rooms` and `held`.
+data RoomTypeView is Json {
+  code: Text,
+  name: Text,
+  rank: Int,
+  features: List<Text>,
+  rooms: Int? = none,
+  held: Int? = none,
+}
+
+data RoomTypeList is Json { room_types: List<RoomTypeView> }
+
+fn guest_view(code: Str, room_type: RoomType) -> RoomTypeView {
+  RoomTypeView { code, name: room_type.name, rank: room_type.rank, features: room_type.features }
+}
+
+fn desk_view(code: Str, room_type: RoomType) -> RoomTypeView {
+  Stock { rooms, held } = room_type.usual_stock
+  RoomTypeView { ..guest_view(code, room_type), rooms, held }
+}
+
+fn list(view: fn(Str, RoomType) -> RoomTypeView) -> RoomTypeList {
+  views = database.state().room_types.all().to_list().map(((code, row)) => view(code, row))
+  RoomTypeList { room_types: views.sorted_by(each => each.rank) }
+}
+
+fn list_for_guest(_: SignedIn<Text>) -> RoomTypeList { list(guest_view) }
+
+fn list_for_desk(_: Staff<Text>) -> RoomTypeList { list(desk_view) }
 
 data RoomTypeForm is Json {
   name: Name,
@@ -20,7 +52,7 @@ data RoomTypeForm is Json {
   held: RoomCount = 0,
 }
 
-fn put_room_type(desk: Staff<Text>, request: Request, code: Code, form: RoomTypeForm) -> Response {
+fn save_room_type(desk: Staff<Text>, request: Request, code: Code, form: RoomTypeForm) -> Response {
   database.write(request, desk, (state, _) => {
     is_new = not state.room_types.has(code)
     if is_new and state.room_types.size() >= max_room_types {
@@ -30,6 +62,6 @@ fn put_room_type(desk: Staff<Text>, request: Request, code: Code, form: RoomType
     usual_stock = Stock { rooms: form.rooms, held: form.held }
     room_type = RoomType { name: form.name, rank: form.rank, features: form.features, usual_stock }
     state.room_types.put(code, room_type)
-    http.json_of(if is_new { 201 } else { 200 }, form)
+    http.json_of(if is_new { 201 } else { 200 }, desk_view(code, room_type))
   })
 }

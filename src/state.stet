@@ -3,7 +3,8 @@ import server/saved_state { Tx }
 import server/store
 import ./hotel { RoomType }
 
-// A member's role. Guests have 0, and a higher role includes the lower ones.
+// A member's role. A higher role includes the lower ones.
+pub const guest_role = 0
 pub const desk_role = 1
 pub const manager_role = 2
 

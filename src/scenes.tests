@@ -1,0 +1,45 @@
+// Helpers for the tests that run the real server. Its network, disk and clock are simulated, and it
+// starts on 2027-03-01 at 09:00 UTC.
+import json
+import server/scenarios { Reply, TestClient, anonymous, as_user }
+import ./main
+
+const server_settings: List<Text> = ["MANAGER_NAME=manager", "MANAGER_PASSWORD=manager password"]
+
+pub fn with_server(scene: fn()) { scenarios.run(main.main, settings: server_settings, scene) }
+
+pub fn sign_up(name: Str) -> TestClient {
+  as_user(name).with_login(anonymous().post("/join", "name={name}&password={name}+password", :form))
+}
+
+pub fn log_in(name: Str) -> TestClient {
+  as_user(name)
+    .with_login(anonymous().post("/login", "name={name}&password={name}+password", :form))
+}
+
+// The status and the error's code, as in "409 sold_out".
+pub fn refusal(reply: Reply) -> Text { "{reply.status()} {reply.text_at("error")}" }
+
+pub fn put_room_type(
+  desk: TestClient,
+  code: Str,
+  rank: Int,
+  rooms: Int,
+  held: Int = 0,
+  features: List<Text> = [],
+) -> Reply {
+  form = json.object().put("name", code).put("rank", rank).put("features", features)
+  desk.put("/desk/room-types/{code}", form.put("rooms", rooms).put("held", held).finish())
+}
+
+// Runs a scene in a hotel with two standard rooms, a deluxe room and a suite. Only the suite has
+// steps. The scene is given a client for the desk.
+pub fn with_hotel(scene: fn(TestClient)) {
+  with_server(() => {
+    desk = log_in("manager")
+    expect put_room_type(desk, "standard", 1, rooms: 2, features: ["step-free"]).status() == 201
+    expect put_room_type(desk, "deluxe", 2, rooms: 1, features: ["step-free"]).status() == 201
+    expect put_room_type(desk, "suite", 3, rooms: 1).status() == 201
+    scene(desk)
+  })
+}
