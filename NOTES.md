@@ -18,3 +18,8 @@
 5. If I win, I pay exactly what I offered, for the stay that I offered it for.
 6. Nobody else sees my offer before closing, and no other guest ever does.
 7. A round is settled once, and its results never change.
+
+## Other rules
+- The desk may sell held rooms. It may oversell a room type only by sending `"overbook": true`.
+- A booking can't be put in a room type that lacks a feature that it requires, and a room type can't
+  lose a feature while a guest who hasn't left requires it.

@@ -1,4 +1,5 @@
 // The hotel's own terms, as plain values: kinds of room, stays and bookings.
+import time { Date }
 
 // A name that fits in a path, for a room type, a feature or a booking.
 pub type Code = Text where is_code(it), "must be 1 to 40 letters, digits, dashes or underscores"
@@ -21,3 +22,28 @@ pub type Rank = Int where 0 <= it <= 1_000_000
 pub data Stock { rooms: RoomCount, held: RoomCount }
 
 pub data RoomType { name: Name, rank: Rank, features: Features, usual_stock: Stock }
+
+pub fn RoomType.has_all(self, required: [Feature]) -> Bool {
+  required.all(feature => @features.has(feature))
+}
+
+// A date as a count of days. A night has the number of the day on which it begins.
+pub type Day = time.DayNumber
+
+pub fn date_of(day: Day) -> Date { Date.from_day_number(day) }
+
+pub fn day_of(moment: Moment) -> Day { time.date(moment).day_number() }
+
+pub const max_nights = 366
+
+// The nights from `check_in` up to `check_out`, which isn't one of them.
+pub data Stay { check_in: Day, check_out: Day } where 1 <= check_out - check_in <= max_nights
+
+pub fn Stay.between(check_in: Date, check_out: Date) -> Stay? {
+  (first, end) = (check_in.day_number(), check_out.day_number())
+  if 1 <= end - first <= max_nights { Stay { check_in: first, check_out: end } } else { none }
+}
+
+pub fn Stay.covers(self, night: Int) -> Bool { @check_in <= night < @check_out }
+
+pub data Booking { guest_name: Name, room_type: Text, stay: Stay, requires: Features }

@@ -3,7 +3,7 @@ import error
 import json { Json }
 import server/http { Request, Response, SignedIn, Staff }
 import server/verbs { Verbs }
-import ./hotel { Code, Features, Name, Rank, RoomCount, RoomType, Stock }
+import ./hotel { Code, Features, Name, Rank, RoomCount, RoomType, Stock, day_of }
 import ./state { database }
 
 const max_room_types = 100
@@ -53,10 +53,17 @@ data RoomTypeForm is Json {
 }
 
 fn save_room_type(desk: Staff<Text>, request: Request, code: Code, form: RoomTypeForm) -> Response {
-  database.write(request, desk, (state, _) => {
+  database.write(request, desk, (state, tx) => {
     is_new = not state.room_types.has(code)
     if is_new and state.room_types.size() >= max_room_types {
       fail error.conflict("the hotel has too many room types", code: "too_many_room_types")
+    }
+
+    if state.room_types.get(code) is some(earlier) {
+      removed = earlier.features.filter(feature => not form.features.has(feature))
+      if removed.any(feature => state.is_required(code, feature, day_of(tx.now))) {
+        fail error.conflict("a booking requires a feature that's left out", code: "feature_in_use")
+      }
     }
 
     usual_stock = Stock { rooms: form.rooms, held: form.held }

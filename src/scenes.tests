@@ -43,3 +43,26 @@ pub fn with_hotel(scene: fn(TestClient)) {
     scene(desk)
   })
 }
+
+// The tests' stays are all in March 2027, and are given as days of that month.
+pub fn march(day: Int) -> Text { "2027-03-{day.zero_pad(2)}" }
+
+pub fn booking_form(room_type: Str, check_in: Int, check_out: Int) -> json.Writer {
+  json.object()
+    .put("guest_name", "A Guest")
+    .put("room_type", room_type)
+    .put("check_in", march(check_in))
+    .put("check_out", march(check_out))
+}
+
+pub fn book(
+  desk: TestClient,
+  reference: Str,
+  room_type: Str,
+  check_in: Int,
+  check_out: Int,
+  requires: List<Text> = [],
+) -> Reply {
+  form = booking_form(room_type, check_in, check_out).put("requires", requires)
+  desk.put("/desk/bookings/{reference}", form.finish())
+}

@@ -1,15 +1,49 @@
 // The stored data, and the rules that every change to it has to pass.
 import server/saved_state { Tx }
 import server/store
-import ./hotel { RoomType }
+import ./hotel { Booking, Day, RoomType, Stay, Stock }
 
 // A member's role. A higher role includes the lower ones.
 pub const guest_role = 0
 pub const desk_role = 1
 pub const manager_role = 2
 
-pub type State { pub room_types: store.Table<Text, RoomType> = store.Table() }
+pub data BookingIndexes {
+  night: store.Index<(Text, Int)>,           // by room type and night
+  requires: store.Index<(Text, Text, Int)>,  // by room type, feature and check-out
+}
+
+pub BookingIndexes is store.Indexes<Text, Booking> {
+  fn add_keys(edit self, _reference: Text, booking: Booking) {
+    Stay { check_in, check_out } = booking.stay
+    for night in check_in..check_out { @night.add((booking.room_type, night)) }
+    for feature in booking.requires { @requires.add((booking.room_type, feature, check_out)) }
+  }
+}
+
+pub type State {
+  pub room_types: store.Table<Text, RoomType> = store.Table(),
+  pub bookings: store.Table<Text, Booking, store.InMemory, BookingIndexes> = store.Table(),
+}
+
 pub State is store.Tables
+
+pub fn State.room_type(self, code: Str) -> RoomType {
+  @room_types.get(code) else panic("a room type is never removed")
+}
+
+pub fn State.stock(self, code: Str, _night: Day) -> Stock { @room_type(code).usual_stock }
+
+// How many bookings have a room of this type on this night.
+pub fn State.booked(self, code: Str, night: Day) -> Int {
+  @bookings.count_by(it => it.night, (code, night))
+}
+
+// Whether a guest in this room type, who hasn't left before today, requires the feature.
+pub fn State.is_required(self, code: Str, feature: Str, today: Day) -> Bool {
+  requiring = @bookings.all_by(it => it.requires).under((code, feature))
+  requiring.from((code, feature, today)).limit(1).count() > 0
+}
 
 pub const database = saved_state.Database<State>.new()
 
@@ -18,10 +52,20 @@ pub State is saved_state.Stored {
 
   fn rules(before: State, after: State, edit tx: Tx) {
     // A new table won't compile until it's listed here.
-    State { room_types } = after
+    State { room_types, bookings } = after
 
     is_desk = tx.role >= desk_role
     desk_sets_stock = room_types.all_changes(before.room_types, (_, _, _) => is_desk)
     tx.guard_rule("only the desk changes room stock", desk_sets_stock)
+
+    desk_keeps_bookings = bookings.all_changes(before.bookings, (_, _, _) => is_desk)
+    tx.guard_rule("only the desk changes a booking", desk_keeps_bookings)
+
+    has_features = bookings.all_changes(before.bookings, (_, _, saved) => {
+      booking = saved else return true
+      after.room_type(booking.room_type).has_all(booking.requires)
+    })
+
+    tx.guard_rule("a booking's room type has the features that it requires", has_features)
   }
 }

@@ -1,0 +1,108 @@
+// The routes for bookings.
+import error
+import json { Json }
+import time { Date }
+import server/http { Request, Response, Staff }
+import server/verbs { Verbs }
+import ./hotel { Booking, Code, Features, Name, Stay, date_of }
+import ./paging { Paging }
+import ./state { database, State }
+
+pub fn add_routes(edit router: http.Router<Text>) {
+  router.read("GET /desk/bookings", list)
+  router.read("GET /desk/bookings/:reference", show)
+  router.write("PUT /desk/bookings/:reference", save)
+  router.write("DELETE /desk/bookings/:reference", cancel)
+}
+
+data BookingView is Json {
+  reference: Text,
+  guest_name: Text,
+  room_type: Text,
+  check_in: Date,
+  check_out: Date,
+  requires: List<Text>,
+}
+
+data BookingPage is Json { bookings: List<BookingView>, next: Text? }
+
+fn view(reference: Str, booking: Booking) -> BookingView {
+  BookingView {
+    reference,
+    guest_name: booking.guest_name,
+    room_type: booking.room_type,
+    check_in: date_of(booking.stay.check_in),
+    check_out: date_of(booking.stay.check_out),
+    requires: booking.requires,
+  }
+}
+
+fn list(_: Staff<Text>, request: Request, paging: Paging) -> BookingPage {
+  database.read(request, state => {
+    page = state.bookings.all().page(paging.cursor, paging.limit, (key, row) => view(key, row))
+    BookingPage { bookings: page.items, next: page.next }
+  })
+}
+
+fn show(_: Staff<Text>, reference: Code) -> BookingView {
+  view(reference, error.found(database.state().bookings.get(reference)))
+}
+
+data BookingForm is Json {
+  guest_name: Name,
+  room_type: Code,
+  check_in: Date,
+  check_out: Date,
+  requires: Features = [],
+  overbook: Bool = false,
+}
+
+fn save(desk: Staff<Text>, request: Request, reference: Code, form: BookingForm) -> Response {
+  stay = error.check_field(
+    "check_out",
+    Stay.between(form.check_in, form.check_out),
+    "must be 1 to 366 days after check_in",
+  )
+
+  database.write(request, desk, (state, _) => {
+    earlier = state.bookings.get(reference)
+    booking = Booking {
+      guest_name: form.guest_name,
+      room_type: form.room_type,
+      stay,
+      requires: form.requires,
+    }
+
+    check_features(state, booking)
+    if not form.overbook { check_vacancy(state, booking, earlier) }
+    state.bookings.put(reference, booking)
+    http.json_of(if earlier is none { 201 } else { 200 }, view(reference, booking))
+  })
+}
+
+fn check_features(state: State, booking: Booking) {
+  room_type =
+    error.check_field("room_type", state.room_types.get(booking.room_type), "isn't a room type")
+  if not room_type.has_all(booking.requires) {
+    fail error.conflict("that room type lacks a required feature", code: "missing_feature")
+  }
+}
+
+// The desk may sell the rooms that are held, since that's what they're held for.
+fn check_vacancy(state: State, booking: Booking, earlier: Booking?) {
+  code = booking.room_type
+  for night in booking.stay.check_in..booking.stay.check_out {
+    if earlier is some(kept) and kept.room_type == code and kept.stay.covers(night) { continue }
+    if state.booked(code, night) >= state.stock(code, night).rooms {
+      fail error.conflict("that room type is full on a night of the stay", code: "sold_out")
+    }
+  }
+}
+
+fn cancel(desk: Staff<Text>, request: Request, reference: Code) -> Response {
+  database.write(request, desk, (state, _) => {
+    if not state.bookings.has(reference) { fail error.not_found() }
+    state.bookings.remove(reference)
+    http.empty(204)
+  })
+}

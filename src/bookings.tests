@@ -1,0 +1,67 @@
+import tasks
+import server/scenarios
+import ./scenes { book, booking_form, put_room_type, refusal, with_hotel }
+
+with scenarios
+
+test "the desk enters, changes and cancels a booking" {
+  with_hotel(desk => {
+    expect book(desk, "A", "suite", 10, 12).status() == 201
+    expect book(desk, "A", "suite", 11, 14).status() == 200
+    expect desk.get("/desk/bookings/A").text_at("check_out") == "2027-03-14"
+    expect book(desk, "B", "suite", 10, 11).status() == 201
+
+    first = desk.get("/desk/bookings?limit=1")
+    second = desk.get("/desk/bookings?cursor={first.text_at("next")}")
+    expect first.text_at("bookings.0.reference") == "A"
+    expect second.text_at("bookings.0.reference") == "B"
+
+    expect desk.delete("/desk/bookings/A").status() == 204
+    expect desk.delete("/desk/bookings/A").status() == 404
+    expect book(desk, "C", "suite", 11, 14).status() == 201
+  })
+}
+
+test "a booking needs a room type and a stay of 1 to 366 nights" {
+  with_hotel(desk => {
+    expect book(desk, "A", "attic", 10, 12).status() == 400
+    expect book(desk, "A", "suite", 10, 10).status() == 400
+    expect book(desk, "A", "suite", 12, 10).status() == 400
+    form = booking_form("suite", 10, 11).finish()
+    expect desk.put("/desk/bookings/A", form.replace("2027-03-11", "2028-03-11")).status() == 400
+    expect desk.put("/desk/bookings/A", form.replace("2027-03-11", "2028-03-10")).status() == 201
+  })
+}
+
+test "the desk oversells a room type only when it says so" {
+  with_hotel(desk => {
+    expect book(desk, "A", "suite", 10, 12).status() == 201
+    expect refusal(book(desk, "B", "suite", 11, 13)) == "409 sold_out"
+    expect book(desk, "B", "suite", 12, 13).status() == 201
+    expect refusal(book(desk, "A", "suite", 10, 13)) == "409 sold_out"
+    form = booking_form("suite", 10, 13).put("overbook", true).finish()
+    expect desk.put("/desk/bookings/A", form).status() == 200
+  })
+}
+
+test "when three clerks sell the last room at once, one succeeds" {
+  with_hotel(desk => {
+    statuses = simulate(
+      only: [],
+      () => tasks.map_index(3, i => book(desk, "B{i}", "suite", 10, 12).status()),
+    )
+    expect statuses.sorted() == [201, 409, 409]
+  })
+}
+
+test "a booking's room type has to have, and keep, the features that it requires" {
+  with_hotel(desk => {
+    expect refusal(book(desk, "A", "suite", 1, 2, ["step-free"])) == "409 missing_feature"
+    expect book(desk, "A", "deluxe", 1, 2, ["step-free"]).status() == 201
+    expect refusal(put_room_type(desk, "deluxe", 2, rooms: 1)) == "409 feature_in_use"
+    expect put_room_type(desk, "standard", 1, rooms: 2).status() == 200
+
+    scenarios.wait(48h)
+    expect put_room_type(desk, "deluxe", 2, rooms: 1).status() == 200
+  })
+}
