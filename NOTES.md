@@ -23,3 +23,5 @@
 - The desk may sell held rooms. It may oversell a room type only by sending `"overbook": true`.
 - A booking can't be put in a room type that lacks a feature that it requires, and a room type can't
   lose a feature while a guest who hasn't left requires it.
+- A late sale doesn't lower the number of held rooms. The desk does that.
+- The desk may cut a night's stock below what's booked. The night then shows a `spare` below 0.

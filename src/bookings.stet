@@ -1,4 +1,4 @@
-// The routes for bookings.
+// The desk's routes for bookings.
 import error
 import json { Json }
 import time { Date }

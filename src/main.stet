@@ -10,12 +10,14 @@ import server/members
 import server/saved_state
 import ./accounts
 import ./bookings
+import ./nights
 import ./rooms
 import ./state { database, desk_role, manager_role }
 
 fn add_routes(edit router: http.Router<Text>) {
   accounts.add_routes(edit router)
   rooms.add_routes(edit router)
+  nights.add_routes(edit router)
   bookings.add_routes(edit router)
   router.health("/healthz", () => true)
 }

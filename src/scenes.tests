@@ -66,3 +66,21 @@ pub fn book(
   form = booking_form(room_type, check_in, check_out).put("requires", requires)
   desk.put("/desk/bookings/{reference}", form.finish())
 }
+
+pub fn set_nights(
+  desk: TestClient,
+  code: Str,
+  first: Int,
+  last: Int,
+  rooms: Int? = none,
+  held: Int? = none,
+) -> Reply {
+  form = json.object().put("first_night", march(first)).put("last_night", march(last))
+  desk.put("/desk/room-types/{code}/nights", form.put("rooms", rooms).put("held", held).finish())
+}
+
+pub fn spare_rooms(desk: TestClient, code: Str, first: Int, last: Int) -> List<Int> {
+  range = "first_night={march(first)}&last_night={march(last)}"
+  reply = desk.get("/desk/room-types/{code}/nights?{range}")
+  List.filled_by(reply.int_at("nights.size"), i => reply.int_at("nights.{i}.spare"))
+}

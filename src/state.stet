@@ -1,12 +1,15 @@
 // The stored data, and the rules that every change to it has to pass.
 import server/saved_state { Tx }
 import server/store
-import ./hotel { Booking, Day, RoomType, Stay, Stock }
+import ./hotel { Booking, Day, RoomCount, RoomType, Stay, Stock }
 
 // A member's role. A higher role includes the lower ones.
 pub const guest_role = 0
 pub const desk_role = 1
 pub const manager_role = 2
+
+// What differs from a room type's usual stock on one night.
+pub data StockOverride { rooms: RoomCount?, held: RoomCount? }
 
 pub data BookingIndexes {
   night: store.Index<(Text, Int)>,           // by room type and night
@@ -23,6 +26,7 @@ pub BookingIndexes is store.Indexes<Text, Booking> {
 
 pub type State {
   pub room_types: store.Table<Text, RoomType> = store.Table(),
+  pub overrides: store.Table<(Text, Int), StockOverride> = store.Table(),  // by room type and night
   pub bookings: store.Table<Text, Booking, store.InMemory, BookingIndexes> = store.Table(),
 }
 
@@ -32,11 +36,22 @@ pub fn State.room_type(self, code: Str) -> RoomType {
   @room_types.get(code) else panic("a room type is never removed")
 }
 
-pub fn State.stock(self, code: Str, _night: Day) -> Stock { @room_type(code).usual_stock }
+pub fn State.stock(self, code: Str, night: Day) -> Stock {
+  usual = @room_types.read(code, room_type => room_type.usual_stock)
+    else panic("a room type is never removed")
+  changed = @overrides.get((code, night)) else return usual
+  Stock { rooms: changed.rooms else usual.rooms, held: changed.held else usual.held }
+}
 
 // How many bookings have a room of this type on this night.
 pub fn State.booked(self, code: Str, night: Day) -> Int {
   @bookings.count_by(it => it.night, (code, night))
+}
+
+// The rooms that are left for upgrades. It's below 0 if bookings have eaten into the held rooms.
+pub fn State.spare(self, code: Str, night: Day) -> Int {
+  stock = @stock(code, night)
+  stock.rooms - stock.held - @booked(code, night)
 }
 
 // Whether a guest in this room type, who hasn't left before today, requires the feature.
@@ -52,10 +67,11 @@ pub State is saved_state.Stored {
 
   fn rules(before: State, after: State, edit tx: Tx) {
     // A new table won't compile until it's listed here.
-    State { room_types, bookings } = after
+    State { room_types, overrides, bookings } = after
 
     is_desk = tx.role >= desk_role
     desk_sets_stock = room_types.all_changes(before.room_types, (_, _, _) => is_desk)
+      and overrides.all_changes(before.overrides, (_, _, _) => is_desk)
     tx.guard_rule("only the desk changes room stock", desk_sets_stock)
 
     desk_keeps_bookings = bookings.all_changes(before.bookings, (_, _, _) => is_desk)

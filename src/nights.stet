@@ -1,0 +1,69 @@
+// The routes for a room type's stock on particular nights.
+import error
+import json { Json }
+import time { Date }
+import server/http { Request, Response, Staff }
+import server/verbs { Verbs }
+import ./hotel { Code, Day, RoomCount, Stay, date_of }
+import ./state { database, State, StockOverride }
+
+pub fn add_routes(edit router: http.Router<Text>) {
+  router.read("GET /desk/room-types/:code/nights", show)
+  router.write("PUT /desk/room-types/:code/nights", save)
+}
+
+data NightView is Json { night: Date, rooms: Int, held: Int, booked: Int, spare: Int }
+data NightList is Json { nights: List<NightView> }
+
+fn view(state: State, code: Str, night: Day) -> NightView {
+  stock = state.stock(code, night)
+  NightView {
+    night: date_of(night),
+    rooms: stock.rooms,
+    held: stock.held,
+    booked: state.booked(code, night),
+    spare: state.spare(code, night),
+  }
+}
+
+fn list(state: State, code: Str, nights: Stay) -> NightList {
+  var views = List<NightView>()
+  for night in nights.check_in..nights.check_out { views.push(view(state, code, night)) }
+
+  NightList { nights: views }
+}
+
+fn nights_between(first_night: Date, last_night: Date) -> Stay {
+  nights = last_night.plus_days(1).map(end => Stay.between(first_night, end)) else none
+  error.check_field("last_night", nights, "must be 0 to 365 days after first_night")
+}
+
+data NightRange is http.Query { first_night: Date, last_night: Date }
+
+fn show(_: Staff<Text>, request: Request, code: Code, range: NightRange) -> NightList {
+  nights = nights_between(range.first_night, range.last_night)
+  database.read(request, state => {
+    if not state.room_types.has(code) { fail error.not_found() }
+    list(state, code, nights)
+  })
+}
+
+// A count that's left out goes back to the room type's usual one.
+data NightsForm is Json { first_night: Date, last_night: Date, rooms: RoomCount?, held: RoomCount? }
+
+// Stock may fall below what's booked, since the desk has to be able to record a flooded room.
+fn save(desk: Staff<Text>, request: Request, code: Code, form: NightsForm) -> Response {
+  nights = nights_between(form.first_night, form.last_night)
+  database.write(request, desk, (state, _) => {
+    if not state.room_types.has(code) { fail error.not_found() }
+    for night in nights.check_in..nights.check_out {
+      if form.rooms is none and form.held is none {
+        state.overrides.remove((code, night))
+      } else {
+        state.overrides.put((code, night), StockOverride { rooms: form.rooms, held: form.held })
+      }
+    }
+
+    http.json_of(200, list(state, code, nights))
+  })
+}
