@@ -25,3 +25,4 @@
   lose a feature while a guest who hasn't left requires it.
 - A late sale doesn't lower the number of held rooms. The desk does that.
 - The desk may cut a night's stock below what's booked. The night then shows a `spare` below 0.
+- A booking's code works once. A new code takes the booking from the account that had it.

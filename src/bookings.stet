@@ -15,18 +15,22 @@ pub fn add_routes(edit router: http.Router<Text>) {
   router.write("DELETE /desk/bookings/:reference", cancel)
 }
 
-data BookingView is Json {
+pub data BookingView {
   reference: Text,
   guest_name: Text,
   room_type: Text,
   check_in: Date,
   check_out: Date,
   requires: List<Text>,
+  is_redeemed: Bool,
 }
 
-data BookingPage is Json { bookings: List<BookingView>, next: Text? }
+pub BookingView is Json
 
-fn view(reference: Str, booking: Booking) -> BookingView {
+pub data BookingPage { bookings: List<BookingView>, next: Text? }
+pub BookingPage is Json
+
+pub fn view(reference: Str, booking: Booking) -> BookingView {
   BookingView {
     reference,
     guest_name: booking.guest_name,
@@ -34,6 +38,7 @@ fn view(reference: Str, booking: Booking) -> BookingView {
     check_in: date_of(booking.stay.check_in),
     check_out: date_of(booking.stay.check_out),
     requires: booking.requires,
+    is_redeemed: booking.holder is :member(_),
   }
 }
 
@@ -71,6 +76,7 @@ fn save(desk: Staff<Text>, request: Request, reference: Code, form: BookingForm)
       room_type: form.room_type,
       stay,
       requires: form.requires,
+      holder: earlier?.holder else :nobody,
     }
 
     check_features(state, booking)

@@ -46,4 +46,15 @@ pub fn Stay.between(check_in: Date, check_out: Date) -> Stay? {
 
 pub fn Stay.covers(self, night: Int) -> Bool { @check_in <= night < @check_out }
 
-pub data Booking { guest_name: Name, room_type: Text, stay: Stay, requires: Features }
+// Who may act as a booking's guest: nobody yet, whoever has the code with this hash, or a member.
+pub type Holder = nobody | code(Text) | member(Text)
+
+pub data Booking {
+  guest_name: Name,
+  room_type: Text,
+  stay: Stay,
+  requires: Features,
+  holder: Holder = :nobody,
+}
+
+pub fn Booking.is_held_by(self, member: Str) -> Bool { @holder is :member(id) and id == member }

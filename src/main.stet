@@ -10,6 +10,7 @@ import server/members
 import server/saved_state
 import ./accounts
 import ./bookings
+import ./guests
 import ./nights
 import ./rooms
 import ./state { database, desk_role, manager_role }
@@ -19,6 +20,7 @@ fn add_routes(edit router: http.Router<Text>) {
   rooms.add_routes(edit router)
   nights.add_routes(edit router)
   bookings.add_routes(edit router)
+  guests.add_routes(edit router)
   router.health("/healthz", () => true)
 }
 

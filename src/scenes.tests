@@ -84,3 +84,26 @@ pub fn spare_rooms(desk: TestClient, code: Str, first: Int, last: Int) -> List<I
   reply = desk.get("/desk/room-types/{code}/nights?{range}")
   List.filled_by(reply.int_at("nights.size"), i => reply.int_at("nights.{i}.spare"))
 }
+
+pub fn code_for(desk: TestClient, reference: Str) -> Text {
+  desk.post("/desk/bookings/{reference}/code", "").text_at("code")
+}
+
+pub fn redeem(guest: TestClient, code: Str) -> Reply {
+  guest.post("/bookings", json.object().put("code", code).finish())
+}
+
+// Signs up a guest who holds a booking, whose reference is their name.
+pub fn guest_with(
+  desk: TestClient,
+  name: Str,
+  room_type: Str,
+  check_in: Int,
+  check_out: Int,
+  requires: List<Text> = [],
+) -> TestClient {
+  guest = sign_up(name)
+  expect book(desk, name, room_type, check_in, check_out, requires).status() == 201
+  expect redeem(guest, code_for(desk, name)).status() == 201
+  guest
+}

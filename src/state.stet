@@ -14,6 +14,8 @@ pub data StockOverride { rooms: RoomCount?, held: RoomCount? }
 pub data BookingIndexes {
   night: store.Index<(Text, Int)>,           // by room type and night
   requires: store.Index<(Text, Text, Int)>,  // by room type, feature and check-out
+  code_hash: store.Index<Text>,
+  member: store.Index<Text>,
 }
 
 pub BookingIndexes is store.Indexes<Text, Booking> {
@@ -21,6 +23,11 @@ pub BookingIndexes is store.Indexes<Text, Booking> {
     Stay { check_in, check_out } = booking.stay
     for night in check_in..check_out { @night.add((booking.room_type, night)) }
     for feature in booking.requires { @requires.add((booking.room_type, feature, check_out)) }
+    match booking.holder {
+      :nobody => {}
+      :code(hash) => @code_hash.add_unique(hash)
+      :member(id) => @member.add(id)
+    }
   }
 }
 
@@ -74,8 +81,11 @@ pub State is saved_state.Stored {
       and overrides.all_changes(before.overrides, (_, _, _) => is_desk)
     tx.guard_rule("only the desk changes room stock", desk_sets_stock)
 
-    desk_keeps_bookings = bookings.all_changes(before.bookings, (_, _, _) => is_desk)
-    tx.guard_rule("only the desk changes a booking", desk_keeps_bookings)
+    desk_keeps_bookings = bookings.all_changes(before.bookings, (_, earlier, saved) => {
+      is_desk or (earlier is some(was) and saved is some(now) and is_redeemed(was, now, tx.user_id))
+    })
+
+    tx.guard_rule("only the desk changes a booking's terms", desk_keeps_bookings)
 
     has_features = bookings.all_changes(before.bookings, (_, _, saved) => {
       booking = saved else return true
@@ -84,4 +94,8 @@ pub State is saved_state.Stored {
 
     tx.guard_rule("a booking's room type has the features that it requires", has_features)
   }
+}
+
+fn is_redeemed(was: Booking, now: Booking, member: Str) -> Bool {
+  was.holder is :code(_) and now == Booking { ..was, holder: :member(member) }
 }

@@ -1,0 +1,42 @@
+import tasks
+import server/scenarios
+import ./scenes { book, code_for, guest_with, redeem, sign_up, with_hotel }
+
+with scenarios
+
+test "a code gives one guest the booking, which they keep when the desk edits it" {
+  with_hotel(desk => {
+    (ann, bo) = (sign_up("ann"), sign_up("bo"))
+    expect book(desk, "A", "suite", 10, 12).status() == 201
+    code = code_for(desk, "A")
+    expect ann.get("/bookings/A").status() == 404
+    expect redeem(ann, "0".repeat(32)).status() == 404
+    expect redeem(ann, code).text_at("reference") == "A"
+    expect redeem(bo, code).status() == 404
+
+    expect book(desk, "A", "suite", 10, 13).status() == 200
+    expect ann.get("/bookings").text_at("bookings.0.check_out") == "2027-03-13"
+    expect bo.get("/bookings").int_at("bookings.size") == 0
+    expect bo.get("/bookings/A").status() == 404
+  })
+}
+
+test "a new code ends the earlier code, and the earlier guest's access" {
+  with_hotel(desk => {
+    ann = guest_with(desk, "ann", "suite", 10, 12)
+    (unused, latest) = (code_for(desk, "ann"), code_for(desk, "ann"))
+    expect ann.get("/bookings/ann").status() == 404
+    expect redeem(ann, unused).status() == 404
+    expect redeem(ann, latest).status() == 201
+  })
+}
+
+test "when two guests redeem a code at once, one succeeds" {
+  with_hotel(desk => {
+    guests = [sign_up("ann"), sign_up("bo")]
+    expect book(desk, "A", "suite", 10, 12).status() == 201
+    code = code_for(desk, "A")
+    statuses = simulate(only: [], () => tasks.map_index(2, i => redeem(guests[i], code).status()))
+    expect statuses.sorted() == [201, 404]
+  })
+}
