@@ -26,3 +26,5 @@
 - A late sale doesn't lower the number of held rooms. The desk does that.
 - The desk may cut a night's stock below what's booked. The night then shows a `spare` below 0.
 - A booking's code works once. A new code takes the booking from the account that had it.
+- A round has to close by 23:00 UTC on the day before its first arrival date.
+- Rounds that aren't settled yet can't share an arrival date.

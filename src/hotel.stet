@@ -44,6 +44,10 @@ pub fn Stay.between(check_in: Date, check_out: Date) -> Stay? {
   if 1 <= end - first <= max_nights { Stay { check_in: first, check_out: end } } else { none }
 }
 
+pub fn Stay.through(first_night: Date, last_night: Date) -> Stay? {
+  Stay.between(first_night, try last_night.plus_days(1))
+}
+
 pub fn Stay.covers(self, night: Int) -> Bool { @check_in <= night < @check_out }
 
 // Who may act as a booking's guest: nobody yet, whoever has the code with this hash, or a member.

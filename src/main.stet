@@ -13,6 +13,7 @@ import ./bookings
 import ./guests
 import ./nights
 import ./rooms
+import ./rounds
 import ./state { database, desk_role, manager_role }
 
 fn add_routes(edit router: http.Router<Text>) {
@@ -21,6 +22,7 @@ fn add_routes(edit router: http.Router<Text>) {
   nights.add_routes(edit router)
   bookings.add_routes(edit router)
   guests.add_routes(edit router)
+  rounds.add_routes(edit router)
   router.health("/healthz", () => true)
 }
 

@@ -34,7 +34,7 @@ fn list(state: State, code: Str, nights: Stay) -> NightList {
 }
 
 fn nights_between(first_night: Date, last_night: Date) -> Stay {
-  nights = last_night.plus_days(1).map(end => Stay.between(first_night, end)) else none
+  nights = Stay.through(first_night, last_night)
   error.check_field("last_night", nights, "must be 0 to 365 days after first_night")
 }
 

@@ -107,3 +107,16 @@ pub fn guest_with(
   expect redeem(guest, code_for(desk, name)).status() == 201
   guest
 }
+
+pub fn post_round(
+  desk: TestClient,
+  first: Int,
+  last: Int,
+  closes_at: Str = "2027-03-01T12:00:00Z",
+) -> Reply {
+  form = json.object().put("first_arrival", march(first)).put("last_arrival", march(last))
+  desk.post("/desk/rounds", form.put("closes_at", closes_at).finish())
+}
+
+// Opens a round for arrivals from 10 to 19 March, which closes at noon on the first day.
+pub fn open_round(desk: TestClient) -> Text { post_round(desk, 10, 19).text_at("id") }

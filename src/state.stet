@@ -31,10 +31,29 @@ pub BookingIndexes is store.Indexes<Text, Booking> {
   }
 }
 
+// A round is `closed` from when it stops taking offers until its results are saved.
+pub type Status = open | closed | settled
+
+// `arrivals` has the first nights of the stays that it takes offers for.
+pub data Round { arrivals: Stay, closes_at: Moment, status: Status = :open }
+
+pub data RoundIndexes {
+  closes: store.Due,
+  unsettled: store.Index<Int>,  // by last arrival
+}
+
+pub RoundIndexes is store.Indexes<Text, Round> {
+  fn add_keys(edit self, _id: Text, round: Round) {
+    if round.status is :open { @closes.add(round.closes_at) }
+    if round.status is not :settled { @unsettled.add(round.arrivals.check_out - 1) }
+  }
+}
+
 pub type State {
   pub room_types: store.Table<Text, RoomType> = store.Table(),
   pub overrides: store.Table<(Text, Int), StockOverride> = store.Table(),  // by room type and night
   pub bookings: store.Table<Text, Booking, store.InMemory, BookingIndexes> = store.Table(),
+  pub rounds: store.Table<Text, Round, store.InMemory, RoundIndexes> = store.Table(),
 }
 
 pub State is store.Tables
@@ -67,6 +86,13 @@ pub fn State.is_required(self, code: Str, feature: Str, today: Day) -> Bool {
   requiring.from((code, feature, today)).limit(1).count() > 0
 }
 
+// Finds an unsettled round that has an arrival date from `first` to `last`. Such rounds never
+// overlap, so only the one that ends soonest has to be looked at.
+pub fn State.unsettled_round(self, first: Day, last: Day) -> (Text, Round)? {
+  soonest = @rounds.all_by(it => it.unsettled).from(first).limit(1).to_list()
+  soonest.first_where(((_, round)) => round.arrivals.check_in <= last)
+}
+
 pub const database = saved_state.Database<State>.new()
 
 pub State is saved_state.Stored {
@@ -74,7 +100,7 @@ pub State is saved_state.Stored {
 
   fn rules(before: State, after: State, edit tx: Tx) {
     // A new table won't compile until it's listed here.
-    State { room_types, overrides, bookings } = after
+    State { room_types, overrides, bookings, rounds } = after
 
     is_desk = tx.role >= desk_role
     desk_sets_stock = room_types.all_changes(before.room_types, (_, _, _) => is_desk)
@@ -93,6 +119,16 @@ pub State is saved_state.Stored {
     })
 
     tx.guard_rule("a booking's room type has the features that it requires", has_features)
+
+    rounds_advance = rounds.all_changes(before.rounds, (_, earlier, saved) => {
+      match (earlier?.status, saved?.status) {
+        (none, some(:open)) => is_desk
+        (some(:open), some(:closed)) | (some(:closed), some(:settled)) => true
+        else => earlier == saved
+      }
+    })
+
+    tx.guard_rule("a round opens, closes and is settled, once each", rounds_advance)
   }
 }
 

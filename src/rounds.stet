@@ -1,0 +1,93 @@
+// The routes that open and close rounds. A round takes offers for the stays that begin on some
+// dates.
+import error
+import json { Json }
+import time { Date }
+import server/http { Request, Response, Staff }
+import server/jobs
+import server/saved_state { Tx }
+import server/verbs { Verbs }
+import ./hotel { Stay, date_of }
+import ./paging { Paging }
+import ./state { database, Round, State }
+
+// The time that's left for settling, between closing and the start of the first stay.
+const settling_time = 1h
+
+pub fn add_routes(edit router: http.Router<Text>) {
+  router.write("POST /desk/rounds", open)
+  router.read("GET /desk/rounds", list)
+  router.read("GET /desk/rounds/:id", show)
+  router.write("POST /desk/rounds/:id/close", close_early)
+  router.background(() => jobs.when_due(database, s => s.rounds.times(it => it.closes), close))
+}
+
+data RoundView is Json {
+  id: Text,
+  first_arrival: Date,
+  last_arrival: Date,
+  closes_at: Moment,
+  status: Text,
+}
+
+data RoundPage is Json { rounds: List<RoundView>, next: Text? }
+
+fn view(id: Str, round: Round) -> RoundView {
+  RoundView {
+    id,
+    first_arrival: date_of(round.arrivals.check_in),
+    last_arrival: date_of(round.arrivals.check_out - 1),
+    closes_at: round.closes_at,
+    status: round.status.name,
+  }
+}
+
+data RoundForm is Json { first_arrival: Date, last_arrival: Date, closes_at: Moment }
+
+fn open(desk: Staff<Text>, request: Request, form: RoundForm) -> Response {
+  arrivals = error.check_field(
+    "last_arrival",
+    Stay.through(form.first_arrival, form.last_arrival),
+    "must be 0 to 365 days after first_arrival",
+  )
+  error.check(
+    form.closes_at + settling_time <= form.first_arrival.start_of_day(),
+    "closes_at must be no later than 23:00 UTC on the day before first_arrival",
+  )
+
+  database.write(request, desk, (state, tx) => {
+    error.check(tx.now < form.closes_at, "closes_at must be in the future")
+    if state.unsettled_round(arrivals.check_in, arrivals.check_out - 1) is not none {
+      fail error.conflict("an unsettled round has some of those dates", code: "rounds_overlap")
+    }
+
+    (id, round) = (tx.new_id(), Round { arrivals, closes_at: form.closes_at })
+    state.rounds.insert(id, round)
+    http.json_of(201, view(id, round))
+  })
+}
+
+fn list(_: Staff<Text>, request: Request, paging: Paging) -> RoundPage {
+  database.read(request, state => {
+    newest_first = state.rounds.all().reversed()
+    page = newest_first.page(paging.cursor, paging.limit, (id, round) => view(id, round))
+    RoundPage { rounds: page.items, next: page.next }
+  })
+}
+
+fn show(_: Staff<Text>, id: Str) -> RoundView {
+  view(id, error.found(database.state().rounds.get(id)))
+}
+
+fn close_early(desk: Staff<Text>, request: Request, id: Str) -> Response {
+  database.write(request, desk, (state, tx) => {
+    close(edit state, edit tx, id)
+    http.json_of(202, view(id, error.found(state.rounds.get(id))))
+  })
+}
+
+fn close(edit state: State, edit tx: Tx, id: Str) {
+  round = error.found(state.rounds.get(id))
+  if round.status is not :open { return }
+  state.rounds.put(id, Round { ..round, closes_at: min(round.closes_at, tx.now), status: :closed })
+}

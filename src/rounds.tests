@@ -1,0 +1,50 @@
+import server/scenarios { kill, start, wait }
+import ./scenes { open_round, post_round, refusal, with_hotel }
+
+with scenarios
+
+test "a round closes by itself, even if the server was down at the time" {
+  with_hotel(desk => {
+    path = "/desk/rounds/{open_round(desk)}"
+    wait(2h)
+    expect desk.get(path).text_at("status") == "open"
+    kill()
+    wait(2h)
+    start([])
+    wait(5s)
+    expect desk.get(path).text_at("status") == "closed"
+    expect desk.get(path).text_at("closes_at").starts_with("2027-03-01T12:00:00")
+  })
+}
+
+test "the desk can close a round early, and doing so again changes nothing" {
+  with_hotel(desk => {
+    path = "/desk/rounds/{open_round(desk)}"
+    closed_at = desk.post("{path}/close", "").text_at("closes_at")
+    expect closed_at.starts_with("2027-03-01T09:")
+    wait(1h)
+    expect desk.post("{path}/close", "").text_at("closes_at") == closed_at
+    expect desk.post("/desk/rounds/none/close", "").status() == 404
+  })
+}
+
+test "a round closes in the future, and an hour before its first stay begins" {
+  with_hotel(desk => {
+    expect post_round(desk, 10, 12, "2027-03-01T08:00:00Z").status() == 400
+    expect post_round(desk, 10, 12, "2027-03-09T23:00:01Z").status() == 400
+    expect post_round(desk, 12, 10, "2027-03-09T23:00:00Z").status() == 400
+    expect post_round(desk, 10, 12, "2027-03-09T23:00:00Z").status() == 201
+  })
+}
+
+test "unsettled rounds share no arrival date" {
+  with_hotel(desk => {
+    expect post_round(desk, 10, 12).status() == 201
+    for (first, last) in [(8, 10), (12, 14), (11, 11), (9, 13)] {
+      expect refusal(post_round(desk, first, last)) == "409 rounds_overlap"
+    }
+
+    expect post_round(desk, 8, 9).status() == 201 and post_round(desk, 13, 14).status() == 201
+    expect desk.get("/desk/rounds").text_at("rounds.0.last_arrival") == "2027-03-14"
+  })
+}
