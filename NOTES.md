@@ -28,3 +28,4 @@
 - A booking's code works once. A new code takes the booking from the account that had it.
 - A round has to close by 23:00 UTC on the day before its first arrival date.
 - Rounds that aren't settled yet can't share an arrival date.
+- A guest may offer for several room types, and may change or withdraw an offer until closing.

@@ -15,6 +15,10 @@ pub type Features = List<Feature> where it.size <= 50
 pub type Name = Text where 1 <= it.size <= 200
 pub type RoomCount = Int where 0 <= it <= 100_000
 
+// An amount in the hotel's one currency.
+pub type Money = Decimal(2)
+pub type Nightly = Money where 0.01 <= it <= 10_000_000
+
 // A room type is better than those with a lower rank.
 pub type Rank = Int where 0 <= it <= 1_000_000
 

@@ -7,14 +7,20 @@ import server/auth
 import server/config
 import server/http
 import server/members
+import server/private_rows
 import server/saved_state
+import ./access
 import ./accounts
 import ./bookings
 import ./guests
 import ./nights
+import ./offers
 import ./rooms
 import ./rounds
 import ./state { database, desk_role, manager_role }
+
+// These are the only ways to look inside a stored offer.
+claim never uses private_rows.read_as except [access.own_offer]
 
 fn add_routes(edit router: http.Router<Text>) {
   accounts.add_routes(edit router)
@@ -23,6 +29,7 @@ fn add_routes(edit router: http.Router<Text>) {
   bookings.add_routes(edit router)
   guests.add_routes(edit router)
   rounds.add_routes(edit router)
+  offers.add_routes(edit router)
   router.health("/healthz", () => true)
 }
 

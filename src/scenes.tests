@@ -120,3 +120,8 @@ pub fn post_round(
 
 // Opens a round for arrivals from 10 to 19 March, which closes at noon on the first day.
 pub fn open_round(desk: TestClient) -> Text { post_round(desk, 10, 19).text_at("id") }
+
+// The guest is one from `guest_with`.
+pub fn make_offer(guest: TestClient, to: Str, nightly: Str) -> Reply {
+  guest.put("/bookings/{guest.name}/offers/{to}", "\{\"nightly\":{nightly}}")
+}

@@ -1,7 +1,9 @@
 // The stored data, and the rules that every change to it has to pass.
+import server/private_rows { Private }
 import server/saved_state { Tx }
 import server/store
 import ./hotel { Booking, Day, RoomCount, RoomType, Stay, Stock }
+import ./upgrades { Obstacle, Offer }
 
 // A member's role. A higher role includes the lower ones.
 pub const guest_role = 0
@@ -37,6 +39,9 @@ pub type Status = open | closed | settled
 // `arrivals` has the first nights of the stays that it takes offers for.
 pub data Round { arrivals: Stay, closes_at: Moment, status: Status = :open }
 
+// The step that closes a round may run late, so this looks at the time too.
+pub fn Round.takes_offers(self, now: Moment) -> Bool { @status is :open and now < @closes_at }
+
 pub data RoundIndexes {
   closes: store.Due,
   unsettled: store.Index<Int>,  // by last arrival
@@ -49,11 +54,25 @@ pub RoundIndexes is store.Indexes<Text, Round> {
   }
 }
 
+// `to` is the room type that the guest wants.
+pub data OfferKey { round: Text, booking: Text, to: Text, guest: Text }
+pub OfferKey is Ordered
+
+pub data OfferIndexes { round: store.Index<Text>, guest: store.Index<Text> }
+
+pub OfferIndexes is store.Indexes<OfferKey, Private<Offer>> {
+  fn add_keys(edit self, key: OfferKey, _offer: Private<Offer>) {
+    @round.add(key.round)
+    @guest.add(key.guest)
+  }
+}
+
 pub type State {
   pub room_types: store.Table<Text, RoomType> = store.Table(),
   pub overrides: store.Table<(Text, Int), StockOverride> = store.Table(),  // by room type and night
   pub bookings: store.Table<Text, Booking, store.InMemory, BookingIndexes> = store.Table(),
   pub rounds: store.Table<Text, Round, store.InMemory, RoundIndexes> = store.Table(),
+  pub offers: store.Table<OfferKey, Private<Offer>, store.InMemory, OfferIndexes> = store.Table(),
 }
 
 pub State is store.Tables
@@ -86,6 +105,14 @@ pub fn State.is_required(self, code: Str, feature: Str, today: Day) -> Bool {
   requiring.from((code, feature, today)).limit(1).count() > 0
 }
 
+pub fn State.obstacle(self, booking: Booking, to: Str, today: Day) -> Obstacle? {
+  upgrades.obstacle(booking, @room_type(booking.room_type), @room_type(to), today)
+}
+
+pub fn State.round(self, id: Str) -> Round {
+  @rounds.get(id) else panic("a round is never removed")
+}
+
 // Finds an unsettled round that has an arrival date from `first` to `last`. Such rounds never
 // overlap, so only the one that ends soonest has to be looked at.
 pub fn State.unsettled_round(self, first: Day, last: Day) -> (Text, Round)? {
@@ -100,7 +127,7 @@ pub State is saved_state.Stored {
 
   fn rules(before: State, after: State, edit tx: Tx) {
     // A new table won't compile until it's listed here.
-    State { room_types, overrides, bookings, rounds } = after
+    State { room_types, overrides, bookings, rounds, offers } = after
 
     is_desk = tx.role >= desk_role
     desk_sets_stock = room_types.all_changes(before.room_types, (_, _, _) => is_desk)
@@ -129,6 +156,14 @@ pub State is saved_state.Stored {
     })
 
     tx.guard_rule("a round opens, closes and is settled, once each", rounds_advance)
+
+    own_offers = offers.all_changes(before.offers, (key, _, saved) => {
+      key.guest == tx.user_id
+        and (saved?.owner else tx.user_id) == tx.user_id
+        and before.round(key.round).takes_offers(tx.now)
+    })
+
+    tx.guard_rule("only its guest changes an offer, and only before closing", own_offers)
   }
 }
 

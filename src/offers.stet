@@ -1,0 +1,141 @@
+// The routes by which guests make, withdraw and follow their offers.
+import error
+import json { Json }
+import time { Date }
+import server/http { Request, Response, SignedIn }
+import server/private_rows { Private }
+import server/verbs { Verbs }
+import ./access
+import ./hotel { Booking, Code, Money, Nightly, date_of, day_of }
+import ./paging { Paging }
+import ./state { database, OfferKey, State }
+import ./upgrades { Obstacle, Offer }
+
+// One change to the store settles all of a round's offers, so there can't be any number of them.
+const max_offers_per_round = 10_000
+
+pub fn add_routes(edit router: http.Router<Text>) {
+  router.read("GET /bookings/:reference/upgrades", list_choices)
+  router.write("PUT /bookings/:reference/offers/:room_type", place)
+  router.write("DELETE /bookings/:reference/offers/:room_type", withdraw)
+  router.read("GET /offers", list)
+}
+
+data OfferView is Json {
+  round: Text,
+  booking: Text,
+  from: Text,
+  to: Text,
+  check_in: Date,
+  check_out: Date,
+  nightly: Money,
+  total: Money,
+}
+
+fn view(key: OfferKey, offer: Offer) -> OfferView {
+  OfferView {
+    round: key.round,
+    booking: key.booking,
+    from: offer.from,
+    to: key.to,
+    check_in: date_of(offer.stay.check_in),
+    check_out: date_of(offer.stay.check_out),
+    nightly: offer.nightly,
+    total: offer.total(),
+  }
+}
+
+// Returns the id and the closing time of the round that's taking offers for this booking.
+fn open_round_for(state: State, booking: Booking, now: Moment) -> (Text, Moment) {
+  arrival = booking.stay.check_in
+  if state.unsettled_round(arrival, arrival) is some((id, round)) and round.takes_offers(now) {
+    return (id, round.closes_at)
+  }
+
+  fail error.conflict("no round is taking offers for this stay", code: "no_open_round")
+}
+
+data Choices is Json { closes_at: Moment, room_types: List<Text> }
+
+// This leaves out how many rooms are free, since a full room type may still be won by a chain.
+fn list_choices(guest: SignedIn<Text>, request: Request, reference: Code) -> Choices {
+  now = Clock.now()
+  database.read(request, state => {
+    booking = access.own_booking(state, guest.id, reference)
+    (_, closes_at) = open_round_for(state, booking, now)
+    codes = state.room_types.all().keys()
+    room_types = codes.filter(code => state.obstacle(booking, code, day_of(now)) is none)
+    Choices { closes_at, room_types: room_types.sorted_by(code => state.room_type(code).rank) }
+  })
+}
+
+fn refusal_for(obstacle: Obstacle) -> error.Error {
+  match obstacle {
+    :stay_begun => error.conflict("the stay has begun", code: "stay_begun")
+    :not_better => error.conflict("that isn't a better room type", code: "not_better")
+    :missing_feature =>
+      error.conflict("that room type lacks a required feature", code: "missing_feature")
+  }
+}
+
+data OfferForm is Json { nightly: Nightly }
+
+fn place(
+  guest: SignedIn<Text>,
+  request: Request,
+  reference: Code,
+  room_type: Code,
+  form: OfferForm,
+) -> Response {
+  database.write(request, guest, (state, tx) => {
+    booking = access.own_booking(state, tx.user_id, reference)
+    if not state.room_types.has(room_type) { fail error.not_found() }
+    if state.obstacle(booking, room_type, day_of(tx.now)) is some(found) { fail refusal_for(found) }
+    (round, _) = open_round_for(state, booking, tx.now)
+
+    key = OfferKey { round, booking: reference, to: room_type, guest: tx.user_id }
+    is_new = not state.offers.has(key)
+    if is_new and state.offers.count_by(it => it.round, round) >= max_offers_per_round {
+      fail error.conflict("the round has too many offers", code: "round_full")
+    }
+
+    sequence = tx.new_id()
+    offer = Offer { from: booking.room_type, stay: booking.stay, nightly: form.nightly, sequence }
+    state.offers.put(key, Private(tx.user_id, offer))
+    http.json_of(if is_new { 201 } else { 200 }, view(key, offer))
+  })
+}
+
+// This goes by the guest's own offers and not by the booking, which the desk may have moved to
+// other dates or canceled.
+fn withdraw(guest: SignedIn<Text>, request: Request, reference: Code, room_type: Code) -> Response {
+  database.write(request, guest, (state, tx) => {
+    made = state.offers
+      .all_with_key(it => it.guest, tx.user_id)
+      .keys()
+      .filter(key => key.booking == reference and key.to == room_type)
+    if made.is_empty() { fail error.not_found() }
+
+    still_open = made.filter(key => state.round(key.round).takes_offers(tx.now))
+    if still_open.is_empty() {
+      fail error.conflict("the round has closed", code: "no_open_round")
+    }
+
+    for key in still_open { state.offers.remove(key) }
+
+    http.empty(204)
+  })
+}
+
+data OfferPage is Json { offers: List<OfferView>, next: Text? }
+
+fn list(guest: SignedIn<Text>, request: Request, paging: Paging) -> OfferPage {
+  database.read(request, state => {
+    own = state.offers.all_with_key(it => it.guest, guest.id).reversed()
+    page = own.page(paging.cursor, paging.limit, (key, sealed_offer) => {
+      view(key, try access.own_offer(guest, sealed_offer))
+    })
+
+    OfferPage { offers: page.items, next: page.next }
+  })
+}
