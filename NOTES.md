@@ -29,3 +29,10 @@
 - A round has to close by 23:00 UTC on the day before its first arrival date.
 - Rounds that aren't settled yet can't share an arrival date.
 - A guest may offer for several room types, and may change or withdraw an offer until closing.
+- An offer is for the booking's dates, room type and guest when it was made. If those differ at
+  closing, it loses. The guest can renew it by sending it again.
+- A freed room first makes up for any that were oversold or sold out of the hold on that night.
+- If the server is down at closing, it settles when it's back, and leaves out stays that have begun.
+- A booking is upgraded at most once. A loser may offer again in a later round.
+- The desk can't change an upgraded booking's dates or room type. Canceling the booking ends the
+  upgrade and its charge, though the round's results still show that it won.

@@ -1,9 +1,9 @@
-// What a guest may reach. Their routes find rows only through these functions.
+// Who may see which bookings and offers.
 import error
 import server/http { SignedIn }
 import server/private_rows { Private }
 import ./hotel { Booking }
-import ./state { State }
+import ./state { OfferKey, State }
 import ./upgrades { Offer }
 
 // Someone else's booking gets 404, as if it didn't exist.
@@ -19,4 +19,22 @@ pub fn own_offer(guest: SignedIn<Text>, stored: Private<Offer>) -> Offer? {
   claim (result is not none) == (stored.owner == guest.id)
 
   stored.read(private_rows.read_as(guest.id))
+}
+
+// Opens an offer for the settlement or the desk. Its round has to have closed.
+pub fn unsealed(state: State, key: OfferKey, stored: Private<Offer>) -> Offer {
+  claim if succeeds {
+    state.rounds.row(key.round) is some(round) and round.status is not :open
+  }
+
+  if state.round(key.round).status is :open {
+    fail error.conflict("the round is open", code: "sealed")
+  }
+
+  stored.read(private_rows.read_as(stored.owner)) else panic("an owner can read their row")
+}
+
+pub fn unsealed_offers(state: State, round: Str) -> List<(OfferKey, Offer)> {
+  rows = state.offers.all_with_key(it => it.round, round).to_list()
+  rows.map(((key, stored)) => (key, unsealed(state, key, stored)))
 }

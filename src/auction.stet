@@ -1,5 +1,5 @@
 // A round's offers with the names taken off, and the one function that hands out rooms to them.
-import ./hotel { Stay }
+import ./hotel { Day, Stay }
 
 // An offer that could win if there were room. Bookings are numbered, and so are room types, from
 // the lowest rank up.
@@ -59,13 +59,13 @@ pub fn Allocation.spare_in(self, slot: Slot) -> Int {
 }
 
 // The nights of the bid's stay on which the room type that it wants has no room left.
-pub fn Allocation.full_nights(self, bid: Bid) -> List<Int> {
-  claim every night: Int {
+pub fn Allocation.full_nights(self, bid: Bid) -> List<Day> {
+  claim every night: Day {
     result.has(night)
       == (bid.stay.covers(night) and @spare_in(Slot { room_type: bid.to, night }) <= 0)
   }
 
-  var nights = List<Int>()
+  var nights = List<Day>()
   for night in bid.stay.check_in..bid.stay.check_out {
     if @spare_in(Slot { room_type: bid.to, night }) <= 0 { nights.push(night) }
   }

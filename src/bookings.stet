@@ -4,9 +4,10 @@ import json { Json }
 import time { Date }
 import server/http { Request, Response, Staff }
 import server/verbs { Verbs }
-import ./hotel { Booking, Code, Features, Name, Stay, date_of }
+import ./hotel { Booking, Code, Features, Money, Name, Stay, date_of }
 import ./paging { Paging }
 import ./state { database, State }
+import ./upgrades { Reason }
 
 pub fn add_routes(edit router: http.Router<Text>) {
   router.read("GET /desk/bookings", list)
@@ -14,6 +15,8 @@ pub fn add_routes(edit router: http.Router<Text>) {
   router.write("PUT /desk/bookings/:reference", save)
   router.write("DELETE /desk/bookings/:reference", cancel)
 }
+
+pub data UpgradeView { to: Text, nightly: Money, total: Money }
 
 pub data BookingView {
   reference: Text,
@@ -23,6 +26,7 @@ pub data BookingView {
   check_out: Date,
   requires: List<Text>,
   is_redeemed: Bool,
+  upgrade: UpgradeView?,
 }
 
 pub BookingView is Json
@@ -39,6 +43,9 @@ pub fn view(reference: Str, booking: Booking) -> BookingView {
     check_out: date_of(booking.stay.check_out),
     requires: booking.requires,
     is_redeemed: booking.holder is :member(_),
+    upgrade: booking.upgrade.map(won => {
+      UpgradeView { to: won.to, nightly: won.nightly, total: booking.stay.price(won.nightly) }
+    }),
   }
 }
 
@@ -77,6 +84,14 @@ fn save(desk: Staff<Text>, request: Request, reference: Code, form: BookingForm)
       stay,
       requires: form.requires,
       holder: earlier?.holder else :nobody,
+      upgrade: earlier?.upgrade,
+    }
+
+    // The guest's price was for that stay, and its rooms were found for those nights.
+    if earlier is some(was) and was.upgrade is not none {
+      if was.stay != stay or was.room_type != form.room_type {
+        fail Reason.already_upgraded.refusal()
+      }
     }
 
     check_features(state, booking)
@@ -87,18 +102,22 @@ fn save(desk: Staff<Text>, request: Request, reference: Code, form: BookingForm)
 }
 
 fn check_features(state: State, booking: Booking) {
-  room_type =
-    error.check_field("room_type", state.room_types.get(booking.room_type), "isn't a room type")
-  if not room_type.has_all(booking.requires) {
-    fail error.conflict("that room type lacks a required feature", code: "missing_feature")
-  }
+  room_type = error.check_field(
+    "room_type",
+    state.room_types.get(booking.current_type()),
+    "isn't a room type",
+  )
+  if not room_type.has_all(booking.requires) { fail Reason.missing_feature.refusal() }
 }
 
 // The desk may sell the rooms that are held, since that's what they're held for.
 fn check_vacancy(state: State, booking: Booking, earlier: Booking?) {
-  code = booking.room_type
+  code = booking.current_type()
   for night in booking.stay.check_in..booking.stay.check_out {
-    if earlier is some(kept) and kept.room_type == code and kept.stay.covers(night) { continue }
+    if earlier is some(kept) and kept.current_type() == code and kept.stay.covers(night) {
+      continue
+    }
+
     if state.booked(code, night) >= state.stock(code, night).rooms {
       fail error.conflict("that room type is full on a night of the stay", code: "sold_out")
     }

@@ -54,15 +54,33 @@ pub fn Stay.through(first_night: Date, last_night: Date) -> Stay? {
 
 pub fn Stay.covers(self, night: Int) -> Bool { @check_in <= night < @check_out }
 
+pub fn Stay.nights(self) -> Size { @check_out - @check_in }
+
+pub fn Stay.price(self, nightly: Nightly) -> Money {
+  claim result.units == nightly.units * (@check_out - @check_in)
+
+  nightly * @nights()
+}
+
 // Who may act as a booking's guest: nobody yet, whoever has the code with this hash, or a member.
 pub type Holder = nobody | code(Text) | member(Text)
 
+// The room type that a booking won for its whole stay, and what the guest pays for each night.
+pub data Upgrade { round: Text, to: Text, nightly: Nightly }
+
+// `room_type` is the one that was booked, even after an upgrade.
 pub data Booking {
   guest_name: Name,
   room_type: Text,
   stay: Stay,
   requires: Features,
   holder: Holder = :nobody,
+  upgrade: Upgrade? = none,
+}
+
+// The room type that the guest will sleep in.
+pub fn Booking.current_type(self) -> Str {
+  if @upgrade is some(upgrade) { upgrade.to } else { @room_type }
 }
 
 pub fn Booking.is_held_by(self, member: Str) -> Bool { @holder is :member(id) and id == member }

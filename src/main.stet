@@ -17,10 +17,11 @@ import ./nights
 import ./offers
 import ./rooms
 import ./rounds
+import ./settlement
 import ./state { database, desk_role, manager_role }
 
 // These are the only ways to look inside a stored offer.
-claim never uses private_rows.read_as except [access.own_offer]
+claim never uses private_rows.read_as except [access.own_offer, access.unsealed]
 
 fn add_routes(edit router: http.Router<Text>) {
   accounts.add_routes(edit router)
@@ -30,6 +31,7 @@ fn add_routes(edit router: http.Router<Text>) {
   guests.add_routes(edit router)
   rounds.add_routes(edit router)
   offers.add_routes(edit router)
+  settlement.add_job(edit router)
   router.health("/healthz", () => true)
 }
 

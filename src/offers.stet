@@ -9,7 +9,7 @@ import ./access
 import ./hotel { Booking, Code, Money, Nightly, date_of, day_of }
 import ./paging { Paging }
 import ./state { database, OfferKey, State }
-import ./upgrades { Obstacle, Offer }
+import ./upgrades { Offer, Outcome }
 
 // One change to the store settles all of a round's offers, so there can't be any number of them.
 const max_offers_per_round = 10_000
@@ -30,9 +30,17 @@ data OfferView is Json {
   check_out: Date,
   nightly: Money,
   total: Money,
+  status: Text,
+  reason: Text?,
 }
 
-fn view(key: OfferKey, offer: Offer) -> OfferView {
+fn view(key: OfferKey, offer: Offer, outcome: Outcome?) -> OfferView {
+  (status, reason): (Text, Text?) = match outcome {
+    none => ("pending", none)
+    some(:won) => ("won", none)
+    some(:lost(why, _)) => ("lost", why.name)
+  }
+
   OfferView {
     round: key.round,
     booking: key.booking,
@@ -42,6 +50,8 @@ fn view(key: OfferKey, offer: Offer) -> OfferView {
     check_out: date_of(offer.stay.check_out),
     nightly: offer.nightly,
     total: offer.total(),
+    status,
+    reason,
   }
 }
 
@@ -63,19 +73,10 @@ fn list_choices(guest: SignedIn<Text>, request: Request, reference: Code) -> Cho
   database.read(request, state => {
     booking = access.own_booking(state, guest.id, reference)
     (_, closes_at) = open_round_for(state, booking, now)
-    codes = state.room_types.all().keys()
+    codes = state.room_types_by_rank()
     room_types = codes.filter(code => state.obstacle(booking, code, day_of(now)) is none)
-    Choices { closes_at, room_types: room_types.sorted_by(code => state.room_type(code).rank) }
+    Choices { closes_at, room_types }
   })
-}
-
-fn refusal_for(obstacle: Obstacle) -> error.Error {
-  match obstacle {
-    :stay_begun => error.conflict("the stay has begun", code: "stay_begun")
-    :not_better => error.conflict("that isn't a better room type", code: "not_better")
-    :missing_feature =>
-      error.conflict("that room type lacks a required feature", code: "missing_feature")
-  }
 }
 
 data OfferForm is Json { nightly: Nightly }
@@ -90,8 +91,8 @@ fn place(
   database.write(request, guest, (state, tx) => {
     booking = access.own_booking(state, tx.user_id, reference)
     if not state.room_types.has(room_type) { fail error.not_found() }
-    if state.obstacle(booking, room_type, day_of(tx.now)) is some(found) { fail refusal_for(found) }
     (round, _) = open_round_for(state, booking, tx.now)
+    if state.obstacle(booking, room_type, day_of(tx.now)) is some(found) { fail found.refusal() }
 
     key = OfferKey { round, booking: reference, to: room_type, guest: tx.user_id }
     is_new = not state.offers.has(key)
@@ -102,7 +103,7 @@ fn place(
     sequence = tx.new_id()
     offer = Offer { from: booking.room_type, stay: booking.stay, nightly: form.nightly, sequence }
     state.offers.put(key, Private(tx.user_id, offer))
-    http.json_of(if is_new { 201 } else { 200 }, view(key, offer))
+    http.json_of(if is_new { 201 } else { 200 }, view(key, offer, none))
   })
 }
 
@@ -133,7 +134,7 @@ fn list(guest: SignedIn<Text>, request: Request, paging: Paging) -> OfferPage {
   database.read(request, state => {
     own = state.offers.all_with_key(it => it.guest, guest.id).reversed()
     page = own.page(paging.cursor, paging.limit, (key, sealed_offer) => {
-      view(key, try access.own_offer(guest, sealed_offer))
+      view(key, try access.own_offer(guest, sealed_offer), state.outcomes.get(key))
     })
 
     OfferPage { offers: page.items, next: page.next }

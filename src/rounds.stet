@@ -9,6 +9,7 @@ import server/saved_state { Tx }
 import server/verbs { Verbs }
 import ./hotel { Stay, date_of }
 import ./paging { Paging }
+import ./settlement
 import ./state { database, Round, State }
 
 // The time that's left for settling, between closing and the start of the first stay.
@@ -90,4 +91,5 @@ fn close(edit state: State, edit tx: Tx, id: Str) {
   round = error.found(state.rounds.get(id))
   if round.status is not :open { return }
   state.rounds.put(id, Round { ..round, closes_at: min(round.closes_at, tx.now), status: :closed })
+  settlement.schedule(edit tx, id)
 }

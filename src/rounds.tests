@@ -12,7 +12,7 @@ test "a round closes by itself, even if the server was down at the time" {
     wait(2h)
     start([])
     wait(5s)
-    expect desk.get(path).text_at("status") == "closed"
+    expect desk.get(path).text_at("status") == "settled"
     expect desk.get(path).text_at("closes_at").starts_with("2027-03-01T12:00:00")
   })
 }

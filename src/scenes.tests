@@ -1,7 +1,7 @@
 // Helpers for the tests that run the real server. Its network, disk and clock are simulated, and it
 // starts on 2027-03-01 at 09:00 UTC.
 import json
-import server/scenarios { Reply, TestClient, anonymous, as_user }
+import server/scenarios { Reply, TestClient, anonymous, as_user, becomes_true }
 import ./main
 
 const server_settings: List<Text> = ["MANAGER_NAME=manager", "MANAGER_PASSWORD=manager password"]
@@ -124,4 +124,26 @@ pub fn open_round(desk: TestClient) -> Text { post_round(desk, 10, 19).text_at("
 // The guest is one from `guest_with`.
 pub fn make_offer(guest: TestClient, to: Str, nightly: Str) -> Reply {
   guest.put("/bookings/{guest.name}/offers/{to}", "\{\"nightly\":{nightly}}")
+}
+
+// Closes a round early, and waits for its results.
+pub fn close_round(desk: TestClient, round: Str) {
+  expect desk.post("/desk/rounds/{round}/close", "").status() == 202
+  await_results(desk, round)
+}
+
+pub fn await_results(desk: TestClient, round: Str) {
+  expect becomes_true(15m, () => desk.get("/desk/rounds/{round}").text_at("status") == "settled")
+}
+
+// What the guest is told of their latest offer for a room type, as in "won" or "lost no_room".
+pub fn result_for(guest: TestClient, to: Str) -> Text {
+  reply = guest.get("/offers")
+  for i in 0..reply.int_at("offers.size") {
+    if reply.text_at("offers.{i}.to") != to { continue }
+    status = reply.text_at("offers.{i}.status")
+    return if status == "lost" { "lost {reply.text_at("offers.{i}.reason")}" } else { status }
+  }
+
+  "no offer"
 }

@@ -3,7 +3,7 @@ import server/private_rows { Private }
 import server/saved_state { Tx }
 import server/store
 import ./hotel { Booking, Day, RoomCount, RoomType, Stay, Stock }
-import ./upgrades { Obstacle, Offer }
+import ./upgrades { Offer, Outcome, Reason }
 
 // A member's role. A higher role includes the lower ones.
 pub const guest_role = 0
@@ -23,8 +23,9 @@ pub data BookingIndexes {
 pub BookingIndexes is store.Indexes<Text, Booking> {
   fn add_keys(edit self, _reference: Text, booking: Booking) {
     Stay { check_in, check_out } = booking.stay
-    for night in check_in..check_out { @night.add((booking.room_type, night)) }
-    for feature in booking.requires { @requires.add((booking.room_type, feature, check_out)) }
+    room_type = booking.current_type()
+    for night in check_in..check_out { @night.add((room_type, night)) }
+    for feature in booking.requires { @requires.add((room_type, feature, check_out)) }
     match booking.holder {
       :nobody => {}
       :code(hash) => @code_hash.add_unique(hash)
@@ -73,12 +74,17 @@ pub type State {
   pub bookings: store.Table<Text, Booking, store.InMemory, BookingIndexes> = store.Table(),
   pub rounds: store.Table<Text, Round, store.InMemory, RoundIndexes> = store.Table(),
   pub offers: store.Table<OfferKey, Private<Offer>, store.InMemory, OfferIndexes> = store.Table(),
+  pub outcomes: store.Table<OfferKey, Outcome> = store.Table(),
 }
 
 pub State is store.Tables
 
 pub fn State.room_type(self, code: Str) -> RoomType {
   @room_types.get(code) else panic("a room type is never removed")
+}
+
+pub fn State.room_types_by_rank(self) -> List<Text> {
+  @room_types.all().to_list().sorted_by(((_, row)) => row.rank).map(((code, _)) => copy code)
 }
 
 pub fn State.stock(self, code: Str, night: Day) -> Stock {
@@ -105,7 +111,7 @@ pub fn State.is_required(self, code: Str, feature: Str, today: Day) -> Bool {
   requiring.from((code, feature, today)).limit(1).count() > 0
 }
 
-pub fn State.obstacle(self, booking: Booking, to: Str, today: Day) -> Obstacle? {
+pub fn State.obstacle(self, booking: Booking, to: Str, today: Day) -> Reason? {
   upgrades.obstacle(booking, @room_type(booking.room_type), @room_type(to), today)
 }
 
@@ -124,10 +130,11 @@ pub const database = saved_state.Database<State>.new()
 
 pub State is saved_state.Stored {
   keeps_members = true
+  keeps_jobs = true
 
   fn rules(before: State, after: State, edit tx: Tx) {
     // A new table won't compile until it's listed here.
-    State { room_types, overrides, bookings, rounds, offers } = after
+    State { room_types, overrides, bookings, rounds, offers, outcomes } = after
 
     is_desk = tx.role >= desk_role
     desk_sets_stock = room_types.all_changes(before.room_types, (_, _, _) => is_desk)
@@ -135,14 +142,16 @@ pub State is saved_state.Stored {
     tx.guard_rule("only the desk changes room stock", desk_sets_stock)
 
     desk_keeps_bookings = bookings.all_changes(before.bookings, (_, earlier, saved) => {
-      is_desk or (earlier is some(was) and saved is some(now) and is_redeemed(was, now, tx.user_id))
+      if is_desk { return true }
+      (some(was), some(now)) = (earlier, saved) else return false
+      is_redeemed(was, now, tx.user_id) or Booking { ..now, upgrade: none } == was
     })
 
     tx.guard_rule("only the desk changes a booking's terms", desk_keeps_bookings)
 
     has_features = bookings.all_changes(before.bookings, (_, _, saved) => {
       booking = saved else return true
-      after.room_type(booking.room_type).has_all(booking.requires)
+      after.room_type(booking.current_type()).has_all(booking.requires)
     })
 
     tx.guard_rule("a booking's room type has the features that it requires", has_features)
@@ -164,6 +173,8 @@ pub State is saved_state.Stored {
     })
 
     tx.guard_rule("only its guest changes an offer, and only before closing", own_offers)
+
+    tx.guard_rule("results never change", outcomes.all_old_rows(before.outcomes, _ => false))
   }
 }
 

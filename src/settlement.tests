@@ -1,0 +1,108 @@
+import server/scenarios { kill, start, wait }
+import ./scenes {
+  book, close_round, code_for, guest_with, make_offer, open_round, put_room_type, refusal,
+  result_for, set_nights, spare_rooms, with_hotel,
+}
+
+with scenarios
+
+test "at closing, one guest moves to the suite and another takes the room that frees" {
+  with_hotel(desk => {
+    ann = guest_with(desk, "ann", "deluxe", 10, 14)
+    bo = guest_with(desk, "bo", "standard", 11, 13, ["step-free"])
+    cy = guest_with(desk, "cy", "standard", 12, 15)
+    _ = open_round(desk)
+    expect make_offer(ann, "suite", "50.25").status() == 201
+    expect make_offer(bo, "deluxe", "30").status() == 201
+    expect make_offer(cy, "deluxe", "10").status() == 201
+    cys_booking = cy.get("/bookings/cy").body
+    expect result_for(ann, "suite") == "pending"
+
+    wait(3h)
+    expect result_for(ann, "suite") == "won" and result_for(bo, "deluxe") == "won"
+    expect ann.get("/bookings/ann").json_at("upgrade")
+      == `{"to":"suite","nightly":50.25,"total":201.00}`
+    expect result_for(cy, "deluxe") == "lost no_room"
+    expect cy.get("/bookings/cy").body == cys_booking
+    expect spare_rooms(desk, "suite", 10, 14) == [0, 0, 0, 0, 1]
+    expect spare_rooms(desk, "deluxe", 10, 14) == [1, 0, 0, 1, 1]
+  })
+}
+
+test "a hold on one night blocks the whole stay, and a guest wins only one offer" {
+  with_hotel(desk => {
+    ann = guest_with(desk, "ann", "standard", 10, 13)
+    round = open_round(desk)
+    expect make_offer(ann, "suite", "90").status() == 201
+    expect make_offer(ann, "deluxe", "20").status() == 201
+    expect set_nights(desk, "suite", 12, 12, held: 1).status() == 200
+    close_round(desk, round)
+    expect result_for(ann, "deluxe") == "won" and result_for(ann, "suite") == "lost other_offer_won"
+  })
+}
+
+test "an offer loses if the desk has since changed what it was made for" {
+  for (change, reason) in [
+    ("dates", "booking_changed"),
+    ("room type", "booking_changed"),
+    ("guest", "booking_changed"),
+    ("canceled", "booking_changed"),
+    ("needs", "missing_feature"),
+    ("rank", "not_better"),
+  ] {
+    with_hotel(desk => {
+      ann = guest_with(desk, "ann", "standard", 10, 13)
+      round = open_round(desk)
+      expect make_offer(ann, "suite", "90").status() == 201
+      match change {
+        "dates" => _ = book(desk, "ann", "standard", 10, 14)
+        "room type" => _ = book(desk, "ann", "deluxe", 10, 13)
+        "guest" => _ = code_for(desk, "ann")
+        "canceled" => _ = desk.delete("/desk/bookings/ann")
+        "needs" => _ = book(desk, "ann", "standard", 10, 13, ["step-free"])
+        else => _ = put_room_type(desk, "suite", 1, rooms: 1)
+      }
+
+      close_round(desk, round)
+      expect result_for(ann, "suite") == "lost {reason}"
+      expect spare_rooms(desk, "suite", 10, 10) == [1]
+    })
+  }
+}
+
+test "after a long outage, a stay that has begun isn't upgraded" {
+  with_hotel(desk => {
+    (ann, bo) =
+      (guest_with(desk, "ann", "standard", 10, 13), guest_with(desk, "bo", "standard", 11, 13))
+    _ = open_round(desk)
+    expect make_offer(ann, "suite", "90").status() == 201
+      and make_offer(bo, "suite", "9").status() == 201
+    kill()
+    wait(9 * 24h)
+    start([])
+    wait(5s)
+    expect result_for(ann, "suite") == "lost stay_begun" and result_for(bo, "suite") == "won"
+  })
+}
+
+test "a winner keeps their stay, room and price, and a loser may try in a later round" {
+  with_hotel(desk => {
+    (ann, bo) =
+      (guest_with(desk, "ann", "standard", 10, 13), guest_with(desk, "bo", "standard", 10, 13))
+    first = open_round(desk)
+    expect make_offer(ann, "deluxe", "20").status() == 201
+      and make_offer(bo, "deluxe", "9").status() == 201
+    close_round(desk, first)
+    expect refusal(book(desk, "ann", "standard", 10, 14)) == "409 already_upgraded"
+    expect refusal(book(desk, "late", "deluxe", 12, 14)) == "409 sold_out"
+    expect book(desk, "ann", "standard", 10, 13, ["step-free"]).json_at("upgrade.total") == "60.00"
+    expect refusal(put_room_type(desk, "deluxe", 2, rooms: 1)) == "409 feature_in_use"
+
+    second = open_round(desk)
+    expect refusal(make_offer(ann, "suite", "20")) == "409 already_upgraded"
+    expect make_offer(bo, "suite", "9").status() == 201
+    close_round(desk, second)
+    expect result_for(bo, "suite") == "won"
+    expect refusal(book(desk, "bo", "standard", 10, 13, ["step-free"])) == "409 missing_feature"
+  })
+}
