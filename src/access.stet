@@ -21,20 +21,12 @@ pub fn own_offer(guest: SignedIn<Text>, stored: Private<Offer>) -> Offer? {
   stored.read(private_rows.read_as(guest.id))
 }
 
-// Opens an offer for the settlement or the desk. Its round has to have closed.
-pub fn unsealed(state: State, key: OfferKey, stored: Private<Offer>) -> Offer {
-  claim if succeeds {
+// Opens an offer for the settlement or the desk. Returns none until its round has closed.
+pub fn unsealed(state: State, key: OfferKey, stored: Private<Offer>) -> Offer? {
+  claim if result is not none {
     state.rounds.row(key.round) is some(round) and round.status is not :open
   }
 
-  if state.round(key.round).status is :open {
-    fail error.conflict("the round is open", code: "sealed")
-  }
-
-  stored.read(private_rows.read_as(stored.owner)) else panic("an owner can read their row")
-}
-
-pub fn unsealed_offers(state: State, round: Str) -> List<(OfferKey, Offer)> {
-  rows = state.offers.all_with_key(it => it.round, round).to_list()
-  rows.map(((key, stored)) => (key, unsealed(state, key, stored)))
+  if state.round(key.round).status is :open { return none }
+  stored.read(private_rows.read_as(stored.owner))
 }

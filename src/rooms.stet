@@ -59,15 +59,13 @@ fn save_room_type(desk: Staff<Text>, request: Request, code: Code, form: RoomTyp
       fail error.conflict("the hotel has too many room types", code: "too_many_room_types")
     }
 
-    if state.room_types.get(code) is some(earlier) {
-      removed = earlier.features.filter(feature => not form.features.has(feature))
-      if removed.any(feature => state.is_required(code, feature, day_of(tx.now))) {
-        fail error.conflict("a booking requires a feature that's left out", code: "feature_in_use")
-      }
-    }
-
     usual_stock = Stock { rooms: form.rooms, held: form.held }
     room_type = RoomType { name: form.name, rank: form.rank, features: form.features, usual_stock }
+    if state.room_types.get(code) is some(was)
+        and state.would_lose_feature(code, was, room_type, day_of(tx.now)) {
+      fail error.conflict("a booking requires a feature that's left out", code: "feature_in_use")
+    }
+
     state.room_types.put(code, room_type)
     http.json_of(if is_new { 201 } else { 200 }, desk_view(code, room_type))
   })

@@ -44,7 +44,8 @@ fn exclusion(state: State, key: OfferKey, offer: Offer, today: Day) -> Reason? {
 
 fn entries_for(state: State, round: Str, today: Day) -> Entries {
   var entered = List<(OfferKey, Offer)>(), excluded = List<(OfferKey, Reason)>()
-  for (key, offer) in access.unsealed_offers(state, round) {
+  for (key, stored) in state.offers.all_with_key(it => it.round, round).to_list() {
+    offer = access.unsealed(state, key, stored) else panic("a round closes before it's settled")
     match exclusion(state, key, offer, today) {
       some(reason) => excluded.push((key, reason))
       none => entered.push((key, offer))

@@ -2,7 +2,8 @@
 import server/private_rows { Private }
 import server/saved_state { Tx }
 import server/store
-import ./hotel { Booking, Day, RoomCount, RoomType, Stay, Stock }
+import ./hotel { Booking, Day, RoomCount, RoomType, Stay, Stock, day_of }
+import ./upgrade_rules
 import ./upgrades { Offer, Outcome, Reason }
 
 // A member's role. A higher role includes the lower ones.
@@ -105,10 +106,12 @@ pub fn State.spare(self, code: Str, night: Day) -> Int {
   stock.rooms - stock.held - @booked(code, night)
 }
 
-// Whether a guest in this room type, who hasn't left before today, requires the feature.
-pub fn State.is_required(self, code: Str, feature: Str, today: Day) -> Bool {
-  requiring = @bookings.all_by(it => it.requires).under((code, feature))
-  requiring.from((code, feature, today)).limit(1).count() > 0
+// Whether this edit of a room type removes a feature from a guest who requires it and hasn't left.
+pub fn State.would_lose_feature(self, code: Str, was: RoomType, now: RoomType, today: Day) -> Bool {
+  was.features.filter(feature => not now.features.has(feature)).any(feature => {
+    requiring = @bookings.all_by(it => it.requires).under((code, feature))
+    requiring.from((code, feature, today)).limit(1).count() > 0
+  })
 }
 
 pub fn State.obstacle(self, booking: Booking, to: Str, today: Day) -> Reason? {
@@ -134,7 +137,7 @@ pub State is saved_state.Stored {
 
   fn rules(before: State, after: State, edit tx: Tx) {
     // A new table won't compile until it's listed here.
-    State { room_types, overrides, bookings, rounds, offers, outcomes } = after
+    State { room_types, overrides, bookings, rounds, offers, outcomes: _ } = after
 
     is_desk = tx.role >= desk_role
     desk_sets_stock = room_types.all_changes(before.room_types, (_, _, _) => is_desk)
@@ -156,6 +159,14 @@ pub State is saved_state.Stored {
 
     tx.guard_rule("a booking's room type has the features that it requires", has_features)
 
+    keeps_features = room_types.all_changes(before.room_types, (code, earlier, saved) => {
+      was = earlier else return true
+      now = saved else return false
+      not after.would_lose_feature(code, was, now, day_of(tx.now))
+    })
+
+    tx.guard_rule("a room type keeps each feature that its guests require", keeps_features)
+
     rounds_advance = rounds.all_changes(before.rounds, (_, earlier, saved) => {
       match (earlier?.status, saved?.status) {
         (none, some(:open)) => is_desk
@@ -174,7 +185,7 @@ pub State is saved_state.Stored {
 
     tx.guard_rule("only its guest changes an offer, and only before closing", own_offers)
 
-    tx.guard_rule("results never change", outcomes.all_old_rows(before.outcomes, _ => false))
+    upgrade_rules.guard(before, after, edit tx)
   }
 }
 

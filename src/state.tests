@@ -1,0 +1,106 @@
+// These tests break each rule in `State.rules` on purpose. The routes never do, so nothing else
+// would notice if a rule were weakened or removed.
+import ./hotel { Nightly, Upgrade }
+
+const stay = Stay { check_in: 10, check_out: 12 }
+const anns_key = OfferKey { round: "r", booking: "A", to: "suite", guest: "ann" }
+
+fn room_type_of(rank: hotel.Rank, features: List<hotel.Feature>) -> RoomType {
+  RoomType { name: "A room", rank, features, usual_stock: Stock { rooms: 1, held: 0 } }
+}
+
+fn anns_offer(nightly: Nightly) -> Private<Offer> {
+  Private("ann", Offer { from: "standard", stay, nightly, sequence: "1" })
+}
+
+// Ann, who needs a lift, has offered 40 a night for the one suite.
+fn hotel_state(status: Status) -> State {
+  var state = State {}
+  state.room_types.put("standard", room_type_of(1, ["lift"]))
+  state.room_types.put("suite", room_type_of(2, ["lift"]))
+  booking = Booking { guest_name: "Ann", room_type: "standard", stay, requires: ["lift"] }
+  state.bookings.put("A", Booking { ..booking, holder: :member("ann") })
+  state.rounds.put("r", Round { arrivals: stay, closes_at: Moment.epoch() + 1h, status })
+  state.offers.put(anns_key, anns_offer(40))
+  state
+}
+
+// Returns the name of a rule that the edit breaks, or "". The desk's id is "desk", and a job's is
+// "".
+fn broken_rule(before: State, user_id: Str, make_edit: fn(edit State)) -> Text {
+  role = if user_id == "desk" { desk_role } else { guest_role }
+  var after = copy before, tx = saved_state.fake_tx(user_id, Moment.epoch(), role)
+  make_edit(edit after)
+  saved_state.run_rules(before, after, edit tx)
+  tx.broken_rule.map(broken => "{broken.text()}") else ""
+}
+
+fn edit_booking(edit state: State, change: fn(edit Booking)) {
+  expect state.bookings.update("A", booking => change(edit booking))
+}
+
+fn settle(edit state: State, outcome: Outcome, nightly: Nightly?) {
+  edit_booking(edit state, booking => {
+    booking.upgrade = nightly.map(price => Upgrade { round: "r", to: "suite", nightly: price })
+  })
+
+  state.outcomes.put(anns_key, outcome)
+  expect state.rounds.update("r", round => { round.status = :settled })
+}
+
+fn rule_against_winning(prepare: fn(edit State)) -> Text {
+  var before = hotel_state(:closed)
+  prepare(edit before)
+  broken_rule(before, "", state => settle(edit state, :won, 40))
+}
+
+test "an upgrade needs a spare, better room with the required features" {
+  expect rule_against_winning(_ => {}) == ""
+  held = StockOverride { rooms: none, held: 1 }
+  expect rule_against_winning(state => state.overrides.put(("suite", 11), held))
+    .contains("oversells")
+  expect rule_against_winning(state => state.overrides.put(("suite", 12), held)) == ""
+  expect rule_against_winning(state => state.room_types.put("suite", room_type_of(1, ["lift"])))
+    .contains("better room")
+  expect rule_against_winning(state => state.room_types.put("suite", room_type_of(2, [])))
+    .contains("features")
+}
+
+test "a winner pays what they offered, and a loser keeps their booking" {
+  before = hotel_state(:closed)
+  lost: Outcome = :lost(:no_room, [])
+  expect broken_rule(before, "", state => settle(edit state, lost, none)) == ""
+  expect broken_rule(before, "", state => settle(edit state, :won, 40.01)).contains("price")
+  expect broken_rule(before, "", state => settle(edit state, lost, 40)).contains("winning offer")
+  expect broken_rule(before, "", state => settle(edit state, :won, none)).contains("each winner")
+  expect broken_rule(before, "", state => state.bookings.remove("A")).contains("only the desk")
+  expect broken_rule(before, "ann", state => edit_booking(edit state, it => it.room_type = "suite"))
+    .contains("only the desk")
+}
+
+test "not even the desk changes what was settled" {
+  var before = hotel_state(:closed)
+  settle(edit before, :won, 40)
+  longer = Stay { check_in: 10, check_out: 13 }
+  expect broken_rule(before, "desk", state => edit_booking(edit state, it => it.stay = longer))
+    .contains("keeps its")
+  expect broken_rule(before, "desk", state => state.outcomes.remove(anns_key)).contains("once")
+  expect broken_rule(before, "desk", state => _ = state.rounds.update("r", it => it.status = :open))
+    .contains("once each")
+}
+
+test "only its guest changes an offer, and only before closing" {
+  (open, closed) = (hotel_state(:open), hotel_state(:closed))
+  expect broken_rule(open, "ann", state => state.offers.put(anns_key, anns_offer(50))) == ""
+  expect broken_rule(open, "desk", state => state.offers.remove(anns_key)).contains("its guest")
+  expect broken_rule(closed, "ann", state => state.offers.remove(anns_key)).contains("its guest")
+}
+
+test "only the desk changes stock, and not so that a guest loses a feature" {
+  before = hotel_state(:open)
+  bare = room_type_of(1, [])
+  expect broken_rule(before, "desk", state => state.room_types.put("suite", bare)) == ""
+  expect broken_rule(before, "ann", state => state.room_types.put("suite", bare)).contains("stock")
+  expect broken_rule(before, "desk", state => state.room_types.put("standard", bare))
+    .contains("feature")
+}

@@ -1,0 +1,64 @@
+// The rules about upgrades, which the store checks on every change, whichever route or job made it.
+// They look only at the saved rows, and share none of the auction's arithmetic.
+import server/saved_state { Tx }
+import ./access
+import ./hotel { Booking, Upgrade, day_of }
+import ./state { OfferKey, State }
+
+pub fn guard(before: State, after: State, edit tx: Tx) {
+  has_room = all_new_upgrades(before, after, (_, booking, upgrade) => {
+    for night in booking.stay.check_in..booking.stay.check_out {
+      if after.spare(upgrade.to, night) < 0 { return false }
+    }
+
+    true
+  })
+
+  tx.guard_rule("an upgrade oversells nothing, and takes no held room", has_room)
+
+  is_whole = all_new_upgrades(before, after, (_, booking, upgrade) => {
+    day_of(tx.now) < booking.stay.check_in
+      and after.room_type(upgrade.to).rank > after.room_type(booking.room_type).rank
+  })
+
+  tx.guard_rule("an upgrade is to a better room, for the whole stay", is_whole)
+
+  as_offered = all_new_upgrades(before, after, (reference, booking, upgrade) => {
+    :member(guest) = booking.holder else return false
+    key = OfferKey { round: upgrade.round, booking: reference, to: upgrade.to, guest }
+    stored = before.offers.get(key) else return false
+    offer = access.unsealed(before, key, stored) else return false
+    offer.nightly == upgrade.nightly
+      and offer.stay == booking.stay
+      and not before.outcomes.has(key)
+      and after.outcomes.get(key) == some(:won)
+  })
+
+  tx.guard_rule("an upgrade is a winning offer, at the price that was offered", as_offered)
+
+  stays_won = after.bookings.all_changes(before.bookings, (_, earlier, saved) => {
+    (some(was), some(now)) = (earlier, saved) else return true
+    was.upgrade is none or (now.upgrade == was.upgrade and now.stay == was.stay)
+  })
+
+  tx.guard_rule("an upgrade keeps its room type, price and stay", stays_won)
+
+  true_results = after.outcomes.all_changes(before.outcomes, (key, earlier, saved) => {
+    upgrade = after.bookings.get(key.booking)?.upgrade
+    is_given = upgrade is some(given) and given.round == key.round and given.to == key.to
+    earlier is none
+      and before.round(key.round).status is :closed
+      and after.round(key.round).status is :settled
+      and (saved != some(:won) or is_given)
+  })
+
+  tx.guard_rule("results are saved once, and each winner gets their upgrade", true_results)
+}
+
+fn all_new_upgrades(before: State, after: State, rule: fn(Str, Booking, Upgrade) -> Bool) -> Bool {
+  after.bookings.all_changes(before.bookings, (reference, earlier, saved) => {
+    booking = saved else return true
+    upgrade = booking.upgrade else return true
+    earlier?.upgrade == some(upgrade) or rule(reference, booking, upgrade)
+  })
+}
