@@ -6,7 +6,7 @@ import ./hotel { Day, Stay }
 pub data Bid { booking: Int, from: Int, to: Int, stay: Stay, cents: Int } where from < to
 
 // A room type on one night.
-pub data Slot { room_type: Int, night: Int }
+pub data Slot { room_type: Int, night: Day }
 
 // `bids` has the earliest first. `spare` has the rooms that are neither booked nor held, for each
 // slot that a bid wants, and may be below 0.
