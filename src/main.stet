@@ -15,6 +15,7 @@ import ./bookings
 import ./guests
 import ./nights
 import ./offers
+import ./reports
 import ./rooms
 import ./rounds
 import ./settlement
@@ -31,6 +32,7 @@ fn add_routes(edit router: http.Router<Text>) {
   guests.add_routes(edit router)
   rounds.add_routes(edit router)
   offers.add_routes(edit router)
+  reports.add_routes(edit router)
   settlement.add_job(edit router)
   router.health("/healthz", () => true)
 }

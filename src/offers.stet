@@ -21,7 +21,8 @@ pub fn add_routes(edit router: http.Router<Text>) {
   router.read("GET /offers", list)
 }
 
-data OfferView is Json {
+// Only the desk is shown `blocked_nights`, which would tell a guest how full the hotel is.
+pub data OfferView {
   round: Text,
   booking: Text,
   from: Text,
@@ -32,9 +33,12 @@ data OfferView is Json {
   total: Money,
   status: Text,
   reason: Text?,
+  blocked_nights: List<Date>? = none,
 }
 
-fn view(key: OfferKey, offer: Offer, outcome: Outcome?) -> OfferView {
+pub OfferView is Json
+
+pub fn view(key: OfferKey, offer: Offer, outcome: Outcome?) -> OfferView {
   (status, reason): (Text, Text?) = match outcome {
     none => ("pending", none)
     some(:won) => ("won", none)
@@ -128,7 +132,8 @@ fn withdraw(guest: SignedIn<Text>, request: Request, reference: Code, room_type:
   })
 }
 
-data OfferPage is Json { offers: List<OfferView>, next: Text? }
+pub data OfferPage { offers: List<OfferView>, next: Text? }
+pub OfferPage is Json
 
 fn list(guest: SignedIn<Text>, request: Request, paging: Paging) -> OfferPage {
   database.read(request, state => {

@@ -4,8 +4,9 @@ import server/jobs
 import server/saved_state { Tx }
 import ./access
 import ./auction { Allocation, Auction, Bid, Slot }
-import ./hotel { Day, day_of }
-import ./state { database, OfferKey, Round, State }
+import ./chains
+import ./hotel { Day, Money, date_of, day_of }
+import ./state { BlockedNight, Chain, database, FreedRoom, Move, OfferKey, Round, State, Summary }
 import ./upgrades { Offer, Outcome, Reason }
 
 // Each job holds a round's id.
@@ -75,27 +76,56 @@ fn auction_of(state: State, offers: [(OfferKey, Offer)]) -> Auction {
   Auction { bids, spare }
 }
 
-fn outcome_of(allocation: Allocation, winners: Set<Bid>, bid: Bid) -> Outcome {
-  if winners.has(bid) { return :won }
-  reason: Reason = if allocation.is_upgraded(bid.booking) { :other_offer_won } else { :no_room }
-  :lost(reason, allocation.full_nights(bid))
+// Returns the outcome of each of the auction's bids.
+fn outcomes_of(allocation: Allocation) -> List<Outcome> {
+  winners = Map.of(allocation.winners, bid => (bid.booking, bid))
+  allocation.auction.bids.map<Outcome>(bid => match winners.get(bid.booking) {
+    none => :lost(:no_room, allocation.full_nights(bid))
+    some(won) if won == bid => :won
+    some(won) if won.cents >= bid.cents => :lost(:other_offer_won, [])
+    some(_) => :lost(:other_offer_won, allocation.full_nights(bid))
+  })
 }
 
 fn settle(edit state: State, tx: Tx, round: Str) {
   entries = entries_for(state, round, day_of(tx.now))
   allocation = auction.allocate(entries.auction, entries.entered.map(_ => false))
-  winners = Set.of(allocation.winners)
-  for i, (key, offer) in entries.entered {
-    outcome = outcome_of(allocation, winners, entries.auction.bids[i])
-    if outcome is :won {
-      booking = state.bookings.get(key.booking) else panic("an entered offer has a booking")
-      state.bookings.put(key.booking, upgrades.award(booking, round, key.to, offer))
-    }
-
-    state.outcomes.insert(key, outcome)
-  }
-
   for (key, reason) in entries.excluded { state.outcomes.insert(key, :lost(reason, [])) }
 
-  state.rounds.put(round, Round { ..state.round(round), status: :settled })
+  var won = List<(OfferKey, Bid)>(), blocked = Map<(Text, Day), Int>()
+  for i, outcome in outcomes_of(allocation) {
+    (key, offer) = entries.entered[i]
+    state.outcomes.insert(key, outcome)
+    match outcome {
+      :won => {
+        booking = state.bookings.get(key.booking) else panic("an entered offer has a booking")
+        state.bookings.put(key.booking, upgrades.award(booking, round, key.to, offer))
+        won.push((key, entries.auction.bids[i]))
+      }
+      :lost(_, nights) => for night in nights { blocked.increment((key.to, night)) }
+    }
+  }
+
+  save_chains(edit state, round, entries.auction, won)
+  for (code, night), offers_blocked in blocked {
+    (stock, booked) = (state.stock(code, night), state.booked(code, night))
+    row = BlockedNight { stock, booked, offers_blocked }
+    state.blocked_nights.insert((round, date_of(night), code), row)
+  }
+
+  offers = entries.entered.size + entries.excluded.size
+  summary = Summary { offers, upgrades: won.size, total: Money.units(allocation.cents()) }
+  state.rounds.put(round, Round { ..state.round(round), status: :settled, summary })
+}
+
+fn save_chains(edit state: State, round: Str, bidding: Auction, won: [(OfferKey, Bid)]) {
+  for number, links in chains.find_chains(bidding, won.map(((_, bid)) => bid)) {
+    moves = links.map(link => {
+      takes =
+        link.handovers.map(it => FreedRoom { booking: won[it.giver].0.booking, nights: it.nights })
+      Move { offer: won[link.winner].0, takes }
+    })
+
+    state.chains.insert((round, number), Chain { moves })
+  }
 }

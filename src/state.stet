@@ -1,8 +1,9 @@
 // The stored data, and the rules that every change to it has to pass.
+import time { Date }
 import server/private_rows { Private }
 import server/saved_state { Tx }
 import server/store
-import ./hotel { Booking, Day, RoomCount, RoomType, Stay, Stock, day_of }
+import ./hotel { Booking, Day, Money, RoomCount, RoomType, Stay, Stock, day_of }
 import ./upgrade_rules
 import ./upgrades { Offer, Outcome, Reason }
 
@@ -38,8 +39,15 @@ pub BookingIndexes is store.Indexes<Text, Booking> {
 // A round is `closed` from when it stops taking offers until its results are saved.
 pub type Status = open | closed | settled
 
+pub data Summary { offers: Int, upgrades: Int, total: Money }
+
 // `arrivals` has the first nights of the stays that it takes offers for.
-pub data Round { arrivals: Stay, closes_at: Moment, status: Status = :open }
+pub data Round {
+  arrivals: Stay,
+  closes_at: Moment,
+  status: Status = :open,
+  summary: Summary? = none,
+}
 
 // The step that closes a round may run late, so this looks at the time too.
 pub fn Round.takes_offers(self, now: Moment) -> Bool { @status is :open and now < @closes_at }
@@ -69,6 +77,14 @@ pub OfferIndexes is store.Indexes<OfferKey, Private<Offer>> {
   }
 }
 
+// The nights on which a winner took the room that this booking freed.
+pub data FreedRoom { booking: Text, nights: List<Day> }
+pub data Move { offer: OfferKey, takes: List<FreedRoom> }
+pub data Chain { moves: List<Move> }
+
+// A room type on a night when it had no room for some offers, as it was just after settling.
+pub data BlockedNight { stock: Stock, booked: Int, offers_blocked: Int }
+
 pub type State {
   pub room_types: store.Table<Text, RoomType> = store.Table(),
   pub overrides: store.Table<(Text, Int), StockOverride> = store.Table(),  // by room type and night
@@ -76,6 +92,9 @@ pub type State {
   pub rounds: store.Table<Text, Round, store.InMemory, RoundIndexes> = store.Table(),
   pub offers: store.Table<OfferKey, Private<Offer>, store.InMemory, OfferIndexes> = store.Table(),
   pub outcomes: store.Table<OfferKey, Outcome> = store.Table(),
+  pub chains: store.Table<(Text, Int), Chain> = store.Table(),  // by round and number
+  // by round, night and room type
+  pub blocked_nights: store.Table<(Text, Date, Text), BlockedNight> = store.Table(),
 }
 
 pub State is store.Tables
@@ -137,7 +156,8 @@ pub State is saved_state.Stored {
 
   fn rules(before: State, after: State, edit tx: Tx) {
     // A new table won't compile until it's listed here.
-    State { room_types, overrides, bookings, rounds, offers, outcomes: _ } = after
+    State { room_types, overrides, bookings, rounds, offers, outcomes: _, chains, blocked_nights } =
+      after
 
     is_desk = tx.role >= desk_role
     desk_sets_stock = room_types.all_changes(before.room_types, (_, _, _) => is_desk)
@@ -184,6 +204,10 @@ pub State is saved_state.Stored {
     })
 
     tx.guard_rule("only its guest changes an offer, and only before closing", own_offers)
+
+    reports_stay = chains.all_old_rows(before.chains, _ => false)
+      and blocked_nights.all_old_rows(before.blocked_nights, _ => false)
+    tx.guard_rule("a round's report never changes", reports_stay)
 
     upgrade_rules.guard(before, after, edit tx)
   }

@@ -26,7 +26,7 @@ pub table Reason   | message: error.Sentence {
 
 pub fn Reason.refusal(self) -> error.Error { error.conflict(@message, code: "{self}") }
 
-// A loss has the nights on which the wanted room type was full after closing.
+// A loss has the nights that blocked the offer, when its room type was full after settling.
 pub type Outcome = won | lost(Reason, List<Day>)
 
 // Why a booking can't be upgraded to a room type, however many rooms are free.
