@@ -56,3 +56,36 @@ pub fn all_fit(auction: Auction, winners: [Bid]) -> Bool {
 
   true
 }
+
+// The most that any set of winners pays.
+pub fn best_cents(auction: Auction) -> Int { best_from(auction, 0, []) }
+
+fn best_from(auction: Auction, next: Int, winners: [Bid]) -> Int {
+  candidate = auction.bids.get(next)
+    else return if all_fit(auction, winners) { winners.sum(winner => winner.cents) } else { 0 }
+  without = best_from(auction, next + 1, winners)
+  if winners.any(winner => winner.booking == candidate.booking) { return without }
+  max(without, best_from(auction, next + 1, winners + [candidate]))
+}
+
+// About 1,000 bids, for six room types and a month of arrivals. A night may start as many as
+// `shortage` rooms short.
+pub fn large_auction(seed: u64, shortage: Int) -> Frozen<Auction> {
+  var rng = random.new(seed), bids = List<Bid>(), booking = 0
+  while bids.size < 1000 {
+    (from, check_in) = (min(rng.below(5), rng.below(5)), rng.below(30))
+    nights = 1 + min(rng.below(10), rng.below(10))
+    for to in from + 1..min(6, from + 4) {
+      if rng.below(2) > 0 { continue }
+      nightly = ((to - from) * 1500 + rng.below(5000)) / 500 * 500
+      bids.push(bid(booking, from, to, check_in, check_in + nights, nights * nightly))
+    }
+
+    booking += 1
+  }
+
+  auction_of(
+    bids,
+    List.filled_by(6, _ => List.filled_by(40, _ => rng.below(6 + shortage) - shortage)),
+  )
+}

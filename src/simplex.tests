@@ -10,16 +10,17 @@ fn is_near(a: F64, b: F64) -> Bool { (a - b).abs() < 1e-6 }
 test "three choices that exclude each other in pairs are each taken by half" {
   limits = [limit_of([1, 1, 0], 1), limit_of([0, 1, 1], 1), limit_of([1, 0, 1], 1)]
   var relaxation = Relaxation([4.0, 5.0, 6.0], limits)
-  expect relaxation.solve(0) == :gave_up
-  expect relaxation.solve(enough_work) == :solved and is_near(relaxation.earnings(), 7.5)
+  expect relaxation.solve(0.0, 0) == :gave_up
+  expect relaxation.solve(0.0, enough_work) == :solved and is_near(relaxation.earnings(), 7.5)
 
   relaxation.fix(0, true)
-  expect relaxation.solve(enough_work) == :solved and is_near(relaxation.earnings(), 4.0)
+  expect relaxation.solve(0.0, enough_work) == :solved and is_near(relaxation.earnings(), 4.0)
   relaxation.fix(1, true)
-  expect relaxation.solve(enough_work) == :impossible
+  expect relaxation.solve(0.0, enough_work) == :hopeless
   relaxation.release(0)
   relaxation.release(1)
-  expect relaxation.solve(enough_work) == :solved and is_near(relaxation.earnings(), 7.5)
+  expect relaxation.solve(0.0, enough_work) == :solved and is_near(relaxation.earnings(), 7.5)
+  expect relaxation.solve(7.6, enough_work) == :hopeless
 }
 
 fn keeps(limits: [Limit], shares: [F64]) -> Bool {
@@ -37,7 +38,7 @@ test "the answer keeps the limits, and no whole choices earn more" (
 ) {
   limits = rows.map(((factors, at_most)) => limit_of(factors, at_most))
   var relaxation = Relaxation(prices.map(price => F64(price)), limits)
-  expect relaxation.solve(enough_work) == :solved
+  expect relaxation.solve(0.0, enough_work) == :solved
   shares = List.filled_by(6, i => relaxation.share(i))
   expect keeps(limits, shares) and shares.all(share => -1e-6 < share < 1.0 + 1e-6)
   for mask in 0..64 {
