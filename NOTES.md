@@ -36,3 +36,6 @@
 - A booking is upgraded at most once. A loser may offer again in a later round.
 - The desk can't change an upgraded booking's dates or room type. Canceling the booking ends the
   upgrade and its charge, though the round's results still show that it won.
+- A guest who wins nothing never loses to a lower offer for the same move and nights, or to an equal
+  and later one. Sending an offer again makes it the latest.
+- Rooms are handed out as they are when the results are saved, a moment after closing.

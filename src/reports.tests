@@ -21,7 +21,8 @@ test "the desk sees each chain, and the nights that blocked other offers" {
     }
 
     close_round(desk, round)
-    expect desk.get(path).json_at("summary") == `{"offers":3,"upgrades":2,"total":240.00}`
+    expect desk.get(path).json_at("summary")
+      == `{"offers":3,"upgrades":2,"total":240.00,"is_best":true}`
     chains = desk.get("{path}/chains")
     expect chains.int_at("chains.size") == 1 and chains.json_at("chains.0.total") == "240.00"
     expect chains.text_at("chains.0.moves.0.offer.booking") == "ann"

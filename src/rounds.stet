@@ -7,10 +7,10 @@ import server/http { Request, Response, Staff }
 import server/jobs
 import server/saved_state { Tx }
 import server/verbs { Verbs }
-import ./hotel { Money, Stay, date_of }
+import ./hotel { Stay, date_of }
 import ./paging { Paging }
 import ./settlement
-import ./state { database, Round, State }
+import ./state { database, Round, State, Summary }
 
 // The time that's left for settling, between closing and the start of the first stay.
 const settling_time = 1h
@@ -23,15 +23,13 @@ pub fn add_routes(edit router: http.Router<Text>) {
   router.background(() => jobs.when_due(database, s => s.rounds.times(it => it.closes), close))
 }
 
-data SummaryView { offers: Int, upgrades: Int, total: Money }
-
 data RoundView is Json {
   id: Text,
   first_arrival: Date,
   last_arrival: Date,
   closes_at: Moment,
   status: Text,
-  summary: SummaryView?,
+  summary: Summary?,
 }
 
 data RoundPage is Json { rounds: List<RoundView>, next: Text? }
@@ -43,11 +41,7 @@ fn view(id: Str, round: Round) -> RoundView {
     last_arrival: date_of(round.arrivals.check_out - 1),
     closes_at: round.closes_at,
     status: round.status.name,
-    summary: round.summary.map(it => SummaryView {
-      offers: it.offers,
-      upgrades: it.upgrades,
-      total: it.total,
-    }),
+    summary: round.summary,
   }
 }
 

@@ -1,11 +1,18 @@
 // Settles a closed round, by turning its offers into an auction and saving who won.
+//
+// The search may take many seconds, so it runs first, while the desk goes on working. Then a single
+// change hands out the rooms as they are by that time, and saves all of the results.
+import cores
+import tasks
 import server/http
 import server/jobs
 import server/saved_state { Tx }
 import ./access
 import ./auction { Allocation, Auction, Bid, Slot }
 import ./chains
+import ./fairness
 import ./hotel { Day, Money, date_of, day_of }
+import ./search
 import ./state { BlockedNight, Chain, database, FreedRoom, Move, OfferKey, Round, State, Summary }
 import ./upgrades { Offer, Outcome, Reason }
 
@@ -13,18 +20,16 @@ import ./upgrades { Offer, Outcome, Reason }
 data Settlements {}
 Settlements is jobs.Queue { name = "settlements" }
 
-const job_options = jobs.Options { give_up: :not_ever, max_concurrent: 1 }
+// The search limits its own work, so these limits only have to allow for a slow machine.
+const job_options = jobs.Options {
+  give_up: :not_ever,
+  max_concurrent: 1,
+  try_timeout: 30m,
+  limits: tasks.Limits { cpu: :total(10m) },
+}
 
 pub fn add_job(edit router: http.Router<Text>) {
-  router.background(() => {
-    Settlements {}.run(
-      database,
-      :exact,
-      _ => (),
-      (state, tx, id, _) => settle(edit state, tx, id),
-      job_options,
-    )
-  })
+  router.background(() => Settlements {}.run(database, :exact, make_plan, settle, job_options))
 }
 
 pub fn schedule(edit tx: Tx, round: Str) { Settlements {}.add(edit tx, round, round) }
@@ -87,9 +92,25 @@ fn outcomes_of(allocation: Allocation) -> List<Outcome> {
   })
 }
 
-fn settle(edit state: State, tx: Tx, round: Str) {
+// The offers that the search would have win, and the auction that it saw.
+data Plan { searched: Frozen<Auction>, favored: Set<OfferKey>, is_best: Bool }
+
+fn make_plan(job: jobs.Job<Text>) -> Plan {
+  Entries { auction: searched, entered, .. } =
+    entries_for(database.state(), job.value, day_of(Clock.now()))
+  proposal = cores.compute(() => search.propose(searched)) else fail jobs.again_in(1s)
+  var favored = Set<OfferKey>()
+  for i, (key, _) in entered {
+    if proposal.is_favored[i] { favored.add(key) }
+  }
+
+  Plan { searched, favored, is_best: proposal.is_best }
+}
+
+fn settle(edit state: State, edit tx: Tx, round: Str, plan: Plan) {
   entries = entries_for(state, round, day_of(tx.now))
-  allocation = auction.allocate(entries.auction, entries.entered.map(_ => false))
+  allocation =
+    fairness.allocate(entries.auction, entries.entered.map(((key, _)) => plan.favored.has(key)))
   for (key, reason) in entries.excluded { state.outcomes.insert(key, :lost(reason, [])) }
 
   var won = List<(OfferKey, Bid)>(), blocked = Map<(Text, Day), Int>()
@@ -114,7 +135,8 @@ fn settle(edit state: State, tx: Tx, round: Str) {
   }
 
   offers = entries.entered.size + entries.excluded.size
-  summary = Summary { offers, upgrades: won.size, total: Money.units(allocation.cents()) }
+  is_best = plan.is_best and plan.searched == entries.auction
+  summary = Summary { offers, upgrades: won.size, total: Money.units(allocation.cents()), is_best }
   state.rounds.put(round, Round { ..state.round(round), status: :settled, summary })
 }
 

@@ -106,3 +106,30 @@ test "a winner keeps their stay, room and price, and a loser may try in a later 
     expect refusal(book(desk, "bo", "standard", 10, 13, ["step-free"])) == "409 missing_feature"
   })
 }
+
+test "a chain that pays more beats the highest offer for the suite" {
+  with_hotel(desk => {
+    ann = guest_with(desk, "ann", "deluxe", 10, 12)
+    bo = guest_with(desk, "bo", "standard", 10, 12)
+    cy = guest_with(desk, "cy", "standard", 10, 12)
+    round = open_round(desk)
+    expect make_offer(cy, "suite", "80").status() == 201
+    expect make_offer(ann, "suite", "50").status() == 201
+    expect make_offer(bo, "deluxe", "40").status() == 201
+    close_round(desk, round)
+    expect result_for(ann, "suite") == "won" and result_for(bo, "deluxe") == "won"
+    expect result_for(cy, "suite") == "lost no_room"
+  })
+}
+
+test "of two equal offers the earlier wins, and sending one again makes it the later" {
+  with_hotel(desk => {
+    ann = guest_with(desk, "ann", "standard", 10, 12)
+    bo = guest_with(desk, "bo", "standard", 10, 12)
+    round = open_round(desk)
+    for guest in [ann, bo, ann] { _ = make_offer(guest, "suite", "50") }
+
+    close_round(desk, round)
+    expect result_for(bo, "suite") == "won" and result_for(ann, "suite") == "lost no_room"
+  })
+}

@@ -1,4 +1,5 @@
 // The stored data, and the rules that every change to it has to pass.
+import json { Json }
 import time { Date }
 import server/private_rows { Private }
 import server/saved_state { Tx }
@@ -39,7 +40,9 @@ pub BookingIndexes is store.Indexes<Text, Booking> {
 // A round is `closed` from when it stops taking offers until its results are saved.
 pub type Status = open | closed | settled
 
-pub data Summary { offers: Int, upgrades: Int, total: Money }
+// `is_best` says that the search showed that no other winners would have paid more.
+pub data Summary { offers: Int, upgrades: Int, total: Money, is_best: Bool }
+pub Summary is Json
 
 // `arrivals` has the first nights of the stays that it takes offers for.
 pub data Round {
