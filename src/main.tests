@@ -1,0 +1,135 @@
+// Tests of the whole server: races, crashes, and who can see or do what.
+import tasks
+import server/access_test { Customer }
+import server/request_search
+import server/scenarios { TestClient, anonymous, power_loss, start }
+import server/two_worlds
+import ./scenes {
+  await_results, book, close_round, code_for, guest_with, log_in, make_offer, open_round,
+  post_round, redeem, result_for, set_nights, spare_rooms, with_hotel,
+}
+
+with scenarios
+
+test "whatever fails at closing, the round is settled once and in full" {
+  set_time_limit(5m)
+  with_hotel(desk => {
+    ann = guest_with(desk, "ann", "deluxe", 10, 12)
+    bo = guest_with(desk, "bo", "standard", 10, 12)
+    round = open_round(desk)
+    expect make_offer(ann, "suite", "50").status() == 201
+    expect make_offer(bo, "deluxe", "40").status() == 201
+    simulate(() => {
+      _ = desk.post("/desk/rounds/{round}/close", "")
+      scenarios.wait(2s)
+    })
+
+    close_round(desk, round)
+    power_loss()
+    start([])
+    expect result_for(ann, "suite") == "won" and result_for(bo, "deluxe") == "won"
+    expect desk.get("/desk/rounds/{round}").json_at("summary.total") == "180.00"
+    expect desk.get("/desk/rounds/{round}/chains").int_at("chains.size") == 1
+    expect spare_rooms(desk, "suite", 10, 11) == [0, 0]
+  })
+}
+
+test "a late sale and a changed offer that race with closing each count in full or not at all" {
+  set_time_limit(5m)
+  with_hotel(desk => {
+    ann = guest_with(desk, "ann", "deluxe", 10, 12)
+    bo = guest_with(desk, "bo", "standard", 10, 12)
+    round = open_round(desk)
+    expect make_offer(ann, "suite", "50").status() == 201
+    expect make_offer(bo, "deluxe", "40").status() == 201
+    statuses = simulate(only: [], () => tasks.map_index(3, i => match i {
+      0 => desk.post("/desk/rounds/{round}/close", "").status()
+      1 => book(desk, "late", "suite", 11, 13).status()
+      else => make_offer(ann, "suite", "70").status()
+    }))
+
+    await_results(desk, round)
+    expect statuses[0] == 202 and statuses[1] is 201 | 409 and statuses[2] is 200 | 409
+    expect spare_rooms(desk, "suite", 11, 11) == [0] and spare_rooms(desk, "deluxe", 11, 11) == [0]
+    expected = if statuses[1] == 201 { "lost no_room" } else { "won" }
+    expect result_for(ann, "suite") == expected and result_for(bo, "deluxe") == expected
+    if expected == "won" {
+      expect ann.get("/bookings/ann").json_at("upgrade.nightly")
+        == if statuses[2] == 200 { "70.00" } else { "50.00" }
+    }
+  })
+}
+
+fn with_busy_hotel(scene: fn()) {
+  with_hotel(desk => {
+    expect set_nights(desk, "standard", 10, 25, rooms: 9).status() == 200
+    expect post_round(desk, 20, 25, "2027-03-19T12:00:00Z").status() == 201
+    scene()
+  })
+}
+
+// A guest with the results of one round, and an offer in the round that's open.
+fn set_up_customer(name: Str) -> Customer {
+  desk = log_in("manager")
+  guest = guest_with(desk, name, "standard", 10, 12)
+  round = open_round(desk)
+  expect make_offer(guest, "deluxe", "30").status() == 201
+  expect make_offer(guest, "suite", "40").status() == 201
+  close_round(desk, round)
+
+  later = "{name}-later"
+  expect book(desk, later, "standard", 20, 22).status() == 201
+  expect redeem(guest, code_for(desk, later)).status() == 201
+  expect guest.put("/bookings/{later}/offers/deluxe", `{"nightly":15}`).status() == 201
+  expect guest.delete("/bookings/{later}/offers/deluxe").status() == 204
+  expect guest.put("/bookings/{later}/offers/suite", `{"nightly":25}`).status() == 201
+
+  spare = log_in(name)
+  Customer {
+    people: [guest],
+    staff: [desk],
+    staff_only: ["/desk/*"],
+    leavers: [(spare, spare.new_request("POST", "/logout", ""))],
+  }
+}
+
+test "each route keeps guests apart, and the desk's routes refuse them" {
+  set_time_limit(5m)
+
+  // A booking's code is meant to work for whoever the desk hands it to.
+  access_test.run(with_busy_hotel, set_up_customer, [:shared_input("POST /bookings", "code")])
+}
+
+test "no sequence of requests breaks a rule" (seed: request_search.Seed) {
+  set_time_limit(5m)
+  request_search.run(with_busy_hotel, seed, set_up_customer)
+}
+
+fn hide_anns_offer(edit worlds: two_worlds.Worlds, from_desk: Bool) {
+  desk = log_in("manager")
+  ann = guest_with(desk, "ann", "standard", 10, 12)
+  bo = guest_with(desk, "bo", "standard", 10, 12)
+  _ = open_round(desk)
+  expect make_offer(bo, "suite", "30").status() == 201
+  outsiders: List<TestClient> = if from_desk { [desk] } else { [bo, anonymous()] }
+  _ = worlds.secretly(owner: ann, outsiders, () => make_offer(ann, "suite", "77"))
+}
+
+fn with_open_hotel(scene: fn()) { with_hotel(_ => scene()) }
+
+test "before closing, another guest can't tell that Ann has made an offer" {
+  set_time_limit(10m)
+  two_worlds.run(with_open_hotel, worlds => hide_anns_offer(edit worlds, from_desk: false))
+}
+
+test "before closing, the desk can't tell that Ann has made an offer" {
+  set_time_limit(10m)
+
+  // Trying either of these ends with the round closed, and then the desk is meant to see.
+  closing = ["POST /desk/rounds", "POST /desk/rounds/:id/close"]
+  two_worlds.run(
+    with_open_hotel,
+    worlds => hide_anns_offer(edit worlds, from_desk: true),
+    except: closing,
+  )
+}
