@@ -12,7 +12,8 @@ import ./state { database, OfferKey, State }
 import ./upgrades { Offer, Outcome }
 
 // One change to the store settles all of a round's offers, so there can't be any number of them.
-const max_offers_per_round = 10_000
+const max_offers_per_round = 5000
+const max_nights_per_round = 50_000
 
 pub fn add_routes(edit router: http.Router<Text>) {
   router.read("GET /bookings/:reference/upgrades", list_choices)
@@ -100,13 +101,14 @@ fn place(
 
     key = OfferKey { round, booking: reference, to: room_type, guest: tx.user_id }
     is_new = not state.offers.has(key)
-    if is_new and state.offers.count_by(it => it.round, round) >= max_offers_per_round {
-      fail error.conflict("the round has too many offers", code: "round_full")
-    }
-
     sequence = tx.new_id()
     offer = Offer { from: booking.room_type, stay: booking.stay, nightly: form.nightly, sequence }
     state.offers.put(key, Private(tx.user_id, offer))
+    if state.offers.count_by(it => it.round, round) > max_offers_per_round
+        or state.offers.sum_by(it => it.nights, round) > max_nights_per_round {
+      fail error.conflict("the round has too many offers", code: "round_full")
+    }
+
     http.json_of(if is_new { 201 } else { 200 }, view(key, offer, none))
   })
 }

@@ -71,12 +71,18 @@ pub RoundIndexes is store.Indexes<Text, Round> {
 pub data OfferKey { round: Text, booking: Text, to: Text, guest: Text }
 pub OfferKey is Ordered
 
-pub data OfferIndexes { round: store.Index<Text>, guest: store.Index<Text> }
+pub data OfferIndexes {
+  round: store.Index<Text>,
+  guest: store.Index<Text>,
+  nights: store.Index<Text>,  // the total for each round
+}
 
 pub OfferIndexes is store.Indexes<OfferKey, Private<Offer>> {
-  fn add_keys(edit self, key: OfferKey, _offer: Private<Offer>) {
+  fn add_keys(edit self, key: OfferKey, offer: Private<Offer>) {
     @round.add(key.round)
     @guest.add(key.guest)
+    nights = offer.read_for_index(@nights).stay.nights()
+    @nights.add_amount(key.round, nights)
   }
 }
 
