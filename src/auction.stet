@@ -110,6 +110,8 @@ fn add_rooms(edit rooms: Map<Slot, Int>, room_type: Int, stay: Stay, count: Int)
 // other bid fits.
 pub fn allocate(auction: Frozen<Auction>, is_favored: [Bool]) -> Allocation {
   require is_favored.size == auction.bids.size
+  claim identical(result.auction, auction)
+  claim every winner in result.winners { auction.bids.has(winner) }
 
   var order = List.filled_by(auction.bids.size, i => i)
   order.sort_by(i => (-auction.bids[i].to, -auction.bids[i].cents))

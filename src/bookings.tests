@@ -65,3 +65,12 @@ test "a booking's room type has to have, and keep, the features that it requires
     expect put_room_type(desk, "deluxe", 2, rooms: 1).status() == 200
   })
 }
+
+test "a feature may be listed twice, and a stay may be in the far future" {
+  with_hotel(desk => {
+    expect book(desk, "A", "deluxe", 10, 12, ["step-free", "step-free"]).status() == 201
+    expect desk.delete("/desk/bookings/A").status() == 204
+    form = booking_form("suite", 30, 31).finish().replace("2027-03", "9999-12")
+    expect desk.put("/desk/bookings/A", form).text_at("check_out") == "9999-12-31"
+  })
+}

@@ -5,6 +5,8 @@ import ./auction { Allocation, Auction }
 // and later one, wins the same move for the same nights. Such a swap never lowers the total.
 pub fn allocate(bidding: Frozen<Auction>, take is_favored: List<Bool>) -> Allocation {
   require is_favored.size == bidding.bids.size
+  claim identical(result.auction, bidding)
+  claim every winner in result.winners { bidding.bids.has(winner) }
 
   bids = bidding.bids
   best_first = List.filled_by(bids.size, i => i).sorted_by(i => -bids[i].cents)

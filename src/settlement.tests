@@ -1,4 +1,6 @@
+import server/private_rows { Private }
 import server/scenarios { kill, start, wait }
+import ./hotel { Booking, RoomType, Stay, Stock }
 import ./scenes {
   book, close_round, code_for, guest_with, make_offer, open_round, put_room_type, refusal,
   result_for, set_nights, spare_rooms, with_hotel,
@@ -132,4 +134,39 @@ test "of two equal offers the earlier wins, and sending one again makes it the l
     close_round(desk, round)
     expect result_for(bo, "suite") == "won" and result_for(ann, "suite") == "lost no_room"
   })
+}
+
+test "a room that's held while the search runs isn't handed out" {
+  var state = State {}, tx = saved_state.fake_tx("", Moment.epoch())
+  suite = RoomType {
+    name: "A room",
+    rank: 2,
+    features: [],
+    usual_stock: Stock { rooms: 1, held: 0 },
+  }
+
+  state.room_types.put("suite", suite)
+  state.room_types.put("standard", RoomType { ..suite, rank: 1 })
+  stay = Stay { check_in: 10, check_out: 12 }
+  booking = Booking { guest_name: "Ann", room_type: "standard", stay, requires: [] }
+  state.bookings.put("A", Booking { ..booking, holder: :member("ann") })
+  state.rounds.put("r", Round { arrivals: stay, closes_at: Moment.epoch(), status: :closed })
+  key = OfferKey { round: "r", booking: "A", to: "suite", guest: "ann" }
+  state.offers.put(key, Private("ann", Offer {
+    from: "standard",
+    stay,
+    nightly: 40,
+    sequence: "1",
+  }))
+
+  plan = Plan {
+    searched: entries_for(state, "r", 0).auction,
+    favored: Set.of([key]),
+    is_best: true,
+  }
+
+  state.room_types.put("suite", RoomType { ..suite, usual_stock: Stock { rooms: 1, held: 1 } })
+  settle(edit state, edit tx, "r", plan)
+  expect state.outcomes.get(key) == some(:lost(:no_room, [10, 11]))
+  expect state.round("r").summary?.is_best == some(false)
 }
