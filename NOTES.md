@@ -7,6 +7,8 @@
   check-in date, which is before check-in time nearly everywhere.
 - **Are offers sealed from staff too?** We assume so. Until a round closes, staff can't tell that an
   offer exists.
+- **May the hotel overbook for its own reasons?** We assume so. The desk can oversell a night on
+  purpose, even one with upgrades, and those upgrades stand. Nobody is upgraded into such a night.
 - **Who takes the money?** The service records what each winner owes. It charges no card.
 
 ## What must always hold
@@ -25,7 +27,8 @@
   lose a feature while a guest who hasn't left requires it.
 - A late sale doesn't lower the number of held rooms. The desk does that.
 - The desk may cut a night's stock below what's booked. The night then shows a `spare` below 0.
-- A booking's code works once. A new code takes the booking from the account that had it.
+- A booking's code works once. A new code takes the booking from the account that had it, and whoever
+  redeems that sees the booking's upgrade and its price.
 - A round has to close by 23:00 UTC on the day before its first arrival date.
 - Rounds that aren't settled yet can't share an arrival date.
 - A guest may offer for several room types, and may change or withdraw an offer until closing.

@@ -1,4 +1,13 @@
 // An HTTP service that settles hotel guests' sealed upgrade offers. NOTES.md has its rules.
+//
+// What must never happen, and what stops it:
+// - An upgrade oversells a room type, or a booking wins twice. `auction.Allocation`'s claims rule
+//   that out, and upgrade_rules.stet checks the saved rows too.
+// - A winner pays another price, or gets only part of their stay. See `upgrades.award`'s claims,
+//   and upgrade_rules.stet.
+// - A loser's booking changes, or a guest loses a required feature. `State.rules` refuses both.
+// - An offer is seen too early, or by another guest. See access.stet, and the claim below.
+// - A round is settled twice, or in part. One change saves it all, and `State.rules` allows one.
 
 import cores
 import settings
