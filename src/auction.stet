@@ -82,8 +82,6 @@ pub fn Allocation.grant(edit self, bid: Bid) -> Bool {
   if @is_upgraded(bid.booking) or not @full_nights(bid).is_empty() { return false }
   prove every slot: Slot {
     if slot.room_type == bid.to and bid.stay.covers(slot.night) { @spare_in(slot) > 0 }
-  } by {
-    prove not @full_nights(bid).has(slot.night)
   }
 
   add_rooms(edit @change, bid.to, bid.stay, -1)
