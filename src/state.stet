@@ -5,6 +5,7 @@ import server/private_rows { Private }
 import server/saved_state { Tx }
 import server/store
 import ./hotel { Booking, Day, Money, RoomCount, RoomType, Stay, Stock, day_of }
+import ./result_rules
 import ./upgrade_rules
 import ./upgrades { Offer, Outcome, Reason }
 
@@ -165,8 +166,16 @@ pub State is saved_state.Stored {
 
   fn rules(before: State, after: State, edit tx: Tx) {
     // A new table won't compile until it's listed here.
-    State { room_types, overrides, bookings, rounds, offers, outcomes: _, chains, blocked_nights } =
-      after
+    State {
+      room_types,
+      overrides,
+      bookings,
+      offers,
+      rounds: _,
+      outcomes: _,
+      chains: _,
+      blocked_nights: _,
+    } = after
 
     is_desk = tx.role >= desk_role
     desk_sets_stock = room_types.all_changes(before.room_types, (_, _, _) => is_desk)
@@ -196,16 +205,6 @@ pub State is saved_state.Stored {
 
     tx.guard_rule("a room type keeps each feature that its guests require", keeps_features)
 
-    rounds_advance = rounds.all_changes(before.rounds, (_, earlier, saved) => {
-      match (earlier?.status, saved?.status) {
-        (none, some(:open)) => is_desk
-        (some(:open), some(:closed)) | (some(:closed), some(:settled)) => true
-        else => earlier == saved
-      }
-    })
-
-    tx.guard_rule("a round opens, closes and is settled, once each", rounds_advance)
-
     own_offers = offers.all_changes(before.offers, (key, _, saved) => {
       key.guest == tx.user_id
         and (saved?.owner else tx.user_id) == tx.user_id
@@ -214,11 +213,8 @@ pub State is saved_state.Stored {
 
     tx.guard_rule("only its guest changes an offer, and only before closing", own_offers)
 
-    reports_stay = chains.all_old_rows(before.chains, _ => false)
-      and blocked_nights.all_old_rows(before.blocked_nights, _ => false)
-    tx.guard_rule("a round's report never changes", reports_stay)
-
     upgrade_rules.guard(before, after, edit tx)
+    result_rules.guard(before, after, edit tx)
   }
 }
 

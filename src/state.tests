@@ -45,7 +45,13 @@ fn settle(edit state: State, outcome: Outcome, nightly: Nightly?) {
   })
 
   state.outcomes.put(anns_key, outcome)
-  expect state.rounds.update("r", round => { round.status = :settled })
+  upgrades = if outcome is :won { 1 } else { 0 }
+  total: Money = nightly.map(price => stay.price(price)) else 0
+  mark_settled(edit state, Summary { offers: 1, upgrades, total, is_best: true })
+}
+
+fn mark_settled(edit state: State, summary: Summary?) {
+  state.rounds.put("r", Round { ..state.round("r"), status: :settled, summary })
 }
 
 fn rule_against_winning(prepare: fn(edit State)) -> Text {
@@ -64,6 +70,18 @@ test "an upgrade needs a spare, better room with the required features" {
     .contains("better room")
   expect rule_against_winning(state => state.room_types.put("suite", room_type_of(2, [])))
     .contains("features")
+}
+
+test "an upgrade is for the booking as it was when the offer was made" {
+  longer = Stay { check_in: 10, check_out: 13 }
+  expect rule_against_winning(state => edit_booking(edit state, it => it.stay = longer))
+    .contains("winning offer")
+  expect rule_against_winning(state => edit_booking(edit state, it => it.holder = :member("bo")))
+    .contains("winning offer")
+  expect rule_against_winning(state => {
+    state.room_types.put("attic", room_type_of(0, ["lift"]))
+    edit_booking(edit state, it => it.room_type = "attic")
+  }).contains("winning offer")
 }
 
 test "a winner pays what they offered, and a loser keeps their booking" {
@@ -87,6 +105,79 @@ test "not even the desk changes what was settled" {
   expect broken_rule(before, "desk", state => state.outcomes.remove(anns_key)).contains("once")
   expect broken_rule(before, "desk", state => _ = state.rounds.update("r", it => it.status = :open))
     .contains("once each")
+  expect broken_rule(
+    before,
+    "desk",
+    state => edit_booking(edit state, it => it.room_type = "suite"),
+  ).contains("keeps its")
+  expect broken_rule(before, "desk", state => mark_settled(edit state, none)).contains("once each")
+}
+
+fn add_report(edit state: State, is_chain: Bool) {
+  if is_chain { return state.chains.put(("r", 0), Chain { moves: [] }) }
+  row = BlockedNight { stock: Stock { rooms: 1, held: 0 }, booked: 1, offers_blocked: 1 }
+  state.blocked_nights.put(("r", hotel.date_of(10), "suite"), row)
+}
+
+test "a report is saved only by the change that settles its round" {
+  is_chain = each(true, false)
+  var state = hotel_state(:closed)
+  expect broken_rule(state, "", it => add_report(edit it, is_chain)).contains("report")
+  expect broken_rule(state, "", it => {
+    settle(edit it, :won, 40)
+    add_report(edit it, is_chain)
+  }) == ""
+
+  settle(edit state, :won, 40)
+  expect broken_rule(state, "desk", it => add_report(edit it, is_chain)).contains("report")
+  add_report(edit state, is_chain)
+  expect broken_rule(state, "desk", it => {
+    it.chains.remove(("r", 0))
+    it.blocked_nights.remove(("r", hotel.date_of(10), "suite"))
+  }).contains("report")
+}
+
+test "a settled round has a result for each of its offers, and no others" {
+  before = hotel_state(:closed)
+  nobody_won = Summary { offers: 1, upgrades: 0, total: 0, is_best: true }
+  expect broken_rule(before, "", state => mark_settled(edit state, nobody_won))
+    .contains("every offer")
+  expect broken_rule(before, "", state => {
+    settle(edit state, :won, 40)
+    state.outcomes.put(OfferKey { ..anns_key, guest: "bo" }, :lost(:no_room, []))
+  }).contains("results")
+}
+
+test "a summary has the round's offers, its winners and what they owe" {
+  right = Summary { offers: 1, upgrades: 1, total: 80, is_best: true }
+  summaries: List<Summary?> = [
+    right,
+    none,
+    Summary { ..right, offers: 2 },
+    Summary { ..right, upgrades: 0 },
+    Summary { ..right, total: 40 },
+  ]
+
+  for summary in summaries {
+    broken = broken_rule(hotel_state(:closed), "", state => {
+      settle(edit state, :won, 40)
+      mark_settled(edit state, summary)
+    })
+
+    expect if summary == some(right) { broken == "" } else { broken.contains("summary") }
+  }
+}
+
+test "a round keeps its dates as it closes and is settled" {
+  later = Stay { check_in: 11, check_out: 12 }
+  expect broken_rule(hotel_state(:open), "desk", state => {
+    state.rounds.put("r", Round { ..state.round("r"), status: :closed, arrivals: later })
+  }).contains("once each")
+
+  expect broken_rule(hotel_state(:closed), "", state => {
+    settle(edit state, :won, 40)
+    state.rounds.put("r", Round { ..state.round("r"), arrivals: later })
+  }).contains("once each")
 }
 
 test "only its guest changes an offer, and only before closing" {

@@ -30,6 +30,7 @@ pub fn guard(before: State, after: State, edit tx: Tx) {
     offer = access.unsealed(before, key, stored) else return false
     offer.nightly == upgrade.nightly
       and offer.stay == booking.stay
+      and offer.from == booking.room_type
       and not before.outcomes.has(key)
       and after.outcomes.get(key) == some(:won)
   })
@@ -38,21 +39,11 @@ pub fn guard(before: State, after: State, edit tx: Tx) {
 
   stays_won = after.bookings.all_changes(before.bookings, (_, earlier, saved) => {
     (some(was), some(now)) = (earlier, saved) else return true
-    was.upgrade is none or (now.upgrade == was.upgrade and now.stay == was.stay)
+    was.upgrade is none
+      or (now.upgrade == was.upgrade and now.stay == was.stay and now.room_type == was.room_type)
   })
 
   tx.guard_rule("an upgrade keeps its room type, price and stay", stays_won)
-
-  true_results = after.outcomes.all_changes(before.outcomes, (key, earlier, saved) => {
-    upgrade = after.bookings.get(key.booking)?.upgrade
-    is_given = upgrade is some(given) and given.round == key.round and given.to == key.to
-    earlier is none
-      and before.round(key.round).status is :closed
-      and after.round(key.round).status is :settled
-      and (saved != some(:won) or is_given)
-  })
-
-  tx.guard_rule("results are saved once, and each winner gets their upgrade", true_results)
 }
 
 fn all_new_upgrades(before: State, after: State, rule: fn(Str, Booking, Upgrade) -> Bool) -> Bool {

@@ -1,0 +1,73 @@
+// The rules about a round and its results. One change settles a round and saves all of its results,
+// and no other change adds to them, edits them or removes them.
+import server/saved_state { Tx }
+import ./hotel { Booking }
+import ./state { Round, State, desk_role }
+import ./upgrades { Outcome }
+
+pub fn guard(before: State, after: State, edit tx: Tx) {
+  is_desk = tx.role >= desk_role
+  rounds_advance = after.rounds.all_changes(before.rounds, (_, earlier, saved) => {
+    now = saved else return false
+    was = earlier else return is_desk and now.status is :open and now.summary is none
+    match (was.status, now.status) {
+      (:open, :closed) => now == Round { ..was, closes_at: now.closes_at, status: :closed }
+      (:closed, :settled) => now == Round { ..was, status: :settled, summary: now.summary }
+      else => now == was
+    }
+  })
+
+  tx.guard_rule("a round opens, closes and is settled, once each", rounds_advance)
+
+  true_results = after.outcomes.all_changes(before.outcomes, (key, earlier, saved) => {
+    upgrade = after.bookings.get(key.booking)?.upgrade
+    is_given = upgrade is some(given) and given.round == key.round and given.to == key.to
+    earlier is none
+      and settles(before, after, key.round)
+      and before.offers.has(key)
+      and (saved != some(:won) or is_given)
+  })
+
+  tx.guard_rule("results are saved once, and each winner gets their upgrade", true_results)
+
+  is_complete = after.rounds.all_changes(before.rounds, (id, _, _) => {
+    not settles(before, after, id)
+      or after.offers.all_with_key(it => it.round, id).keys().all(key => after.outcomes.has(key))
+  })
+
+  tx.guard_rule("a settled round has a result for every offer", is_complete)
+
+  adds_up = after.rounds.all_changes(before.rounds, (id, _, saved) => {
+    if not settles(before, after, id) { return true }
+    summary = saved?.summary else return false
+    summary.offers == after.offers.count_by(it => it.round, id)
+      and i128(summary.upgrades) == after.outcomes.total_change(before.outcomes, wins)
+      and i128(summary.total.units) == after.bookings.total_change(before.bookings, cents_owed)
+  })
+
+  tx.guard_rule("a round's summary matches its offers and its winners", adds_up)
+
+  chains_stay = after.chains.all_changes(before.chains, ((round, _), earlier, _) => {
+    earlier is none and settles(before, after, round)
+  })
+
+  nights_stay = after.blocked_nights.all_changes(before.blocked_nights, (key, earlier, _) => {
+    earlier is none and settles(before, after, key.0)
+  })
+
+  tx.guard_rule("a round's report is saved as it's settled", chains_stay and nights_stay)
+}
+
+// Whether this is the change that settles the round.
+fn settles(before: State, after: State, round: Str) -> Bool {
+  before.rounds.get(round)?.status is some(:closed)
+    and after.rounds.get(round)?.status is some(:settled)
+}
+
+fn wins(outcome: Outcome) -> Int {
+  if outcome is :won { 1 } else { 0 }
+}
+
+fn cents_owed(booking: Booking) -> Int {
+  if booking.upgrade is some(upgrade) { booking.stay.price(upgrade.nightly).units } else { 0 }
+}
