@@ -96,15 +96,18 @@ fn outcomes_of(allocation: Allocation) -> List<Outcome> {
 data Plan { searched: Frozen<Auction>, favored: Set<OfferKey>, is_best: Bool }
 
 fn make_plan(job: jobs.Job<Text>) -> Plan {
-  Entries { auction: searched, entered, .. } =
-    entries_for(database.state(), job.value, day_of(Clock.now()))
-  proposal = cores.compute(() => search.propose(searched)) else fail jobs.again_in(1s)
+  entries = entries_for(database.state(), job.value, day_of(Clock.now()))
+  cores.compute(() => plan_for(entries)) else fail jobs.again_in(1s)
+}
+
+fn plan_for(entries: Entries) -> Plan {
+  proposal = search.propose(entries.auction)
   var favored = Set<OfferKey>()
-  for i, (key, _) in entered {
+  for i, (key, _) in entries.entered {
     if proposal.is_favored[i] { favored.add(key) }
   }
 
-  Plan { searched, favored, is_best: proposal.is_best }
+  Plan { searched: entries.auction, favored, is_best: proposal.is_best }
 }
 
 fn settle(edit state: State, edit tx: Tx, round: Str, plan: Plan) {

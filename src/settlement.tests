@@ -1,6 +1,9 @@
+import random
+import time
 import server/private_rows { Private }
 import server/scenarios { kill, start, wait }
-import ./hotel { Booking, RoomType, Stay, Stock }
+import ./hotel { Booking, RoomType, Stay, Stock, Upgrade }
+import ./plain_hotel { PlainHotel, PlainOffer, cents_of, some_hotel }
 import ./scenes {
   book, close_round, code_for, guest_with, make_offer, open_round, put_room_type, refusal,
   result_for, set_nights, spare_rooms, with_hotel,
@@ -169,4 +172,106 @@ test "a room that's held while the search runs isn't handed out" {
   settle(edit state, edit tx, "r", plan)
   expect state.outcomes.get(key) == some(:lost(:no_room, [10, 11]))
   expect state.round("r").summary?.is_best == some(false)
+}
+
+// Settles the plain hotel's round, with a plan that was made when it was `searched`. Checks all
+// that was saved against the plain lists, and returns the summary.
+fn settle_and_check(plain: PlainHotel, searched: PlainHotel) -> Summary {
+  (round, before) = (plain_hotel.round, plain.saved())
+  plan = plan_for(entries_for(searched.saved(), round, plain_hotel.today))
+  var after = copy before, tx = saved_state.fake_tx("", Moment.epoch() + plain_hotel.today * 24h)
+  settle(edit after, edit tx, round, plan)
+
+  winners = plain.offers.filter(it => after.outcomes.get(it.key) == some(:won))
+  expect plain.can_all_win(winners)
+  check_bookings(plain, winners, after)
+  check_losers(plain, winners, after)
+  check_chains(plain, winners, after)
+  summary = after.round(round).summary else panic("the round has no summary")
+  expect summary.offers == plain.offers.count(it => it.key.round == round)
+  expect summary.upgrades == winners.size and summary.total.units == cents_of(winners)
+
+  saved_state.run_rules(before, after, edit tx)
+  expect tx.broken_rule is none
+  summary
+}
+
+fn check_bookings(plain: PlainHotel, winners: [PlainOffer], after: State) {
+  var expected = copy plain.bookings
+  for PlainOffer { key, offer } in winners {
+    expected[key.booking].upgrade = Upgrade { round: key.round, to: key.to, nightly: offer.nightly }
+  }
+
+  expect Map.of_pairs(after.bookings.all().to_list()) == expected
+  for code, _ in plain.room_types {
+    for night in 0..plain_hotel.horizon {
+      expect after.spare(code, night) == plain.rooms_left(winners, code, night)
+    }
+  }
+}
+
+// Each loser is given a true reason, and the desk's report has just the nights that blocked them.
+fn check_losers(plain: PlainHotel, winners: [PlainOffer], after: State) {
+  var blocked = Map<(Text, time.Date, Text), BlockedNight>()
+  for it in plain.offers {
+    expect after.outcomes.has(it.key) == (it.key.round == plain_hotel.round)
+    some(:lost(reason, nights)) = after.outcomes.get(it.key) else continue
+    won = winners.filter(winner => winner.key.booking == it.key.booking)
+    if not plain.is_valid(it) {
+      expect reason is not (:no_room | :other_offer_won) and nights.is_empty()
+    } else if won.is_empty() {
+      expect reason is :no_room and not nights.is_empty()
+    } else {
+      expect reason is :other_offer_won
+    }
+
+    if plain.is_valid(it) {
+      is_outbid = cents_of(won) >= cents_of([it])
+      expect nights.map(n => Int(n))
+        == if is_outbid { [] } else { plain.short_nights(winners, it, 1) }
+    }
+
+    for night in nights {
+      (stock, booked) = (plain.stock(it.key.to, night), plain.sleepers(winners, it.key.to, night))
+      row = BlockedNight { stock, booked, offers_blocked: 0 }
+      blocked.get_or_insert((it.key.round, date_of(night), it.key.to), row).offers_blocked += 1
+    }
+  }
+
+  expect Map.of_pairs(after.blocked_nights.all().to_list()) == blocked
+}
+
+// Each winner is in one chain, and takes only rooms that an earlier move in that chain freed.
+fn check_chains(plain: PlainHotel, winners: [PlainOffer], after: State) {
+  var moved = List<OfferKey>()
+  for chain in after.chains.all().values() {
+    for i, move in chain.moves {
+      moved.push(move.offer)
+      for room in move.takes {
+        giver = plain.bookings[room.booking]
+        expect chain.moves[..i].any(earlier => earlier.offer.booking == room.booking)
+        expect giver.room_type == move.offer.to
+        expect room.nights.all(night => giver.stay.check_in <= night < giver.stay.check_out)
+      }
+    }
+  }
+
+  expect moved.sorted() == winners.map(it => it.key).sorted()
+}
+
+test "a small hotel's saved rows are settled for the most that any winners would pay" (seed: u64) {
+  var rng = random.new(seed)
+  plain = some_hotel(edit rng, 9)
+  summary = settle_and_check(plain, searched: plain)
+  expect summary.is_best and summary.total.units == plain.best_cents()
+}
+
+test "whatever the desk changes during the search, the saved rows keep the rules" (seed: u64) {
+  var rng = random.new(seed)
+  searched = some_hotel(edit rng, 9)
+  var plain = copy searched
+  for _ in 0..3 { plain.make_desk_change(edit rng) }
+
+  summary = settle_and_check(plain, searched)
+  if summary.is_best { expect summary.total.units == plain.best_cents() }
 }
