@@ -1,6 +1,6 @@
 import tasks
 import server/scenarios
-import ./scenes { book, code_for, guest_with, redeem, sign_up, with_hotel }
+import ./scenes { book, code_for, guest_with, put_room_type, redeem, sign_up, with_hotel }
 
 with scenarios
 
@@ -38,5 +38,16 @@ test "when two guests redeem a code at once, one succeeds" {
     code = code_for(desk, "A")
     statuses = simulate(only: [], () => tasks.map_index(2, i => redeem(guests[i], code).status()))
     expect statuses.sorted() == [201, 404]
+  })
+}
+
+test "a past booking can be given to its guest after its room type loses a feature" {
+  with_hotel(desk => {
+    expect book(desk, "A1", "standard", 2, 3, ["step-free"]).status() == 201
+    scenarios.wait(3 * 24h)
+    expect put_room_type(desk, "standard", 1, rooms: 2).status() == 200
+    issued = desk.post("/desk/bookings/A1/code", "")
+    expect issued.status() == 201
+    expect redeem(sign_up("ann"), issued.text_at("code")).status() == 201
   })
 }

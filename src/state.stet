@@ -190,8 +190,14 @@ pub State is saved_state.Stored {
 
     tx.guard_rule("only the desk changes a booking's terms", desk_keeps_bookings)
 
-    has_features = bookings.all_changes(before.bookings, (_, _, saved) => {
+    has_features = bookings.all_changes(before.bookings, (_, earlier, saved) => {
       booking = saved else return true
+
+      // A room type may have lost a feature since its guest left, so a new holder isn't tested.
+      if earlier is some(was) and booking == Booking { ..was, holder: booking.holder } {
+        return true
+      }
+
       after.room_type(booking.current_type()).has_all(booking.requires)
     })
 

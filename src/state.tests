@@ -1,6 +1,8 @@
 // These tests break each rule in `State.rules` on purpose. The routes never do, so nothing else
 // would notice if a rule were weakened or removed.
+import random
 import ./hotel { Nightly, Upgrade }
+import ./plain_hotel
 
 const stay = Stay { check_in: 10, check_out: 12 }
 const anns_key = OfferKey { round: "r", booking: "A", to: "suite", guest: "ann" }
@@ -194,4 +196,36 @@ test "only the desk changes stock, and not so that a guest loses a feature" {
   expect broken_rule(before, "ann", state => state.room_types.put("suite", bare)).contains("stock")
   expect broken_rule(before, "desk", state => state.room_types.put("standard", bare))
     .contains("feature")
+}
+
+test "a booking isn't saved in a room type that lacks a feature that it requires" {
+  var before = hotel_state(:open)
+  expect broken_rule(before, "desk", state => edit_booking(edit state, it => it.requires = ["cot"]))
+    .contains("features")
+
+  // Ann has left, and the lift has gone.
+  before.room_types.put("standard", room_type_of(1, []))
+  longer = Stay { check_in: 10, check_out: 13 }
+  expect broken_rule(before, "desk", state => edit_booking(edit state, it => it.stay = longer))
+    .contains("features")
+}
+
+// The route and the rule both ask `would_lose_feature`, so a slip there would pass both.
+test "a feature is in use just when a guest who hasn't left requires it" (seed: u64) {
+  var rng = random.new(seed)
+  plain = plain_hotel.some_hotel(edit rng, 9)
+  state = plain.saved()
+  (was, bare) = (room_type_of(1, ["cot", "lift"]), room_type_of(1, ["cot"]))
+  for code, _ in plain.room_types {
+    for today in 0..=plain_hotel.horizon + 1 {
+      is_in_use = plain.bookings.any((_, booking) => {
+        (booking.upgrade?.to else booking.room_type) == code
+          and booking.requires.has("lift")
+          and today <= booking.stay.check_out
+      })
+
+      expect state.would_lose_feature(code, was, bare, today) == is_in_use
+      expect not state.would_lose_feature(code, was, room_type_of(1, ["lift"]), today)
+    }
+  }
 }
