@@ -1,4 +1,6 @@
-// A round's offers with the names taken off, and the one function that hands out rooms to them.
+// A round's offers with the names taken off, and the one type that hands out rooms to them.
+part proofs/winners
+
 import ./hotel { Day, Stay }
 
 // An offer that could win if there were room. Bookings are numbered, and so are room types, from
@@ -14,46 +16,62 @@ pub data Auction { bids: List<Bid>, spare: Map<Slot, Int> }
 
 pub fn Auction.spare_in(self, slot: Slot) -> Int { @spare.get(slot) else 0 }
 
-spec fn moves_in(winners: [Bid], slot: Slot) -> Int {
-  winners.count(
-    bid => bid.to == slot.room_type and bid.stay.check_in <= slot.night < bid.stay.check_out
-  )
+// What the bid does to the number of guests in a slot, if it wins.
+pub spec fn moves_in(bid: Bid, slot: Slot) -> Int {
+  if not (bid.stay.check_in <= slot.night < bid.stay.check_out) { return 0 }
+  Int(bid.to == slot.room_type) - Int(bid.from == slot.room_type)
 }
 
-spec fn moves_out(winners: [Bid], slot: Slot) -> Int {
-  winners.count(
-    bid => bid.from == slot.room_type and bid.stay.check_in <= slot.night < bid.stay.check_out
-  )
+// Adds up an amount for the position of each winner.
+pub spec fn total(has_won: [Bool], amount: fn(Int) -> Int) -> Int {
+  range_list(0, has_won.size).sum(i => if has_won[i] { amount(i) } else { 0 })
 }
 
-// Some winners, who all fit. `change` is what they've done to each slot's spare rooms.
+// How many more winners move into the slot than out of it.
+pub spec fn net_moves(bids: [Bid], has_won: [Bool], slot: Slot) -> Int {
+  total(has_won, i => if bids.get(i) is some(bid) { moves_in(bid, slot) } else { 0 })
+}
+
+// Some winners, who all fit. A bid is known by its position in the auction. `winner_of` has each
+// upgraded booking's bid, and `change` is what the winners have done to each slot's spare rooms.
 pub type Allocation {
   pub readonly auction: Frozen<Auction>,
-  pub readonly winners: List<Bid> = [],
-  upgraded: Set<Int> = Set(),
+  pub readonly has_won: List<Bool>,
+  pub readonly winner_of: Map<Int, Size> = Map(),
   change: Map<Slot, Int> = Map(),
 }
+  claim @has_won.size == @auction.bids.size
   // Whoever moves into a room type finds a room on every night, and not one that's held.
-  claim every slot: Slot {
-    if moves_in(@winners, slot) > 0 {
-      moves_in(@winners, slot) <= (@auction.spare.get(slot) else 0) + moves_out(@winners, slot)
+  claim every i in 0..@has_won.size {
+    every slot: Slot {
+      if @has_won[i] and moves_in(@auction.bids[i], slot) > 0 {
+        net_moves(@auction.bids, @has_won, slot) <= (@auction.spare.get(slot) else 0)
+      }
     }
   }
   // No booking wins twice.
+  claim every i in 0..@has_won.size {
+    @has_won[i] == (@winner_of.get(@auction.bids[i].booking) is some(winner) and winner == i)
+  }
   claim every booking: Int {
-    @winners.count(bid => bid.booking == booking) == if @upgraded.has(booking) { 1 } else { 0 }
+    if @winner_of.get(booking) is some(i) { @auction.bids.get(i)?.booking == booking }
   }
   claim every slot: Slot {
-    (@change.get(slot) else 0) == moves_out(@winners, slot) - moves_in(@winners, slot)
+    (@change.get(slot) else 0) == -net_moves(@auction.bids, @has_won, slot)
   }
 
-pub fn Allocation.new(take auction: Frozen<Auction>) -> Allocation { Allocation { auction } }
+pub fn Allocation.new(take auction: Frozen<Auction>) -> Allocation {
+  claim identical(result.auction, auction)
 
-pub fn Allocation.is_upgraded(self, booking: Int) -> Bool { @upgraded.has(booking) }
+  has_won = List.filled(auction.bids.size, false)
+  prove every slot: Slot { net_moves(auction.bids, has_won, slot) == 0 }
+  Allocation { auction, has_won }
+}
+
+pub fn Allocation.is_upgraded(self, booking: Int) -> Bool { @winner_of.has(booking) }
 
 pub fn Allocation.spare_in(self, slot: Slot) -> Int {
-  claim result
-    == (@auction.spare.get(slot) else 0) + moves_out(@winners, slot) - moves_in(@winners, slot)
+  claim result == (@auction.spare.get(slot) else 0) - net_moves(@auction.bids, @has_won, slot)
 
   @auction.spare_in(slot) + (@change.get(slot) else 0)
 }
@@ -73,21 +91,30 @@ pub fn Allocation.full_nights(self, bid: Bid) -> List<Day> {
   nights
 }
 
-// Makes the bid a winner, unless its booking has won already or one of its nights is full.
-pub fn Allocation.grant(edit self, bid: Bid) -> Bool {
+// Makes a bid a winner, unless its booking has won already or one of its nights is full.
+pub fn Allocation.grant(edit self, at: Size) -> Bool {
+  require at < @auction.bids.size
+  spec wanted = (old @auction).bids[at]
   claim result
-    == (not (old self).is_upgraded(bid.booking) and (old self).full_nights(bid).is_empty())
-  claim @winners == if result { old @winners + [bid] } else { old @winners }
+    == (not (old self).is_upgraded(wanted.booking) and (old self).full_nights(wanted).is_empty())
+  claim identical(@auction, old @auction)
+  claim if result {
+    not (old @has_won)[at] and @has_won == (old @has_won).with_item_at(at, true)
+  } else {
+    identical(self, old self)
+  }
 
+  bid = @auction.bids[at]
   if @is_upgraded(bid.booking) or not @full_nights(bid).is_empty() { return false }
   prove every slot: Slot {
     if slot.room_type == bid.to and bid.stay.covers(slot.night) { @spare_in(slot) > 0 }
   }
 
+  proof moves_after_change(@auction.bids, @has_won, at, true)
   add_rooms(edit @change, bid.to, bid.stay, -1)
   add_rooms(edit @change, bid.from, bid.stay, 1)
-  @upgraded.add(bid.booking)
-  @winners.push(bid)
+  @winner_of[bid.booking] = at
+  @has_won[at] = true
   true
 }
 
@@ -109,18 +136,26 @@ fn add_rooms(edit rooms: Map<Slot, Int>, room_type: Int, stay: Stay, count: Int)
 pub fn allocate(auction: Frozen<Auction>, is_favored: [Bool]) -> Allocation {
   require is_favored.size == auction.bids.size
   claim identical(result.auction, auction)
-  claim every winner in result.winners { auction.bids.has(winner) }
 
   var order = List.filled_by(auction.bids.size, i => i)
   order.sort_by(i => (-auction.bids[i].to, -auction.bids[i].cents))
   var allocation = Allocation(auction)
   for i in order {
-    if is_favored[i] { _ = allocation.grant(auction.bids[i]) }
+    if is_favored[i] { _ = allocation.grant(i) }
   }
 
-  for i in order { _ = allocation.grant(auction.bids[i]) }
+  for i in order { _ = allocation.grant(i) }
 
   allocation
 }
 
-pub fn Allocation.cents(self) -> Int { @winners.sum(bid => bid.cents) }
+pub fn Allocation.winners(self) -> List<Bid> {
+  var winners = List<Bid>()
+  for i, bid in @auction.bids {
+    if @has_won[i] { winners.push(bid) }
+  }
+
+  winners
+}
+
+pub fn Allocation.cents(self) -> Int { @winners().sum(bid => bid.cents) }

@@ -1,12 +1,12 @@
 import ./model { all_fit, auction_of, bid, small_auction }
 
 fn winning_bookings(auction: Frozen<Auction>) -> List<Int> {
-  allocate(auction, auction.bids.map(_ => false)).winners.map(winner => winner.booking)
+  allocate(auction, auction.bids.map(_ => false)).winners().map(winner => winner.booking)
 }
 
 test "one guest moves to the suite, and another takes the room that frees" {
   bids = [bid(0, 0, 1, 0, 2, 40), bid(1, 1, 2, 0, 2, 50)]
-  expect winning_bookings(auction_of(bids, [[0, 0], [0, 0], [1, 1]])) == [1, 0]
+  expect winning_bookings(auction_of(bids, [[0, 0], [0, 0], [1, 1]])) == [0, 1]
 
   // The suite is full on one night, so neither can move.
   expect winning_bookings(auction_of(bids, [[0, 0], [0, 0], [1, 0]])) == []
@@ -18,7 +18,7 @@ test "one guest moves to the suite, and another takes the room that frees" {
 test "the winners fit, and no loser would" (seed: u64, favorites: u32) {
   auction = small_auction(seed, 8)
   is_favored = List.filled_by(auction.bids.size, i => (favorites >> i) % 2 == 1)
-  winners = allocate(auction, is_favored).winners
+  winners = allocate(auction, is_favored).winners()
   expect all_fit(auction, winners)
   expect auction.bids.all(other => not all_fit(auction, winners + [other]))
 }
@@ -32,11 +32,11 @@ test "favored bids that fit together all win" (seed: u64) {
     }
   }
 
-  winners = allocate(auction, auction.bids.map(other => favored.has(other))).winners
+  winners = allocate(auction, auction.bids.map(other => favored.has(other))).winners()
   expect favored.all(other => winners.has(other))
 }
 
 test "a favored bid is tried again once another has freed its room" {
   auction = auction_of([bid(0, 0, 1, 0, 1, 40), bid(1, 1, 2, 0, 1, 50)], [[0], [0], [1]])
-  expect allocate(auction, [true, false]).winners.size == 2
+  expect allocate(auction, [true, false]).winners().size == 2
 }

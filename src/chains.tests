@@ -32,7 +32,7 @@ test "two pairs of guests make two chains" {
 
 test "chains account for every room that wasn't spare, and hand none over twice" (seed: u64) {
   small = small_auction(seed, 20)
-  winners = auction.allocate(small, small.bids.map(_ => false)).winners
+  winners = auction.allocate(small, small.bids.map(_ => false)).winners()
   var seen = List<Size>(), given = Set<(Size, Day)>(), from_spare = Map<Slot, Int>()
   for chain in find_chains(small, winners) {
     var earlier = List<Size>()

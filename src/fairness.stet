@@ -6,16 +6,14 @@ import ./auction { Allocation, Auction }
 pub fn allocate(bidding: Frozen<Auction>, take is_favored: List<Bool>) -> Allocation {
   require is_favored.size == bidding.bids.size
   claim identical(result.auction, bidding)
-  claim every winner in result.winners { bidding.bids.has(winner) }
 
   bids = bidding.bids
   best_first = List.filled_by(bids.size, i => i).sorted_by(i => -bids[i].cents)
   rivals = best_first.group_by(i => (bids[i].from, bids[i].to, bids[i].stay)).values()
   loop {
     allocation = auction.allocate(bidding, is_favored)
-    winners = Set.of(allocation.winners)
-    var upgraded = Set.of(allocation.winners.map(bid => bid.booking)), has_swapped = false
-    is_favored = bids.map(bid => winners.has(bid))
+    var upgraded = Set.of(allocation.winner_of.keys()), has_swapped = false
+    is_favored = copy allocation.has_won
     for group in rivals {
       var rooms = group.count(i => is_favored[i])
       for i in group {

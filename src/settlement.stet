@@ -81,15 +81,13 @@ fn auction_of(state: State, offers: [(OfferKey, Offer)]) -> Auction {
   Auction { bids, spare }
 }
 
-// Returns the outcome of each of the auction's bids.
-fn outcomes_of(allocation: Allocation) -> List<Outcome> {
-  winners = Map.of(allocation.winners, bid => (bid.booking, bid))
-  allocation.auction.bids.map<Outcome>(bid => match winners.get(bid.booking) {
-    none => :lost(:no_room, allocation.full_nights(bid))
-    some(won) if won == bid => :won
-    some(won) if won.cents >= bid.cents => :lost(:other_offer_won, [])
-    some(_) => :lost(:other_offer_won, allocation.full_nights(bid))
-  })
+fn outcome_of(allocation: Allocation, at: Size) -> Outcome {
+  if allocation.has_won[at] { return :won }
+  bid = allocation.auction.bids[at]
+  winner =
+    allocation.winner_of.get(bid.booking) else return :lost(:no_room, allocation.full_nights(bid))
+  if allocation.auction.bids[winner].cents >= bid.cents { return :lost(:other_offer_won, []) }
+  :lost(:other_offer_won, allocation.full_nights(bid))
 }
 
 // The offers that the search would have win, and the auction that it saw.
@@ -117,8 +115,8 @@ fn settle(edit state: State, edit tx: Tx, round: Str, plan: Plan) {
   for (key, reason) in entries.excluded { state.outcomes.insert(key, :lost(reason, [])) }
 
   var won = List<(OfferKey, Bid)>(), blocked = Map<(Text, Day), Int>()
-  for i, outcome in outcomes_of(allocation) {
-    (key, offer) = entries.entered[i]
+  for i, (key, offer) in entries.entered {
+    outcome = outcome_of(allocation, i)
     state.outcomes.insert(key, outcome)
     match outcome {
       :won => {
