@@ -5,7 +5,11 @@ import ./hotel { Day, Stay }
 
 // An offer that could win if there were room. Bookings are numbered, and so are room types, from
 // the lowest rank up.
-pub data Bid { booking: Int, from: Int, to: Int, stay: Stay, cents: Int } where from < to
+pub data Bid { booking: Int, from: Int, to: Int, stay: Stay, cents: Int }
+  where from < to and cents > 0
+
+// Two bids with the same move need just the same rooms, and free the same ones.
+pub fn Bid.move(self) -> (Int, Int, Stay) { (@from, @to, @stay) }
 
 // A room type on one night.
 pub data Slot { room_type: Int, night: Day }
@@ -15,6 +19,16 @@ pub data Slot { room_type: Int, night: Day }
 pub data Auction { bids: List<Bid>, spare: Map<Slot, Int> }
 
 pub fn Auction.spare_in(self, slot: Slot) -> Int { @spare.get(slot) else 0 }
+
+// The position of each bid, from the best room type down and then from the highest offer.
+pub fn Auction.best_rooms_first(self) -> List<Size> {
+  claim every i in 0..@bids.size { result.has(i) }
+
+  var order = List.filled_by<Size>(@bids.size, i => i)
+  prove every i in 0..@bids.size { order[i] == i }
+  order.sort_by(i => (-@bids[i].to, -@bids[i].cents))
+  order
+}
 
 // What the bid does to the number of guests in a slot, if it wins.
 pub spec fn moves_in(bid: Bid, slot: Slot) -> Int {
@@ -76,12 +90,22 @@ pub fn Allocation.spare_in(self, slot: Slot) -> Int {
   @auction.spare_in(slot) + (@change.get(slot) else 0)
 }
 
+// Whether the room type that the bid wants has no room left on some night of its stay.
+pub spec fn Allocation.is_blocked(self, bid: Bid) -> Bool {
+  any night in bid.stay.check_in..bid.stay.check_out {
+    (@auction.spare.get(Slot { room_type: bid.to, night }) else 0)
+      <= net_moves(@auction.bids, @has_won, Slot { room_type: bid.to, night })
+  }
+}
+
 // The nights of the bid's stay on which the room type that it wants has no room left.
 pub fn Allocation.full_nights(self, bid: Bid) -> List<Day> {
   claim every night: Day {
     result.has(night)
       == (bid.stay.covers(night) and @spare_in(Slot { room_type: bid.to, night }) <= 0)
   }
+
+  claim result.is_empty() == not @is_blocked(bid)
 
   var nights = List<Day>()
   for night in bid.stay.check_in..bid.stay.check_out {
@@ -95,8 +119,7 @@ pub fn Allocation.full_nights(self, bid: Bid) -> List<Day> {
 pub fn Allocation.grant(edit self, at: Size) -> Bool {
   require at < @auction.bids.size
   spec wanted = (old @auction).bids[at]
-  claim result
-    == (not (old self).is_upgraded(wanted.booking) and (old self).full_nights(wanted).is_empty())
+  claim result == (not (old self).is_upgraded(wanted.booking) and not (old self).is_blocked(wanted))
   claim identical(@auction, old @auction)
   claim if result {
     not (old @has_won)[at] and @has_won == (old @has_won).with_item_at(at, true)
@@ -118,6 +141,37 @@ pub fn Allocation.grant(edit self, at: Size) -> Bool {
   true
 }
 
+// Gives a winner's rooms to another bid for the same move, unless that one's booking has won.
+pub fn Allocation.hand_over(edit self, from: Size, to: Size) -> Bool {
+  require from < @auction.bids.size, to < @auction.bids.size
+  spec bids = (old @auction).bids
+  claim result
+    == ((old @has_won)[from]
+      and not (old self).is_upgraded(bids[to].booking)
+      and bids[from].move() == bids[to].move())
+  claim identical(@auction, old @auction)
+  claim if result {
+    not (old @has_won)[to]
+      and @has_won == (old @has_won).with_item_at(from, false).with_item_at(to, true)
+  } else {
+    identical(self, old self)
+  }
+
+  (giver, taker) = (@auction.bids[from], @auction.bids[to])
+  if not @has_won[from] or @is_upgraded(taker.booking) or giver.move() != taker.move() {
+    return false
+  }
+
+  prove every slot: Slot { moves_in(giver, slot) == moves_in(taker, slot) }
+  proof moves_after_change(@auction.bids, @has_won, from, false)
+  _ = @winner_of.swap_remove(giver.booking)
+  @has_won[from] = false
+  proof moves_after_change(@auction.bids, @has_won, to, true)
+  @winner_of[taker.booking] = to
+  @has_won[to] = true
+  true
+}
+
 fn add_rooms(edit rooms: Map<Slot, Int>, room_type: Int, stay: Stay, count: Int) {
   claim every slot: Slot {
     (rooms.get(slot) else 0)
@@ -136,9 +190,9 @@ fn add_rooms(edit rooms: Map<Slot, Int>, room_type: Int, stay: Stay, count: Int)
 pub fn allocate(auction: Frozen<Auction>, is_favored: [Bool]) -> Allocation {
   require is_favored.size == auction.bids.size
   claim identical(result.auction, auction)
+  claim terminates
 
-  var order = List.filled_by(auction.bids.size, i => i)
-  order.sort_by(i => (-auction.bids[i].to, -auction.bids[i].cents))
+  order = auction.best_rooms_first()
   var allocation = Allocation(auction)
   for i in order {
     if is_favored[i] { _ = allocation.grant(i) }
