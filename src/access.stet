@@ -21,6 +21,12 @@ pub fn own_offer(guest: SignedIn<Text>, stored: Private<Offer>) -> Offer? {
   stored.read(private_rows.read_as(guest.id))
 }
 
+// What's inside a stored offer. Only claims can use this.
+pub spec fn offer_at(state: State, key: OfferKey) -> Offer? {
+  stored = try state.offers.row(key)
+  stored.read(private_rows.read_as(stored.owner))
+}
+
 // Opens an offer for the settlement or the desk. Returns none until its round has closed.
 pub fn unsealed(state: State, key: OfferKey, stored: Private<Offer>) -> Offer? {
   claim if result is not none {
