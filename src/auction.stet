@@ -212,4 +212,20 @@ pub fn Allocation.winners(self) -> List<Bid> {
   winners
 }
 
-pub fn Allocation.cents(self) -> Int { @winners().sum(bid => bid.cents) }
+pub spec fn Allocation.total_cents(self) -> Int {
+  total(@has_won, i => @auction.bids.get(i)?.cents else 0)
+}
+
+pub fn Allocation.cents(self) -> Int {
+  claim result == @total_cents()
+
+  var cents = 0
+  for done, bid in @auction.bids {
+    invariant cents == range_list(0, done)
+      .sum(i => if @has_won[i] { @auction.bids.get(i)?.cents else 0 } else { 0 })
+
+    if @has_won[done] { cents += bid.cents }
+  }
+
+  cents
+}

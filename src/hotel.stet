@@ -83,4 +83,8 @@ pub fn Booking.current_type(self) -> Str {
   if @upgrade is some(upgrade) { upgrade.to } else { @room_type }
 }
 
+pub fn Booking.cents_owed(self) -> Int {
+  if @upgrade is some(upgrade) { @stay.price(upgrade.nightly).units } else { 0 }
+}
+
 pub fn Booking.is_held_by(self, member: Str) -> Bool { @holder is :member(id) and id == member }

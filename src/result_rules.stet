@@ -41,8 +41,9 @@ pub fn guard(before: State, after: State, edit tx: Tx) {
     if not settles(before, after, id) { return true }
     summary = saved?.summary else return false
     summary.offers == after.offers.count_by(it => it.round, id)
-      and i128(summary.upgrades) == after.outcomes.total_change(before.outcomes, wins)
-      and i128(summary.total.units) == after.bookings.total_change(before.bookings, cents_owed)
+      and i128(summary.upgrades) == after.outcomes.total_change(before.outcomes, Outcome.wins)
+      and i128(summary.total.units)
+        == after.bookings.total_change(before.bookings, Booking.cents_owed)
   })
 
   tx.guard_rule("a round's summary matches its offers and its winners", adds_up)
@@ -62,12 +63,4 @@ pub fn guard(before: State, after: State, edit tx: Tx) {
 fn settles(before: State, after: State, round: Str) -> Bool {
   before.rounds.get(round)?.status is some(:closed)
     and after.rounds.get(round)?.status is some(:settled)
-}
-
-fn wins(outcome: Outcome) -> Int {
-  if outcome is :won { 1 } else { 0 }
-}
-
-fn cents_owed(booking: Booking) -> Int {
-  if booking.upgrade is some(upgrade) { booking.stay.price(upgrade.nightly).units } else { 0 }
 }

@@ -7,11 +7,13 @@ import tasks
 import server/http
 import server/jobs
 import server/saved_state { Tx }
-import ./auction { Allocation, Auction, Bid, Slot }
+import ./access
+import ./auction { Allocation, Auction }
+import ./awards { has_room, is_full }
 import ./chains
-import ./entries { Entries, Entry, entries_for }
+import ./entries { Entries, Entry, entries_for, may_win }
 import ./fairness
-import ./hotel { Day, Money, date_of, day_of }
+import ./hotel { Booking, Day, Money, Upgrade, date_of, day_of }
 import ./search
 import ./state { BlockedNight, Chain, database, FreedRoom, Move, OfferKey, Round, State, Summary }
 import ./upgrades { Offer, Outcome, Reason }
@@ -35,6 +37,8 @@ pub fn add_job(edit router: http.Router<Text>) {
 pub fn schedule(edit tx: Tx, round: Str) { Settlements {}.add(edit tx, round, round) }
 
 fn outcome_of(allocation: Allocation, at: Size) -> Outcome {
+  claim (result is :won) == allocation.has_won[at]
+
   if allocation.has_won[at] { return :won }
   bid = allocation.auction.bids[at]
   winner =
@@ -61,52 +65,179 @@ fn plan_for(offers: Entries) -> Plan {
   Plan { searched: offers.auction, favored, is_best: proposal.is_best }
 }
 
-fn settle(edit state: State, edit tx: Tx, round: Str, plan: Plan) {
-  offers = entries_for(state, round, day_of(tx.now))
-  allocation = fairness.allocate(offers.auction, offers.entered.map(it => plan.favored.has(it.key)))
-  for (key, reason) in offers.excluded { state.outcomes.insert(key, :lost(reason, [])) }
+// Whether the booking has just won an offer that it could, and there's room for it on every night.
+// It has that offer's room type and price, and nothing else about it has changed.
+spec fn has_just_won(
+  before: State,
+  after: State,
+  round: Text,
+  today: Int,
+  reference: Text,
+) -> Bool {
+  was = before.bookings.row(reference) else return false
+  now = after.bookings.row(reference) else return false
+  upgrade = now.upgrade else return false
+  :member(guest) = was.holder else return false
+  key = OfferKey { round, booking: reference, to: upgrade.to, guest }
+  offer = access.offer_at(before, key) else return false
+  may_win(before, key, today)
+    and now == Booking { ..was, upgrade: Upgrade { round, to: key.to, nightly: offer.nightly } }
+    and has_room(after, key.to, was.stay)
+    and before.outcomes.row(key) is none
+    and after.outcomes.row(key) is some(:won)
+}
 
-  var won = List<(OfferKey, Bid)>(), blocked = Map<(Text, Day), Int>()
-  for i, Entry { key, offer } in offers.entered {
-    outcome = outcome_of(allocation, i)
-    state.outcomes.insert(key, outcome)
-    match outcome {
-      :won => {
-        booking = state.bookings.get(key.booking) else panic("an entered offer has a booking")
-        state.bookings.put(key.booking, upgrades.award(booking, round, key.to, offer))
-        won.push((key, offers.auction.bids[i]))
-      }
-      :lost(_, nights) => for night in nights { blocked.increment((key.to, night)) }
+// Whether this offer has just been given a result, and was told that it won only if it did.
+spec fn has_new_result(before: State, after: State, key: OfferKey) -> Bool {
+  outcome = after.outcomes.row(key) else return false
+  upgrade = after.bookings.row(key.booking)?.upgrade
+  before.outcomes.row(key) is none
+    and (outcome is not :won
+      or (upgrade is some(given) and given.round == key.round and given.to == key.to))
+}
+
+// Whether the offer's booking has an upgrade, or the room type that it wants is full on some night.
+spec fn is_upgraded_or_blocked(state: State, key: OfferKey) -> Bool {
+  booking = state.bookings.row(key.booking) else return false
+  booking.upgrade is not none or is_full(state, key.to, booking.stay)
+}
+
+fn settle(edit state: State, edit tx: Tx, round: Str, plan: Plan) {
+  save_results(edit state, round, day_of(tx.now), plan)
+}
+
+fn save_results(edit state: State, round: Text, today: Day, plan: Plan) {
+  // No room type gains a guest on any night, unless all its guests fit in rooms that aren't held.
+  claim every code: Text {
+    every night: Int {
+      state.sleepers(code, night)
+        <= max((old state).sleepers(code, night), state.unheld_rooms(code, night))
     }
   }
 
-  save_chains(edit state, round, offers.auction, won)
+  // Every booking is as it was, unless it has won.
+  claim every reference: Text {
+    identical(state.bookings.row(reference), (old state).bookings.row(reference))
+      or has_just_won(old state, state, round, today, reference)
+  }
+
+  // Nobody who could win is turned down while there's room for them.
+  claim every key: OfferKey {
+    if key.round == round and may_win(old state, key, today) { is_upgraded_or_blocked(state, key) }
+  }
+
+  // Each of the round's offers gets a result, and no other result changes.
+  claim every key: OfferKey {
+    if key.round == round and (old state).offers.row(key) is not none {
+      has_new_result(old state, state, key)
+    } else {
+      identical(state.outcomes.row(key), (old state).outcomes.row(key))
+    }
+  }
+
+  closed = state.round(round)
+  if closed.status is not :closed { panic("a round is settled once, after it has closed") }
+  offers = entries_for(state, round, today)
+  allocation = fairness.allocate(offers.auction, offers.entered.map(it => plan.favored.has(it.key)))
+  spec before = state
+  spec entered = offers.entered
+  awards.save(edit state, offers.entered, allocation)
+  spec awarded = state
+  outcomes = List.filled_by(offers.entered.size, i => outcome_of(allocation, i))
+  save_outcomes(edit state, offers, outcomes)
+  save_chains(edit state, round, offers.entered, allocation)
+  save_blocked_nights(edit state, round, offers.entered, outcomes)
+  summary = Summary {
+    offers: offers.entered.size + offers.excluded.size,
+    upgrades: outcomes.sum(Outcome.wins),
+    total: Money.units(allocation.cents()),
+    is_best: plan.is_best and plan.searched == offers.auction,
+  }
+
+  state.rounds.put(round, Round { ..closed, status: :settled, summary })
+  prove every code: Text {
+    every night: Int {
+      state.sleepers(code, night) == awarded.sleepers(code, night)
+        and state.unheld_rooms(code, night) == awarded.unheld_rooms(code, night)
+    }
+  }
+
+  prove every i in 0..entered.size { (outcomes[i] is :won) == allocation.has_won[i] }
+  prove every i in 0..entered.size {
+    if allocation.has_won[i] { has_room(state, entered[i].key.to, entered[i].offer.stay) }
+  }
+
+  prove every i in 0..entered.size {
+    if allocation.has_won[i] {
+      has_just_won(before, state, round, today, entered[i].key.booking)
+    }
+  }
+
+  prove every i in 0..entered.size { has_new_result(before, state, entered[i].key) }
+  prove every (key, _) in offers.excluded { has_new_result(before, state, key) }
+  prove every i in 0..entered.size { is_upgraded_or_blocked(state, entered[i].key) }
+}
+
+// `outcomes` has one for each entered offer.
+fn save_outcomes(edit state: State, offers: Entries, outcomes: [Outcome]) {
+  require outcomes.size == offers.entered.size
+  claim identical(state, State { ..old state, outcomes: state.outcomes })
+  claim every (key, _) in offers.excluded {
+    (old state).outcomes.row(key) is none and state.outcomes.row(key) is some(:lost(_, _))
+  }
+
+  claim every i, entry in offers.entered {
+    (old state).outcomes.row(entry.key) is none
+      and identical(state.outcomes.row(entry.key), some(outcomes[i]))
+  }
+
+  claim every key: OfferKey {
+    identical(state.outcomes.row(key), (old state).outcomes.row(key))
+      or offers.entered.any(it => it.key == key)
+      or offers.excluded.any(it => it.0 == key)
+  }
+
+  claim state.outcomes.sum_change((old state).outcomes, Outcome.wins)
+    == some(outcomes.sum(Outcome.wins))
+
+  for (key, reason) in offers.excluded { state.outcomes.insert(key, :lost(reason, [])) }
+
+  for i, entry in offers.entered {
+    invariant every key: OfferKey {
+      (old state).outcomes.row(key) is none or state.outcomes.row(key) is not none
+    }
+
+    state.outcomes.insert(entry.key, outcomes[i])
+  }
+}
+
+fn save_chains(edit state: State, round: Str, entered: [Entry], allocation: Allocation) {
+  var won = List<OfferKey>()
+  for i, entry in entered {
+    if allocation.has_won[i] { won.push(entry.key) }
+  }
+
+  for number, links in chains.find_chains(allocation.auction, allocation.winners()) {
+    moves = links.map(link => {
+      takes =
+        link.handovers.map(it => FreedRoom { booking: won[it.giver].booking, nights: it.nights })
+      Move { offer: won[link.winner], takes }
+    })
+
+    state.chains.insert((round, number), Chain { moves })
+  }
+}
+
+fn save_blocked_nights(edit state: State, round: Str, entered: [Entry], outcomes: [Outcome]) {
+  var blocked = Map<(Text, Day), Int>()
+  for i, outcome in outcomes {
+    :lost(_, nights) = outcome else continue
+    for night in nights { blocked.increment((entered[i].key.to, night)) }
+  }
+
   for (code, night), offers_blocked in blocked {
     (stock, booked) = (state.stock(code, night), state.booked(code, night))
     row = BlockedNight { stock, booked, offers_blocked }
     state.blocked_nights.insert((round, date_of(night), code), row)
-  }
-
-  count = offers.entered.size + offers.excluded.size
-  is_best = plan.is_best and plan.searched == offers.auction
-  summary = Summary {
-    offers: count,
-    upgrades: won.size,
-    total: Money.units(allocation.cents()),
-    is_best,
-  }
-
-  state.rounds.put(round, Round { ..state.round(round), status: :settled, summary })
-}
-
-fn save_chains(edit state: State, round: Str, bidding: Auction, won: [(OfferKey, Bid)]) {
-  for number, links in chains.find_chains(bidding, won.map(((_, bid)) => bid)) {
-    moves = links.map(link => {
-      takes =
-        link.handovers.map(it => FreedRoom { booking: won[it.giver].0.booking, nights: it.nights })
-      Move { offer: won[link.winner].0, takes }
-    })
-
-    state.chains.insert((round, number), Chain { moves })
   }
 }

@@ -2,7 +2,7 @@ import random
 import time
 import server/private_rows { Private }
 import server/scenarios { kill, start, wait }
-import ./hotel { Booking, RoomType, Stay, Stock, Upgrade }
+import ./hotel { RoomType, Stay, Stock }
 import ./plain_hotel { PlainHotel, PlainOffer, cents_of, some_hotel }
 import ./scenes {
   book, close_round, code_for, guest_with, make_offer, open_round, put_room_type, refusal,

@@ -29,6 +29,10 @@ pub fn Reason.refusal(self) -> error.Error { error.conflict(@message, code: "{se
 // A loss has the nights that blocked the offer, when its room type was full after settling.
 pub type Outcome = won | lost(Reason, List<Day>)
 
+pub fn Outcome.wins(self) -> Int {
+  if self is :won { 1 } else { 0 }
+}
+
 // Why a booking can't be upgraded to a room type, however many rooms are free.
 pub fn obstacle(booking: Booking, booked: RoomType, wanted: RoomType, today: Day) -> Reason? {
   claim (result is none)
