@@ -117,18 +117,20 @@ fn place(
 // other dates or canceled.
 fn withdraw(guest: SignedIn<Text>, request: Request, reference: Code, room_type: Code) -> Response {
   database.write(request, guest, (state, tx) => {
-    made = state.offers
-      .all_with_key(it => it.guest, tx.user_id)
-      .keys()
-      .filter(key => key.booking == reference and key.to == room_type)
-    if made.is_empty() { fail error.not_found() }
-
-    still_open = made.filter(key => state.round(key.round).takes_offers(tx.now))
-    if still_open.is_empty() {
-      fail error.conflict("the round has closed", code: "no_open_round")
+    var has_offer = false, has_withdrawn = false
+    for key in state.offers.all_with_key(it => it.guest, tx.user_id).keys() {
+      if key.booking != reference or key.to != room_type { continue }
+      has_offer = true
+      if state.round(key.round).takes_offers(tx.now) {
+        state.offers.remove(key)
+        has_withdrawn = true
+      }
     }
 
-    for key in still_open { state.offers.remove(key) }
+    if not has_offer { fail error.not_found() }
+    if not has_withdrawn {
+      fail error.conflict("the round has closed", code: "no_open_round")
+    }
 
     http.empty(204)
   })

@@ -17,7 +17,9 @@ pub fn guard(before: State, after: State, edit tx: Tx) {
     }
   })
 
-  tx.guard_rule("a round opens, closes and is settled, once each", rounds_advance)
+  kept_rounds_advance =
+    tx.keeps_rule("a round opens, closes and is settled, once each", rounds_advance)
+  proved require kept_rounds_advance
 
   true_results = after.outcomes.all_changes(before.outcomes, (key, earlier, saved) => {
     upgrade = after.bookings.get(key.booking)?.upgrade
@@ -28,14 +30,17 @@ pub fn guard(before: State, after: State, edit tx: Tx) {
       and (saved != some(:won) or is_given)
   })
 
-  tx.guard_rule("results are saved once, and each winner gets their upgrade", true_results)
+  kept_true_results =
+    tx.keeps_rule("results are saved once, and each winner gets their upgrade", true_results)
+  proved require kept_true_results
 
   is_complete = after.rounds.all_changes(before.rounds, (id, _, _) => {
     not settles(before, after, id)
       or after.offers.all_with_key(it => it.round, id).keys().all(key => after.outcomes.has(key))
   })
 
-  tx.guard_rule("a settled round has a result for every offer", is_complete)
+  kept_is_complete = tx.keeps_rule("a settled round has a result for every offer", is_complete)
+  proved require kept_is_complete
 
   adds_up = after.rounds.all_changes(before.rounds, (id, _, saved) => {
     if not settles(before, after, id) { return true }
@@ -46,7 +51,8 @@ pub fn guard(before: State, after: State, edit tx: Tx) {
         == after.bookings.total_change(before.bookings, Booking.cents_owed)
   })
 
-  tx.guard_rule("a round's summary matches its offers and its winners", adds_up)
+  kept_adds_up = tx.keeps_rule("a round's summary matches its offers and its winners", adds_up)
+  proved require kept_adds_up
 
   chains_stay = after.chains.all_changes(before.chains, ((round, _), earlier, _) => {
     earlier is none and settles(before, after, round)
@@ -56,7 +62,8 @@ pub fn guard(before: State, after: State, edit tx: Tx) {
     earlier is none and settles(before, after, key.0)
   })
 
-  tx.guard_rule("a round's report is saved as it's settled", chains_stay and nights_stay)
+  kept_5 = tx.keeps_rule("a round's report is saved as it's settled", chains_stay and nights_stay)
+  proved require kept_5
 }
 
 // Whether this is the change that settles the round.

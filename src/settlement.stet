@@ -4,6 +4,7 @@
 // change hands out the rooms as they are by that time, and saves all of the results.
 import cores
 import tasks
+import time { Date }
 import server/http
 import server/jobs
 import server/saved_state { Tx }
@@ -102,6 +103,20 @@ spec fn is_upgraded_or_blocked(state: State, key: OfferKey) -> Bool {
   booking.upgrade is not none or is_full(state, key.to, booking.stay)
 }
 
+spec fn adds_chains(before: State, after: State, round: Str) -> Bool {
+  every key: (Text, Int) {
+    identical(after.chains.row(key), before.chains.row(key))
+      or (key.0 == round and before.chains.row(key) is none)
+  }
+}
+
+spec fn adds_blocked_nights(before: State, after: State, round: Str) -> Bool {
+  every key: (Text, Date, Text) {
+    identical(after.blocked_nights.row(key), before.blocked_nights.row(key))
+      or (key.0 == round and before.blocked_nights.row(key) is none)
+  }
+}
+
 fn settle(edit state: State, edit tx: Tx, round: Str, plan: Plan) {
   save_results(edit state, round, day_of(tx.now), plan)
 }
@@ -134,6 +149,21 @@ fn save_results(edit state: State, round: Text, today: Day, plan: Plan) {
       identical(state.outcomes.row(key), (old state).outcomes.row(key))
     }
   }
+
+  // The round goes from closed to settled, with a summary of what was saved.
+  claim state.rounds.differs_only_at((old state).rounds, round)
+  claim (old state).rounds.row(round) is some(was)
+    and was.status is :closed
+    and state.rounds.row(round) is some(now)
+    and now.summary is some(summary)
+    and now == Round { ..was, status: :settled, summary }
+    and summary.offers == state.offers.count_by(it => it.round, round)
+    and state.outcomes.sum_change((old state).outcomes, Outcome.wins) == some(summary.upgrades)
+    and state.bookings.sum_change((old state).bookings, Booking.cents_owed)
+      == some(summary.total.units)
+
+  // Only this round's report is added to.
+  claim adds_chains(old state, state, round) and adds_blocked_nights(old state, state, round)
 
   closed = state.round(round)
   if closed.status is not :closed { panic("a round is settled once, after it has closed") }
@@ -212,6 +242,8 @@ fn save_outcomes(edit state: State, offers: Entries, outcomes: [Outcome]) {
 }
 
 fn save_chains(edit state: State, round: Str, entered: [Entry], allocation: Allocation) {
+  claim adds_chains(old state, state, round)
+
   var won = List<OfferKey>()
   for i, entry in entered {
     if allocation.has_won[i] { won.push(entry.key) }
@@ -229,6 +261,8 @@ fn save_chains(edit state: State, round: Str, entered: [Entry], allocation: Allo
 }
 
 fn save_blocked_nights(edit state: State, round: Str, entered: [Entry], outcomes: [Outcome]) {
+  claim adds_blocked_nights(old state, state, round)
+
   var blocked = Map<(Text, Day), Int>()
   for i, outcome in outcomes {
     :lost(_, nights) = outcome else continue

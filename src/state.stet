@@ -32,6 +32,10 @@ pub BookingIndexes is store.Indexes<Text, Booking> {
       @night.has(key) == ((old @night).has(key) or sleeps_in(booking, key.0, key.1))
     }
 
+    claim every hash: Text {
+      @code_hash.has(hash) == ((old @code_hash).has(hash) or booking.holder == :code(hash))
+    }
+
     Stay { check_in, check_out } = booking.stay
     room_type = booking.current_type()
     for night in check_in..check_out { @night.add((room_type, night)) }
@@ -217,7 +221,8 @@ pub State is saved_state.Stored {
     is_desk = tx.role >= desk_role
     desk_sets_stock = room_types.all_changes(before.room_types, (_, _, _) => is_desk)
       and overrides.all_changes(before.overrides, (_, _, _) => is_desk)
-    tx.guard_rule("only the desk changes room stock", desk_sets_stock)
+    kept_desk_sets_stock = tx.keeps_rule("only the desk changes room stock", desk_sets_stock)
+    proved require kept_desk_sets_stock
 
     desk_keeps_bookings = bookings.all_changes(before.bookings, (_, earlier, saved) => {
       if is_desk { return true }
@@ -225,7 +230,9 @@ pub State is saved_state.Stored {
       is_redeemed(was, now, tx.user_id) or Booking { ..now, upgrade: none } == was
     })
 
-    tx.guard_rule("only the desk changes a booking's terms", desk_keeps_bookings)
+    kept_desk_keeps_bookings =
+      tx.keeps_rule("only the desk changes a booking's terms", desk_keeps_bookings)
+    proved require kept_desk_keeps_bookings
 
     has_features = bookings.all_changes(before.bookings, (_, earlier, saved) => {
       booking = saved else return true
@@ -238,7 +245,9 @@ pub State is saved_state.Stored {
       after.room_type(booking.current_type()).has_all(booking.requires)
     })
 
-    tx.guard_rule("a booking's room type has the features that it requires", has_features)
+    kept_has_features =
+      tx.keeps_rule("a booking's room type has the features that it requires", has_features)
+    proved require kept_has_features
 
     keeps_features = room_types.all_changes(before.room_types, (code, earlier, saved) => {
       was = earlier else return true
@@ -246,7 +255,9 @@ pub State is saved_state.Stored {
       not after.would_lose_feature(code, was, now, day_of(tx.now))
     })
 
-    tx.guard_rule("a room type keeps each feature that its guests require", keeps_features)
+    kept_keeps_features =
+      tx.keeps_rule("a room type keeps each feature that its guests require", keeps_features)
+    proved require kept_keeps_features
 
     own_offers = offers.all_changes(before.offers, (key, _, saved) => {
       key.guest == tx.user_id
@@ -254,7 +265,9 @@ pub State is saved_state.Stored {
         and before.round(key.round).takes_offers(tx.now)
     })
 
-    tx.guard_rule("only its guest changes an offer, and only before closing", own_offers)
+    kept_own_offers =
+      tx.keeps_rule("only its guest changes an offer, and only before closing", own_offers)
+    proved require kept_own_offers
 
     upgrade_rules.guard(before, after, edit tx)
     result_rules.guard(before, after, edit tx)

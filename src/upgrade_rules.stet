@@ -14,14 +14,16 @@ pub fn guard(before: State, after: State, edit tx: Tx) {
     true
   })
 
-  tx.guard_rule("an upgrade oversells nothing, and takes no held room", has_room)
+  kept_has_room = tx.keeps_rule("an upgrade oversells nothing, and takes no held room", has_room)
+  proved require kept_has_room
 
   is_whole = all_new_upgrades(before, after, (_, booking, upgrade) => {
     day_of(tx.now) < booking.stay.check_in
       and after.room_type(upgrade.to).rank > after.room_type(booking.room_type).rank
   })
 
-  tx.guard_rule("an upgrade is to a better room, for the whole stay", is_whole)
+  kept_is_whole = tx.keeps_rule("an upgrade is to a better room, for the whole stay", is_whole)
+  proved require kept_is_whole
 
   as_offered = all_new_upgrades(before, after, (reference, booking, upgrade) => {
     :member(guest) = booking.holder else return false
@@ -35,7 +37,9 @@ pub fn guard(before: State, after: State, edit tx: Tx) {
       and after.outcomes.get(key) == some(:won)
   })
 
-  tx.guard_rule("an upgrade is a winning offer, at the price that was offered", as_offered)
+  kept_as_offered =
+    tx.keeps_rule("an upgrade is a winning offer, at the price that was offered", as_offered)
+  proved require kept_as_offered
 
   stays_won = after.bookings.all_changes(before.bookings, (_, earlier, saved) => {
     (some(was), some(now)) = (earlier, saved) else return true
@@ -43,7 +47,8 @@ pub fn guard(before: State, after: State, edit tx: Tx) {
       or (now.upgrade == was.upgrade and now.stay == was.stay and now.room_type == was.room_type)
   })
 
-  tx.guard_rule("an upgrade keeps its room type, price and stay", stays_won)
+  kept_stays_won = tx.keeps_rule("an upgrade keeps its room type, price and stay", stays_won)
+  proved require kept_stays_won
 }
 
 fn all_new_upgrades(before: State, after: State, rule: fn(Str, Booking, Upgrade) -> Bool) -> Bool {
