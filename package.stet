@@ -7,3 +7,6 @@ limits src/main.stet
   // `including` lets an operator link a subfolder to another disk, which they name in MORE_DATA.
   may edit ($DATA or data) including $MORE_DATA
   nobody may use saved_state.Tx.skip_proof
+  // Once a round has closed, `unsealed` opens anyone's offer. No guest's route may reach it.
+  only src/entries, src/reports, src/upgrade_rules may use src/access.unsealed
+  only src/settlement may use src/entries.entries_for

@@ -30,8 +30,9 @@ import ./rounds
 import ./settlement
 import ./state { database, desk_role, manager_role }
 
-// These are the only ways to look inside a stored offer.
+// These are the only ways to look inside a stored offer. package.stet says who may call `unsealed`.
 claim never uses private_rows.read_as except [access.own_offer, access.unsealed]
+claim never uses private_rows.Private.read_for_index except [state.OfferIndexes.add_keys]
 
 fn add_routes(edit router: http.Router<Text>) {
   accounts.add_routes(edit router)

@@ -11,6 +11,9 @@ import ./paging { Paging }
 import ./state { BlockedNight, Chain, database, Move, OfferKey, State }
 
 pub fn add_routes(edit router: http.Router<Text>) {
+  // These show every guest's offers.
+  claim before http.Router.adds(_, route, _) { route.entry is :staff }
+
   router.read("GET /desk/rounds/:id/chains", list_chains)
   router.read("GET /desk/rounds/:id/offers", list_offers)
   router.read("GET /desk/rounds/:id/blocked-nights", list_blocked_nights)

@@ -21,6 +21,15 @@ pub fn guard(before: State, after: State, edit tx: Tx) {
     tx.keeps_rule("a round opens, closes and is settled, once each", rounds_advance)
   proved require kept_rounds_advance
 
+  // Closing unseals the offers.
+  closes_on_time = after.rounds.all_changes(before.rounds, (_, earlier, _) => {
+    was = earlier else return true
+    is_desk or was.status is not :open or tx.now >= was.closes_at
+  })
+
+  kept_closes_on_time = tx.keeps_rule("only the desk closes a round early", closes_on_time)
+  proved require kept_closes_on_time
+
   true_results = after.outcomes.all_changes(before.outcomes, (key, earlier, saved) => {
     upgrade = after.bookings.get(key.booking)?.upgrade
     is_given = upgrade is some(given) and given.round == key.round and given.to == key.to

@@ -20,7 +20,9 @@ pub fn add_routes(edit router: http.Router<Text>) {
   router.read("GET /desk/rounds", list)
   router.read("GET /desk/rounds/:id", show)
   router.write("POST /desk/rounds/:id/close", close_early)
-  router.background(() => jobs.when_due(database, s => s.rounds.times(it => it.closes), close))
+  router.background(
+    () => jobs.when_due(database, s => s.rounds.times(it => it.closes), close_when_due)
+  )
 }
 
 data RoundView is Json {
@@ -87,6 +89,11 @@ fn close_early(desk: Staff<Text>, request: Request, id: Str) -> Response {
     close(edit state, edit tx, id)
     http.json_of(202, view(id, error.found(state.rounds.get(id))))
   })
+}
+
+// If the clock has been set back since the round fell due, this is tried again later.
+fn close_when_due(edit state: State, edit tx: Tx, id: Str) {
+  if tx.now >= state.round(id).closes_at { close(edit state, edit tx, id) }
 }
 
 fn close(edit state: State, edit tx: Tx, id: Str) {

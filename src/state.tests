@@ -52,6 +52,10 @@ fn settle(edit state: State, outcome: Outcome, nightly: Nightly?) {
   mark_settled(edit state, Summary { offers: 1, upgrades, total, is_best: true })
 }
 
+fn close(edit state: State) {
+  expect state.rounds.update("r", round => { round.status = :closed })
+}
+
 fn mark_settled(edit state: State, summary: Summary?) {
   state.rounds.put("r", Round { ..state.round("r"), status: :settled, summary })
 }
@@ -168,6 +172,14 @@ test "a summary has the round's offers, its winners and what they owe" {
 
     expect if summary == some(right) { broken == "" } else { broken.contains("summary") }
   }
+}
+
+test "only the desk closes a round early" {
+  var before = hotel_state(:open)
+  expect broken_rule(before, "desk", close) == ""
+  expect broken_rule(before, each("ann", ""), close).contains("early")
+  expect before.rounds.update("r", round => { round.closes_at = Moment.epoch() })
+  expect broken_rule(before, "", close) == ""
 }
 
 test "a round keeps its dates as it closes and is settled" {
