@@ -27,6 +27,7 @@ import ./offers
 import ./reports
 import ./rooms
 import ./rounds
+import ./secrecy
 import ./settlement
 import ./state { database, desk_role, manager_role }
 

@@ -6,6 +6,7 @@ import server/http { Request, Response, SignedIn }
 import server/private_rows { Private }
 import server/verbs { Verbs }
 import ./access
+import ./entries
 import ./hotel { Booking, Code, Money, Nightly, date_of, day_of }
 import ./paging { Paging }
 import ./state { database, OfferKey, State }
@@ -94,23 +95,50 @@ fn place(
   form: OfferForm,
 ) -> Response {
   database.write(request, guest, (state, tx) => {
-    booking = access.own_booking(state, tx.user_id, reference)
-    if not state.room_types.has(room_type) { fail error.not_found() }
-    (round, _) = open_round_for(state, booking, tx.now)
-    if state.obstacle(booking, room_type, day_of(tx.now)) is some(found) { fail found.refusal() }
-
-    key = OfferKey { round, booking: reference, to: room_type, guest: tx.user_id }
-    is_new = not state.offers.has(key)
-    sequence = tx.new_id()
-    offer = Offer { from: booking.room_type, stay: booking.stay, nightly: form.nightly, sequence }
-    state.offers.put(key, Private(tx.user_id, offer))
-    if state.offers.count_by(it => it.round, round) > max_offers_per_round
-        or state.offers.sum_by(it => it.nights, round) > max_nights_per_round {
-      fail error.conflict("the round has too many offers", code: "round_full")
-    }
-
-    http.json_of(if is_new { 201 } else { 200 }, view(key, offer, none))
+    wanted = Wanted { guest: tx.user_id, booking: reference, to: room_type, nightly: form.nightly }
+    placed = save_offer(edit state, wanted, tx.now, tx.new_id())
+    http.json_of(if placed.is_new { 201 } else { 200 }, view(placed.key, placed.offer, none))
   })
+}
+
+data Wanted { guest: Text, booking: Text, to: Text, nightly: Nightly }
+data Placed { key: OfferKey, offer: Offer, is_new: Bool }
+
+// If this fails, its change has to fail too, since it may have saved the offer by then.
+fn save_offer(edit state: State, wanted: Wanted, now: Moment, sequence: Str) -> Placed {
+  // What's saved is the sum that the guest sent, for their own booking's stay.
+  claim if succeeds {
+    result.key == OfferKey {
+      round: result.key.round,
+      booking: wanted.booking,
+      to: wanted.to,
+      guest: wanted.guest,
+    }
+      and result.offer.nightly == wanted.nightly
+      and access.offer_at(state, result.key) == some(result.offer)
+      and entries.may_win(state, result.key, day_of(now))
+  }
+
+  booking = access.own_booking(state, wanted.guest, wanted.booking)
+  if not state.room_types.has(wanted.to) { fail error.not_found() }
+  (round, _) = open_round_for(state, booking, now)
+  if state.obstacle(booking, wanted.to, day_of(now)) is some(found) { fail found.refusal() }
+
+  key = OfferKey { round, booking: wanted.booking, to: wanted.to, guest: wanted.guest }
+  is_new = not state.offers.has(key)
+  offer = Offer { from: booking.room_type, stay: booking.stay, nightly: wanted.nightly, sequence }
+  state.offers.put(key, Private(wanted.guest, offer))
+  if is_overfull(state, round) {
+    fail error.conflict("the round has too many offers", code: "round_full")
+  }
+
+  Placed { key, offer, is_new }
+}
+
+// A refusal tells a guest this much about the round's other offers, so it mustn't use their prices.
+fn is_overfull(state: State, round: Str) -> Bool {
+  state.offers.count_by(it => it.round, round) > max_offers_per_round
+    or state.offers.sum_by(it => it.nights, round) > max_nights_per_round
 }
 
 // This goes by the guest's own offers and not by the booking, which the desk may have moved to
