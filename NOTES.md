@@ -1,12 +1,17 @@
 # Notes
 
 ## Open questions about the spec
+- **May a full round say that it's full?** We assume so, since one change has to settle it, and a
+  guest should hear at once that their offer wasn't taken. But whoever can get a `round_full`, which
+  includes staff with a guest's account, can work out how many offers or nights the others have in
+  all, and see that change. It shows no price, room type or name. To hide it, the service would have
+  to take every offer and turn the excess away at closing.
 - **Does an upgrade cost the hotel anything?** The spec gives no cost or lowest price, so every
   offer counts as profit, and closing looks for the winners who pay most in total.
 - **Where is the hotel?** The spec gives no time zone. A stay counts as begun at 00:00 UTC on its
   check-in date, which is before check-in time nearly everywhere.
 - **Are offers sealed from staff too?** We assume so. Until a round closes, staff can't tell that an
-  offer exists.
+  offer exists, except by filling the round, as above.
 - **May the hotel overbook for its own reasons?** We assume so. The desk can oversell a night on
   purpose, even one with upgrades, and those upgrades stand. Nobody is upgraded into such a night.
 - **Who takes the money?** The service records what each winner owes. It charges no card.

@@ -1,0 +1,140 @@
+// Tests that no reply gives an offer away, when its round is nearly full and after it has closed.
+import json
+import time { Date }
+import server/scenarios { TestClient }
+import server/two_worlds
+import ./scenes {
+  close_round, code_for, guest_with, log_in, make_offer, open_round, put_room_type, redeem, refusal,
+  result_for, sign_up, with_hotel,
+}
+
+with scenarios
+
+fn with_open_hotel(scene: fn()) { with_hotel(_ => scene()) }
+
+// Ann wins the suite from Bo in both worlds.
+test "after closing, another guest can't tell what Ann offered, or what else she offered for" {
+  set_time_limit(10m)
+  two_worlds.run(with_open_hotel, worlds => {
+    desk = log_in("manager")
+    ann = guest_with(desk, "ann", "standard", 10, 12)
+    bo = guest_with(desk, "bo", "standard", 10, 12)
+    round = open_round(desk)
+    expect make_offer(bo, "suite", "30").status() == 201
+    _ = worlds.secretly_either(
+      owner: ann,
+      outsiders: [bo],
+      () => make_offer(ann, "suite", "77"),
+      () => {
+        expect make_offer(ann, "deluxe", "1").status() == 201
+        make_offer(ann, "suite", "88")
+      },
+    )
+
+    close_round(desk, round)
+    expect result_for(ann, "suite") == "won" and result_for(bo, "suite") == "lost no_room"
+    expect bo.delete("/bookings/ann/offers/deluxe").status() == 404
+    expect bo.delete("/bookings/bo/offers/suite").status() == 409
+  })
+}
+
+test "a booking's next holder sees the upgrade that it owes for, but none of Ann's offers" {
+  with_hotel(desk => {
+    (ann, bo) = (guest_with(desk, "ann", "standard", 10, 12), sign_up("bo"))
+    round = open_round(desk)
+    expect make_offer(ann, "suite", "77").status() == 201
+    expect make_offer(ann, "deluxe", "11").status() == 201
+    close_round(desk, round)
+    expect redeem(bo, code_for(desk, "ann")).json_at("upgrade.nightly") == "77.00"
+    expect bo.get("/offers").json_at("offers") == "[]"
+    expect bo.delete("/bookings/ann/offers/deluxe").status() == 404
+  })
+}
+
+// Gives the guest a standard room from 10 March.
+fn give_booking(desk: TestClient, guest: TestClient, reference: Str, nights: Int) {
+  check_in = Date.parse("2027-03-10") else panic("that's a date")
+  form = json.object()
+    .put("guest_name", "A Guest")
+    .put("room_type", "standard")
+    .put("check_in", check_in)
+    .put("check_out", Date.from_day_number(check_in.day_number() + nights))
+    .put("overbook", true)
+  expect desk.put("/desk/bookings/{reference}", form.finish()).status() == 201
+  expect redeem(guest, code_for(desk, reference)).status() == 201
+}
+
+// Makes offers for 49,994 nights, which leaves the round room for six more.
+fn nearly_fill_round(desk: TestClient) {
+  filler = sign_up("filler")
+  for i in 0..68 {
+    expect put_room_type(desk, "t{i}", 10 + i, rooms: 1).status() == 201
+  }
+
+  for (reference, nights, offers) in [("a", 366, 68), ("b", 366, 68), ("c", 218, 1)] {
+    give_booking(desk, filler, reference, nights)
+    for i in 0..offers {
+      expect filler.put("/bookings/{reference}/offers/t{i}", `{"nightly":1}`).status() == 201
+    }
+  }
+}
+
+// Bo makes and withdraws offers that fit and offers that don't, at prices either side of Ann's.
+// Returns all that he and the desk are sent.
+fn probe(desk: TestClient, bo: TestClient, round: Str) -> List<Text> {
+  var replies = List<scenarios.Reply>()
+  for nights in [4, 5] {
+    for to in ["deluxe", "suite"] {
+      for nightly in ["0.01", "50", "10000000"] {
+        path = "/bookings/bo{nights}/offers/{to}"
+        replies.push(bo.put(path, "\{\"nightly\":{nightly}}"))
+        replies.push(bo.get("/offers"))
+        replies.push(bo.get("/bookings/bo{nights}/upgrades"))
+        replies.push(bo.delete(path))
+      }
+    }
+  }
+
+  for report in ["", "/offers", "/chains", "/blocked-nights"] {
+    replies.push(desk.get("/desk/rounds/{round}{report}"))
+  }
+
+  replies.map(reply => "{reply.status()} {reply.body}")
+}
+
+test "a nearly full round shows how many nights it has left, and nothing else of Ann's offer" {
+  set_time_limit(120s)
+  with_hotel(desk => {
+    (ann, bo) = (guest_with(desk, "ann", "standard", 10, 12), sign_up("bo"))
+    cy = guest_with(desk, "cy", "standard", 15, 17)
+    for nights in [4, 5] { give_booking(desk, bo, "bo{nights}", nights) }
+
+    round = open_round(desk)
+    nearly_fill_round(desk)
+
+    var seen = List<List<Text>>()
+    for (guest, to, nightly) in [
+      (ann, "suite", "0.02"),
+      (ann, "suite", "9999999"),
+      (ann, "deluxe", "50"),
+      (cy, "deluxe", "60"),
+    ] {
+      expect make_offer(guest, to, nightly).status() == 201
+      seen.push(probe(desk, bo, round))
+      expect guest.delete("/bookings/{guest.name}/offers/{to}").status() == 204
+    }
+
+    expect seen.all(replies => replies == seen[0])
+
+    // This much does show, as NOTES.md says: two nights of someone's leave room for four, not five.
+    expect bo.put("/bookings/bo5/offers/suite", `{"nightly":9}`).status() == 201
+    expect refusal(make_offer(ann, "suite", "77")) == "409 round_full"
+    expect ann.get("/offers").json_at("offers") == "[]"
+    expect bo.delete("/bookings/bo5/offers/suite").status() == 204
+    expect bo.put("/bookings/bo4/offers/suite", `{"nightly":9}`).status() == 201
+    expect make_offer(ann, "suite", "77").status() == 201
+
+    // A guest can still change their price when the round is exactly full.
+    expect make_offer(ann, "suite", "78").status() == 200
+  })
+}
