@@ -199,6 +199,15 @@ test "only its guest changes an offer, and only before closing" {
   expect broken_rule(open, "ann", state => state.offers.put(anns_key, anns_offer(50))) == ""
   expect broken_rule(open, "desk", state => state.offers.remove(anns_key)).contains("its guest")
   expect broken_rule(closed, "ann", state => state.offers.remove(anns_key)).contains("its guest")
+
+  // The closing time has come, but the step that closes the round hasn't run yet.
+  var overdue = hotel_state(:open)
+  expect overdue.rounds.update("r", round => { round.closes_at = Moment.epoch() })
+  expect broken_rule(overdue, "ann", state => state.offers.remove(anns_key)).contains("its guest")
+
+  // An offer can't be stored for someone else to open.
+  for_bo = Private("bo", Offer { from: "standard", stay, nightly: 40, sequence: "1" })
+  expect broken_rule(open, "ann", state => state.offers.put(anns_key, for_bo)).contains("its guest")
 }
 
 test "only the desk changes stock, and not so that a guest loses a feature" {
@@ -239,5 +248,27 @@ test "a feature is in use just when a guest who hasn't left requires it" (seed: 
       expect state.would_lose_feature(code, was, bare, today) == is_in_use
       expect not state.would_lose_feature(code, was, room_type_of(1, ["lift"]), today)
     }
+  }
+}
+
+test "a guest takes a booking only by its code, and only for themselves" {
+  var before = hotel_state(:open)
+  expect broken_rule(before, "bo", give_to_bo).contains("only the desk")
+  edit_booking(edit before, it => it.holder = :code("a hash"))
+  expect broken_rule(before, "bo", give_to_bo) == ""
+  expect broken_rule(before, "ann", give_to_bo).contains("only the desk")
+}
+
+fn give_to_bo(edit state: State) { edit_booking(edit state, it => it.holder = :member("bo")) }
+
+test "nobody is upgraded once their stay has begun" {
+  before = hotel_state(:closed)
+  var after = copy before
+  settle(edit after, :won, 40)
+  check_in = hotel.date_of(stay.check_in).start_of_day()
+  for now in [check_in - 1ms, check_in] {
+    var tx = saved_state.fake_tx("", now)
+    saved_state.run_rules(before, after, edit tx)
+    expect (tx.broken_rule is none) == (now < check_in)
   }
 }
