@@ -25,7 +25,6 @@ pub fn Auction.best_rooms_first(self) -> List<Size> {
   claim every i in 0..@bids.size { result.has(i) }
 
   var order = List.filled_by<Size>(@bids.size, i => i)
-  prove every i in 0..@bids.size { order[i] == i }
   order.sort_by(i => (-@bids[i].to, -@bids[i].cents))
   order
 }
@@ -78,7 +77,6 @@ pub fn Allocation.new(take auction: Frozen<Auction>) -> Allocation {
   claim identical(result.auction, auction)
 
   has_won = List.filled(auction.bids.size, false)
-  prove every slot: Slot { net_moves(auction.bids, has_won, slot) == 0 }
   Allocation { auction, has_won }
 }
 
@@ -166,7 +164,6 @@ pub fn Allocation.hand_over(edit self, from: Size, to: Size) -> Bool {
   proof moves_after_change(@auction.bids, @has_won, from, false)
   _ = @winner_of.swap_remove(giver.booking)
   @has_won[from] = false
-  proof moves_after_change(@auction.bids, @has_won, to, true)
   @winner_of[taker.booking] = to
   @has_won[to] = true
   true
@@ -221,9 +218,6 @@ pub fn Allocation.cents(self) -> Int {
 
   var cents = 0
   for done, bid in @auction.bids {
-    invariant cents == range_list(0, done)
-      .sum(i => if @has_won[i] { @auction.bids.get(i)?.cents else 0 } else { 0 })
-
     if @has_won[done] { cents += bid.cents }
   }
 

@@ -166,9 +166,6 @@ fn spare_rooms(state: State, codes: [Text], bids: [Bid]) -> Map<Slot, Int> {
 
   var spare = Map<Slot, Int>()
   for done, bid in bids {
-    invariant are_true(spare, codes, state)
-    invariant every i in 0..done { has_nights(spare, bids[i], bids[i].stay.check_out) }
-
     for night in bid.stay.check_in..bid.stay.check_out {
       invariant are_true(spare, codes, state)
       invariant every i in 0..done { has_nights(spare, bids[i], bids[i].stay.check_out) }
@@ -177,10 +174,6 @@ fn spare_rooms(state: State, codes: [Text], bids: [Bid]) -> Map<Slot, Int> {
       slot = Slot { room_type: bid.to, night }
       if not spare.has(slot) { spare[slot] = state.spare(codes[bid.to], night) }
     }
-  }
-
-  prove every bid in bids {
-    spare.has(Slot { room_type: bid.to, night: bid.stay.check_in })
   }
 
   spare

@@ -36,8 +36,6 @@ pub fn allocate(bidding: Frozen<Auction>, is_favored: [Bool]) -> Allocation {
   (order, rivals) = (bidding.best_rooms_first(), rivals_in(bidding.bids))
   var allocation = auction.allocate(bidding, is_favored)
   loop {
-    invariant identical(allocation.auction, bidding)
-
     // Each swap and each new winner raises the total, or else moves it to earlier bids.
     decreases (unpaid(allocation), lateness(allocation))
 
@@ -89,10 +87,7 @@ fn swap_in_better(edit allocation: Allocation, rivals: [List<Size>]) -> Bool {
   claim result or every group in rivals { is_fair(allocation, group) }
 
   var has_swapped = false
-  for done, group in rivals {
-    invariant has_improved(allocation, old allocation, has_swapped)
-    invariant has_swapped or every i in 0..done { is_fair(allocation, rivals[i]) }
-
+  for group in rivals {
     if swap_within(edit allocation, group) { has_swapped = true }
   }
 
@@ -150,10 +145,7 @@ fn fill(edit allocation: Allocation, order: [Size]) -> Bool {
   claim result or every i in order { is_answered(allocation, i) }
 
   var has_filled = false
-  for done, i in order {
-    invariant has_improved(allocation, old allocation, has_filled)
-    invariant has_filled or every earlier in 0..done { is_answered(allocation, order[earlier]) }
-
+  for i in order {
     spec was = allocation
     if allocation.grant(i) {
       proof scores_after_change(was.auction.bids, was.has_won, i, true)

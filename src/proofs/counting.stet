@@ -6,13 +6,8 @@ proof fn filter_counts_sleepers(rows: SpecMap<Text, Booking>, code: Str, night: 
   claim rows.filter((_, booking) => sleeps_in(booking, code, night)).size()
     == rows.entry_list().sum(it => Int(sleeps_in(it.value, code, night)))
 
-  unfold rows.filter((_, booking) => sleeps_in(booking, code, night))
   if rows.entry_list().first() is some(first) {
     rest = rows.without(first.key)
     filter_counts_sleepers(rest, code, night)
-    prove not rest.filter((_, booking) => sleeps_in(booking, code, night)).has(first.key)
-    prove rows.entry_list().sum(it => Int(sleeps_in(it.value, code, night)))
-      == rest.entry_list().sum(it => Int(sleeps_in(it.value, code, night)))
-        + Int(sleeps_in(first.value, code, night))
   }
 }

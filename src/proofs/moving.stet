@@ -40,11 +40,6 @@ proof fn few_leave(entered: [Entry], has_won: [Bool], count: Int, code: Text, ni
   claim arrivals(entered, has_won, count, code, night) >= -count
 }
 
-proof fn someone_arrives(entered: [Entry], has_won: [Bool], code: Text, night: Int) {
-  require has_won.size == entered.size, arrivals(entered, has_won, entered.size, code, night) > 0
-  claim any i in 0..entered.size { has_won[i] and guests_added(entered, i, code, night) > 0 }
-}
-
 proof fn winners_fit(before: State, after: State, entered: [Entry], allocation: Allocation) {
   require stands_for(allocation.auction, entered, before), entered.size <= 1 << 48
   require every code: Text {
@@ -64,28 +59,12 @@ proof fn winners_fit(before: State, after: State, entered: [Entry], allocation: 
     } by {
       arrivals_are_moves(before, entered, allocation, i, night)
       few_leave(entered, allocation.has_won, entered.size, entered[i].key.to, night)
-      prove moves_in(allocation.auction.bids[i], Slot {
-        room_type: allocation.auction.bids[i].to,
-        night,
-      }) > 0
-
-      prove before.unheld_rooms(entered[i].key.to, night) <= 100_000
     }
   }
 
   claim every i in 0..entered.size {
     if allocation.is_blocked(allocation.auction.bids[i]) {
       is_full(after, entered[i].key.to, entered[i].offer.stay)
-    }
-  } by {
-    prove every night in entered[i].offer.stay.check_in..entered[i].offer.stay.check_out {
-      spec slot = Slot { room_type: allocation.auction.bids[i].to, night }
-      if (allocation.auction.spare.get(slot) else 0)
-          <= net_moves(allocation.auction.bids, allocation.has_won, slot) {
-        after.sleepers(entered[i].key.to, night) >= after.unheld_rooms(entered[i].key.to, night)
-      }
-    } by {
-      arrivals_are_moves(before, entered, allocation, i, night)
     }
   }
 
@@ -97,7 +76,5 @@ proof fn winners_fit(before: State, after: State, entered: [Entry], allocation: 
         }
       }
     }
-  } by {
-    someone_arrives(entered, allocation.has_won, code, night)
   }
 }
