@@ -2,7 +2,7 @@
 // and no other change adds to them, edits them or removes them.
 import server/saved_state { Tx }
 import ./hotel { Booking }
-import ./state { Round, State, desk_role }
+import ./state { OfferKey, Round, State, desk_role }
 import ./upgrades { Outcome }
 
 pub fn guard(before: State, after: State, edit tx: Tx) {
@@ -31,12 +31,10 @@ pub fn guard(before: State, after: State, edit tx: Tx) {
   proved require kept_closes_on_time
 
   true_results = after.outcomes.all_changes(before.outcomes, (key, earlier, saved) => {
-    upgrade = after.bookings.get(key.booking)?.upgrade
-    is_given = upgrade is some(given) and given.round == key.round and given.to == key.to
     earlier is none
       and settles(before, after, key.round)
       and before.offers.has(key)
-      and (saved != some(:won) or is_given)
+      and (saved != some(:won) or is_given(after, key))
   })
 
   kept_true_results =
@@ -79,4 +77,12 @@ pub fn guard(before: State, after: State, edit tx: Tx) {
 fn settles(before: State, after: State, round: Str) -> Bool {
   before.rounds.get(round)?.status is some(:closed)
     and after.rounds.get(round)?.status is some(:settled)
+}
+
+// The booking's earlier holder may have made an offer for the same room type, so this tests the
+// guest.
+fn is_given(state: State, key: OfferKey) -> Bool {
+  booking = state.bookings.get(key.booking) else return false
+  upgrade = booking.upgrade else return false
+  booking.is_held_by(key.guest) and upgrade.round == key.round and upgrade.to == key.to
 }

@@ -91,10 +91,11 @@ spec fn has_just_won(
 // Whether this offer has just been given a result, and was told that it won only if it did.
 spec fn has_new_result(before: State, after: State, key: OfferKey) -> Bool {
   outcome = after.outcomes.row(key) else return false
-  upgrade = after.bookings.row(key.booking)?.upgrade
-  before.outcomes.row(key) is none
-    and (outcome is not :won
-      or (upgrade is some(given) and given.round == key.round and given.to == key.to))
+  if before.outcomes.row(key) is not none { return false }
+  if outcome is not :won { return true }
+  booking = after.bookings.row(key.booking) else return false
+  (booking.holder is :member(guest) and guest == key.guest)
+    and (booking.upgrade is some(given) and given.round == key.round and given.to == key.to)
 }
 
 // Whether the offer's booking has an upgrade, or the room type that it wants is full on some night.

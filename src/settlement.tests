@@ -210,6 +210,14 @@ fn check_bookings(plain: PlainHotel, winners: [PlainOffer], after: State) {
   }
 }
 
+// Whether the first offer is for the same move and nights, and is higher, or equal and earlier.
+fn outranks(first: PlainOffer, second: PlainOffer) -> Bool {
+  (a, b) = (first.offer, second.offer)
+  first.key.to == second.key.to
+    and (a.from, a.stay) == (b.from, b.stay)
+    and (a.nightly > b.nightly or (a.nightly == b.nightly and a.sequence < b.sequence))
+}
+
 // Each loser is given a true reason, and the desk's report has just the nights that blocked them.
 fn check_losers(plain: PlainHotel, winners: [PlainOffer], after: State) {
   var blocked = Map<(Text, time.Date, Text), BlockedNight>()
@@ -221,6 +229,7 @@ fn check_losers(plain: PlainHotel, winners: [PlainOffer], after: State) {
       expect reason is not (:no_room | :other_offer_won) and nights.is_empty()
     } else if won.is_empty() {
       expect reason is :no_room and not nights.is_empty()
+      expect winners.all(winner => not outranks(it, winner))
     } else {
       expect reason is :other_offer_won
     }

@@ -154,6 +154,31 @@ test "a settled round has a result for each of its offers, and no others" {
   }).contains("results")
 }
 
+test "a booking's earlier holder isn't told that they won" {
+  var before = hotel_state(:closed)
+  bos_key = OfferKey { ..anns_key, guest: "bo" }
+  before.offers.put(bos_key, Private("bo", Offer {
+    from: "standard",
+    stay,
+    nightly: 9,
+    sequence: "0",
+  }))
+
+  outcome: Outcome = each(:won, :lost(:booking_changed, []))
+  broken = broken_rule(before, "", state => {
+    settle(edit state, :won, 40)
+    state.outcomes.put(bos_key, outcome)
+    mark_settled(edit state, Summary {
+      offers: 2,
+      upgrades: 1 + outcome.wins(),
+      total: 80,
+      is_best: true,
+    })
+  })
+
+  expect if outcome is :won { broken.contains("each winner") } else { broken == "" }
+}
+
 test "a summary has the round's offers, its winners and what they owe" {
   right = Summary { offers: 1, upgrades: 1, total: 80, is_best: true }
   summaries: List<Summary?> = [
