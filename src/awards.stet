@@ -37,6 +37,7 @@ pub spec fn is_full(state: State, code: Text, nights: Stay) -> Bool {
   }
 }
 
+// The allocation's claims are about numbered slots. These say the same of the saved rows.
 pub fn save(edit state: State, entered: [Entry], allocation: Allocation) {
   proved require stands_for(allocation.auction, entered, state)
   proved require every entry in entered { is_current(state, entry) }

@@ -17,7 +17,7 @@ import ./fairness
 import ./hotel { Booking, Day, Money, Upgrade, date_of, day_of }
 import ./search
 import ./state { BlockedNight, Chain, database, FreedRoom, Move, OfferKey, Round, State, Summary }
-import ./upgrades { Offer, Outcome, Reason }
+import ./upgrades { Outcome }
 
 // Each job holds a round's id.
 data Settlements {}
@@ -122,7 +122,11 @@ fn settle(edit state: State, edit tx: Tx, round: Str, plan: Plan) {
   save_results(edit state, round, day_of(tx.now), plan)
 }
 
+// `State.rules` is proved from these claims. They hold for any plan, since the search only
+// proposes.
 fn save_results(edit state: State, round: Text, today: Day, plan: Plan) {
+  claim terminates
+
   // No room type gains a guest on any night, unless all its guests fit in rooms that aren't held.
   claim every code: Text {
     every night: Int {

@@ -155,7 +155,7 @@ test "a room that's held while the search runs isn't handed out" {
   state.bookings.put("A", Booking { ..booking, holder: :member("ann") })
   state.rounds.put("r", Round { arrivals: stay, closes_at: Moment.epoch(), status: :closed })
   key = OfferKey { round: "r", booking: "A", to: "suite", guest: "ann" }
-  state.offers.put(key, Private("ann", Offer {
+  state.offers.put(key, Private("ann", upgrades.Offer {
     from: "standard",
     stay,
     nightly: 40,
