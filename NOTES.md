@@ -4,8 +4,9 @@
 - **May a full round say that it's full?** We assume so, since one change has to settle it, and a
   guest should hear at once that their offer wasn't taken. But whoever can get a `round_full`, which
   includes staff with a guest's account, can work out how many offers or nights the others have in
-  all, and see that change. It shows no price, room type or name. To hide it, the service would have
-  to take every offer and turn the excess away at closing.
+  all, and see that change. It shows no price, room type or name, though staff might know a stay by
+  its length. To hide it, the service would have to take every offer, and turn the excess away at
+  closing.
 - **Does an upgrade cost the hotel anything?** The spec gives no cost or lowest price, so every
   offer counts as profit, and closing looks for the winners who pay most in total.
 - **Where is the hotel?** The spec gives no time zone. A stay counts as begun at 00:00 UTC on its

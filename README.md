@@ -79,28 +79,63 @@ An offer loses for `no_room`, `other_offer_won`, `booking_changed`, `missing_fea
 `already_upgraded` or `stay_begun`.
 
 A hotel may have 100 room types, and a stay 366 nights. A round takes 5,000 offers, for 50,000 nights
-in all. The search stops after about 15 seconds of work, which large rounds can use up, most of all
-with many nights short of rooms. It then takes the best winners that it has found, and the summary's
-`is_best` is false. That's also false if the desk changed what was on offer during the search.
+in all, and refuses more with `round_full`. The search stops after about 15 seconds of work, which
+large rounds can use up, most of all with many nights short of rooms. It then takes the best winners
+that it has found, and the summary's `is_best` is false. That's also false if the desk changed what
+was on offer during the search.
 
 ## What's proved, and what's tested
 
-**Proved,** for every input:
-- Given each night's count of spare rooms, the winners never take more than those and the rooms that
-  other winners free, on any night of their stays. Each winner is one of the offers, and no booking
-  wins twice. An offer is turned down, when it's tried, only if its booking has won or a night is full.
-- The test of whether a booking may have a room type passes exactly when the type is better, has
-  every required feature, and the stay hasn't begun or been upgraded.
-- Awarding an upgrade charges the offered sum for each night, and changes nothing else in the booking.
-- A stored offer can be opened only for the guest who made it, or once its round has closed.
+**Proved of settling a round,** from the stored rows to the stored rows, whatever the search proposes:
+- On every night of a winner's stay, all the guests in their new room type fit in its rooms that
+  aren't held. No other room type or night gains guests. They're counted from the bookings themselves.
+- A booking stays exactly as it was unless it wins. A winner gets the room type and the nightly price
+  of their own offer, which was made for that whole stay. The room type is a better one with every
+  required feature, and the stay hasn't begun or been upgraded.
+- A guest whose offer could win is left without an upgrade only if that room type ends up full on a
+  night of their stay.
+- Every offer gets one result, which says "won" just when its guest got that upgrade. The summary has
+  the number of offers, the number of winners and the sum that they owe.
+- Saving the results, which includes breaking ties, comes to an end. That doesn't say how soon.
 
-**Checked on every change,** before it's saved: a new upgrade leaves its room type within its rooms
-and holds, comes before the stay, and matches a winning offer's price and dates. Required features
-are kept. Only the desk changes a booking's dates or booked room type, or cancels it. Results never
-change.
+**Proved of every route and job,** and checked again as each change is saved. So no rule can refuse a
+settlement.
+- A new upgrade leaves its room type within its rooms and holds, is to a better room type, comes
+  before the stay, and matches a winning offer's price and dates. Its stay, room type and price never
+  change afterward, though the desk may cancel the booking.
+- A booking is never put in a room type that lacks a feature that it requires. A room type doesn't
+  lose a feature if a guest who hasn't left is found to require it. Finding them is only tested.
+- Only the desk changes stock, changes a booking's terms, cancels it, or closes a round early. Only
+  its guest changes an offer, and only before closing.
+- A round is settled once. That one change saves a result for each offer and a matching summary, and
+  no other change adds, edits or removes a result, a chain or a blocked night.
 
-**Only tested:** counting the spare rooms and turning stored offers into the proved code's input;
-that the search finds the largest total (against trying every set of winners, on small rounds); ties;
-chains and blocked nights; who may call each route, and that no reply gives an offer away before
-closing; and that settling survives crashes and races. test/run.stet runs the largest rounds through
-the built server.
+**Proved of offers:**
+- An offer that's accepted is saved with the sum that was read from the request, for the stay of its
+  guest's own booking.
+- The code has three ways to open a stored offer. One is for the guest who made it. One works only
+  after closing, and only the settlement, the rules and the desk's reports may call it. The third is
+  for an index, which takes the number of nights from it and nothing else.
+- That doesn't cover what a reply does with an opened offer. Any code can also see who has offered for
+  which room type, see the results, and test an exact guess at a whole offer. Keeping those out of
+  replies is only tested.
+- Two things are shown on purpose, as NOTES.md says: that a round is full, and an upgrade's price to
+  whoever the desk gives that booking to next.
+
+**Where the proofs stop.** They take the store's word for its tables and indexes, and sign-in's for
+who is calling. They start from the day that the clock gives, and end before a reply is written. They
+cover calls that return: a panic while settling would save nothing, and the job would be tried again.
+
+**Only tested:**
+- That settling doesn't panic, and survives crashes and races. Generated hotels are settled and
+  compared with plain lists of their rows, and test/run.stet runs the largest rounds through the built
+  server.
+- That the search ends and finds the largest total, against trying every set of winners on small
+  rounds.
+- Each loser's reason, and what the chains and blocked nights say.
+- That nobody who wins nothing loses to a lower offer for the same move, or to an equal and later
+  one. It's proved of the auction's bids, but putting the offers in order of time is only tested.
+- That valid requests are accepted, what replies contain, and who may read each route.
+- That no reply gives an offer away: to the desk before closing, or to another guest before or after.
+  In a nearly full round, the replies are the same whoever made an offer, for whatever room type and
+  price, if it's for as many nights.

@@ -1,13 +1,15 @@
 // An HTTP service that settles hotel guests' sealed upgrade offers. NOTES.md has its rules.
 //
 // What must never happen, and what stops it:
-// - An upgrade oversells a room type, or a booking wins twice. `auction.Allocation`'s claims rule
-//   that out, and upgrade_rules.stet checks the saved rows too.
-// - A winner pays another price, or gets only part of their stay. See `upgrades.award`'s claims,
-//   and upgrade_rules.stet.
+// - An upgrade oversells a room type, or a booking wins twice. The claims on
+//   `settlement.save_results` rule that out, and so does upgrade_rules.stet for every other change.
+// - A winner pays another price, or gets only part of their stay. See the same two, and the claim
+//   on `offers.save_offer`.
 // - A loser's booking changes, or a guest loses a required feature. `State.rules` refuses both.
-// - An offer is seen too early, or by another guest. See access.stet, and the claim below.
-// - A round is settled twice, or in part. One change saves it all, and `State.rules` allows one.
+// - An offer is seen too early, or by another guest. See access.stet, secrecy.stet and the claims
+//   below.
+// - A round is settled twice or in part, or its results change. See result_rules.stet.
+// - A rule refuses a settlement, so that its guests get no results. Every rule is proved.
 
 import cores
 import settings

@@ -1,5 +1,5 @@
 // The rules about upgrades, which the store checks on every change, whichever route or job made it.
-// They look only at the saved rows, and share none of the auction's arithmetic.
+// They look only at the saved rows. They share `State.spare` with the auction, so it has a claim.
 import server/saved_state { Tx }
 import ./access
 import ./hotel { Booking, Upgrade, day_of }
