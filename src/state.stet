@@ -259,10 +259,12 @@ pub State is saved_state.Stored {
       tx.keeps_rule("a room type keeps each feature that its guests require", keeps_features)
     proved require kept_keeps_features
 
+    // This doesn't call `takes_offers`, or a slip there would pass both the routes and the rule.
     own_offers = offers.all_changes(before.offers, (key, _, saved) => {
       key.guest == tx.user_id
         and (saved?.owner else tx.user_id) == tx.user_id
-        and before.round(key.round).takes_offers(tx.now)
+        and before.round(key.round).status is :open
+        and tx.now < before.round(key.round).closes_at
     })
 
     kept_own_offers =
