@@ -284,3 +284,49 @@ test "whatever the desk changes during the search, the saved rows keep the rules
   summary = settle_and_check(plain, searched)
   if summary.is_best { expect summary.total.units == plain.best_cents() }
 }
+
+// Ann needs a cot and Dee a bath. Either could move to the suite and free a room for Bo.
+fn hotel_whose_suite_has(feature: hotel.Feature) -> PlainHotel {
+  var plain = PlainHotel {}
+  usual_stock = Stock { rooms: 2, held: 0 }
+  room_type = RoomType { name: "A room", rank: 1, features: ["cot", "bath"], usual_stock }
+  plain.room_types["standard"] = room_type
+  plain.room_types["deluxe"] = RoomType { ..room_type, rank: 2 }
+  plain.room_types["suite"] = RoomType {
+    ..room_type,
+    rank: 3,
+    features: [feature],
+    usual_stock: Stock { rooms: 1, held: 0 },
+  }
+
+  guests: List<(Text, hotel.Features, Text, Text, hotel.Nightly)> = [
+    ("ann", ["cot"], "deluxe", "suite", 50),
+    ("dee", ["bath"], "deluxe", "suite", 50),
+    ("bo", [], "standard", "deluxe", 40),
+    ("cy", [], "standard", "suite", 80),
+  ]
+
+  stay = Stay { check_in: 2, check_out: 3 }
+  for i, (name, requires, from, to, nightly) in guests {
+    plain.bookings[name] = Booking {
+      guest_name: "A Guest",
+      room_type: from,
+      stay,
+      requires,
+      holder: :member(name),
+    }
+
+    key = OfferKey { round: plain_hotel.round, booking: name, to, guest: name }
+    offer = upgrades.Offer { from, stay, nightly, sequence: "{i}" }
+    plain.offers.push(PlainOffer { key, offer })
+  }
+
+  plain
+}
+
+test "the winners aren't called the best if an equal offer took another's place during the search" {
+  (searched, changed) = (hotel_whose_suite_has("cot"), hotel_whose_suite_has("bath"))
+  expect settle_and_check(changed, searched: changed)
+    == Summary { offers: 4, upgrades: 2, total: 90, is_best: true }
+  expect not settle_and_check(changed, searched).is_best
+}
