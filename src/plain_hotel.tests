@@ -111,6 +111,22 @@ pub fn PlainHotel.make_desk_change(edit self, edit rng: random.Rng) {
   }
 }
 
+// Gives each offer an equal one from its booking's twin, which isn't among the bookings.
+pub fn PlainHotel.add_twins_offers(edit self) {
+  @offers.append(@offers.map(it => {
+    PlainOffer { ..it, key: OfferKey { ..it.key, booking: "{it.key.booking}-twin" } }
+  }))
+}
+
+// Puts twins in place of some bookings. That changes who may win, but no price or count of rooms.
+pub fn PlainHotel.swap_in_twins(edit self, edit rng: random.Rng) {
+  for reference in @bookings.keys() {
+    if rng.below(2) == 0 { continue }
+    booking = @bookings.swap_remove(reference) else panic("it's one of the keys")
+    @bookings["{reference}-twin"] = booking
+  }
+}
+
 pub fn PlainHotel.saved(self) -> State {
   var state = State {}
   for code, room_type in @room_types { state.room_types.put(code, room_type) }

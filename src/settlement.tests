@@ -285,6 +285,15 @@ test "whatever the desk changes during the search, the saved rows keep the rules
   if summary.is_best { expect summary.total.units == plain.best_cents() }
 }
 
+test "after twins are swapped in during the search, is_best still means the most" (seed: u64) {
+  var rng = random.new(seed), searched = some_hotel(edit rng, 9)
+  searched.add_twins_offers()
+  var plain = copy searched
+  plain.swap_in_twins(edit rng)
+  summary = settle_and_check(plain, searched)
+  if summary.is_best { expect summary.total.units == plain.best_cents() }
+}
+
 // Ann needs a cot and Dee a bath. Either could move to the suite and free a room for Bo.
 fn hotel_whose_suite_has(feature: hotel.Feature) -> PlainHotel {
   var plain = PlainHotel {}
