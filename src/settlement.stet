@@ -9,7 +9,7 @@ import server/http
 import server/jobs
 import server/saved_state { Tx }
 import ./access
-import ./auction { Allocation, Auction }
+import ./auction { Allocation }
 import ./awards { has_room, is_full }
 import ./chains
 import ./entries { Entries, Entry, entries_for, may_win }
@@ -48,8 +48,9 @@ fn outcome_of(allocation: Allocation, at: Size) -> Outcome {
   :lost(:other_offer_won, allocation.full_nights(bid))
 }
 
-// The offers that the search would have win, and the auction that it saw.
-data Plan { searched: Frozen<Auction>, favored: Set<OfferKey>, is_best: Bool }
+// The offers that the search would have win, and the round as it saw it. The auction alone
+// wouldn't show every change, since it's the same when an equal offer takes another's place.
+data Plan { searched: Entries, favored: Set<OfferKey>, is_best: Bool }
 
 fn make_plan(job: jobs.Job<Text>) -> Plan {
   offers = entries_for(database.state(), job.value, day_of(Clock.now()))
@@ -63,7 +64,7 @@ fn plan_for(offers: Entries) -> Plan {
     if proposal.is_favored[i] { favored.add(entry.key) }
   }
 
-  Plan { searched: offers.auction, favored, is_best: proposal.is_best }
+  Plan { searched: offers, favored, is_best: proposal.is_best }
 }
 
 // Whether the booking has just won an offer that it could, and there's room for it on every night.
@@ -186,7 +187,7 @@ fn save_results(edit state: State, round: Text, today: Day, plan: Plan) {
     offers: offers.entered.size + offers.excluded.size,
     upgrades: outcomes.sum(Outcome.wins),
     total: Money.units(allocation.cents()),
-    is_best: plan.is_best and plan.searched == offers.auction,
+    is_best: plan.is_best and plan.searched == offers,
   }
 
   state.rounds.put(round, Round { ..closed, status: :settled, summary })

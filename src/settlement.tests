@@ -162,11 +162,7 @@ test "a room that's held while the search runs isn't handed out" {
     sequence: "1",
   }))
 
-  plan = Plan {
-    searched: entries_for(state, "r", 0).auction,
-    favored: Set.of([key]),
-    is_best: true,
-  }
+  plan = Plan { searched: entries_for(state, "r", 0), favored: Set.of([key]), is_best: true }
 
   state.room_types.put("suite", RoomType { ..suite, usual_stock: Stock { rooms: 1, held: 1 } })
   settle(edit state, edit tx, "r", plan)
