@@ -1,5 +1,5 @@
 import server/scenarios { wait }
-import ./scenes { book, guest_with, make_offer, open_round, refusal, with_hotel }
+import ./scenes { book, close_round, guest_with, make_offer, open_round, refusal, with_hotel }
 
 with scenarios
 
@@ -58,5 +58,20 @@ test "an offer can be withdrawn after the desk moves the stay out of its round" 
     expect make_offer(ann, "suite", "40").status() == 201
     expect book(desk, "ann", "standard", 25, 27).status() == 200
     expect ann.delete("/bookings/ann/offers/suite").status() == 204
+  })
+}
+
+test "a repeated withdrawal isn't told that the round has closed because an earlier one has" {
+  with_hotel(desk => {
+    ann = guest_with(desk, "ann", "standard", 10, 13)
+    expect book(desk, "other", "suite", 10, 13).status() == 201
+    first = open_round(desk)
+    expect make_offer(ann, "suite", "40").status() == 201
+    close_round(desk, first)
+
+    _ = open_round(desk)
+    expect make_offer(ann, "suite", "50").status() == 201
+    expect ann.delete("/bookings/ann/offers/suite").status() == 204
+    expect ann.delete("/bookings/ann/offers/suite").status() == 404
   })
 }
