@@ -1,4 +1,5 @@
-import server/scenarios { wait }
+import random
+import server/scenarios { TestClient, wait }
 import ./scenes { book, close_round, guest_with, make_offer, open_round, refusal, with_hotel }
 
 with scenarios
@@ -73,5 +74,42 @@ test "a repeated withdrawal isn't told that the round has closed because an earl
     expect make_offer(ann, "suite", "50").status() == 201
     expect ann.delete("/bookings/ann/offers/suite").status() == 204
     expect ann.delete("/bookings/ann/offers/suite").status() == 404
+  })
+}
+
+// Withdraws Ann's offer for the suite, and checks the reply against what she could see beforehand.
+// Each of her rounds is open or settled.
+fn check_withdrawal(ann: TestClient) {
+  offers = ann.get("/offers")
+  statuses = List.filled_by(offers.int_at("offers.size"), i => offers.text_at("offers.{i}.status"))
+  is_open = ann.get("/bookings/ann/upgrades").status() == 200
+  status = ann.delete("/bookings/ann/offers/suite").status()
+  if statuses.has("pending") {
+    expect status == 204 and not ann.get("/offers").contains("pending")
+  } else if statuses.has("won") {
+    expect status == 409
+  } else {
+    expect status == if is_open or statuses.is_empty() { 404 } else { 409 }
+  }
+}
+
+test "over several rounds, a withdrawal's reply agrees with what the guest can see" (seed: u64) {
+  set_time_limit(120s)
+  with_hotel(desk => {
+    ann = guest_with(desk, "ann", "standard", 10, 13)
+    expect book(desk, "other", "suite", 10, 20).status() == 201
+    var rng = random.new(seed), round = open_round(desk)
+    for _ in 0..20 {
+      match rng.below(12) {
+        0..=2 => _ = make_offer(ann, "suite", "40")
+        3 | 4 => {
+          close_round(desk, round)
+          round = open_round(desk)
+        }
+        5 => _ = book(desk, "ann", "standard", [10, 19, 20][rng.below(3)], 22)
+        6 => _ = desk.delete("/desk/bookings/other")
+        else => check_withdrawal(ann)
+      }
+    }
   })
 }
