@@ -62,13 +62,14 @@ pub fn view(key: OfferKey, offer: Offer, outcome: Outcome?) -> OfferView {
 }
 
 // Returns the id and the closing time of the round that's taking offers for this booking.
-fn open_round_for(state: State, booking: Booking, now: Moment) -> (Text, Moment) {
+fn open_round_for(state: State, booking: Booking, now: Moment) -> (Text, Moment)? {
   arrival = booking.stay.check_in
-  if state.unsettled_round(arrival, arrival) is some((id, round)) and round.takes_offers(now) {
-    return (id, round.closes_at)
-  }
+  (id, round) = try state.unsettled_round(arrival, arrival)
+  if round.takes_offers(now) { (id, round.closes_at) } else { none }
+}
 
-  fail error.conflict("no round is taking offers for this stay", code: "no_open_round")
+fn no_open_round() -> error.Error {
+  error.conflict("no round is taking offers for this stay", code: "no_open_round")
 }
 
 data Choices is Json { closes_at: Moment, room_types: List<Text> }
@@ -78,7 +79,7 @@ fn list_choices(guest: SignedIn<Text>, request: Request, reference: Code) -> Cho
   now = Clock.now()
   database.read(request, state => {
     booking = access.own_booking(state, guest.id, reference)
-    (_, closes_at) = open_round_for(state, booking, now)
+    (_, closes_at) = open_round_for(state, booking, now) else fail no_open_round()
     codes = state.room_types_by_rank()
     room_types = codes.filter(code => state.obstacle(booking, code, day_of(now)) is none)
     Choices { closes_at, room_types }
@@ -121,7 +122,7 @@ fn save_offer(edit state: State, wanted: Wanted, now: Moment, sequence: Str) -> 
 
   booking = access.own_booking(state, wanted.guest, wanted.booking)
   if not state.room_types.has(wanted.to) { fail error.not_found() }
-  (round, _) = open_round_for(state, booking, now)
+  (round, _) = open_round_for(state, booking, now) else fail no_open_round()
   if state.obstacle(booking, wanted.to, day_of(now)) is some(found) { fail found.refusal() }
 
   key = OfferKey { round, booking: wanted.booking, to: wanted.to, guest: wanted.guest }
@@ -145,23 +146,36 @@ fn is_overfull(state: State, round: Str) -> Bool {
 // other dates or canceled.
 fn withdraw(guest: SignedIn<Text>, request: Request, reference: Code, room_type: Code) -> Response {
   database.write(request, guest, (state, tx) => {
-    var has_offer = false, has_withdrawn = false
+    var has_withdrawn = false, is_too_late = false
     for key in state.offers.all_with_key(it => it.guest, tx.user_id).keys() {
       if key.booking != reference or key.to != room_type { continue }
-      has_offer = true
       if state.round(key.round).takes_offers(tx.now) {
         state.offers.remove(key)
         has_withdrawn = true
+      } else if not is_superseded(state, key, tx.now) {
+        is_too_late = true
       }
     }
 
-    if not has_offer { fail error.not_found() }
-    if not has_withdrawn {
+    if has_withdrawn { return http.empty(204) }
+    if is_too_late {
       fail error.conflict("the round has closed", code: "no_open_round")
     }
 
-    http.empty(204)
+    fail error.not_found()
   })
+}
+
+// Whether the offer has lost, and another round is taking offers for its guest's stay.
+fn is_superseded(state: State, key: OfferKey, now: Moment) -> Bool {
+  if state.outcomes.get(key) is not some(:lost(_, _)) { return false }
+  booking = access.own_booking(
+    state, key.guest, key.booking,
+  ) catch error.Error { status: 404, .. } {
+    return false
+  }
+
+  open_round_for(state, booking, now) is not none
 }
 
 pub data OfferPage { offers: List<OfferView>, next: Text? }
