@@ -95,6 +95,11 @@ fn place(
   room_type: Code,
   form: OfferForm,
 ) -> Response {
+  // `save_offer` is given just what the request asked for.
+  claim before save_offer(_, wanted, _, _) {
+    wanted.booking == reference and wanted.to == room_type and wanted.nightly == form.nightly
+  }
+
   database.write(request, guest, (state, tx) => {
     wanted = Wanted { guest: tx.user_id, booking: reference, to: room_type, nightly: form.nightly }
     placed = save_offer(edit state, wanted, tx.now, tx.new_id())
