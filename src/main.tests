@@ -5,8 +5,8 @@ import server/request_search
 import server/scenarios { TestClient, anonymous, power_loss, start }
 import server/two_worlds
 import ./scenes {
-  await_results, book, close_round, code_for, guest_with, log_in, make_offer, open_round,
-  post_round, redeem, result_for, set_nights, spare_rooms, with_hotel,
+  await_results, book, booking_form, close_round, code_for, guest_with, log_in, make_offer,
+  open_round, post_round, put_room_type, redeem, result_for, set_nights, spare_rooms, with_hotel,
 }
 
 with scenarios
@@ -83,6 +83,12 @@ fn set_up_customer(name: Str) -> Customer {
   expect guest.put("/bookings/{later}/offers/deluxe", `{"nightly":15}`).status() == 201
   expect guest.delete("/bookings/{later}/offers/deluxe").status() == 204
   expect guest.put("/bookings/{later}/offers/suite", `{"nightly":25}`).status() == 201
+
+  // The access test tries only the fields that it has seen work.
+  features: List<Text> = ["cot", "bath"]
+  expect put_room_type(desk, "annex", 0, rooms: 1, features: features).status() is 200 | 201
+  form = booking_form("annex", 26, 27).put("requires", features).put("overbook", true)
+  expect desk.put("/desk/bookings/{name}-extra", form.finish()).status() == 201
 
   spare = log_in(name)
   Customer {
