@@ -1,12 +1,28 @@
 # Notes
 
 ## Open questions about the spec
+- **Whose is an upgrade, once the desk gives its booking to another account?** We assume that it
+  stays with the booking, since the new account may be the same guest's. But if the first code
+  reached the wrong person, who offered and won, the real guest sees that price and is shown as owing
+  it. The alternative is to let the desk waive the charge, and to show the price only to its bidder.
+- **May the desk change or undo an upgrade?** We assume not. So a winner can't shorten their stay, or
+  newly require a feature that their new room type lacks, unless the booking is canceled and entered
+  again. By then a chain may have filled their old room type.
+- **Should one account have a quota in a round?** We assume not, since a tour operator may hold many
+  bookings. But one account can then fill a round with 0.01 offers and shut everyone else out. That
+  takes 715 fortnight-long bookings with 6 room types, or two year-long ones with 70. Canceling the
+  bookings doesn't make room: the desk can only close the round and open another.
 - **May a full round say that it's full?** We assume so, since one change has to settle it, and a
   guest should hear at once that their offer wasn't taken. But whoever can get a `round_full`, which
   includes staff with a guest's account, can work out how many offers or nights the others have in
   all, and see that change. It shows no price, room type or name, though staff might know a stay by
   its length. To hide it, the service would have to take every offer, and turn the excess away at
   closing.
+- **How near the best total is near enough?** We assume that about 15 seconds of search will do. A
+  month of arrivals at a nearly full hotel of 190 rooms can use that up. Rounds that were built from
+  separate weeks with known answers came out up to 5% short, and said that they might not be best.
+- **Should a booking's code expire?** We assume that it works until it's used or replaced, even if
+  the clerk who issued it has been dismissed. A clerk who kept one can still redeem it.
 - **Does an upgrade cost the hotel anything?** The spec gives no cost or lowest price, so every
   offer counts as profit, and closing looks for the winners who pay most in total.
 - **Where is the hotel?** The spec gives no time zone. A stay counts as begun at 00:00 UTC on its
@@ -24,7 +40,8 @@
 3. If I don't win, I keep my booking just as it was.
 4. I never lose a feature that I require, such as step-free access.
 5. If I win, I pay exactly what I offered, for the stay that I offered it for.
-6. Nobody else sees my offer before closing, and no other guest ever does.
+6. Nobody else sees my offer before closing, and no other guest ever does, unless it wins and the
+   desk then gives them my booking.
 7. A round is settled once, and its results never change.
 
 ## Other rules
@@ -37,7 +54,10 @@
   redeems that sees the booking's upgrade and its price.
 - A round has to close by 23:00 UTC on the day before its first arrival date.
 - Rounds that aren't settled yet can't share an arrival date.
-- A guest may offer for several room types, and may change or withdraw an offer until closing.
+- Each round is settled by itself, so a chain never spans two, even if they close together.
+- A guest may offer for several room types, and may change or withdraw an offer until closing. After
+  that a withdrawal gets `no_open_round`, or 404 if the offer lost and another round is open for the
+  stay.
 - An offer is for the booking's dates, room type and guest when it was made. If those differ at
   closing, it loses. The guest can renew it by sending it again.
 - A freed room first makes up for any that were oversold or sold out of the hold on that night.

@@ -55,7 +55,7 @@ the reply's `next` as `cursor`.
 | `POST /join`, `/login` | `name`, `password`. Returns the bearer `token`, which `POST /logout` ends |
 | `GET /room-types` | Each type's rank and features. A higher rank is a better room |
 | `POST /bookings` | `code`, from the desk. Adds the booking to your account |
-| `GET /bookings`, `/bookings/:reference` | Your bookings. `room_type` is what you booked, and `upgrade` is what you won and owe |
+| `GET /bookings`, `/bookings/:reference` | Your bookings. `room_type` is what you booked, and `upgrade` is what the booking won and owes |
 | `GET /bookings/:reference/upgrades` | The room types that you may offer for, and until when |
 | `PUT`, `DELETE /bookings/:reference/offers/:room_type` | `nightly`, from 0.01 to 10,000,000 |
 | `GET /offers` | Your offers, each `pending`, `won`, or `lost` with a `reason` |
@@ -64,7 +64,7 @@ the reply's `next` as `cursor`.
 |-|-|
 | `PUT`, `DELETE /desk/staff/:name` | The manager appoints or dismisses someone who has joined |
 | `PUT /desk/room-types/:code`, `GET /desk/room-types` | `name`, `rank`, `rooms`, `held`?, `features`? |
-| `PUT /desk/room-types/:code/nights` | `first_night`, `last_night`, `rooms`?, `held`?. A count that's left out goes back to the usual one |
+| `PUT /desk/room-types/:code/nights` | `first_night`, `last_night`, `rooms`?, `held`?. A count that's left out goes back to the usual one, so send `rooms` again to keep a cut in stock when you set `held` |
 | `GET /desk/room-types/:code/nights?first_night=…&last_night=…` | Rooms, held, booked and spare on each night |
 | `PUT`, `GET`, `DELETE /desk/bookings/:reference`, `GET /desk/bookings` | `guest_name`, `room_type`, `check_in`, `check_out`, `requires`? (features), `overbook`? |
 | `POST /desk/bookings/:reference/code` | Returns a code to give to the guest |
@@ -82,7 +82,8 @@ A hotel may have 100 room types, and a stay 366 nights. A round takes 5,000 offe
 in all, and refuses more with `round_full`. The search stops after about 15 seconds of work, which
 large rounds can use up, most of all with many nights short of rooms. It then takes the best winners
 that it has found, and the summary's `is_best` is false. That's also false if the desk changed what
-was on offer during the search.
+was on offer during the search, or if offers in the millions made the search's arithmetic too rough
+to be sure.
 
 ## What's proved, and what's tested
 
@@ -130,11 +131,12 @@ cover calls that return: a panic while settling would save nothing, and the job 
 - That settling doesn't panic, and survives crashes and races. Generated hotels are settled and
   compared with plain lists of their rows, and test/run.stet runs the largest rounds through the built
   server.
-- That the search ends and finds the largest total, against trying every set of winners on small
-  rounds.
+- That the search ends, and that `is_best` means the largest total, against trying every set of
+  winners on small rounds.
 - Each loser's reason, and what the chains and blocked nights say.
 - That nobody who wins nothing loses to a lower offer for the same move, or to an equal and later
   one. It's proved of the auction's bids, but putting the offers in order of time is only tested.
+- That a booking goes only to someone who has its code, and that only the manager appoints staff.
 - That valid requests are accepted, what replies contain, and who may read each route.
 - That no reply gives an offer away: to the desk before closing, or to another guest before or after.
   In a nearly full round, the replies are the same whoever made an offer, for whatever room type and
