@@ -1,6 +1,9 @@
 import tasks
-import server/scenarios
-import ./scenes { book, code_for, guest_with, put_room_type, redeem, sign_up, with_hotel }
+import server/scenarios { kill, start }
+import ./scenes {
+  book, close_round, code_for, guest_with, put_room_type, redeem, sign_up, with_hotel,
+  with_june_hotel,
+}
 
 with scenarios
 
@@ -49,5 +52,37 @@ test "a past booking can be given to its guest after its room type loses a featu
     issued = desk.post("/desk/bookings/A1/code", "")
     expect issued.status() == 201
     expect redeem(sign_up("ann"), issued.text_at("code")).status() == 201
+  })
+}
+
+test "an upgrade's room stays with the booking, and its price with the account that offered it" {
+  with_june_hotel((desk, round) => {
+    (ann, eve) = (sign_up("ann"), sign_up("eve"))
+    own_price = `{"to":"suite","nightly":9000.00,"total":27000.00,"offered_by_holder":true}`
+    others_price = `{"to":"suite","nightly":9000.00,"total":27000.00,"offered_by_holder":false}`
+    no_price = `{"to":"suite","offered_by_holder":false}`
+    expect redeem(eve, code_for(desk, "A1")).status() == 201
+    expect eve.put("/bookings/A1/offers/suite", `{"nightly":9000}`).status() == 201
+    close_round(desk, round)
+    as_won = eve.get("/bookings/A1")
+    code = code_for(desk, "A1")
+    while_code_waits = desk.get("/desk/bookings/A1")
+
+    expect redeem(ann, code).json_at("upgrade") == no_price
+    expect ann.get("/bookings").json_at("bookings.0.upgrade") == no_price
+    expect ann.get("/bookings/A1").json_at("upgrade") == no_price
+    expect as_won.json_at("upgrade") == own_price
+    expect while_code_waits.json_at("upgrade") == others_price
+    expect desk.get("/desk/bookings/A1").json_at("upgrade") == others_price
+    expect eve.get("/offers").text_at("offers.0.status") == "won"
+    expect eve.get("/offers").json_at("offers.0.total") == "27000.00"
+    expect desk.get("/desk/rounds/{round}").json_at("summary.total") == "27000.00"
+
+    kill()
+    start([])
+    expect ann.get("/bookings/A1").json_at("upgrade") == no_price
+    expect redeem(eve, code_for(desk, "A1")).json_at("upgrade") == own_price
+    expect eve.get("/bookings/A1").json_at("upgrade") == own_price
+    expect desk.get("/desk/bookings/A1").json_at("upgrade") == own_price
   })
 }

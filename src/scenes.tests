@@ -44,7 +44,7 @@ pub fn with_hotel(scene: fn(TestClient)) {
   })
 }
 
-// The tests' stays are all in March 2027, and are given as days of that month.
+// These helpers' stays are in March 2027, and are given as days of that month.
 pub fn march(day: Int) -> Text { "2027-03-{day.zero_pad(2)}" }
 
 pub fn booking_form(room_type: Str, check_in: Int, check_out: Int) -> json.Writer {
@@ -146,4 +146,27 @@ pub fn result_for(guest: TestClient, to: Str) -> Text {
   }
 
   "no offer"
+}
+
+// A booking from 1 to 4 June 2035.
+pub fn june_booking(guest_name: Str = "Ann", room_type: Str = "standard") -> json.Writer {
+  json.object()
+    .put("guest_name", guest_name)
+    .put("room_type", room_type)
+    .put("check_in", "2035-06-01")
+    .put("check_out", "2035-06-04")
+}
+
+// Runs a scene in a hotel with ten step-free standard rooms and three suites, where A1 is a
+// `june_booking`. The scene is given the desk, and the id of a round that's open for that stay.
+pub fn with_june_hotel(scene: fn(TestClient, Str)) {
+  with_server(() => {
+    desk = log_in("manager")
+    expect put_room_type(desk, "standard", 1, rooms: 10, features: ["step-free"]).status() == 201
+    expect put_room_type(desk, "suite", 2, rooms: 3).status() == 201
+    expect desk.put("/desk/bookings/A1", june_booking().finish()).status() == 201
+    form = json.object().put("first_arrival", "2035-06-01").put("last_arrival", "2035-06-07")
+    round = desk.post("/desk/rounds", form.put("closes_at", "2035-05-30T18:00:00Z").finish())
+    scene(desk, round.text_at("id"))
+  })
 }
