@@ -38,6 +38,25 @@ test "after closing, another guest can't tell what Ann offered, or what else she
   })
 }
 
+// This tries every route, so it also covers one that's added later.
+test "a booking's next holder can't tell what Ann offered to win its upgrade" {
+  set_time_limit(10m)
+  two_worlds.run(with_open_hotel, worlds => {
+    desk = log_in("manager")
+    (ann, bo) = (guest_with(desk, "ann", "standard", 10, 12), sign_up("bo"))
+    round = open_round(desk)
+    _ = worlds.secretly_either(
+      owner: ann,
+      outsiders: [bo],
+      () => make_offer(ann, "suite", "77"),
+      () => make_offer(ann, "suite", "88"),
+    )
+
+    close_round(desk, round)
+    expect redeem(bo, code_for(desk, "ann")).text_at("upgrade.to") == "suite"
+  })
+}
+
 test "a booking's next holder sees the upgrade that it owes for, but none of Ann's offers" {
   with_hotel(desk => {
     (ann, bo) = (guest_with(desk, "ann", "standard", 10, 12), sign_up("bo"))

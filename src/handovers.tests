@@ -1,0 +1,99 @@
+// Bookings pass between accounts at random, and each reply that shows one is compared with a plain
+// record of who has it and who won its upgrade.
+import random
+import server/scenarios { Reply, TestClient }
+import ./scenes {
+  book, close_round, code_for, open_round, put_room_type, redeem, sign_up, with_hotel,
+}
+
+with scenarios
+
+// Guests are numbered, and each always offers the same price, which no other does.
+fn price_of(guest: Int) -> Int { 100 + guest }
+
+// `bidders` have an offer in the round that's open.
+data PlainBooking { holder: Int? = none, bidders: Set<Int> = Set(), winner: Int? = none }
+
+// There are enough suites for every booking, so its holder's offer always wins.
+fn PlainBooking.settle(edit self) {
+  if @winner is none and @holder is some(guest) and @bidders.has(guest) { @winner = guest }
+  @bidders = Set()
+}
+
+fn PlainBooking.check(self, shown: Str, is_for_desk: Bool) {
+  winner = @winner else {
+    expect not shown.contains("upgrade")
+    return
+  }
+
+  is_holders = @holder == some(winner)
+  price = "\"nightly\":{price_of(winner)}.00,\"total\":{2 * price_of(winner)}.00,"
+  shown_price = if is_for_desk or is_holders { price } else { "" }
+  expect shown.cut_text(`"upgrade":`).1
+    == some("\{\"to\":\"suite\",{shown_price}\"offered_by_holder\":{is_holders}}}")
+}
+
+// Finds a booking in a page of them.
+fn listed(page: Reply, reference: Str) -> Text {
+  shown = List.filled_by(page.int_at("bookings.size"), i => page.json_at("bookings.{i}"))
+  shown.first_where(it => it.contains("\"reference\":\"{reference}\"")) else panic("it's listed")
+}
+
+fn PlainBooking.check_reads(self, desk: TestClient, guests: [TestClient], reference: Str) {
+  @check(desk.get("/desk/bookings/{reference}").body, is_for_desk: true)
+  @check(listed(desk.get("/desk/bookings"), reference), is_for_desk: true)
+  guest = guests[@holder else return]
+  @check(guest.get("/bookings/{reference}").body, is_for_desk: false)
+  @check(listed(guest.get("/bookings"), reference), is_for_desk: false)
+}
+
+test "however bookings change hands, a guest sees a price just when it's their own" (seed: u64) {
+  set_time_limit(5m)
+  with_hotel(desk => {
+    guests = [sign_up("ann"), sign_up("eve")]
+    expect put_room_type(desk, "suite", 3, rooms: 2).status() == 200
+    var rng = random.new(seed), round = open_round(desk)
+    var plain = Map.of_pairs([("A", PlainBooking {}), ("B", PlainBooking {})])
+    for reference in plain.keys() {
+      expect book(desk, reference, "standard", 10, 12).status() == 201
+    }
+
+    for _ in 0..30 {
+      reference = ["A", "B"][rng.below(2)]
+      match rng.below(12) {
+        0..=3 => {
+          guest = rng.below(guests.size)
+          plain[reference].holder = guest
+          reply = redeem(guests[guest], code_for(desk, reference))
+          plain[reference].check(reply.body, is_for_desk: false)
+        }
+        4..=6 => if plain[reference].holder is some(guest) and plain[reference].winner is none {
+          form = "\{\"nightly\":{price_of(guest)}}"
+          expect guests[guest].put("/bookings/{reference}/offers/suite", form).status() is 200 | 201
+          plain[reference].bidders.add(guest)
+        }
+        7 | 8 => {
+          close_round(desk, round)
+          for key in plain.keys() { plain[key].settle() }
+
+          round = open_round(desk)
+        }
+        9 => {
+          _ = code_for(desk, reference)
+          plain[reference].holder = none
+        }
+        10 => {
+          expect desk.delete("/desk/bookings/{reference}").status() == 204
+          expect book(desk, reference, "standard", 10, 12).status() == 201
+          plain[reference] = PlainBooking { bidders: plain[reference].bidders }
+        }
+        else => {
+          reply = book(desk, reference, "standard", 10, 12)
+          plain[reference].check(reply.body, is_for_desk: true)
+        }
+      }
+
+      for key, booking in plain { booking.check_reads(desk, guests, key) }
+    }
+  })
+}
