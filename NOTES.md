@@ -1,10 +1,6 @@
 # Notes
 
 ## Open questions about the spec
-- **Whose is an upgrade, once the desk gives its booking to another account?** We assume that it
-  stays with the booking, since the new account may be the same guest's. But if the first code
-  reached the wrong person, who offered and won, the real guest sees that price and is shown as owing
-  it. The alternative is to let the desk waive the charge, and to show the price only to its bidder.
 - **May the desk change or undo an upgrade?** We assume not. So a winner can't shorten their stay, or
   newly require a feature that their new room type lacks, unless the booking is canceled and entered
   again. By then a chain may have filled their old room type.
@@ -39,9 +35,9 @@
 2. An upgrade covers my whole stay, in a better kind of room, and I get at most one.
 3. If I don't win, I keep my booking just as it was.
 4. I never lose a feature that I require, such as step-free access.
-5. If I win, I pay exactly what I offered, for the stay that I offered it for.
-6. Nobody else sees my offer before closing, and no other guest ever does, unless it wins and the
-   desk then gives them my booking.
+5. If I win, I pay exactly what I offered, for the stay that I offered it for. I'm never shown as
+   owing a sum that I didn't offer.
+6. Nobody else sees my offer before closing, and no other guest ever does.
 7. A round is settled once, and its results never change.
 
 ## Other rules
@@ -50,8 +46,10 @@
   lose a feature while a guest who hasn't left requires it.
 - A late sale doesn't lower the number of held rooms. The desk does that.
 - The desk may cut a night's stock below what's booked. The night then shows a `spare` below 0.
-- A booking's code works once. A new code takes the booking from the account that had it, and whoever
-  redeems that sees the booking's upgrade and its price.
+- A booking's code works once. A new code takes the booking from the account that had it. An
+  upgrade stays with the booking, and its bidder's offer still says `won`.
+- The route decides who sees an upgrade's price, so staff who hold a booking get a guest's view of it
+  outside /desk.
 - A round has to close by 23:00 UTC on the day before its first arrival date.
 - Rounds that aren't settled yet can't share an arrival date.
 - Each round is settled by itself, so a chain never spans two, even if they close together.

@@ -55,7 +55,7 @@ the reply's `next` as `cursor`.
 | `POST /join`, `/login` | `name`, `password`. Returns the bearer `token`, which `POST /logout` ends |
 | `GET /room-types` | Each type's rank and features. A higher rank is a better room |
 | `POST /bookings` | `code`, from the desk. Adds the booking to your account |
-| `GET /bookings`, `/bookings/:reference` | Your bookings. `room_type` is what you booked, and `upgrade` is what the booking won and owes |
+| `GET /bookings`, `/bookings/:reference` | Your bookings. `room_type` is what you booked, and `upgrade` is what the booking won |
 | `GET /bookings/:reference/upgrades` | The room types that you may offer for, and until when |
 | `PUT`, `DELETE /bookings/:reference/offers/:room_type` | `nightly`, from 0.01 to 10,000,000 |
 | `GET /offers` | Your offers, each `pending`, `won`, or `lost` with a `reason` |
@@ -74,6 +74,10 @@ the reply's `next` as `cursor`.
 | `GET /desk/rounds/:id/chains` | Each chain's moves, and whose room each takes on which nights |
 | `GET /desk/rounds/:id/offers` | Every offer and its result, with a loser's `blocked_nights` |
 | `GET /desk/rounds/:id/blocked-nights` | Each night that blocked offers, with its rooms, holds and bookings |
+
+A booking's `upgrade` has the room type `to`, the price as `nightly` and `total`, and
+`offered_by_holder`. That's true just when the account that has the booking now made the winning
+offer, so it's false while a code waits to be redeemed. When it's false, only the desk sees the price.
 
 An offer loses for `no_room`, `other_offer_won`, `booking_changed`, `missing_feature`, `not_better`,
 `already_upgraded` or `stay_begun`.
@@ -120,8 +124,9 @@ settlement.
 - That doesn't cover what a reply does with an opened offer. Any code can also see who has offered for
   which room type, see the results, and test an exact guess at a whole offer. Keeping those out of
   replies is only tested.
-- Two things are shown on purpose, as NOTES.md says: that a round is full, and an upgrade's price to
-  whoever the desk gives that booking to next.
+- A guest's view of a booking has a price only if its holder's own offer won that upgrade. That every
+  reply to a guest uses this view, and what `offered_by_holder` says, are only tested.
+- One thing is shown on purpose, as NOTES.md says: that a round is full.
 
 **Where the proofs stop.** They take the store's word for its tables and indexes, and sign-in's for
 who is calling. They start from the day that the clock gives, and end before a reply is written. They

@@ -1,4 +1,4 @@
-// The desk's routes for bookings.
+// The desk's routes for bookings, and what the desk and guests are shown of one.
 import error
 import json { Json }
 import time { Date }
@@ -6,7 +6,7 @@ import server/http { Request, Response, Staff }
 import server/verbs { Verbs }
 import ./hotel { Booking, Code, Features, Money, Name, Stay, date_of }
 import ./paging { Paging }
-import ./state { database, State }
+import ./state { database, OfferKey, State }
 import ./upgrades { Reason }
 
 pub fn add_routes(edit router: http.Router<Text>) {
@@ -16,7 +16,7 @@ pub fn add_routes(edit router: http.Router<Text>) {
   router.write("DELETE /desk/bookings/:reference", cancel)
 }
 
-pub data UpgradeView { to: Text, nightly: Money, total: Money }
+pub data UpgradeView { to: Text, nightly: Money?, total: Money?, offered_by_holder: Bool }
 
 pub data BookingView {
   reference: Text,
@@ -34,7 +34,14 @@ pub BookingView is Json
 pub data BookingPage { bookings: List<BookingView>, next: Text? }
 pub BookingPage is Json
 
-pub fn view(reference: Str, booking: Booking) -> BookingView {
+// Whether the account that has the booking now made the offer that won its upgrade.
+fn is_offered_by_holder(state: State, reference: Str, booking: Booking) -> Bool {
+  (some(upgrade), :member(guest)) = (booking.upgrade, booking.holder) else return false
+  key = OfferKey { round: upgrade.round, booking: reference, to: upgrade.to, guest }
+  state.outcomes.get(key) is some(:won)
+}
+
+fn desk_view(state: State, reference: Str, booking: Booking) -> BookingView {
   BookingView {
     reference,
     guest_name: booking.guest_name,
@@ -44,20 +51,47 @@ pub fn view(reference: Str, booking: Booking) -> BookingView {
     requires: booking.requires,
     is_redeemed: booking.holder is :member(_),
     upgrade: booking.upgrade.map(won => {
-      UpgradeView { to: won.to, nightly: won.nightly, total: booking.stay.price(won.nightly) }
+      UpgradeView {
+        to: won.to,
+        nightly: won.nightly,
+        total: booking.stay.price(won.nightly),
+        offered_by_holder: is_offered_by_holder(state, reference, booking),
+      }
     }),
   }
 }
 
+// For the account that has the booking. An upgrade's price belongs to the account that offered it.
+pub fn guest_view(state: State, reference: Str, booking: Booking) -> BookingView {
+  // Nobody is shown a price unless their own offer won this upgrade.
+  claim if result.upgrade is some(shown)
+      and (shown.nightly is not none or shown.total is not none) {
+    booking.holder is :member(guest)
+      and booking.upgrade is some(won)
+      and state.outcomes.row(OfferKey { round: won.round, booking: reference, to: won.to, guest })
+        is some(:won)
+  }
+
+  var view = desk_view(state, reference, booking)
+  if edit view.upgrade is some(upgrade) and not upgrade.offered_by_holder {
+    upgrade.nightly = none
+    upgrade.total = none
+  }
+
+  view
+}
+
 fn list(_: Staff<Text>, request: Request, paging: Paging) -> BookingPage {
   database.read(request, state => {
-    page = state.bookings.all().page(paging.cursor, paging.limit, (key, row) => view(key, row))
+    page = state.bookings.all()
+      .page(paging.cursor, paging.limit, (key, row) => desk_view(state, key, row))
     BookingPage { bookings: page.items, next: page.next }
   })
 }
 
 fn show(_: Staff<Text>, reference: Code) -> BookingView {
-  view(reference, error.found(database.state().bookings.get(reference)))
+  state = database.state()
+  desk_view(state, reference, error.found(state.bookings.get(reference)))
 }
 
 data BookingForm is Json {
@@ -97,7 +131,7 @@ fn save(desk: Staff<Text>, request: Request, reference: Code, form: BookingForm)
     check_features(state, booking)
     if not form.overbook { check_vacancy(state, booking, earlier) }
     state.bookings.put(reference, booking)
-    http.json_of(if earlier is none { 201 } else { 200 }, view(reference, booking))
+    http.json_of(if earlier is none { 201 } else { 200 }, desk_view(state, reference, booking))
   })
 }
 

@@ -39,7 +39,7 @@ fn redeem_code(guest: SignedIn<Text>, request: Request, form: BookingCode) -> Re
     (reference, found) = error.found(state.bookings.find(it => it.code_hash, hash_of(form.code)))
     booking = Booking { ..found, holder: :member(tx.user_id) }
     state.bookings.put(reference, booking)
-    http.json_of(201, bookings.view(reference, booking))
+    http.json_of(201, bookings.guest_view(state, reference, booking))
   })
 }
 
@@ -47,11 +47,12 @@ fn list(guest: SignedIn<Text>, request: Request, paging: Paging) -> BookingPage 
   database.read(request, state => {
     page = state.bookings
       .all_with_key(it => it.member, guest.id)
-      .page(paging.cursor, paging.limit, (reference, booking) => bookings.view(reference, booking))
+      .page(paging.cursor, paging.limit, (key, row) => bookings.guest_view(state, key, row))
     BookingPage { bookings: page.items, next: page.next }
   })
 }
 
 fn show(guest: SignedIn<Text>, reference: Code) -> BookingView {
-  bookings.view(reference, access.own_booking(database.state(), guest.id, reference))
+  state = database.state()
+  bookings.guest_view(state, reference, access.own_booking(state, guest.id, reference))
 }

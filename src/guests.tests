@@ -1,8 +1,8 @@
 import tasks
 import server/scenarios { kill, start }
 import ./scenes {
-  book, close_round, code_for, guest_with, put_room_type, redeem, sign_up, with_hotel,
-  with_june_hotel,
+  book, close_round, code_for, guest_with, make_offer, open_round, put_room_type, redeem, sign_up,
+  with_hotel, with_june_hotel,
 }
 
 with scenarios
@@ -84,5 +84,27 @@ test "an upgrade's room stays with the booking, and its price with the account t
     expect redeem(eve, code_for(desk, "A1")).json_at("upgrade") == own_price
     expect eve.get("/bookings/A1").json_at("upgrade") == own_price
     expect desk.get("/desk/bookings/A1").json_at("upgrade") == own_price
+  })
+}
+
+test "a guest's own offer for the same room type doesn't show her the price of a stranger's" {
+  with_hotel(desk => {
+    (ann, eve) = (guest_with(desk, "ann", "standard", 10, 12), sign_up("eve"))
+    first = open_round(desk)
+    expect make_offer(ann, "suite", "50").status() == 201
+    close_round(desk, first)
+    expect desk.delete("/desk/bookings/ann").status() == 204
+    expect book(desk, "ann", "standard", 10, 12).status() == 201
+
+    // Ann's offer won before the booking was entered again, and loses to Eve's afterward.
+    second = open_round(desk)
+    for (guest, form) in [(ann, `{"nightly":50}`), (eve, `{"nightly":9000}`)] {
+      expect redeem(guest, code_for(desk, "ann")).status() == 201
+      expect guest.put("/bookings/ann/offers/suite", form).status() == 201
+    }
+
+    close_round(desk, second)
+    expect redeem(ann, code_for(desk, "ann")).json_at("upgrade")
+      == `{"to":"suite","offered_by_holder":false}`
   })
 }

@@ -8,6 +8,8 @@
 // - A loser's booking changes, or a guest loses a required feature. `State.rules` refuses both.
 // - An offer is seen too early, or by another guest. See access.stet, secrecy.stet and the claims
 //   below.
+// - A guest is shown the price of an upgrade that another account won. A guest's routes show a
+//   booking through `bookings.guest_view`, whose claim rules that out.
 // - A round is settled twice or in part, or its results change. See result_rules.stet.
 // - A rule refuses a settlement, so that its guests get no results. Every rule is proved.
 

@@ -54,17 +54,19 @@ test "a booking's next holder can't tell what Ann offered to win its upgrade" {
 
     close_round(desk, round)
     expect redeem(bo, code_for(desk, "ann")).text_at("upgrade.to") == "suite"
+    expect bo.delete("/bookings/ann/offers/suite").status() == 404
   })
 }
 
-test "a booking's next holder sees the upgrade that it owes for, but none of Ann's offers" {
+test "a booking's next holder sees its upgrade, but none of Ann's offers" {
   with_hotel(desk => {
     (ann, bo) = (guest_with(desk, "ann", "standard", 10, 12), sign_up("bo"))
     round = open_round(desk)
     expect make_offer(ann, "suite", "77").status() == 201
     expect make_offer(ann, "deluxe", "11").status() == 201
     close_round(desk, round)
-    expect redeem(bo, code_for(desk, "ann")).json_at("upgrade.nightly") == "77.00"
+    expect redeem(bo, code_for(desk, "ann")).json_at("upgrade")
+      == `{"to":"suite","offered_by_holder":false}`
     expect bo.get("/offers").json_at("offers") == "[]"
     expect bo.delete("/bookings/ann/offers/deluxe").status() == 404
   })

@@ -26,7 +26,7 @@ test "at closing, one guest moves to the suite and another takes the room that f
     wait(3h)
     expect result_for(ann, "suite") == "won" and result_for(bo, "deluxe") == "won"
     expect ann.get("/bookings/ann").json_at("upgrade")
-      == `{"to":"suite","nightly":50.25,"total":201.00}`
+      == `{"to":"suite","nightly":50.25,"total":201.00,"offered_by_holder":true}`
     expect result_for(cy, "deluxe") == "lost no_room"
     expect cy.get("/bookings/cy").body == cys_booking
     expect spare_rooms(desk, "suite", 10, 14) == [0, 0, 0, 0, 1]
