@@ -1,5 +1,9 @@
+import json
 import server/scenarios { TestClient }
-import ./scenes { book, refusal, set_nights, spare_rooms, with_hotel }
+import ./scenes {
+  book, close_round, code_for, put_room_type, redeem, refusal, result_for, set_nights, sign_up,
+  spare_rooms, with_hotel, with_june_hotel,
+}
 
 with scenarios
 
@@ -36,5 +40,40 @@ test "a range of nights has to be in order, within a year and for a known room t
     expect desk.get("{path}?first_night=2027-03-01&last_night=2028-02-29").status() == 200
     expect desk.get("{path}?first_night=2027-03-01&last_night=2028-03-01").status() == 400
     expect desk.get("{path}?first_night=9999-12-31&last_night=9999-12-31").status() == 400
+  })
+}
+
+// `first` and `last` are days of June 2035.
+fn set_june_suites(desk: TestClient, first: Int, last: Int, take counts: json.Writer) {
+  form = counts.put("first_night", "2035-06-0{first}").put("last_night", "2035-06-0{last}")
+  expect desk.put("/desk/room-types/suite/nights", form.finish()).status() == 200
+}
+
+// The suite's rooms and holds on 1, 2 and 3 June.
+fn june_suites(desk: TestClient) -> List<(Int, Int)> {
+  reply = desk.get("/desk/room-types/suite/nights?first_night=2035-06-01&last_night=2035-06-03")
+  List.filled_by(3, i => (reply.int_at("nights.{i}.rooms"), reply.int_at("nights.{i}.held")))
+}
+
+test "setting a hold keeps a cut in stock, and setting the rooms keeps a hold" {
+  with_june_hotel((desk, round) => {
+    set_june_suites(desk, 2, 2, json.object().put("rooms", 1))
+    set_june_suites(desk, 1, 3, json.object().put("held", 1))
+    expect june_suites(desk) == [(3, 1), (1, 1), (3, 1)]
+
+    ann = sign_up("ann")
+    expect redeem(ann, code_for(desk, "A1")).status() == 201
+    expect ann.put("/bookings/A1/offers/suite", `{"nightly":50}`).status() == 201
+    close_round(desk, round)
+    expect result_for(ann, "suite") == "lost no_room"
+    expect desk.get("/desk/rounds/{round}/offers").json_at("offers.0.blocked_nights")
+      == `["2035-06-02"]`
+
+    set_june_suites(desk, 3, 3, json.object().put("rooms", 2))
+    expect june_suites(desk) == [(3, 1), (1, 1), (2, 1)]
+    expect put_room_type(desk, "suite", 2, rooms: 5).status() == 200
+    expect june_suites(desk) == [(5, 1), (1, 1), (2, 1)]
+    set_june_suites(desk, 2, 2, json.object())
+    expect june_suites(desk) == [(5, 1), (5, 0), (2, 1)]
   })
 }
