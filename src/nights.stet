@@ -56,14 +56,26 @@ fn save(desk: Staff<Text>, request: Request, code: Code, form: NightsForm) -> Re
   nights = nights_between(form.first_night, form.last_night)
   database.write(request, desk, (state, _) => {
     if not state.room_types.has(code) { fail error.not_found() }
-    for night in nights.check_in..nights.check_out {
-      if form.rooms is none and form.held is none {
-        state.overrides.remove((code, night))
-      } else {
-        state.overrides.put((code, night), StockOverride { rooms: form.rooms, held: form.held })
-      }
-    }
-
+    set_counts(edit state, code, nights, form)
     http.json_of(200, list(state, code, nights))
   })
+}
+
+fn set_counts(edit state: State, code: Text, nights: Stay, form: NightsForm) {
+  // A night's own count changes only if the desk sent that count for that night, or sent neither.
+  claim every key: (Text, Int) {
+    (was, now) = ((old state).overrides.row(key), state.overrides.row(key))
+    is_named = key.0 == code and nights.check_in <= key.1 < nights.check_out
+    is_reset = form.rooms is none and form.held is none
+    (now?.rooms == was?.rooms or (is_named and (form.rooms is not none or is_reset)))
+      and (now?.held == was?.held or (is_named and (form.held is not none or is_reset)))
+  }
+
+  for night in nights.check_in..nights.check_out {
+    if form.rooms is none and form.held is none {
+      state.overrides.remove((code, night))
+    } else {
+      state.overrides.put((code, night), StockOverride { rooms: form.rooms, held: form.held })
+    }
+  }
 }
