@@ -39,6 +39,8 @@
    owing a sum that I didn't offer.
 6. Nobody else sees my offer before closing, and no other guest ever does.
 7. A round is settled once, and its results never change.
+8. A cut in stock, a hold or a feature goes only when the desk asks for that, never because an edit
+   of something else left it out.
 
 ## Other rules
 - The desk may sell held rooms. It may oversell a room type only by sending `"overbook": true`.

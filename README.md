@@ -64,7 +64,7 @@ the reply's `next` as `cursor`.
 |-|-|
 | `PUT`, `DELETE /desk/staff/:name` | The manager appoints or dismisses someone who has joined |
 | `PUT /desk/room-types/:code`, `GET /desk/room-types` | `name`, `rank`, `rooms`, `held`?, `features`? |
-| `PUT /desk/room-types/:code/nights` | `first_night`, `last_night`, `rooms`?, `held`?. A count that's left out goes back to the usual one, so send `rooms` again to keep a cut in stock when you set `held` |
+| `PUT /desk/room-types/:code/nights` | `first_night`, `last_night`, `rooms`?, `held`?. A count that's left out stays as it was on each night, so one that was following the usual count goes on following it. Sending neither puts both back to the usual counts |
 | `GET /desk/room-types/:code/nights?first_night=…&last_night=…` | Rooms, held, booked and spare on each night |
 | `PUT`, `GET`, `DELETE /desk/bookings/:reference`, `GET /desk/bookings` | `guest_name`, `room_type`, `check_in`, `check_out`, `requires`? (features), `overbook`? |
 | `POST /desk/bookings/:reference/code` | Returns a code to give to the guest |
@@ -114,6 +114,12 @@ settlement.
   its guest changes an offer, and only before closing.
 - A round is settled once. That one change saves a result for each offer and a matching summary, and
   no other change adds, edits or removes a result, a chain or a blocked night.
+
+**Proved of the desk's edits,** in the function that saves each:
+- Setting nights changes a night's own `rooms` or `held` only if that count was sent for that night,
+  or neither was.
+- Reading the request and its dates is only tested. So is that what was sent is saved, and that no
+  other route changes these.
 
 **Proved of offers:**
 - An offer that's accepted is saved with the sum that was read from the request, for the stay of its

@@ -48,7 +48,7 @@ fn show(_: Staff<Text>, request: Request, code: Code, range: NightRange) -> Nigh
   })
 }
 
-// A count that's left out goes back to the room type's usual one.
+// A count that's left out stays as it is. With neither, both go back to the room type's usual ones.
 data NightsForm is Json { first_night: Date, last_night: Date, rooms: RoomCount?, held: RoomCount? }
 
 // Stock may fall below what's booked, since the desk has to be able to record a flooded room.
@@ -75,7 +75,9 @@ fn set_counts(edit state: State, code: Text, nights: Stay, form: NightsForm) {
     if form.rooms is none and form.held is none {
       state.overrides.remove((code, night))
     } else {
-      state.overrides.put((code, night), StockOverride { rooms: form.rooms, held: form.held })
+      earlier = state.overrides.get((code, night))
+      (rooms, held) = (form.rooms else earlier?.rooms, form.held else earlier?.held)
+      state.overrides.put((code, night), StockOverride { rooms, held })
     }
   }
 }

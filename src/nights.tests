@@ -1,4 +1,5 @@
 import json
+import tasks
 import server/scenarios { TestClient }
 import ./scenes {
   book, close_round, code_for, put_room_type, redeem, refusal, result_for, set_nights, sign_up,
@@ -29,6 +30,17 @@ test "a room that's out of service can't be booked, even if it already is" {
     expect set_nights(desk, "suite", 10, 11, rooms: 0).status() == 200
     expect spare_rooms(desk, "suite", 10, 12) == [-1, 0, 1]
     expect refusal(book(desk, "B", "suite", 11, 13)) == "409 sold_out"
+  })
+}
+
+test "when one clerk cuts the stock as another sets a hold, both count" {
+  with_hotel(desk => {
+    statuses = simulate(only: [], () => tasks.map_index(2, i => match i {
+      0 => set_nights(desk, "standard", 11, 11, rooms: 1).status()
+      else => set_nights(desk, "standard", 10, 12, held: 1).status()
+    }))
+
+    expect statuses == [200, 200] and spare_rooms(desk, "standard", 10, 12) == [1, 0, 1]
   })
 }
 
