@@ -1,6 +1,9 @@
 import tasks
 import server/scenarios
-import ./scenes { book, booking_form, put_room_type, refusal, with_hotel }
+import ./scenes {
+  book, booking_form, code_for, june_booking, put_room_type, redeem, refusal, sign_up, with_hotel,
+  with_june_hotel,
+}
 
 with scenarios
 
@@ -72,5 +75,21 @@ test "a feature may be listed twice, and a stay may be in the far future" {
     expect desk.delete("/desk/bookings/A").status() == 204
     form = booking_form("suite", 30, 31).finish().replace("2027-03", "9999-12")
     expect desk.put("/desk/bookings/A", form).text_at("check_out") == "9999-12-31"
+  })
+}
+
+test "correcting a guest's name keeps the features that she requires, until they're cleared" {
+  with_june_hotel((desk, _) => {
+    (ann, path) = (sign_up("ann"), "/desk/bookings/A1")
+    (step_free, nothing): (List<Text>, List<Text>) = (["step-free"], [])
+    expect desk.put(path, june_booking().put("requires", step_free).finish()).status() == 200
+    expect redeem(ann, code_for(desk, "A1")).status() == 201
+
+    expect desk.put(path, june_booking("Anne").finish()).json_at("requires") == `["step-free"]`
+    expect refusal(ann.put("/bookings/A1/offers/suite", `{"nightly":50}`)) == "409 missing_feature"
+    expect refusal(desk.put(path, june_booking("Anne", "suite").finish())) == "409 missing_feature"
+
+    expect desk.put(path, june_booking("Anne").put("requires", nothing).finish()).status() == 200
+    expect ann.put("/bookings/A1/offers/suite", `{"nightly":50}`).status() == 201
   })
 }
