@@ -94,14 +94,16 @@ fn show(_: Staff<Text>, reference: Code) -> BookingView {
   desk_view(state, reference, error.found(state.bookings.get(reference)))
 }
 
-data BookingForm is Json {
+data BookingForm {
   guest_name: Name,
   room_type: Code,
   check_in: Date,
   check_out: Date,
-  requires: Features = [],
+  requires: Features?,
   overbook: Bool = false,
 }
+
+BookingForm is Json { null_is_none = false }
 
 fn save(desk: Staff<Text>, request: Request, reference: Code, form: BookingForm) -> Response {
   stay = error.check_field(
@@ -111,28 +113,43 @@ fn save(desk: Staff<Text>, request: Request, reference: Code, form: BookingForm)
   )
 
   database.write(request, desk, (state, _) => {
-    earlier = state.bookings.get(reference)
-    booking = Booking {
-      guest_name: form.guest_name,
-      room_type: form.room_type,
-      stay,
-      requires: form.requires,
-      holder: earlier?.holder else :nobody,
-      upgrade: earlier?.upgrade,
-    }
-
-    // The guest's price was for that stay, and its rooms were found for those nights.
-    if earlier is some(was) and was.upgrade is not none {
-      if was.stay != stay or was.room_type != form.room_type {
-        fail Reason.already_upgraded.refusal()
-      }
-    }
-
-    check_features(state, booking)
-    if not form.overbook { check_vacancy(state, booking, earlier) }
-    state.bookings.put(reference, booking)
-    http.json_of(if earlier is none { 201 } else { 200 }, desk_view(state, reference, booking))
+    is_new = not state.bookings.has(reference)
+    booking = save_booking(edit state, reference, stay, form)
+    http.json_of(if is_new { 201 } else { 200 }, desk_view(state, reference, booking))
   })
+}
+
+fn save_booking(edit state: State, reference: Text, stay: Stay, form: BookingForm) -> Booking {
+  // What a booking requires changes only to a list that the desk sent for that booking.
+  claim every key: Text {
+    if (old state).bookings.row(key) is some(was) {
+      state.bookings.row(key) is some(now)
+        and (now.requires == was.requires
+          or (key == reference and form.requires == some(now.requires)))
+    }
+  }
+
+  earlier = state.bookings.get(reference)
+  booking = Booking {
+    guest_name: form.guest_name,
+    room_type: form.room_type,
+    stay,
+    requires: form.requires else [],
+    holder: earlier?.holder else :nobody,
+    upgrade: earlier?.upgrade,
+  }
+
+  // The guest's price was for that stay, and its rooms were found for those nights.
+  if earlier is some(was) and was.upgrade is not none {
+    if was.stay != stay or was.room_type != form.room_type {
+      fail Reason.already_upgraded.refusal()
+    }
+  }
+
+  check_features(state, booking)
+  if not form.overbook { check_vacancy(state, booking, earlier) }
+  state.bookings.put(reference, booking)
+  booking
 }
 
 fn check_features(state: State, booking: Booking) {

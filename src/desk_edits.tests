@@ -1,8 +1,9 @@
 // The desk makes edits at random. After each, all that it can read back is compared with a plain
 // record that has only what it asked for.
+import json
 import random
 import server/scenarios { TestClient }
-import ./scenes { log_in, march, put_room_type, set_nights, with_server }
+import ./scenes { booking_form, log_in, march, refusal, set_nights, with_server }
 
 with scenarios
 
@@ -12,25 +13,93 @@ const last_night = 13
 
 // `rooms_on` and `held_on` have the nights that don't follow the usual count.
 data PlainType {
+  features: List<Text> = [],
   rooms: Int = 0,
   held: Int = 0,
   rooms_on: Map<Int, Int> = Map(),
   held_on: Map<Int, Int> = Map(),
 }
 
-data PlainDesk { room_types: Map<Text, PlainType> = Map() }
+// Every booking is for the first night alone.
+data PlainBooking { room_type: Text, requires: List<Text> }
+
+data PlainDesk {
+  room_types: Map<Text, PlainType> = Map(),
+  bookings: Map<Text, PlainBooking> = Map(),
+}
 
 fn some_count(edit rng: random.Rng) -> Int? {
   if rng.below(2) == 0 { none } else { rng.below(4) }
 }
 
+fn some_features(edit rng: random.Rng) -> List<Text>? {
+  lists: List<List<Text>> = [[], ["cot"], ["lift"], ["cot", "lift"]]
+  if rng.below(2) == 0 { none } else { lists[rng.below(lists.size)] }
+}
+
 fn PlainDesk.save_room_type(edit self, desk: TestClient, edit rng: random.Rng, code: Str) {
-  (rooms, held) = (rng.below(4), rng.below(4))
-  status = put_room_type(desk, code, 1, rooms, held).status()
-  expect status == if @room_types.has(code) { 200 } else { 201 }
-  edit plain = @room_types.get_or_insert(code, PlainType {})
-  plain.rooms = rooms
-  plain.held = held
+  var form = json.object(), plain = @room_types.get(code) else PlainType {}
+  plain.rooms = rng.below(4)
+  form = form.put("name", "Room {rng.below(9)}").put("rank", 1).put("rooms", plain.rooms)
+  if some_count(edit rng) is some(held) {
+    form = form.put("held", held)
+    plain.held = held
+  }
+
+  if some_features(edit rng) is some(features) {
+    form = form.put("features", features)
+    plain.features = features
+  }
+
+  reply = desk.put("/desk/room-types/{code}", form.finish())
+  if @bookings.any((_, it) => it.room_type == code and not plain.suits(it)) {
+    expect refusal(reply) == "409 feature_in_use"
+  } else {
+    expect reply.status() == if @room_types.has(code) { 200 } else { 201 }
+    @room_types[code] = plain
+  }
+}
+
+fn PlainType.suits(self, booking: PlainBooking) -> Bool {
+  booking.requires.all(feature => @features.has(feature))
+}
+
+fn PlainDesk.save_booking(
+  edit self,
+  desk: TestClient,
+  edit rng: random.Rng,
+  reference: Str,
+  code: Str,
+) {
+  room_type = @room_types.get(code) else return
+  earlier = @bookings.get(reference)
+  var form = booking_form(code, first_night, first_night + 1)
+  var plain = PlainBooking { room_type: code, requires: earlier?.requires else [] }
+  if some_features(edit rng) is some(requires) {
+    form = form.put("requires", requires)
+    plain.requires = requires
+  }
+
+  may_overbook = rng.below(2) == 0
+  if may_overbook { form = form.put("overbook", true) }
+  reply = desk.put("/desk/bookings/{reference}", form.finish())
+
+  rooms = room_type.rooms_on.get(first_night) else room_type.rooms
+  is_full = @bookings.count((_, it) => it.room_type == code) >= rooms
+  is_there = earlier is some(was) and was.room_type == code
+  if not room_type.suits(plain) {
+    expect refusal(reply) == "409 missing_feature"
+  } else if is_full and not is_there and not may_overbook {
+    expect refusal(reply) == "409 sold_out"
+  } else {
+    expect reply.status() == if earlier is none { 201 } else { 200 }
+    @bookings[reference] = plain
+  }
+}
+
+fn PlainDesk.cancel(edit self, desk: TestClient, reference: Str) {
+  status = desk.delete("/desk/bookings/{reference}").status()
+  expect status == if @bookings.swap_remove(reference) is none { 404 } else { 204 }
 }
 
 fn PlainDesk.save_nights(edit self, desk: TestClient, edit rng: random.Rng, code: Str) {
@@ -51,6 +120,19 @@ fn PlainDesk.save_nights(edit self, desk: TestClient, edit rng: random.Rng, code
 }
 
 fn PlainDesk.check(self, desk: TestClient) {
+  for reference, plain in @bookings {
+    shown = desk.get("/desk/bookings/{reference}")
+    expect shown.text_at("room_type") == plain.room_type
+    expect shown.json_at("requires") == json.encode(plain.requires)
+  }
+
+  listed = desk.get("/desk/room-types")
+  for i in 0..@room_types.size {
+    plain = @room_types[listed.text_at("room_types.{i}.code")]
+    expect listed.json_at("room_types.{i}.features") == json.encode(plain.features)
+    expect listed.int_at("room_types.{i}.held") == plain.held
+  }
+
   range = "first_night={march(first_night)}&last_night={march(last_night)}"
   for code, plain in @room_types {
     shown = desk.get("/desk/room-types/{code}/nights?{range}")
@@ -67,11 +149,13 @@ test "whatever the desk edits, nothing changes but what it asked for" (seed: u64
   with_server(() => {
     desk = log_in("manager")
     var rng = random.new(seed), plain = PlainDesk {}
-    for _ in 0..30 {
-      code = codes[rng.below(codes.size)]
-      match rng.below(2) {
-        0 => plain.save_room_type(desk, edit rng, code)
-        else => plain.save_nights(desk, edit rng, code)
+    for _ in 0..50 {
+      (code, reference) = (codes[rng.below(codes.size)], "B{rng.below(2)}")
+      match rng.below(10) {
+        0..=2 => plain.save_room_type(desk, edit rng, code)
+        3..=5 => plain.save_nights(desk, edit rng, code)
+        6..=8 => plain.save_booking(desk, edit rng, reference, code)
+        else => plain.cancel(desk, reference)
       }
 
       plain.check(desk)
