@@ -45,7 +45,9 @@
 ## Other rules
 - The desk may sell held rooms. It may oversell a room type only by sending `"overbook": true`.
 - A booking can't be put in a room type that lacks a feature that it requires, and a room type can't
-  lose a feature while a guest who hasn't left requires it.
+  lose a feature while a guest who hasn't left requires it. If it loses one after they've left, saving
+  their booking again gets `missing_feature`, unless the desk sends a `requires` without it.
+- A null `requires`, `features` or room type's `held` gets 400. For nights, a null count is left out.
 - A late sale doesn't lower the number of held rooms. The desk does that.
 - The desk may cut a night's stock below what's booked. The night then shows a `spare` below 0.
 - A booking's code works once. A new code takes the booking from the account that had it. An

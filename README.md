@@ -75,6 +75,10 @@ the reply's `next` as `cursor`.
 | `GET /desk/rounds/:id/offers` | Every offer and its result, with a loser's `blocked_nights` |
 | `GET /desk/rounds/:id/blocked-nights` | Each night that blocked offers, with its rooms, holds and bookings |
 
+When a room type or a booking is saved again, a `held`, `features` or `requires` that's left out keeps
+its value, and the rules are checked against what's kept. `0` or `[]` clears it, and a new one starts
+that way. `overbook` applies to its own request alone.
+
 A booking's `upgrade` has the room type `to`, the price as `nightly` and `total`, and
 `offered_by_holder`. That's true just when the account that has the booking now made the winning
 offer, so it's false while a code waits to be redeemed. When it's false, only the desk sees the price.
@@ -118,6 +122,8 @@ settlement.
 **Proved of the desk's edits,** in the function that saves each:
 - Setting nights changes a night's own `rooms` or `held` only if that count was sent for that night,
   or neither was.
+- Saving a room type changes its `features` or `held`, and saving a booking changes its `requires`,
+  only to a value that was sent for it. Neither changes those of another room type or booking.
 - Reading the request and its dates is only tested. So is that what was sent is saved, and that no
   other route changes these.
 

@@ -94,6 +94,7 @@ fn show(_: Staff<Text>, reference: Code) -> BookingView {
   desk_view(state, reference, error.found(state.bookings.get(reference)))
 }
 
+// If `requires` is left out, a booking that's already there keeps its own.
 data BookingForm {
   guest_name: Name,
   room_type: Code,
@@ -134,7 +135,7 @@ fn save_booking(edit state: State, reference: Text, stay: Stay, form: BookingFor
     guest_name: form.guest_name,
     room_type: form.room_type,
     stay,
-    requires: form.requires else [],
+    requires: form.requires else earlier?.requires else [],
     holder: earlier?.holder else :nobody,
     upgrade: earlier?.upgrade,
   }

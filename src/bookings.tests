@@ -88,6 +88,7 @@ test "correcting a guest's name keeps the features that she requires, until they
     expect desk.put(path, june_booking("Anne").finish()).json_at("requires") == `["step-free"]`
     expect refusal(ann.put("/bookings/A1/offers/suite", `{"nightly":50}`)) == "409 missing_feature"
     expect refusal(desk.put(path, june_booking("Anne", "suite").finish())) == "409 missing_feature"
+    expect desk.put(path, june_booking().finish().replace("}", `,"requires":null}`)).status() == 400
 
     expect desk.put(path, june_booking("Anne").put("requires", nothing).finish()).status() == 200
     expect ann.put("/bookings/A1/offers/suite", `{"nightly":50}`).status() == 201

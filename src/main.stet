@@ -10,7 +10,8 @@
 //   below.
 // - A guest is shown the price of an upgrade that another account won. A guest's routes show a
 //   booking through `bookings.guest_view`, whose claim rules that out.
-// - An edit undoes a cut in stock or a hold that it left out. See the claim on `nights.set_counts`.
+// - An edit undoes a cut in stock, a hold or a feature that it left out. See the claims on
+//   `nights.set_counts`, `rooms.save_room_type` and `bookings.save_booking`.
 // - A round is settled twice or in part, or its results change. See result_rules.stet.
 // - A rule refuses a settlement, so that its guests get no results. Every rule is proved.
 

@@ -44,6 +44,7 @@ fn list_for_guest(_: SignedIn<Text>) -> RoomTypeList { list(guest_view) }
 
 fn list_for_desk(_: Staff<Text>) -> RoomTypeList { list(desk_view) }
 
+// If `features` or `held` is left out, a room type that's already there keeps its own.
 data RoomTypeForm {
   name: Name,
   rank: Rank,
@@ -78,8 +79,8 @@ fn save_room_type(edit state: State, code: Text, form: RoomTypeForm, today: Day)
   }
 
   earlier = state.room_types.get(code)
-  usual_stock = Stock { rooms: form.rooms, held: form.held else 0 }
-  features = form.features else []
+  usual_stock = Stock { rooms: form.rooms, held: form.held else earlier?.usual_stock.held else 0 }
+  features = form.features else earlier?.features else []
   room_type = RoomType { name: form.name, rank: form.rank, features, usual_stock }
   if earlier is some(was) and state.would_lose_feature(code, was, room_type, today) {
     fail error.conflict("a booking requires a feature that's left out", code: "feature_in_use")

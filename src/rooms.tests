@@ -52,6 +52,10 @@ test "renaming a room type keeps its hold and its features, until they're cleare
     expect put_room_type(desk, "suite", 2, rooms: 3, held: 2, features: ["tub"]).status() == 200
     renamed = `{"name":"Royal","rank":2,"rooms":3}`
     expect desk.put("/desk/room-types/suite", renamed).status() == 200
+    for null in [`,"held":null}`, `,"features":null}`] {
+      expect desk.put("/desk/room-types/suite", renamed.replace("}", null)).status() == 400
+    }
+
     expect desk.get("/desk/room-types").json_at("room_types.1")
       == `{"code":"suite","name":"Royal","rank":2,"features":["tub"],"rooms":3,"held":2}`
 
