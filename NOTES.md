@@ -1,33 +1,7 @@
 # Notes
 
 ## Open questions about the spec
-- **May the desk change or undo an upgrade?** We assume not. So a winner can't shorten their stay, or
-  newly require a feature that their new room type lacks, unless the booking is canceled and entered
-  again. By then a chain may have filled their old room type.
-- **Should one account have a quota in a round?** We assume not, since a tour operator may hold many
-  bookings. But one account can then fill a round with 0.01 offers and shut everyone else out. That
-  takes 715 fortnight-long bookings with 6 room types, or two year-long ones with 70. Canceling the
-  bookings doesn't make room: the desk can only close the round and open another.
-- **May a full round say that it's full?** We assume so, since one change has to settle it, and a
-  guest should hear at once that their offer wasn't taken. But whoever can get a `round_full`, which
-  includes staff with a guest's account, can work out how many offers or nights the others have in
-  all, and see that change. It shows no price, room type or name, though staff might know a stay by
-  its length. To hide it, the service would have to take every offer, and turn the excess away at
-  closing.
-- **How near the best total is near enough?** We assume that about 15 seconds of search will do. A
-  month of arrivals at a nearly full hotel of 190 rooms can use that up. Rounds that were built from
-  separate weeks with known answers came out up to 5% short, and said that they might not be best.
-- **Should a booking's code expire?** We assume that it works until it's used or replaced, even if
-  the clerk who issued it has been dismissed. A clerk who kept one can still redeem it.
-- **Does an upgrade cost the hotel anything?** The spec gives no cost or lowest price, so every
-  offer counts as profit, and closing looks for the winners who pay most in total.
-- **Where is the hotel?** The spec gives no time zone. A stay counts as begun at 00:00 UTC on its
-  check-in date, which is before check-in time nearly everywhere.
-- **Are offers sealed from staff too?** We assume so. Until a round closes, staff can't tell that an
-  offer exists, except by filling the round, as above.
-- **May the hotel overbook for its own reasons?** We assume so. The desk can oversell a night on
-  purpose, even one with upgrades, and those upgrades stand. Nobody is upgraded into such a night.
-- **Who takes the money?** The service records what each winner owes. It charges no card.
+None.
 
 ## What must always hold
 1. No room type is oversold on any night because of an upgrade, and no upgrade takes a room that's
@@ -43,7 +17,8 @@
    of something else left it out.
 
 ## Other rules
-- The desk may sell held rooms. It may oversell a room type only by sending `"overbook": true`.
+- The desk may sell held rooms. It may oversell a room type only by sending `"overbook": true`, even
+  on a night with upgrades. Those stand, and nobody is upgraded into such a night.
 - A booking can't be put in a room type that lacks a feature that it requires, and a room type can't
   lose a feature while a guest who hasn't left requires it. If it loses one after they've left, saving
   their booking again gets `missing_feature`, unless the desk sends a `requires` without it.
@@ -52,11 +27,17 @@
 - The desk may cut a night's stock below what's booked. The night then shows a `spare` below 0.
 - A booking's code works once. A new code takes the booking from the account that had it. An
   upgrade stays with the booking, and its bidder's offer still says `won`.
+- A code doesn't expire, even if its clerk is dismissed. The desk replaces any that it doubts.
 - The route decides who sees an upgrade's price, so staff who hold a booking get a guest's view of it
   outside /desk.
+- A stay begins at 00:00 UTC on its check-in date.
 - A round has to close by 23:00 UTC on the day before its first arrival date.
 - Rounds that aren't settled yet can't share an arrival date.
 - Each round is settled by itself, so a chain never spans two, even if they close together.
+- An account has no quota in a round, since the desk enters every booking and gives out every code.
+- A full round says `round_full`, though that shows how full it is. Otherwise offers are sealed from
+  staff until closing.
+- The hotel sets no lowest price, so every offer counts as profit.
 - A guest may offer for several room types, and may change or withdraw an offer until closing. After
   that a withdrawal gets `no_open_round`, or 404 if the offer lost and another round is open for the
   stay.
@@ -65,8 +46,10 @@
 - A freed room first makes up for any that were oversold or sold out of the hold on that night.
 - If the server is down at closing, it settles when it's back, and leaves out stays that have begun.
 - A booking is upgraded at most once. A loser may offer again in a later round.
-- The desk can't change an upgraded booking's dates or room type. Canceling the booking ends the
-  upgrade and its charge, though the round's results still show that it won.
+- The desk can't change or undo an upgrade, or change an upgraded booking's dates or room type.
+  Canceling the booking ends the upgrade and its charge, though the round's results still show that
+  it won.
+- The service records what each winner owes, and charges no card.
 - A guest who wins nothing never loses to a lower offer for the same move and nights, or to an equal
   and later one. Sending an offer again makes it the latest.
 - Rooms are handed out as they are when the results are saved, a moment after closing.

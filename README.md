@@ -6,7 +6,7 @@ upgrade to make another possible.
 The desk enters room stock, holds and bookings, and opens a *round* for some arrival dates. Guests
 offer a nightly sum for a better room type. At closing the service looks for the winners who pay
 most together, so 50 for the suite and 40 for the room that frees beat a lone 80 for the suite.
-[NOTES.md](NOTES.md) has the rules, and the questions that the spec left open.
+[NOTES.md](NOTES.md) has the rules.
 
 ## Running it
 
@@ -89,9 +89,9 @@ An offer loses for `no_room`, `other_offer_won`, `booking_changed`, `missing_fea
 A hotel may have 100 room types, and a stay 366 nights. A round takes 5,000 offers, for 50,000 nights
 in all, and refuses more with `round_full`. The search stops after about 15 seconds of work, which
 large rounds can use up, most of all with many nights short of rooms. It then takes the best winners
-that it has found, and the summary's `is_best` is false. That's also false if the desk changed what
-was on offer during the search, or if offers in the millions made the search's arithmetic too rough
-to be sure.
+that it has found, and the summary's `is_best` is false. When that happens, open shorter rounds, with
+fewer arrival dates in each. `is_best` is also false if the desk changed what was on offer during the
+search, or if offers in the millions made the search's arithmetic too rough to be sure.
 
 ## What's proved, and what's tested
 
