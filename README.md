@@ -81,7 +81,8 @@ that way. `overbook` applies to its own request alone.
 
 A booking's `upgrade` has the room type `to`, the price as `nightly` and `total`, and
 `offered_by_holder`. That's true just when the account that has the booking now made the winning
-offer, so it's false while a code waits to be redeemed. When it's false, only the desk sees the price.
+offer, so it's false while a code waits to be redeemed. When it's false, a guest is shown the booking
+without `nightly` and `total`. The desk always sees them, and the bidder still sees their own offer.
 
 An offer loses for `no_room`, `other_offer_won`, `booking_changed`, `missing_feature`, `not_better`,
 `already_upgraded` or `stay_begun`.
@@ -124,8 +125,8 @@ settlement.
   or neither was.
 - Saving a room type changes its `features` or `held`, and saving a booking changes its `requires`,
   only to a value that was sent for it. Neither changes those of another room type or booking.
-- Reading the request and its dates is only tested. So is that what was sent is saved, and that no
-  other route changes these.
+- Three things are only tested: reading the request and its dates, that a value that's sent does get
+  saved, and that no other route changes these.
 
 **Proved of offers:**
 - An offer that's accepted is saved with the sum that was read from the request, for the stay of its
