@@ -1,7 +1,11 @@
 # Notes
 
 ## Open questions about the spec
-None.
+- Should withdrawing a won offer get 404 once its upgrade has ended and another round is open, as a
+  lost one does? It still gets `no_open_round`, so a guest who withdraws her new offer twice is told
+  the second time that the round has closed.
+- Should `too_late` go by the check-in date that won? It goes by the present one, so the desk can
+  drop a begun stay's first nights and then end its upgrade, and the guest owes nothing.
 
 ## What must always hold
 1. No room type is oversold on any night because of an upgrade, and no upgrade takes a room that's
@@ -9,12 +13,16 @@ None.
 2. An upgrade covers my whole stay, in a better kind of room, and I get at most one.
 3. If I don't win, I keep my booking just as it was.
 4. I never lose a feature that I require, such as step-free access.
-5. If I win, I pay exactly what I offered, for the stay that I offered it for. I'm never shown as
-   owing a sum that I didn't offer.
+5. If I win, I owe my own nightly offer for just the nights that I keep the upgrade, and never more
+   than I offered. My booking, my offer's charge and the desk's list always agree on the sum. I'm
+   never shown as owing a sum that I didn't offer.
 6. Nobody else sees my offer before closing, and no other guest ever does.
 7. A round is settled once, and its results never change.
 8. A cut in stock, a hold or a feature goes only when the desk asks for that, never because an edit
    of something else left it out.
+9. Ending an upgrade never oversells a room type, costs me a feature that I require, or changes anyone
+   else's booking.
+10. Every upgrade that was ever won has one charge. One that's ended or canceled never changes again.
 
 ## Other rules
 - The desk may sell held rooms. It may oversell a room type only by sending `"overbook": true`, even
@@ -45,10 +53,15 @@ None.
   closing, it loses. The guest can renew it by sending it again.
 - A freed room first makes up for any that were oversold or sold out of the hold on that night.
 - If the server is down at closing, it settles when it's back, and leaves out stays that have begun.
-- A booking is upgraded at most once. A loser may offer again in a later round.
-- The desk can't change or undo an upgrade, or change an upgraded booking's dates or room type.
-  Canceling the booking ends the upgrade and its charge, though the round's results still show that
-  it won.
+- A booking has one upgrade at a time. A loser may offer again in a later round, and so may a guest
+  whose upgrade was ended.
+- The desk may shorten an upgraded stay at any time, even by nights that have passed. It can't
+  otherwise change that booking's dates or room type, or an upgrade's room type or price.
+- The desk may end an upgrade until its check-in date has ended (UTC). That may use a held room.
+- An upgrade that's ended, or whose booking is canceled, costs nothing. Its round's results, and its
+  offer's status, dates and total, stay as they were at closing.
+- A charge stays with the account that made the offer, which sees it fall if the desk shortens the
+  stay for a later holder.
 - The service records what each winner owes, and charges no card.
 - A guest who wins nothing never loses to a lower offer for the same move and nights, or to an equal
   and later one. Sending an offer again makes it the latest.
