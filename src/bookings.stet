@@ -140,9 +140,9 @@ fn save_booking(edit state: State, reference: Text, stay: Stay, form: BookingFor
     upgrade: earlier?.upgrade,
   }
 
-  // The guest's price was for that stay, and its rooms were found for those nights.
+  // The guest offered for those nights alone, and her rooms were found for no others.
   if earlier is some(was) and was.upgrade is not none {
-    if was.stay != stay or was.room_type != form.room_type {
+    if not stay.is_within(was.stay) or was.room_type != form.room_type {
       fail Reason.already_upgraded.refusal()
     }
   }

@@ -119,6 +119,16 @@ test "not even the desk changes what was settled" {
   expect broken_rule(before, "desk", state => mark_settled(edit state, none)).contains("once each")
 }
 
+test "an upgraded stay may lose nights, but never gain one" {
+  var before = hotel_state(:closed)
+  settle(edit before, :won, 40)
+  (check_in, check_out) = (each(9, 10, 11), each(12, 13))
+  broken = broken_rule(before, "desk", state => move_stay(edit state, Stay { check_in, check_out }))
+  expect if check_in == 9 or check_out == 13 { broken.contains("no night") } else { broken == "" }
+}
+
+fn move_stay(edit state: State, to: Stay) { edit_booking(edit state, it => it.stay = to) }
+
 fn add_report(edit state: State, is_chain: Bool) {
   if is_chain { return state.chains.put(("r", 0), Chain { moves: [] }) }
   row = BlockedNight { stock: Stock { rooms: 1, held: 0 }, booked: 1, offers_blocked: 1 }

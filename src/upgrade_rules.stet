@@ -41,13 +41,18 @@ pub fn guard(before: State, after: State, edit tx: Tx) {
     tx.keeps_rule("an upgrade is a winning offer, at the price that was offered", as_offered)
   proved require kept_as_offered
 
+  // This doesn't call `is_within`, or a slip there would pass both the route and the rule.
   stays_won = after.bookings.all_changes(before.bookings, (_, earlier, saved) => {
     (some(was), some(now)) = (earlier, saved) else return true
-    was.upgrade is none
-      or (now.upgrade == was.upgrade and now.stay == was.stay and now.room_type == was.room_type)
+    if was.upgrade is none { return true }
+    now.upgrade == was.upgrade
+      and now.room_type == was.room_type
+      and was.stay.check_in <= now.stay.check_in
+      and now.stay.check_out <= was.stay.check_out
   })
 
-  kept_stays_won = tx.keeps_rule("an upgrade keeps its room type, price and stay", stays_won)
+  kept_stays_won =
+    tx.keeps_rule("an upgrade keeps its room type and price, and gains no night", stays_won)
   proved require kept_stays_won
 }
 

@@ -1,0 +1,37 @@
+// The desk takes nights off an upgraded booking.
+import server/scenarios
+import ./scenes { put_room_type, refusal }
+import ./won_chain { WonChain, counts, restart_at, results_of, save_a1, stay_form, with_won_chain }
+
+with scenarios
+
+test "a shorter stay keeps its upgrade and frees the dropped nights, which it can't take back" {
+  with_won_chain(hotel => {
+    WonChain { desk, ann, round, .. } = hotel
+    results = results_of(desk, round)
+    upgrade = `{"to":"suite","nightly":50.00,"total":100.00,"offered_by_holder":true}`
+    saved = save_a1(desk, 2, 4)
+    expect saved.status() == 200 and saved.json_at("upgrade") == upgrade
+    expect ann.get("/bookings/A1").json_at("upgrade") == upgrade
+    expect counts(desk, "suite", "booked") == [0, 1, 1, 0]
+    expect ann.get("/offers").text_at("offers.0.status") == "won"
+    expect ann.get("/offers").json_at("offers.0.total") == "200.00"
+    expect results_of(desk, round) == results
+
+    for (check_in, check_out) in [(1, 4), (2, 5), (1, 3), (3, 5), (10, 11)] {
+      expect refusal(save_a1(desk, check_in, check_out)) == "409 already_upgraded"
+    }
+
+    expect refusal(save_a1(desk, 2, 3, "standard")) == "409 already_upgraded"
+    expect desk.put("/desk/bookings/C3", stay_form("Cy", "suite", 4, 5).finish()).status() == 201
+  })
+}
+
+test "a stay can be shortened after it has begun, and after its suite has flooded" {
+  with_won_chain(_ => {
+    desk = restart_at("2035-06-02T12:00:00Z")
+    expect put_room_type(desk, "suite", 3, rooms: 0).status() == 200
+    saved = save_a1(desk, 1, 3)
+    expect saved.status() == 200 and saved.json_at("upgrade.total") == "100.00"
+  })
+}

@@ -1,0 +1,78 @@
+// A hotel where a chain has just won, for the tests of what happens to an upgrade afterward.
+// Dates are days of June 2035.
+import json
+import time
+import server/scenarios { Reply, TestClient, kill, start, wait }
+import ./scenes { close_round, code_for, log_in, put_room_type, redeem, sign_up, with_server }
+
+pub fn june(day: Int) -> Text { "2035-06-{day.zero_pad(2)}" }
+
+pub fn stay_form(guest_name: Str, room_type: Str, check_in: Int, check_out: Int) -> json.Writer {
+  json.object()
+    .put("guest_name", guest_name)
+    .put("room_type", room_type)
+    .put("check_in", june(check_in))
+    .put("check_out", june(check_out))
+}
+
+pub fn save_a1(
+  desk: TestClient,
+  check_in: Int,
+  check_out: Int,
+  room_type: Str = "deluxe",
+) -> Reply {
+  desk.put("/desk/bookings/A1", stay_form("Ann", room_type, check_in, check_out).finish())
+}
+
+pub fn open_june_round(desk: TestClient, first: Int = 1, last: Int = 7) -> Text {
+  form = json.object().put("first_arrival", june(first)).put("last_arrival", june(last))
+  desk.post("/desk/rounds", form.put("closes_at", "2035-05-30T18:00:00Z").finish()).text_at("id")
+}
+
+pub fn offer(guest: TestClient, reference: Str, to: Str, nightly: Int) {
+  form = json.object().put("nightly", nightly).finish()
+  expect guest.put("/bookings/{reference}/offers/{to}", form).status() == 201
+}
+
+// One of a room type's counts, such as "booked", on the nights of 1 to 4 June.
+pub fn counts(desk: TestClient, code: Str, count: Str) -> List<Int> {
+  reply = desk.get("/desk/room-types/{code}/nights?first_night={june(1)}&last_night={june(4)}")
+  List.filled_by(4, i => reply.int_at("nights.{i}.{count}"))
+}
+
+// A round's summary and its three reports.
+pub fn results_of(desk: TestClient, round: Str) -> List<Text> {
+  reports: List<Text> = ["", "/chains", "/offers", "/blocked-nights"]
+  reports.map(report => desk.get("/desk/rounds/{round}{report}").body)
+}
+
+// Starts the server again at a later time, and returns a new client for the desk.
+pub fn restart_at(moment: Str) -> TestClient {
+  kill()
+  wait((time.parse(moment) else panic("that's a time")) - Clock.now())
+  start([])
+  log_in("manager")
+}
+
+pub data WonChain { desk: TestClient, ann: TestClient, bo: TestClient, round: Text }
+
+// There are ten standard rooms, a deluxe and a suite, all step-free. Ann's A1, a deluxe from 1 to 5
+// June, has won the suite for 50. Bo's B2, a standard from 2 to 4 June, has won the deluxe for 40.
+pub fn with_won_chain(scene: fn(WonChain)) {
+  with_server(() => {
+    (desk, ann, bo) = (log_in("manager"), sign_up("ann"), sign_up("bo"))
+    for (code, rank, rooms) in [("standard", 1, 10), ("deluxe", 2, 1), ("suite", 3, 1)] {
+      expect put_room_type(desk, code, rank, rooms, features: ["step-free"]).status() == 201
+    }
+
+    expect save_a1(desk, 1, 5).status() == 201
+    expect desk.put("/desk/bookings/B2", stay_form("Bo", "standard", 2, 4).finish()).status() == 201
+    expect redeem(ann, code_for(desk, "A1")).status() == 201
+    expect redeem(bo, code_for(desk, "B2")).status() == 201
+    round = open_june_round(desk)
+    offer(ann, "A1", "suite", 50)
+    offer(bo, "B2", "deluxe", 40)
+    close_round(desk, round)
+    scene(WonChain { desk, ann, bo, round })
+  })
+}
