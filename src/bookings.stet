@@ -4,6 +4,7 @@ import json { Json }
 import time { Date }
 import server/http { Request, Response, Staff }
 import server/verbs { Verbs }
+import ./charges
 import ./hotel { Booking, Code, Features, Money, Name, Stay, date_of }
 import ./paging { Paging }
 import ./state { database, OfferKey, State }
@@ -149,6 +150,7 @@ fn save_booking(edit state: State, reference: Text, stay: Stay, form: BookingFor
 
   check_features(state, booking)
   if not form.overbook { check_vacancy(state, booking, earlier) }
+  if earlier is some(was) { charges.revise(edit state, reference, was, stay, :due) }
   state.bookings.put(reference, booking)
   booking
 }
@@ -178,7 +180,8 @@ fn check_vacancy(state: State, booking: Booking, earlier: Booking?) {
 
 fn cancel(desk: Staff<Text>, request: Request, reference: Code) -> Response {
   database.write(request, desk, (state, _) => {
-    if not state.bookings.has(reference) { fail error.not_found() }
+    booking = error.found(state.bookings.get(reference))
+    charges.revise(edit state, reference, booking, booking.stay, :canceled)
     state.bookings.remove(reference)
     http.empty(204)
   })

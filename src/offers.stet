@@ -9,7 +9,7 @@ import ./access
 import ./entries
 import ./hotel { Booking, Code, Money, Nightly, date_of, day_of }
 import ./paging { Paging }
-import ./state { database, OfferKey, State }
+import ./state { ChargeStatus, database, OfferKey, State }
 import ./upgrades { Offer, Outcome }
 
 // One change to the store settles all of a round's offers, so there can't be any number of them.
@@ -23,7 +23,10 @@ pub fn add_routes(edit router: http.Router<Text>) {
   router.read("GET /offers", list)
 }
 
-// Only the desk is shown `blocked_nights`, which would tell a guest how full the hotel is.
+pub data ChargeView { status: ChargeStatus, owed: Money }
+
+// Only the desk is shown `blocked_nights`, which would tell a guest how full the hotel is. Only a
+// guest is shown `charge`, since a round's reports never change.
 pub data OfferView {
   round: Text,
   booking: Text,
@@ -36,6 +39,7 @@ pub data OfferView {
   status: Text,
   reason: Text?,
   blocked_nights: List<Date>? = none,
+  charge: ChargeView? = none,
 }
 
 pub OfferView is Json
@@ -59,6 +63,18 @@ pub fn view(key: OfferKey, offer: Offer, outcome: Outcome?) -> OfferView {
     status,
     reason,
   }
+}
+
+// For the account that made the offer.
+fn guest_view(state: State, key: OfferKey, offer: Offer) -> OfferView {
+  outcome = state.outcomes.get(key)
+  var shown = view(key, offer, outcome)
+  if outcome is some(:won) {
+    charge = state.charge(key.booking, key.round)
+    shown.charge = ChargeView { status: charge.status, owed: charge.owed() }
+  }
+
+  shown
 }
 
 // Returns the id and the closing time of the round that's taking offers for this booking.
@@ -190,7 +206,7 @@ fn list(guest: SignedIn<Text>, request: Request, paging: Paging) -> OfferPage {
   database.read(request, state => {
     own = state.offers.all_with_key(it => it.guest, guest.id).reversed()
     page = own.page(paging.cursor, paging.limit, (key, sealed_offer) => {
-      view(key, try access.own_offer(guest, sealed_offer), state.outcomes.get(key))
+      guest_view(state, key, try access.own_offer(guest, sealed_offer))
     })
 
     OfferPage { offers: page.items, next: page.next }

@@ -12,6 +12,7 @@ import ./access
 import ./auction { Allocation }
 import ./awards { has_room, is_full }
 import ./chains
+import ./charges
 import ./entries { Entries, Entry, entries_for, may_win }
 import ./fairness
 import ./hotel { Booking, Day, Money, Upgrade, date_of, day_of }
@@ -181,6 +182,7 @@ fn save_results(edit state: State, round: Text, today: Day, plan: Plan) {
   spec awarded = state
   outcomes = List.filled_by(offers.entered.size, i => outcome_of(allocation, i))
   save_outcomes(edit state, offers, outcomes)
+  save_charges(edit state, offers.entered, allocation)
   save_chains(edit state, round, offers.entered, allocation)
   save_blocked_nights(edit state, round, offers.entered, outcomes)
   summary = Summary {
@@ -244,6 +246,12 @@ fn save_outcomes(edit state: State, offers: Entries, outcomes: [Outcome]) {
     }
 
     state.outcomes.insert(entry.key, outcomes[i])
+  }
+}
+
+fn save_charges(edit state: State, entered: [Entry], allocation: Allocation) {
+  for i, entry in entered {
+    if allocation.has_won[i] { charges.add(edit state, entry) }
   }
 }
 

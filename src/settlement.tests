@@ -181,6 +181,7 @@ fn settle_and_check(plain: PlainHotel, searched: PlainHotel) -> Summary {
   winners = plain.offers.filter(it => after.outcomes.get(it.key) == some(:won))
   expect plain.can_all_win(winners)
   check_bookings(plain, winners, after)
+  check_charges(winners, after)
   check_losers(plain, winners, after)
   check_chains(plain, winners, after)
   summary = after.round(round).summary else panic("the round has no summary")
@@ -203,6 +204,14 @@ fn check_bookings(plain: PlainHotel, winners: [PlainOffer], after: State) {
     for night in 0..plain_hotel.horizon {
       expect after.spare(code, night) == plain.rooms_left(winners, code, night)
     }
+  }
+}
+
+fn check_charges(winners: [PlainOffer], after: State) {
+  expect after.charges.size() == winners.size
+  for it in winners {
+    charge = after.charge(it.key.booking, it.key.round)
+    expect charge.to == it.key.to and charge.owed().units == cents_of([it])
   }
 }
 

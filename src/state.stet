@@ -6,7 +6,8 @@ import time { Date }
 import server/private_rows { Private }
 import server/saved_state { Tx }
 import server/store
-import ./hotel { Booking, Day, Money, RoomCount, RoomType, Stay, Stock, day_of }
+import ./charge_rules
+import ./hotel { Booking, Day, Money, Nightly, RoomCount, RoomType, Stay, Stock, day_of }
 import ./result_rules
 import ./upgrade_rules
 import ./upgrades { Offer, Outcome, Reason }
@@ -105,6 +106,16 @@ pub data Chain { moves: List<Move> }
 // A room type on a night when it had no room for some offers, as it was just after settling.
 pub data BlockedNight { stock: Stock, booked: Int, offers_blocked: Int }
 
+// A charge is `due` while its upgrade stands, and `canceled` if its booking was canceled meanwhile.
+pub type ChargeStatus = due | canceled
+
+// What's owed for an upgrade that was won. `stay` is the last that the booking had with it.
+pub data Charge { to: Text, nightly: Nightly, stay: Stay, status: ChargeStatus = :due }
+
+pub fn Charge.owed(self) -> Money {
+  if @status is :due { @stay.price(@nightly) } else { 0 }
+}
+
 pub type State {
   pub room_types: store.Table<Text, RoomType> = store.Table(),
   pub overrides: store.Table<(Text, Int), StockOverride> = store.Table(),  // by room type and night
@@ -115,6 +126,7 @@ pub type State {
   pub chains: store.Table<(Text, Int), Chain> = store.Table(),  // by round and number
   // by round, night and room type
   pub blocked_nights: store.Table<(Text, Date, Text), BlockedNight> = store.Table(),
+  pub charges: store.Table<(Text, Text), Charge> = store.Table(),  // by booking and round
 }
 
 pub State is store.Tables
@@ -192,6 +204,10 @@ pub fn State.round(self, id: Str) -> Round {
   @rounds.get(id) else panic("a round is never removed")
 }
 
+pub fn State.charge(self, reference: Str, round: Str) -> Charge {
+  @charges.get((reference, round)) else panic("every upgrade that was won has a charge")
+}
+
 // Finds an unsettled round that has an arrival date from `first` to `last`. Such rounds never
 // overlap, so only the one that ends soonest has to be looked at.
 pub fn State.unsettled_round(self, first: Day, last: Day) -> (Text, Round)? {
@@ -216,6 +232,7 @@ pub State is saved_state.Stored {
       outcomes: _,
       chains: _,
       blocked_nights: _,
+      charges: _,
     } = after
 
     is_desk = tx.role >= desk_role
@@ -273,6 +290,7 @@ pub State is saved_state.Stored {
 
     upgrade_rules.guard(before, after, edit tx)
     result_rules.guard(before, after, edit tx)
+    charge_rules.guard(before, after, edit tx)
   }
 }
 

@@ -46,6 +46,10 @@ fn settle(edit state: State, outcome: Outcome, nightly: Nightly?) {
     booking.upgrade = nightly.map(price => Upgrade { round: "r", to: "suite", nightly: price })
   })
 
+  if nightly is some(price) {
+    state.charges.put(("A", "r"), Charge { to: "suite", nightly: price, stay })
+  }
+
   state.outcomes.put(anns_key, outcome)
   upgrades = if outcome is :won { 1 } else { 0 }
   total: Money = nightly.map(price => stay.price(price)) else 0
@@ -127,7 +131,62 @@ test "an upgraded stay may lose nights, but never gain one" {
   expect if check_in == 9 or check_out == 13 { broken.contains("no night") } else { broken == "" }
 }
 
-fn move_stay(edit state: State, to: Stay) { edit_booking(edit state, it => it.stay = to) }
+fn move_stay(edit state: State, to: Stay) {
+  edit_booking(edit state, it => it.stay = to)
+  edit_charge(edit state, it => it.stay = to)
+}
+
+fn edit_charge(edit state: State, change: fn(edit Charge)) {
+  expect state.charges.update(("A", "r"), charge => change(edit charge))
+}
+
+fn cancel(edit state: State) {
+  state.bookings.remove("A")
+  edit_charge(edit state, it => it.status = :canceled)
+}
+
+const one_night = Stay { check_in: 10, check_out: 11 }
+
+test "a winner gets a charge, for what they offered" {
+  expect broken_rule(hotel_state(:closed), "", state => {
+    settle(edit state, :won, 40)
+    match each(0..5) {
+      0 => state.charges.remove(("A", "r"))
+      1 => edit_charge(edit state, it => it.nightly = 41)
+      2 => edit_charge(edit state, it => it.stay = one_night)
+      3 => edit_charge(edit state, it => it.to = "standard")
+      else => edit_charge(edit state, it => it.status = :canceled)
+    }
+  }).contains("is due just while")
+}
+
+test "neither an upgrade nor its charge changes without the other" {
+  var before = hotel_state(:closed)
+  settle(edit before, :won, 40)
+  expect broken_rule(before, "desk", cancel) == ""
+  expect broken_rule(before, "desk", state => match each(0..6) {
+    0 => state.bookings.remove("A")
+    1 => edit_booking(edit state, it => it.stay = one_night)
+    2 => edit_charge(edit state, it => it.stay = one_night)
+    3 => edit_charge(edit state, it => it.status = :canceled)
+    4 => state.charges.remove(("A", "r"))
+    else => state.charges.put(("A", "other"), state.charge("A", "r"))
+  }).contains("is due just while")
+}
+
+test "a charge keeps its dates as it stops, and never changes afterward" {
+  var before = hotel_state(:closed)
+  settle(edit before, :won, 40)
+  expect broken_rule(before, "desk", state => {
+    cancel(edit state)
+    edit_charge(edit state, it => it.stay = one_night)
+  }).contains("for good")
+
+  cancel(edit before)
+  expect broken_rule(before, "desk", state => edit_charge(edit state, it => it.stay = one_night))
+    .contains("for good")
+  expect broken_rule(before, "desk", state => state.charges.remove(("A", "r"))) != ""
+}
 
 fn add_report(edit state: State, is_chain: Bool) {
   if is_chain { return state.chains.put(("r", 0), Chain { moves: [] }) }

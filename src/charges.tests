@@ -1,0 +1,65 @@
+import server/scenarios { TestClient }
+import ./scenes {
+  close_round, code_for, guest_with, make_offer, open_round, redeem, sign_up, with_hotel,
+}
+import ./won_chain { WonChain, results_of, save_a1, with_won_chain }
+
+with scenarios
+
+// A guest's offers, latest first, as in "won 200.00: due 100.00".
+fn offers_of(guest: TestClient) -> List<Text> {
+  reply = guest.get("/offers")
+  List.filled_by(reply.int_at("offers.size"), i => {
+    at = "offers.{i}"
+    charge = "{reply.text_at("{at}.charge.status")} {reply.json_at("{at}.charge.owed")}"
+    "{reply.text_at("{at}.status")} {reply.json_at("{at}.total")}: {charge}"
+  })
+}
+
+test "a winner's charge is for the nights that are left, and the round's reports don't show it" {
+  with_won_chain(hotel => {
+    WonChain { desk, ann, round, .. } = hotel
+    expect ann.get("/offers").json_at("offers.0.charge") == `{"status":"due","owed":200.00}`
+    expect save_a1(desk, 2, 4).status() == 200
+    expect offers_of(ann) == ["won 200.00: due 100.00"]
+    expect ann.get("/offers").text_at("offers.0.check_out") == "2035-06-05"
+    expect results_of(desk, round).all(report => not report.contains("charge"))
+  })
+}
+
+test "an offer that's pending or has lost has no charge" {
+  with_hotel(desk => {
+    (ann, bo) = (guest_with(desk, "ann", "standard", 10, 12), sign_up("bo"))
+    round = open_round(desk)
+    expect make_offer(ann, "suite", "50").status() == 201
+    expect not ann.get("/offers").contains("charge")
+
+    // Bo wins the same room type for the same booking, in the same round.
+    expect redeem(bo, code_for(desk, "ann")).status() == 201
+    expect bo.put("/bookings/ann/offers/suite", `{"nightly":70}`).status() == 201
+    close_round(desk, round)
+    expect offers_of(bo) == ["won 140.00: due 140.00"]
+    expect not ann.get("/offers").contains("charge")
+  })
+}
+
+test "a canceled booking's charge stays canceled when its reference is used again" {
+  with_won_chain(hotel => {
+    WonChain { desk, ann, .. } = hotel
+    expect desk.delete("/desk/bookings/A1").status() == 204
+    expect save_a1(desk, 1, 5, "standard").status() == 201
+    expect not redeem(ann, code_for(desk, "A1")).contains("upgrade")
+    expect offers_of(ann) == ["won 200.00: canceled 0.00"]
+  })
+}
+
+test "a charge stays with the account that offered it when the booking changes hands" {
+  with_won_chain(hotel => {
+    (desk, cy) = (hotel.desk, sign_up("cy"))
+    expect redeem(cy, code_for(desk, "A1")).status() == 201
+    expect save_a1(desk, 1, 3).status() == 200
+    expect cy.get("/bookings/A1").json_at("upgrade") == `{"to":"suite","offered_by_holder":false}`
+    expect offers_of(cy) == []
+    expect offers_of(hotel.ann) == ["won 200.00: due 100.00"]
+  })
+}
