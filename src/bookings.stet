@@ -36,7 +36,7 @@ pub data BookingPage { bookings: List<BookingView>, next: Text? }
 pub BookingPage is Json
 
 // Whether the account that has the booking now made the offer that won its upgrade.
-fn is_offered_by_holder(state: State, reference: Str, booking: Booking) -> Bool {
+pub fn is_offered_by_holder(state: State, reference: Str, booking: Booking) -> Bool {
   (some(upgrade), :member(guest)) = (booking.upgrade, booking.holder) else return false
   key = OfferKey { round: upgrade.round, booking: reference, to: upgrade.to, guest }
   state.outcomes.get(key) is some(:won)

@@ -5,7 +5,8 @@ import ./state { Charge, ChargeStatus, State }
 
 pub fn add(edit state: State, won: Entry) {
   Entry { key, offer } = won
-  charge = Charge { to: key.to, nightly: offer.nightly, stay: offer.stay }
+  number = state.charges.count_under(key.booking)
+  charge = Charge { number, to: key.to, nightly: offer.nightly, stay: offer.stay }
   state.charges.insert((key.booking, key.round), charge)
 }
 

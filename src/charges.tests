@@ -2,7 +2,7 @@ import server/scenarios { TestClient }
 import ./scenes {
   close_round, code_for, guest_with, make_offer, open_round, redeem, sign_up, with_hotel,
 }
-import ./won_chain { WonChain, results_of, save_a1, with_won_chain }
+import ./won_chain { WonChain, charges_path, results_of, save_a1, the_list, with_won_chain }
 
 with scenarios
 
@@ -50,6 +50,9 @@ test "a canceled booking's charge stays canceled when its reference is used agai
     expect save_a1(desk, 1, 5, "standard").status() == 201
     expect not redeem(ann, code_for(desk, "A1")).contains("upgrade")
     expect offers_of(ann) == ["won 200.00: canceled 0.00"]
+    expect the_list(desk) == "B2 due 80.00, A1 canceled 0.00, total 80.00"
+    row = desk.get(charges_path()).json_at("charges.1")
+    expect not row.contains("guest_name") and not row.contains("offered_by_holder")
   })
 }
 
@@ -61,5 +64,8 @@ test "a charge stays with the account that offered it when the booking changes h
     expect cy.get("/bookings/A1").json_at("upgrade") == `{"to":"suite","offered_by_holder":false}`
     expect offers_of(cy) == []
     expect offers_of(hotel.ann) == ["won 200.00: due 100.00"]
+    expect the_list(desk) == "A1 due 100.00, B2 due 80.00, total 180.00"
+    expect desk.get(charges_path()).json_at("charges.0.offered_by_holder") == "false"
+    expect cy.get(charges_path()).status() == 403
   })
 }

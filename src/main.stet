@@ -26,6 +26,7 @@ import server/private_rows
 import server/saved_state
 import ./access
 import ./accounts
+import ./billing
 import ./bookings
 import ./guests
 import ./nights
@@ -50,6 +51,7 @@ fn add_routes(edit router: http.Router<Text>) {
   rounds.add_routes(edit router)
   offers.add_routes(edit router)
   reports.add_routes(edit router)
+  billing.add_routes(edit router)
   settlement.add_job(edit router)
   router.health("/healthz", () => true)
 }

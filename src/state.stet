@@ -110,10 +110,24 @@ pub data BlockedNight { stock: Stock, booked: Int, offers_blocked: Int }
 pub type ChargeStatus = due | canceled
 
 // What's owed for an upgrade that was won. `stay` is the last that the booking had with it.
-pub data Charge { to: Text, nightly: Nightly, stay: Stay, status: ChargeStatus = :due }
+// `number` counts the upgrades that were won under its reference before it. Rounds' ids can't give
+// that order, since a round that opens first may close last.
+pub data Charge { number: Int, to: Text, nightly: Nightly, stay: Stay, status: ChargeStatus = :due }
 
 pub fn Charge.owed(self) -> Money {
   if @status is :due { @stay.price(@nightly) } else { 0 }
+}
+
+pub data ChargeIndexes {
+  departure: store.Index<(Int, Text, Int)>,  // by check-out, booking and number
+  cents_owed: store.Index<Int>,              // the total for each check-out
+}
+
+pub ChargeIndexes is store.Indexes<(Text, Text), Charge> {
+  fn add_keys(edit self, key: (Text, Text), charge: Charge) {
+    @departure.add((charge.stay.check_out, key.0, charge.number))
+    @cents_owed.add_amount(charge.stay.check_out, charge.owed().units)
+  }
 }
 
 pub type State {
@@ -126,7 +140,8 @@ pub type State {
   pub chains: store.Table<(Text, Int), Chain> = store.Table(),  // by round and number
   // by round, night and room type
   pub blocked_nights: store.Table<(Text, Date, Text), BlockedNight> = store.Table(),
-  pub charges: store.Table<(Text, Text), Charge> = store.Table(),  // by booking and round
+  // by booking and round
+  pub charges: store.Table<(Text, Text), Charge, store.InMemory, ChargeIndexes> = store.Table(),
 }
 
 pub State is store.Tables

@@ -47,7 +47,7 @@ fn settle(edit state: State, outcome: Outcome, nightly: Nightly?) {
   })
 
   if nightly is some(price) {
-    state.charges.put(("A", "r"), Charge { to: "suite", nightly: price, stay })
+    state.charges.put(("A", "r"), Charge { number: 0, to: "suite", nightly: price, stay })
   }
 
   state.outcomes.put(anns_key, outcome)

@@ -46,6 +46,22 @@ pub fn results_of(desk: TestClient, round: Str) -> List<Text> {
   reports.map(report => desk.get("/desk/rounds/{round}{report}").body)
 }
 
+pub fn charges_path(first: Int = 1, last: Int = 7) -> Text {
+  "/desk/charges?first_departure={june(first)}&last_departure={june(last)}"
+}
+
+// A page of charges, as in "B2 due 80.00, A1 canceled 0.00, total 80.00".
+pub fn charges_on(page: Reply) -> Text {
+  rows = List.filled_by(page.int_at("charges.size"), i => {
+    (booking, status) = (page.text_at("charges.{i}.booking"), page.text_at("charges.{i}.status"))
+    "{booking} {status} {page.json_at("charges.{i}.owed")}, "
+  })
+
+  "{rows.join("")}total {page.json_at("total_owed")}"
+}
+
+pub fn the_list(desk: TestClient) -> Text { charges_on(desk.get(charges_path())) }
+
 // Starts the server again at a later time, and returns a new client for the desk.
 pub fn restart_at(moment: Str) -> TestClient {
   kill()
