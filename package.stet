@@ -8,5 +8,6 @@ limits src/main.stet
   may edit ($DATA or data) including $MORE_DATA
   nobody may use saved_state.Tx.skip_proof
   // Once a round has closed, `unsealed` opens anyone's offer. No guest's route may reach it.
-  only src/entries, src/reports, src/upgrade_rules may use src/access.unsealed
+  only src/entries, src/old_charges, src/reports, src/upgrade_rules may use src/access.unsealed
   only src/settlement may use src/entries.entries_for
+  only src/main may use src/old_charges.stet

@@ -1,13 +1,11 @@
 // Keeps a charge for each upgrade that was won.
-import ./entries { Entry }
-import ./hotel { Booking, Stay }
-import ./state { Charge, ChargeStatus, State }
+import ./hotel { Booking, Nightly, Stay }
+import ./state { Charge, ChargeStatus, OfferKey, State }
 
-pub fn add(edit state: State, won: Entry) {
-  Entry { key, offer } = won
-  number = state.charges.count_under(key.booking)
-  charge = Charge { number, to: key.to, nightly: offer.nightly, stay: offer.stay }
-  state.charges.insert((key.booking, key.round), charge)
+pub fn add(edit state: State, won: OfferKey, nightly: Nightly, stay: Stay, status: ChargeStatus) {
+  number = state.charges.count_under(won.booking)
+  charge = Charge { number, to: won.to, nightly, stay, status }
+  state.charges.insert((won.booking, won.round), charge)
 }
 
 // Gives new dates or a new status to the charge for this booking's upgrade, if it has one.

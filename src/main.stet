@@ -31,6 +31,7 @@ import ./bookings
 import ./guests
 import ./nights
 import ./offers
+import ./old_charges
 import ./reports
 import ./rooms
 import ./rounds
@@ -70,6 +71,7 @@ pub fn main() {
   http_config.validate(host)
   with saved_state.Store = database.open() {
     members.add_admin_from_env("MANAGER_NAME", "MANAGER_PASSWORD", database, role: manager_role)
+    old_charges.add_missing()
     cores.each(config.core_count(port), _ => {
       http.serve(
         host,

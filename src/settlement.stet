@@ -250,8 +250,10 @@ fn save_outcomes(edit state: State, offers: Entries, outcomes: [Outcome]) {
 }
 
 fn save_charges(edit state: State, entered: [Entry], allocation: Allocation) {
-  for i, entry in entered {
-    if allocation.has_won[i] { charges.add(edit state, entry) }
+  for i, Entry { key, offer } in entered {
+    if allocation.has_won[i] {
+      charges.add(edit state, key, offer.nightly, offer.stay, :due)
+    }
   }
 }
 
