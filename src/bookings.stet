@@ -5,7 +5,7 @@ import time { Date }
 import server/http { Request, Response, Staff }
 import server/verbs { Verbs }
 import ./charges
-import ./hotel { Booking, Code, Features, Money, Name, Stay, date_of }
+import ./hotel { Booking, Code, Day, Features, Money, Name, Stay, date_of, day_of }
 import ./paging { Paging }
 import ./state { database, OfferKey, State }
 import ./upgrades { Reason }
@@ -15,6 +15,7 @@ pub fn add_routes(edit router: http.Router<Text>) {
   router.read("GET /desk/bookings/:reference", show)
   router.write("PUT /desk/bookings/:reference", save)
   router.write("DELETE /desk/bookings/:reference", cancel)
+  router.write("DELETE /desk/bookings/:reference/upgrade", end_upgrade)
 }
 
 pub data UpgradeView { to: Text, nightly: Money?, total: Money?, offered_by_holder: Bool }
@@ -149,7 +150,10 @@ fn save_booking(edit state: State, reference: Text, stay: Stay, form: BookingFor
   }
 
   check_features(state, booking)
-  if not form.overbook { check_vacancy(state, booking, earlier) }
+  if not form.overbook and first_full_night(state, booking, earlier) is not none {
+    fail error.conflict("that room type is full on a night of the stay", code: "sold_out")
+  }
+
   if earlier is some(was) { charges.revise(edit state, reference, was, stay, :due) }
   state.bookings.put(reference, booking)
   booking
@@ -165,17 +169,17 @@ fn check_features(state: State, booking: Booking) {
 }
 
 // The desk may sell the rooms that are held, since that's what they're held for.
-fn check_vacancy(state: State, booking: Booking, earlier: Booking?) {
+fn first_full_night(state: State, booking: Booking, earlier: Booking?) -> Day? {
   code = booking.current_type()
   for night in booking.stay.check_in..booking.stay.check_out {
     if earlier is some(kept) and kept.current_type() == code and kept.stay.covers(night) {
       continue
     }
 
-    if state.booked(code, night) >= state.stock(code, night).rooms {
-      fail error.conflict("that room type is full on a night of the stay", code: "sold_out")
-    }
+    if state.booked(code, night) >= state.stock(code, night).rooms { return night }
   }
+
+  none
 }
 
 fn cancel(desk: Staff<Text>, request: Request, reference: Code) -> Response {
@@ -185,4 +189,38 @@ fn cancel(desk: Staff<Text>, request: Request, reference: Code) -> Response {
     state.bookings.remove(reference)
     http.empty(204)
   })
+}
+
+fn end_upgrade(desk: Staff<Text>, request: Request, reference: Code) -> Response {
+  database.write(request, desk, (state, tx) => {
+    booking = move_back(edit state, reference, day_of(tx.now))
+    http.json_of(200, desk_view(state, reference, booking))
+  })
+}
+
+// Puts an upgraded guest back in the room type that she booked.
+fn move_back(edit state: State, reference: Text, today: Day) -> Booking {
+  upgraded = error.found(state.bookings.get(reference))
+  if upgraded.upgrade is none { fail error.not_found() }
+  if today > upgraded.stay.check_in {
+    fail error.conflict("the check-in date has ended", code: "too_late")
+  }
+
+  booking = Booking { ..upgraded, upgrade: none }
+  check_features(state, booking)
+  if first_full_night(state, booking, none) is some(night) {
+    fail error.conflict(
+      "the booked room type is full on {date_in_message(date_of(night))}",
+      code: "sold_out",
+    )
+  }
+
+  charges.revise(edit state, reference, upgraded, upgraded.stay, :ended)
+  state.bookings.put(reference, booking)
+  booking
+}
+
+// As in 2035-06-02. An error's message can have numbers in it, but no Date or padded text.
+fn date_in_message(date: Date) -> error.Sentence {
+  "{date.year}-{date.month / 10}{date.month % 10}-{date.day / 10}{date.day % 10}"
 }

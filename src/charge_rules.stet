@@ -2,7 +2,7 @@
 // agree.
 import server/saved_state { Tx }
 import ./hotel { Booking }
-import ./state { Charge, State }
+import ./state { Charge, ChargeStatus, State }
 
 pub fn guard(before: State, after: State, edit tx: Tx) {
   bookings_agree = after.bookings.all_changes(before.bookings, (reference, earlier, saved) => {
@@ -20,12 +20,16 @@ pub fn guard(before: State, after: State, edit tx: Tx) {
   )
   proved require kept_agree
 
-  only_falls = after.charges.all_changes(before.charges, (_, earlier, saved) => {
+  only_falls = after.charges.all_changes(before.charges, ((reference, _), earlier, saved) => {
     was = earlier else return true
     now = saved else return false
     if now == was { return true }
     if was.status is not :due { return false }
-    if now.status is not :due { return now == Charge { ..was, status: now.status } }
+    if now.status is not :due {
+      status: ChargeStatus = if after.bookings.has(reference) { :ended } else { :canceled }
+      return now == Charge { ..was, status }
+    }
+
     now == Charge { ..was, stay: now.stay }
       and was.stay.check_in <= now.stay.check_in
       and now.stay.check_out <= was.stay.check_out

@@ -1,20 +1,12 @@
-import server/scenarios { TestClient }
+import server/scenarios
 import ./scenes {
   close_round, code_for, guest_with, make_offer, open_round, redeem, sign_up, with_hotel,
 }
-import ./won_chain { WonChain, charges_path, results_of, save_a1, the_list, with_won_chain }
+import ./won_chain {
+  WonChain, charges_path, end_upgrade, offers_of, results_of, save_a1, the_list, with_won_chain,
+}
 
 with scenarios
-
-// A guest's offers, latest first, as in "won 200.00: due 100.00".
-fn offers_of(guest: TestClient) -> List<Text> {
-  reply = guest.get("/offers")
-  List.filled_by(reply.int_at("offers.size"), i => {
-    at = "offers.{i}"
-    charge = "{reply.text_at("{at}.charge.status")} {reply.json_at("{at}.charge.owed")}"
-    "{reply.text_at("{at}.status")} {reply.json_at("{at}.total")}: {charge}"
-  })
-}
 
 test "a winner's charge is for the nights that are left, and the round's reports don't show it" {
   with_won_chain(hotel => {
@@ -66,6 +58,6 @@ test "a charge stays with the account that offered it when the booking changes h
     expect offers_of(hotel.ann) == ["won 200.00: due 100.00"]
     expect the_list(desk) == "A1 due 100.00, B2 due 80.00, total 180.00"
     expect desk.get(charges_path()).json_at("charges.0.offered_by_holder") == "false"
-    expect cy.get(charges_path()).status() == 403
+    expect cy.get(charges_path()).status() == 403 and end_upgrade(cy, "A1").status() == 403
   })
 }

@@ -77,6 +77,9 @@ fn set_up_customer(name: Str) -> Customer {
   expect make_offer(guest, "suite", "40").status() == 201
   close_round(desk, round)
 
+  expect desk.get("/desk/charges?first_departure=2027-03-01&last_departure=2027-03-31").status()
+    == 200
+
   later = "{name}-later"
   expect book(desk, later, "standard", 20, 22).status() == 201
   expect redeem(guest, code_for(desk, later)).status() == 201

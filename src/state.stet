@@ -106,8 +106,8 @@ pub data Chain { moves: List<Move> }
 // A room type on a night when it had no room for some offers, as it was just after settling.
 pub data BlockedNight { stock: Stock, booked: Int, offers_blocked: Int }
 
-// A charge is `due` while its upgrade stands, and `canceled` if its booking was canceled meanwhile.
-pub type ChargeStatus = due | canceled
+// A charge is `due` until the desk ends its upgrade, or cancels its booking.
+pub type ChargeStatus = due | ended | canceled
 
 // What's owed for an upgrade that was won. `stay` is the last that the booking had with it.
 // `number` counts the upgrades that were won under its reference before it. Rounds' ids can't give

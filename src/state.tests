@@ -188,6 +188,53 @@ test "a charge keeps its dates as it stops, and never changes afterward" {
   expect broken_rule(before, "desk", state => state.charges.remove(("A", "r"))) != ""
 }
 
+fn end_upgrade(edit state: State) {
+  edit_booking(edit state, it => it.upgrade = none)
+  edit_charge(edit state, it => it.status = :ended)
+}
+
+test "only the desk ends an upgrade, which changes nothing else of the booking" {
+  var before = hotel_state(:closed)
+  settle(edit before, :won, 40)
+  expect broken_rule(before, "desk", end_upgrade) == ""
+  expect broken_rule(before, "ann", end_upgrade).contains("only the desk")
+  expect broken_rule(before, "desk", state => edit_booking(edit state, it => it.upgrade = none))
+    .contains("is due just while")
+  expect broken_rule(before, "desk", state => {
+    end_upgrade(edit state)
+    edit_booking(edit state, it => it.holder = :nobody)
+  }).contains("keeps its")
+
+  expect broken_rule(before, "desk", state => {
+    end_upgrade(edit state)
+    edit_charge(edit state, it => it.status = :canceled)
+  }).contains("for good")
+}
+
+test "an upgrade is ended only into a free or held room that has the required features" {
+  var before = hotel_state(:closed)
+  settle(edit before, :won, 40)
+  before.overrides.put(("standard", 11), StockOverride { rooms: 1, held: 1 })
+  expect broken_rule(before, "desk", end_upgrade) == ""
+  before.overrides.put(("standard", 11), StockOverride { rooms: 0, held: 0 })
+  expect broken_rule(before, "desk", end_upgrade).contains("oversells")
+  before.room_types.put("standard", room_type_of(1, []))
+  expect broken_rule(before, "desk", end_upgrade).contains("features")
+}
+
+test "no upgrade is ended once its check-in date has" {
+  var before = hotel_state(:closed)
+  settle(edit before, :won, 40)
+  var after = copy before
+  end_upgrade(edit after)
+  midnight = hotel.date_of(stay.check_in + 1).start_of_day()
+  for now in [midnight - 1ms, midnight] {
+    var tx = saved_state.fake_tx("desk", now, desk_role)
+    saved_state.run_rules(before, after, edit tx)
+    expect (tx.broken_rule is none) == (now < midnight)
+  }
+}
+
 fn add_report(edit state: State, is_chain: Bool) {
   if is_chain { return state.chains.put(("r", 0), Chain { moves: [] }) }
   row = BlockedNight { stock: Stock { rooms: 1, held: 0 }, booked: 1, offers_blocked: 1 }

@@ -45,6 +45,7 @@ pub fn guard(before: State, after: State, edit tx: Tx) {
   stays_won = after.bookings.all_changes(before.bookings, (_, earlier, saved) => {
     (some(was), some(now)) = (earlier, saved) else return true
     if was.upgrade is none { return true }
+    if now.upgrade is none { return now == Booking { ..was, upgrade: none } }
     now.upgrade == was.upgrade
       and now.room_type == was.room_type
       and was.stay.check_in <= now.stay.check_in
@@ -54,6 +55,21 @@ pub fn guard(before: State, after: State, edit tx: Tx) {
   kept_stays_won =
     tx.keeps_rule("an upgrade keeps its room type and price, and gains no night", stays_won)
   proved require kept_stays_won
+
+  ends_safely = after.bookings.all_changes(before.bookings, (_, earlier, saved) => {
+    (some(was), some(now)) = (earlier, saved) else return true
+    if was.upgrade is none or now.upgrade is not none { return true }
+    for night in now.stay.check_in..now.stay.check_out {
+      rooms = after.stock(now.room_type, night).rooms
+      if after.booked(now.room_type, night) > rooms { return false }
+    }
+
+    day_of(tx.now) <= now.stay.check_in
+  })
+
+  kept_ends_safely =
+    tx.keeps_rule("an upgrade is ended in time, and that oversells nothing", ends_safely)
+  proved require kept_ends_safely
 }
 
 fn all_new_upgrades(before: State, after: State, rule: fn(Str, Booking, Upgrade) -> Bool) -> Bool {

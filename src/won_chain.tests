@@ -62,6 +62,20 @@ pub fn charges_on(page: Reply) -> Text {
 
 pub fn the_list(desk: TestClient) -> Text { charges_on(desk.get(charges_path())) }
 
+// A guest's offers, latest first, as in "won 200.00: due 100.00".
+pub fn offers_of(guest: TestClient) -> List<Text> {
+  reply = guest.get("/offers")
+  List.filled_by(reply.int_at("offers.size"), i => {
+    at = "offers.{i}"
+    charge = "{reply.text_at("{at}.charge.status")} {reply.json_at("{at}.charge.owed")}"
+    "{reply.text_at("{at}.status")} {reply.json_at("{at}.total")}: {charge}"
+  })
+}
+
+pub fn end_upgrade(desk: TestClient, reference: Str) -> Reply {
+  desk.delete("/desk/bookings/{reference}/upgrade")
+}
+
 // Starts the server again at a later time, and returns a new client for the desk.
 pub fn restart_at(moment: Str) -> TestClient {
   kill()

@@ -1,0 +1,114 @@
+// The desk puts an upgraded guest back in the room type that she booked.
+import json
+import tasks
+import server/scenarios { kill, start }
+import ./scenes { close_round, put_room_type, refusal }
+import ./won_chain {
+  WonChain, charges_on, charges_path, counts, end_upgrade, june, offer, offers_of, open_june_round,
+  restart_at, results_of, save_a1, stay_form, the_list, with_won_chain,
+}
+
+with scenarios
+
+test "a chain is undone from its end, and its charges then stay as they are" {
+  with_won_chain(hotel => {
+    WonChain { desk, ann, round, .. } = hotel
+    results = results_of(desk, round)
+    refused = end_upgrade(desk, "A1")
+    expect refusal(refused) == "409 sold_out" and refused.text_at("message").contains("2035-06-02")
+    expect the_list(desk) == "B2 due 80.00, A1 due 200.00, total 280.00"
+    expect ann.get("/bookings/A1").text_at("upgrade.to") == "suite"
+    expect hotel.bo.get("/bookings/B2").text_at("upgrade.to") == "deluxe"
+
+    expect end_upgrade(desk, "B2").status() == 200
+    ended = end_upgrade(desk, "A1")
+    expect ended.status() == 200 and not ended.contains("upgrade")
+    expect ann.get("/bookings/A1").body == ended.body
+    expect counts(desk, "deluxe", "booked") == [1, 1, 1, 1]
+    expect counts(desk, "suite", "booked") == [0, 0, 0, 0]
+    expect the_list(desk) == "B2 ended 0.00, A1 ended 0.00, total 0.00"
+    expect end_upgrade(desk, each("A1", "Z9")).status() == 404
+    expect results_of(desk, round) == results
+
+    listed = desk.get(charges_path()).body
+    expect save_a1(desk, 10, 12).status() == 200
+    expect desk.get(charges_path()).body == listed
+    expect desk.delete("/desk/bookings/A1").status() == 204
+    expect desk.get(charges_path()).body == listed
+  })
+}
+
+test "ending an upgrade may use a held room" {
+  with_won_chain(hotel => {
+    desk = hotel.desk
+    form = json.object().put("first_night", june(2)).put("last_night", june(3)).put("rooms", 2)
+    expect desk.put("/desk/room-types/deluxe/nights", form.put("held", 1).finish()).status() == 200
+    expect end_upgrade(desk, "A1").status() == 200
+    expect counts(desk, "deluxe", "booked") == [1, 2, 2, 1]
+    expect counts(desk, "deluxe", "spare") == [0, -1, -1, 0]
+    expect hotel.bo.get("/bookings/B2").text_at("upgrade.to") == "deluxe"
+  })
+}
+
+test "a lost feature is named before a full room type, and being too late before either" {
+  with_won_chain(hotel => {
+    desk = hotel.desk
+    step_free: List<Text> = ["step-free"]
+    form = stay_form("Ann", "deluxe", 1, 5).put("requires", step_free)
+    expect desk.put("/desk/bookings/A1", form.finish()).status() == 200
+    expect put_room_type(desk, "deluxe", 2, rooms: 1).status() == 200
+    expect refusal(end_upgrade(desk, "A1")) == "409 missing_feature"
+    expect refusal(end_upgrade(restart_at("2035-06-02T00:00:00Z"), "A1")) == "409 too_late"
+  })
+}
+
+test "a guest whose upgrade was ended may win again, and then has two charges" {
+  with_won_chain(hotel => {
+    WonChain { desk, bo, .. } = hotel
+    expect end_upgrade(desk, "B2").status() == 200
+    round = open_june_round(desk)
+    offer(bo, "B2", "deluxe", 30)
+    close_round(desk, round)
+    for _ in 0..2 {
+      expect the_list(desk) == "B2 ended 0.00, B2 due 60.00, A1 due 200.00, total 260.00"
+      first = desk.get("{charges_path()}&limit=1")
+      second = desk.get("{charges_path()}&limit=1&cursor={first.text_at("next")}")
+      third = desk.get("{charges_path()}&limit=1&cursor={second.text_at("next")}")
+      expect charges_on(first) == "B2 ended 0.00, total 260.00" and not first.contains("guest_name")
+      expect charges_on(second) == "B2 due 60.00, total 260.00"
+      expect charges_on(third) == "A1 due 200.00, total 260.00" and not third.contains("next")
+      expect offers_of(bo) == ["won 60.00: due 60.00", "won 80.00: ended 0.00"]
+      kill()
+      start([])
+    }
+  })
+}
+
+test "an upgrade can be ended on its check-in date, but not after it" {
+  with_won_chain(_ => {
+    desk = restart_at("2035-06-02T12:00:00Z")
+    expect refusal(end_upgrade(desk, "A1")) == "409 too_late"
+    expect end_upgrade(desk, "B2").status() == 200
+  })
+}
+
+test "when two clerks end an upgrade as a third sells the last room, one gets the room" {
+  with_won_chain(hotel => {
+    desk = hotel.desk
+    expect end_upgrade(desk, "B2").status() == 200
+    late_sale = stay_form("Cy", "deluxe", 4, 6).finish()
+    statuses = simulate(only: [], () => tasks.map_index(3, i => {
+      if i == 0 { desk.put("/desk/bookings/C3", late_sale) } else { end_upgrade(desk, "A1") }
+    })).map(reply => reply.status())
+
+    if statuses[0] == 201 {
+      expect statuses.sorted() == [201, 409, 409]
+      expect the_list(desk) == "B2 ended 0.00, A1 due 200.00, total 200.00"
+    } else {
+      expect statuses.sorted() == [200, 404, 409]
+      expect the_list(desk) == "B2 ended 0.00, A1 ended 0.00, total 0.00"
+    }
+
+    expect counts(desk, "deluxe", "booked")[3] == 1
+  })
+}
