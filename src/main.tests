@@ -93,6 +93,9 @@ fn set_up_customer(name: Str) -> Customer {
   form = booking_form("annex", 26, 27).put("requires", features).put("overbook", true)
   expect desk.put("/desk/bookings/{name}-extra", form.finish()).status() == 201
 
+  expect desk.put("/desk/staff/{name}", "").status() == 204
+  expect desk.delete("/desk/staff/{name}").status() == 204
+
   spare = log_in(name)
   Customer {
     people: [guest],

@@ -127,6 +127,7 @@ fn Hotel.check_results(self, round: Str, first_night: Int, offers: Int) {
     panic("the chains don't have each winner once")
   }
 
+  @check_charges(first_night + 1, upgrades, summary.at("total").json())
   if @count(round, "blocked-nights", "nights", _ => 1) == 0 { panic("no night blocked an offer") }
   for room_type in 0..100 {
     if @nights(room_type, first_night)
@@ -136,6 +137,33 @@ fn Hotel.check_results(self, round: Str, first_night: Int, offers: Int) {
       panic("a room type is oversold")
     }
   }
+}
+
+// Reads the longest range of departures, which has to have all of a round's winners.
+fn Hotel.check_charges(self, first: Int, upgrades: Int, total: Str) {
+  (from, to) = (date(first), date(first + 365))
+  var rows = 0, cursor = ""
+  loop {
+    page = @desk.get_json<json.Tree>(
+      "/desk/charges?first_departure={from}&last_departure={to}&limit=500&cursor={cursor}"
+    )
+    if page.at("total_owed").json() != total { panic("the charges don't add up to the summary") }
+    rows += page.at("charges").items().count()
+    cursor = page.at("next").opt_text() else break
+  }
+
+  if rows != upgrades { panic("the charges don't have each winner once") }
+}
+
+// Ends each upgrade of the longest stays, and then nothing is owed for them.
+fn Hotel.end_upgrades(self, check_out: Int) {
+  path: Url = "/desk/charges?first_departure={date(check_out)}&last_departure={date(check_out)}"
+  page = @desk.get_json<json.Tree>(path)
+  for charge in page.at("charges").items() {
+    _ = call(@desk, "DELETE", "/desk/bookings/{charge.at("booking").text()}/upgrade", json.object())
+  }
+
+  @check_charges(check_out, page.at("charges").items().count(), "0.00")
 }
 
 fn Hotel.count(
@@ -198,5 +226,6 @@ fn main() {
   quiet = hotel.fill_round(1000, long, Bidder { ..long[0], reference: "one-longer" })
   _ = call(hotel.desk, "POST", "/desk/rounds/{quiet}/close", json.object())
   hotel.check_results(quiet, 1000, 136)
+  hotel.end_upgrades(1366)
   if exec.stop(server, :term, 10s) is not :exited(0) { panic("the server didn't stop cleanly") }
 }

@@ -1,0 +1,215 @@
+// Upgrades are won, shortened, ended and canceled at random. After each step, what the desk and the
+// guests can read is compared with a plain record that follows the rules' own words.
+import json
+import random
+import server/scenarios { TestClient }
+import ./scenes {
+  close_round, code_for, log_in, put_room_type, redeem, refusal, sign_up, with_server,
+}
+import ./won_chain { charges_path, counts, end_upgrade, june, offer, open_june_round, stay_form }
+
+with scenarios
+
+// There's a suite for every booking, so each offer wins.
+const references: List<Text> = ["A", "A1", "B"]
+
+data PlainStay { check_in: Int, check_out: Int }
+
+// Every booking is for a standard room, and is held by one of the numbered guests.
+data PlainBooking { stay: PlainStay, holder: Int }
+
+data PlainCharge {
+  booking: Text,
+  round: Text,
+  bidder: Int,
+  nightly: Int,
+  stay: PlainStay,
+  status: Text = "due",
+}
+
+fn PlainCharge.owed(self) -> Int {
+  if @status == "due" { @nightly * (@stay.check_out - @stay.check_in) } else { 0 }
+}
+
+// `charges` are in the order that they were won.
+data PlainDesk {
+  desk: TestClient,
+  guests: List<TestClient>,
+  standard_rooms: Int = 3,
+  bookings: Map<Text, PlainBooking> = Map(),
+  charges: List<PlainCharge> = [],
+}
+
+fn PlainDesk.due(self, reference: Str) -> Size? {
+  @charges.find_where(it => it.booking == reference and it.status == "due")
+}
+
+fn PlainDesk.sleepers(self, night: Int, in_suite: Bool) -> Int {
+  @bookings.count((reference, it) => {
+    it.stay.check_in <= night < it.stay.check_out and (@due(reference) is not none) == in_suite
+  })
+}
+
+fn PlainDesk.save(edit self, reference: Str, stay: PlainStay) {
+  form = stay_form("A Guest", "standard", stay.check_in, stay.check_out).put("overbook", true)
+  reply = @desk.put("/desk/bookings/{reference}", form.finish())
+  if not @bookings.has(reference) {
+    expect reply.status() == 201
+    @bookings[reference] = PlainBooking { stay, holder: 0 }
+    return @hand_over(reference, 0)
+  }
+
+  if @due(reference) is some(at) {
+    was = @bookings[reference].stay
+    if stay.check_in < was.check_in or stay.check_out > was.check_out {
+      expect refusal(reply) == "409 already_upgraded"
+      return
+    }
+
+    @charges[at].stay = stay
+  }
+
+  expect reply.status() == 200
+  @bookings[reference].stay = stay
+}
+
+fn PlainDesk.hand_over(edit self, reference: Str, guest: Int) {
+  if not @bookings.has(reference) { return }
+  expect redeem(@guests[guest], code_for(@desk, reference)).status() == 201
+  @bookings[reference].holder = guest
+}
+
+fn PlainDesk.win(edit self, reference: Str, nightly: Int) {
+  PlainBooking { stay, holder } = @bookings.get(reference) else return
+  if @due(reference) is not none { return }
+  round = open_june_round(@desk)
+  offer(@guests[holder], reference, "suite", nightly)
+  close_round(@desk, round)
+  @charges.push(PlainCharge { booking: reference, round, bidder: holder, nightly, stay })
+}
+
+fn PlainDesk.end(edit self, reference: Str) {
+  reply = end_upgrade(@desk, reference)
+  at = @due(reference) else {
+    expect reply.status() == 404
+    return
+  }
+
+  stay = @bookings[reference].stay
+  for night in stay.check_in..stay.check_out {
+    if @sleepers(night, in_suite: false) >= @standard_rooms {
+      expect refusal(reply) == "409 sold_out" and reply.text_at("message").contains(june(night))
+      return
+    }
+  }
+
+  expect reply.status() == 200
+  @charges[at].status = "ended"
+}
+
+fn PlainDesk.cancel(edit self, reference: Str) {
+  status = @desk.delete("/desk/bookings/{reference}").status()
+  if @due(reference) is some(at) { @charges[at].status = "canceled" }
+  expect status == if @bookings.swap_remove(reference) is none { 404 } else { 204 }
+}
+
+fn PlainDesk.row_for(self, charge: PlainCharge) -> Text {
+  var row = json.object()
+    .put("booking", charge.booking)
+    .put("round", charge.round)
+    .put("to", "suite")
+    .put("nightly", charge.nightly)
+    .put("check_in", june(charge.stay.check_in))
+    .put("check_out", june(charge.stay.check_out))
+    .put("status", charge.status)
+    .put("owed", charge.owed())
+  if charge.status != "due" { return row.finish() }
+  is_holders = @bookings[charge.booking].holder == charge.bidder
+  row.put("guest_name", "A Guest").put("offered_by_holder", is_holders).finish()
+}
+
+fn PlainDesk.check_list(self, first: Int, last: Int, limit: Int) {
+  expected = @charges
+    .filter(it => first <= it.stay.check_out <= last)
+    .sorted_by(it => (it.stay.check_out, it.booking[..]))
+  var rows = List<Text>(), cursor = ""
+  loop {
+    page = @desk.get("{charges_path(first, last)}&limit={limit}&cursor={cursor}")
+    expect page.json_at("total_owed") == "{expected.sum(it => it.owed())}.00"
+    for i in 0..page.int_at("charges.size") {
+      rows.push(page.json_at("charges.{i}").replace(".00", ""))
+    }
+
+    if not page.body.contains(`"next"`) { break }
+    cursor = page.text_at("next")
+  }
+
+  expect rows == expected.map(it => @row_for(it))
+}
+
+fn PlainDesk.check_guests(self) {
+  for guest, client in @guests {
+    (shown, own) = (client.get("/offers"), @charges.filter(it => it.bidder == guest).reversed())
+    expect shown.int_at("offers.size") == own.size
+    for i, it in own {
+      expect shown.text_at("offers.{i}.charge.status") == it.status
+      expect shown.json_at("offers.{i}.charge.owed") == "{it.owed()}.00"
+    }
+  }
+
+  for reference, booking in @bookings {
+    shown = @guests[booking.holder].get("/bookings/{reference}")
+    expect shown.text_at("check_out") == june(booking.stay.check_out)
+    expect shown.contains("upgrade") == (@due(reference) is not none)
+    if @due(reference) is some(at) and @charges[at].bidder == booking.holder {
+      expect shown.json_at("upgrade.total") == "{@charges[at].owed()}.00"
+    } else {
+      expect not shown.contains("total")
+    }
+  }
+}
+
+fn PlainDesk.check_nights(self) {
+  for (code, in_suite) in [("standard", false), ("suite", true)] {
+    expect counts(@desk, code, "booked") == List.filled_by(4, i => @sleepers(1 + i, in_suite))
+  }
+}
+
+test "whatever becomes of upgrades, bookings, offers and the list agree on what's owed" (
+  seed: u64,
+) {
+  set_time_limit(5m)
+  with_server(() => {
+    desk = log_in("manager")
+    expect put_room_type(desk, "standard", 1, rooms: 3).status() == 201
+    expect put_room_type(desk, "suite", 2, rooms: 3).status() == 201
+    var rng = random.new(seed), plain = PlainDesk { desk, guests: [sign_up("ann"), sign_up("bo")] }
+    for reference in references {
+      plain.save(reference, PlainStay { check_in: 1, check_out: 5 })
+    }
+
+    for _ in 0..30 {
+      reference = references[rng.below(references.size)]
+      match rng.below(12) {
+        0..=2 => {
+          plain.save(reference, PlainStay {
+            check_in: 1 + rng.below(2),
+            check_out: 3 + rng.below(3),
+          })
+        }
+        3..=6 => plain.win(reference, 1 + rng.below(99))
+        7 | 8 => plain.end(reference)
+        9 => plain.cancel(reference)
+        10 => plain.hand_over(reference, rng.below(2))
+        else => {
+          plain.standard_rooms = 1 + rng.below(2)
+          expect put_room_type(desk, "standard", 1, plain.standard_rooms).status() == 200
+        }
+      }
+
+      plain.check_list(3 + rng.below(2), 4 + rng.below(2), limit: 1 + rng.below(4))
+      plain.check_guests()
+      plain.check_nights()
+    }
+  })
+}
