@@ -33,6 +33,8 @@ data ChargeRow {
 data ChargePage is Json { charges: List<ChargeRow>, total_owed: Money, next: Text? }
 
 fn view(state: State, reference: Str, round: Str, charge: Charge) -> ChargeRow {
+  claim result.status == charge.status and result.owed.units == charge.cents_due()
+
   var row = ChargeRow {
     booking: reference,
     round,

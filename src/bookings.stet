@@ -44,6 +44,12 @@ pub fn is_offered_by_holder(state: State, reference: Str, booking: Booking) -> B
 }
 
 fn desk_view(state: State, reference: Str, booking: Booking) -> BookingView {
+  // An upgrade's total is for the nights that the stay has now.
+  claim if booking.upgrade is some(won) {
+    result.upgrade?.total is some(total)
+      and total.units == won.nightly.units * (booking.stay.check_out - booking.stay.check_in)
+  }
+
   BookingView {
     reference,
     guest_name: booking.guest_name,
@@ -198,8 +204,38 @@ fn end_upgrade(desk: Staff<Text>, request: Request, reference: Code) -> Response
   })
 }
 
+spec fn may_move_back(state: State, reference: Text, today: Int) -> Bool {
+  booking = state.bookings.row(reference) else return false
+  booked = state.room_types.row(booking.room_type) else return false
+  booking.upgrade is not none
+    and today <= booking.stay.check_in
+    and (every feature in booking.requires { booked.features.has(feature) })
+    and every night in booking.stay.check_in..booking.stay.check_out {
+      state.sleepers(booking.room_type, night) < state.rooms(booking.room_type, night)
+    }
+}
+
 // Puts an upgraded guest back in the room type that she booked.
 fn move_back(edit state: State, reference: Text, today: Day) -> Booking {
+  claim succeeds == may_move_back(old state, reference, today)
+  claim if fails { identical(state, old state) }
+
+  // She loses her upgrade and nothing else, and nobody else's booking changes.
+  claim state.bookings.differs_only_at((old state).bookings, reference)
+  claim if succeeds {
+    (old state).bookings.row(reference) is some(was)
+      and result == Booking { ..was, upgrade: none }
+      and state.bookings.row(reference) == some(result)
+  }
+
+  // No room type gains a guest on any night, unless it has a room for each of its guests.
+  claim every code: Text {
+    every night: Int {
+      state.sleepers(code, night)
+        <= max((old state).sleepers(code, night), state.rooms(code, night))
+    }
+  }
+
   upgraded = error.found(state.bookings.get(reference))
   if upgraded.upgrade is none { fail error.not_found() }
   if today > upgraded.stay.check_in {

@@ -67,6 +67,14 @@ pub fn view(key: OfferKey, offer: Offer, outcome: Outcome?) -> OfferView {
 
 // For the account that made the offer.
 fn guest_view(state: State, key: OfferKey, offer: Offer) -> OfferView {
+  // An offer shows a charge just if it won, and then it's the one for that win.
+  claim (result.charge is not none) == (state.outcomes.row(key) is some(:won))
+  claim if result.charge is some(shown) {
+    state.charges.row((key.booking, key.round)) is some(charge)
+      and shown.status == charge.status
+      and shown.owed.units == charge.cents_due()
+  }
+
   outcome = state.outcomes.get(key)
   var shown = view(key, offer, outcome)
   if outcome is some(:won) {

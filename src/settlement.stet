@@ -106,6 +106,15 @@ spec fn is_upgraded_or_blocked(state: State, key: OfferKey) -> Bool {
   booking.upgrade is not none or is_full(state, key.to, booking.stay)
 }
 
+// Whether the booking has an upgrade from this round, and a charge for it that's due in full.
+spec fn is_charged(state: State, reference: Text, round: Text) -> Bool {
+  booking = state.bookings.row(reference) else return false
+  charge = state.charges.row((reference, round)) else return false
+  booking.upgrade == some(Upgrade { round, to: charge.to, nightly: charge.nightly })
+    and charge.stay == booking.stay
+    and charge.status is :due
+}
+
 spec fn adds_chains(before: State, after: State, round: Str) -> Bool {
   every key: (Text, Int) {
     identical(after.chains.row(key), before.chains.row(key))
@@ -155,6 +164,19 @@ fn save_results(edit state: State, round: Text, today: Day, plan: Plan) {
     } else {
       identical(state.outcomes.row(key), (old state).outcomes.row(key))
     }
+  }
+
+  // Each winner gets a charge, and no other charge changes.
+  claim every reference: Text {
+    identical(state.bookings.row(reference), (old state).bookings.row(reference))
+      or is_charged(state, reference, round)
+  }
+
+  claim every key: (Text, Text) {
+    identical(state.charges.row(key), (old state).charges.row(key))
+      or (key.1 == round
+        and (old state).charges.row(key) is none
+        and is_charged(state, key.0, round))
   }
 
   // The round goes from closed to settled, with a summary of what was saved.
@@ -249,7 +271,27 @@ fn save_outcomes(edit state: State, offers: Entries, outcomes: [Outcome]) {
   }
 }
 
+spec fn has_charge(state: State, entry: Entry) -> Bool {
+  charge = state.charges.row((entry.key.booking, entry.key.round)) else return false
+  charge.to == entry.key.to
+    and charge.nightly == entry.offer.nightly
+    and charge.stay == entry.offer.stay
+    and charge.status is :due
+}
+
 fn save_charges(edit state: State, entered: [Entry], allocation: Allocation) {
+  claim identical(state, State { ..old state, charges: state.charges })
+  claim every i in 0..entered.size {
+    if allocation.has_won[i] { has_charge(state, entered[i]) }
+  }
+
+  claim every key: (Text, Text) {
+    identical(state.charges.row(key), (old state).charges.row(key))
+      or ((old state).charges.row(key) is none and any i in 0..entered.size {
+        allocation.has_won[i] and key == (entered[i].key.booking, entered[i].key.round)
+      })
+  }
+
   for i, Entry { key, offer } in entered {
     if allocation.has_won[i] {
       charges.add(edit state, key, offer.nightly, offer.stay, :due)

@@ -114,7 +114,13 @@ pub type ChargeStatus = due | ended | canceled
 // that order, since a round that opens first may close last.
 pub data Charge { number: Int, to: Text, nightly: Nightly, stay: Stay, status: ChargeStatus = :due }
 
+pub spec fn Charge.cents_due(self) -> Int {
+  if @status is :due { @nightly.units * (@stay.check_out - @stay.check_in) } else { 0 }
+}
+
 pub fn Charge.owed(self) -> Money {
+  claim result.units == @cents_due()
+
   if @status is :due { @stay.price(@nightly) } else { 0 }
 }
 
@@ -154,7 +160,7 @@ pub fn State.room_types_by_rank(self) -> List<Text> {
   @room_types.all().to_list().sorted_by(((_, row)) => row.rank).map(((code, _)) => copy code)
 }
 
-// These three say what the counts below mean. They read the rows, and use no index and none of the
+// These four say what the counts below mean. They read the rows, and use no index and none of the
 // code.
 pub spec fn sleeps_in(booking: Booking, code: Str, night: Int) -> Bool {
   booking.stay.check_in <= night < booking.stay.check_out
@@ -163,6 +169,11 @@ pub spec fn sleeps_in(booking: Booking, code: Str, night: Int) -> Bool {
 
 pub spec fn State.sleepers(self, code: Text, night: Int) -> Int {
   @bookings.sum(booking => Int(sleeps_in(booking, code, night)))
+}
+
+pub spec fn State.rooms(self, code: Text, night: Int) -> Int {
+  room_type = @room_types.row(code) else return 0
+  @overrides.row((code, night))?.rooms else room_type.usual_stock.rooms
 }
 
 pub spec fn State.unheld_rooms(self, code: Text, night: Int) -> Int {

@@ -2,7 +2,7 @@
 // They look only at the saved rows. They share `State.spare` with the auction, so it has a claim.
 import server/saved_state { Tx }
 import ./access
-import ./hotel { Booking, Upgrade, day_of }
+import ./hotel { Booking, Stay, Upgrade, day_of }
 import ./state { OfferKey, State }
 
 pub fn guard(before: State, after: State, edit tx: Tx) {
@@ -59,17 +59,20 @@ pub fn guard(before: State, after: State, edit tx: Tx) {
   ends_safely = after.bookings.all_changes(before.bookings, (_, earlier, saved) => {
     (some(was), some(now)) = (earlier, saved) else return true
     if was.upgrade is none or now.upgrade is not none { return true }
-    for night in now.stay.check_in..now.stay.check_out {
-      rooms = after.stock(now.room_type, night).rooms
-      if after.booked(now.room_type, night) > rooms { return false }
-    }
-
-    day_of(tx.now) <= now.stay.check_in
+    day_of(tx.now) <= now.stay.check_in and not is_oversold(after, now.room_type, now.stay)
   })
 
   kept_ends_safely =
     tx.keeps_rule("an upgrade is ended in time, and that oversells nothing", ends_safely)
   proved require kept_ends_safely
+}
+
+fn is_oversold(state: State, code: Str, nights: Stay) -> Bool {
+  for night in nights.check_in..nights.check_out {
+    if state.booked(code, night) > state.stock(code, night).rooms { return true }
+  }
+
+  false
 }
 
 fn all_new_upgrades(before: State, after: State, rule: fn(Str, Booking, Upgrade) -> Bool) -> Bool {
