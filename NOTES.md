@@ -62,6 +62,7 @@
   offer's status, dates and total, stay as they were at closing.
 - A charge stays with the account that made the offer, which sees it fall if the desk shortens the
   stay for a later holder.
+- Among charges from before they were kept, "earliest won" goes by when their rounds closed.
 - The service records what each winner owes, and charges no card.
 - A guest who wins nothing never loses to a lower offer for the same move and nights, or to an equal
   and later one. Sending an offer again makes it the latest.

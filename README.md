@@ -58,7 +58,7 @@ the reply's `next` as `cursor`.
 | `GET /bookings`, `/bookings/:reference` | Your bookings. `room_type` is what you booked, and `upgrade` is what the booking won |
 | `GET /bookings/:reference/upgrades` | The room types that you may offer for, and until when |
 | `PUT`, `DELETE /bookings/:reference/offers/:room_type` | `nightly`, from 0.01 to 10,000,000 |
-| `GET /offers` | Your offers, each `pending`, `won`, or `lost` with a `reason` |
+| `GET /offers` | Your offers, each `pending`, `won`, or `lost` with a `reason`. One that won has a `charge`, with its `status` and `owed` |
 
 | The desk | |
 |-|-|
@@ -67,6 +67,8 @@ the reply's `next` as `cursor`.
 | `PUT /desk/room-types/:code/nights` | `first_night`, `last_night`, `rooms`?, `held`?. A count that's left out stays as it was on each night, so one that was following the usual count goes on following it. Sending neither puts both back to the usual counts |
 | `GET /desk/room-types/:code/nights?first_night=…&last_night=…` | Rooms, held, booked and spare on each night |
 | `PUT`, `GET`, `DELETE /desk/bookings/:reference`, `GET /desk/bookings` | `guest_name`, `room_type`, `check_in`, `check_out`, `requires`? (features), `overbook`? |
+| `DELETE /desk/bookings/:reference/upgrade` | Puts the guest back in the room type that she booked, and returns the booking |
+| `GET /desk/charges?first_departure=…&last_departure=…` | The `charges` with a check-out in that range of up to 366 dates, and their `total_owed` |
 | `POST /desk/bookings/:reference/code` | Returns a code to give to the guest |
 | `POST`, `GET /desk/rounds` | `first_arrival`, `last_arrival`, `closes_at` |
 | `POST /desk/rounds/:id/close` | Closes it early |
@@ -83,6 +85,21 @@ A booking's `upgrade` has the room type `to`, the price as `nightly` and `total`
 `offered_by_holder`. That's true just when the account that has the booking now made the winning
 offer, so it's false while a code waits to be redeemed. When it's false, a guest is shown the booking
 without `nightly` and `total`. The desk always sees them, and the bidder still sees their own offer.
+
+The desk may save an upgraded booking with dates that lie within its present ones. It keeps its
+upgrade, and its `total` is for the nights that are left. Any other change of dates or room type gets
+`already_upgraded`. Ending an upgrade gets the first of these that applies: 404 if there's none,
+`too_late` once the check-in date has ended (UTC), `missing_feature`, or `sold_out` with the first
+full night.
+
+Each upgrade that was won has a charge. While it's `due`, `owed` is `nightly` times the stay's present
+nights. Once the upgrade is `ended`, or its booking `canceled`, `owed` is 0. The list is in order of
+check-out, then reference, then earliest won. A row has `booking`, `round`, `to`, `nightly`,
+`check_in`, `check_out`, `status` and `owed`, and if it's due, `guest_name` and `offered_by_holder`.
+Every page has the whole range's `total_owed`.
+
+On data from before charges were kept, the server adds them as it starts. Earlier builds then refuse
+that data, so take a backup first.
 
 An offer loses for `no_room`, `other_offer_won`, `booking_changed`, `missing_feature`, `not_better`,
 `already_upgraded` or `stay_begun`.
@@ -105,14 +122,21 @@ search, or if offers in the millions made the search's arithmetic too rough to b
 - A guest whose offer could win is left without an upgrade only if that room type ends up full on a
   night of their stay.
 - Every offer gets one result, which says "won" just when its guest got that upgrade. The summary has
-  the number of offers, the number of winners and the sum that they owe.
+  the number of offers, the number of winners and the sum that they owe at closing.
+- Each winner gets a charge that's due, at their price and for their stay. No other charge changes.
 - Saving the results, which includes breaking ties, comes to an end. That doesn't say how soon.
 
 **Proved of every route and job,** and checked again as each change is saved. So no rule can refuse a
 settlement.
 - A new upgrade leaves its room type within its rooms and holds, is to a better room type, comes
-  before the stay, and matches a winning offer's price and dates. Its stay, room type and price never
-  change afterward, though the desk may cancel the booking.
+  before the stay, and matches a winning offer's price and dates. Afterward its room type and price
+  never change, and its stay can only lose nights. The desk may end it, or cancel the booking.
+- An upgrade is ended only by the end of its check-in date, and only if the booked room type then has
+  a room for each of its guests on those nights. Nothing else about the booking changes.
+- A change to an upgrade, its dates or its charge leaves the two in agreement. The charge is due just
+  while the upgrade stands, at its price and for its present nights.
+- A charge is never removed, never gains a night, and keeps its price. One that's ended or canceled
+  never changes again.
 - A booking is never put in a room type that lacks a feature that it requires. A room type doesn't
   lose a feature if a guest who hasn't left is found to require it. Finding them is only tested.
 - Only the desk changes stock, changes a booking's terms, cancels it, or closes a round early. Only
@@ -128,15 +152,26 @@ settlement.
 - Three things are only tested: reading the request and its dates, that a value that's sent does get
   saved, and that no other route changes these.
 
+**Proved of ending an upgrade,** in the function that does it:
+- It works just when there's an upgrade, it isn't too late, and the booked room type has every required
+  feature and a free or held room on each night. A refusal changes nothing. Which refusal is given is
+  only tested.
+- No other booking changes, and no room type gains a guest on a night when it has no room for her.
+
+**Proved of what's owed:** the desk's view of a booking, a winner's offer and a row of the list each
+work out the stored nightly price times the stored nights, or 0 for a charge that isn't due. An offer
+shows a charge just if it won. Which rows the list has, their order and `total_owed` are only tested.
+
 **Proved of offers:**
 - An offer that's accepted is saved with the sum that was read from the request, for the stay of its
   guest's own booking.
 - The code has three ways to open a stored offer. One is for the guest who made it. One works only
-  after closing, and only the settlement, the rules and the desk's reports may call it. The third is
-  for an index, which takes the number of nights from it and nothing else.
+  after closing, and only the settlement, the rules, the desk's reports and the step that gives old
+  upgrades their charges may call it. The third is for an index, which takes the number of nights from
+  it and nothing else.
 - That doesn't cover what a reply does with an opened offer. Any code can also see who has offered for
-  which room type, see the results, and test an exact guess at a whole offer. Keeping those out of
-  replies is only tested.
+  which room type, see the results and the charges, and test an exact guess at a whole offer. Keeping
+  those out of replies is only tested.
 - A guest's view of a booking has a price only if its holder's own offer won that upgrade. That every
   reply to a guest uses this view, and what `offered_by_holder` says, are only tested.
 - One thing is shown on purpose, as NOTES.md says: that a round is full.
@@ -151,6 +186,9 @@ cover calls that return: a panic while settling would save nothing, and the job 
   server.
 - That the search ends, and that `is_best` means the largest total, against trying every set of
   winners on small rounds.
+- That every upgrade from before charges were kept gets one, on data that the older build wrote.
+- That a shorter stay is accepted. Generated wins, edits, endings and cancellations are compared with
+  a plain record of what's owed.
 - Each loser's reason, and what the chains and blocked nights say.
 - That nobody who wins nothing loses to a lower offer for the same move, or to an equal and later
   one. It's proved of the auction's bids, but putting the offers in order of time is only tested.

@@ -5,6 +5,10 @@
 //   `settlement.save_results` rule that out, and so does upgrade_rules.stet for every other change.
 // - A winner pays another price, or gets only part of their stay. See the same two, and the claim
 //   on `offers.save_offer`.
+// - A winner owes for a night that they didn't keep, or their booking and their charge disagree.
+//   See charge_rules.stet.
+// - Ending an upgrade oversells a room type, or changes another booking. See upgrade_rules.stet and
+//   the claims on `bookings.move_back`.
 // - A loser's booking changes, or a guest loses a required feature. `State.rules` refuses both.
 // - An offer is seen too early, or by another guest. See access.stet, secrecy.stet and the claims
 //   below.
