@@ -1,7 +1,7 @@
 // An HTTP service that settles hotel guests' sealed upgrade offers. NOTES.md has its rules.
 //
 // What must never happen, and what stops it:
-// - An upgrade oversells a room type, or a booking wins twice. The claims on
+// - An upgrade oversells a room type, or a booking has two at once. The claims on
 //   `settlement.save_results` rule that out, and so does upgrade_rules.stet for every other change.
 // - A winner pays another price, or gets only part of their stay. See the same two, and the claim
 //   on `offers.save_offer`.
