@@ -1,11 +1,11 @@
 # Notes
 
 ## Open questions about the spec
-- Should withdrawing a won offer get 404 once its upgrade has ended and another round is open, as a
-  lost one does? It still gets `no_open_round`, so a guest who withdraws her new offer twice is told
-  the second time that the round has closed.
-- Should `too_late` go by the check-in date that won? It goes by the present one, so the desk can
-  drop a begun stay's first nights and then end its upgrade, and the guest owes nothing.
+- May the desk move an upgraded stay into a held room, or oversell with `"overbook": true`, as it may
+  for other bookings? Rule 1 forbids both, so they get `sold_out`. The desk can lower the hold first.
+- Should withdrawing a lost offer get 404 when its guest no longer has the booking, and another round
+  is open for those dates? It still gets `no_open_round`, though a won offer whose booking was
+  canceled gets 404 there.
 
 ## What must always hold
 1. No room type is oversold on any night because of an upgrade, and no upgrade takes a room that's
@@ -23,10 +23,12 @@
 9. Ending an upgrade never oversells a room type, costs me a feature that I require, or changes anyone
    else's booking.
 10. Every upgrade that was ever won has one charge. One that's ended or canceled never changes again.
+11. Moving my stay never changes my nightly price or makes me owe more.
+12. A move changes nobody else's booking or charge.
 
 ## Other rules
 - The desk may sell held rooms. It may oversell a room type only by sending `"overbook": true`, even
-  on a night with upgrades. Those stand, and nobody is upgraded into such a night.
+  on a night with upgrades. Those stand, and no upgrade is won or moved into such a night.
 - A booking can't be put in a room type that lacks a feature that it requires, and a room type can't
   lose a feature while a guest who hasn't left requires it. If it loses one after they've left, saving
   their booking again gets `missing_feature`, unless the desk sends a `requires` without it.
@@ -47,17 +49,22 @@
   staff until closing.
 - The hotel sets no lowest price, so every offer counts as profit.
 - A guest may offer for several room types, and may change or withdraw an offer until closing. After
-  that a withdrawal gets `no_open_round`, or 404 if the offer lost and another round is open for the
-  stay.
+  that a withdrawal gets `no_open_round`. It gets 404 if another round is open for the stay, and the
+  offer lost, or it won and its upgrade has been ended or its booking canceled. If that winner no
+  longer has a booking with the reference, the stay is the one on her charge.
 - An offer is for the booking's dates, room type and guest when it was made. If those differ at
   closing, it loses. The guest can renew it by sending it again.
 - A freed room first makes up for any that were oversold or sold out of the hold on that night.
 - If the server is down at closing, it settles when it's back, and leaves out stays that have begun.
 - A booking has one upgrade at a time. A loser may offer again in a later round, and so may a guest
   whose upgrade was ended.
-- The desk may shorten an upgraded stay at any time, even by nights that have passed. It can't
-  otherwise change that booking's dates or room type, or an upgrade's room type or price.
-- The desk may end an upgrade until its check-in date has ended (UTC). That may use a held room.
+- The desk may shorten an upgraded stay or move it to any dates, at any time, even if its nights have
+  passed. It can't give it more nights than it has now, or change that booking's room type, or an
+  upgrade's room type or price.
+- Each night that a move gains needs a room of the upgraded type that's free and isn't held, even with
+  `overbook`. The nights that it keeps need none, and the booked room type may be full.
+- The desk may end an upgrade until its present check-in date has ended (UTC), even if the stay had
+  begun before it was shortened or moved. That may use a held room.
 - An upgrade that's ended, or whose booking is canceled, costs nothing. Its round's results, and its
   offer's status, dates and total, stay as they were at closing.
 - A charge stays with the account that made the offer, which sees it fall if the desk shortens the
