@@ -5,7 +5,7 @@ import time { Date }
 import server/http { Request, Response, Staff }
 import server/verbs { Verbs }
 import ./charges
-import ./hotel { Booking, Code, Day, Features, Money, Name, Stay, date_of, day_of }
+import ./hotel { Booking, Code, Day, Features, Money, Name, Stay, Stock, date_of, day_of }
 import ./paging { Paging }
 import ./state { database, OfferKey, State }
 import ./upgrades { Reason }
@@ -148,15 +148,23 @@ fn save_booking(edit state: State, reference: Text, stay: Stay, form: BookingFor
     upgrade: earlier?.upgrade,
   }
 
-  // The guest offered for those nights alone, and her rooms were found for no others.
+  // The guest offered to leave that room type, and to pay for no more nights than that.
   if earlier is some(was) and was.upgrade is not none {
-    if not stay.is_within(was.stay) or was.room_type != form.room_type {
+    if stay.nights() > was.stay.nights() or was.room_type != form.room_type {
       fail Reason.already_upgraded.refusal()
     }
   }
 
   check_features(state, booking)
-  if not form.overbook and first_full_night(state, booking, earlier) is not none {
+  if booking.upgrade is not none {
+    // Not even `overbook` lets an upgrade oversell a room type.
+    if first_full_night(state, booking, earlier) is some(night) {
+      fail error.conflict(
+        "the upgraded room type has no spare room on {date_in_message(date_of(night))}",
+        code: "sold_out",
+      )
+    }
+  } else if not form.overbook and first_full_night(state, booking, earlier) is not none {
     fail error.conflict("that room type is full on a night of the stay", code: "sold_out")
   }
 
@@ -174,7 +182,8 @@ fn check_features(state: State, booking: Booking) {
   if not room_type.has_all(booking.requires) { fail Reason.missing_feature.refusal() }
 }
 
-// The desk may sell the rooms that are held, since that's what they're held for.
+// The desk may sell the rooms that are held, since that's what they're held for. An upgrade can't
+// have one.
 fn first_full_night(state: State, booking: Booking, earlier: Booking?) -> Day? {
   code = booking.current_type()
   for night in booking.stay.check_in..booking.stay.check_out {
@@ -182,7 +191,9 @@ fn first_full_night(state: State, booking: Booking, earlier: Booking?) -> Day? {
       continue
     }
 
-    if state.booked(code, night) >= state.stock(code, night).rooms { return night }
+    Stock { rooms, held } = state.stock(code, night)
+    usable = if booking.upgrade is none { rooms } else { rooms - held }
+    if state.booked(code, night) >= usable { return night }
   }
 
   none

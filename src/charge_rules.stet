@@ -31,11 +31,10 @@ pub fn guard(before: State, after: State, edit tx: Tx) {
     }
 
     now == Charge { ..was, stay: now.stay }
-      and was.stay.check_in <= now.stay.check_in
-      and now.stay.check_out <= was.stay.check_out
+      and now.stay.check_out - now.stay.check_in <= was.stay.check_out - was.stay.check_in
   })
 
-  kept_only_falls = tx.keeps_rule("a charge only loses nights, or stops for good", only_falls)
+  kept_only_falls = tx.keeps_rule("a charge only moves, falls or stops for good", only_falls)
   proved require kept_only_falls
 }
 

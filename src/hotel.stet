@@ -54,10 +54,6 @@ pub fn Stay.through(first_night: Date, last_night: Date) -> Stay? {
 
 pub fn Stay.covers(self, night: Int) -> Bool { @check_in <= night < @check_out }
 
-pub fn Stay.is_within(self, other: Stay) -> Bool {
-  other.check_in <= @check_in and @check_out <= other.check_out
-}
-
 pub fn Stay.nights(self) -> Size { @check_out - @check_in }
 
 pub fn Stay.price(self, nightly: Nightly) -> Money {

@@ -61,7 +61,7 @@ fn PlainDesk.save(edit self, reference: Str, stay: PlainStay) {
 
   if @due(reference) is some(at) {
     was = @bookings[reference].stay
-    if stay.check_in < was.check_in or stay.check_out > was.check_out {
+    if stay.check_out - stay.check_in > was.check_out - was.check_in {
       expect refusal(reply) == "409 already_upgraded"
       return
     }

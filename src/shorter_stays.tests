@@ -5,7 +5,7 @@ import ./won_chain { WonChain, counts, restart_at, results_of, save_a1, stay_for
 
 with scenarios
 
-test "a shorter stay keeps its upgrade and frees the dropped nights, which it can't take back" {
+test "a shorter stay keeps its upgrade and frees the dropped nights, and can't grow again" {
   with_won_chain(hotel => {
     WonChain { desk, ann, round, .. } = hotel
     results = results_of(desk, round)
@@ -18,7 +18,7 @@ test "a shorter stay keeps its upgrade and frees the dropped nights, which it ca
     expect ann.get("/offers").json_at("offers.0.total") == "200.00"
     expect results_of(desk, round) == results
 
-    for (check_in, check_out) in [(1, 4), (2, 5), (1, 3), (3, 5), (10, 11)] {
+    for (check_in, check_out) in [(1, 4), (2, 5), (1, 5), (10, 13)] {
       expect refusal(save_a1(desk, check_in, check_out)) == "409 already_upgraded"
     }
 

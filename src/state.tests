@@ -123,12 +123,28 @@ test "not even the desk changes what was settled" {
   expect broken_rule(before, "desk", state => mark_settled(edit state, none)).contains("once each")
 }
 
-test "an upgraded stay may lose nights, but never gain one" {
+test "an upgraded stay may move or lose nights, but never get longer" {
   var before = hotel_state(:closed)
   settle(edit before, :won, 40)
-  (check_in, check_out) = (each(9, 10, 11), each(12, 13))
-  broken = broken_rule(before, "desk", state => move_stay(edit state, Stay { check_in, check_out }))
-  expect if check_in == 9 or check_out == 13 { broken.contains("no night") } else { broken == "" }
+  (check_in, nights) = (each(7..=13), each(1..=4))
+  moved = Stay { check_in, check_out: check_in + nights }
+  broken = broken_rule(before, "desk", state => move_stay(edit state, moved))
+  expect if nights > 2 { broken.contains("no longer") } else { broken == "" }
+}
+
+test "a move needs a spare room on each night that it gains, and on no other" {
+  var before = hotel_state(:closed)
+  settle(edit before, :won, 40)
+  (check_in, gained) = each((9, 9), (11, 12))
+  full_night = each(8..=13)
+  before.overrides.put(
+    ("suite", full_night),
+    each(StockOverride { rooms: 0, held: 0 }, StockOverride { rooms: 1, held: 1 }),
+  )
+
+  moved = Stay { check_in, check_out: check_in + 2 }
+  broken = broken_rule(before, "desk", state => move_stay(edit state, moved))
+  expect if full_night == gained { broken.contains("moving an upgrade") } else { broken == "" }
 }
 
 fn move_stay(edit state: State, to: Stay) {

@@ -41,20 +41,34 @@ pub fn guard(before: State, after: State, edit tx: Tx) {
     tx.keeps_rule("an upgrade is a winning offer, at the price that was offered", as_offered)
   proved require kept_as_offered
 
-  // This doesn't call `is_within`, or a slip there would pass both the route and the rule.
+  // This doesn't call `nights`, or a slip there would pass both the route and the rule.
   stays_won = after.bookings.all_changes(before.bookings, (_, earlier, saved) => {
     (some(was), some(now)) = (earlier, saved) else return true
     if was.upgrade is none { return true }
     if now.upgrade is none { return now == Booking { ..was, upgrade: none } }
     now.upgrade == was.upgrade
       and now.room_type == was.room_type
-      and was.stay.check_in <= now.stay.check_in
-      and now.stay.check_out <= was.stay.check_out
+      and now.stay.check_out - now.stay.check_in <= was.stay.check_out - was.stay.check_in
   })
 
   kept_stays_won =
-    tx.keeps_rule("an upgrade keeps its room type and price, and gains no night", stays_won)
+    tx.keeps_rule("an upgrade keeps its room type and price, and gets no longer", stays_won)
   proved require kept_stays_won
+
+  moves_safely = after.bookings.all_changes(before.bookings, (_, earlier, saved) => {
+    (some(was), some(now)) = (earlier, saved) else return true
+    (some(_), some(upgrade)) = (was.upgrade, now.upgrade) else return true
+    for night in now.stay.check_in..now.stay.check_out {
+      is_gained = night < was.stay.check_in or night >= was.stay.check_out
+      if is_gained and after.spare(upgrade.to, night) < 0 { return false }
+    }
+
+    true
+  })
+
+  kept_moves_safely =
+    tx.keeps_rule("moving an upgrade oversells nothing, and takes no held room", moves_safely)
+  proved require kept_moves_safely
 
   ends_safely = after.bookings.all_changes(before.bookings, (_, earlier, saved) => {
     (some(was), some(now)) = (earlier, saved) else return true

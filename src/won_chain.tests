@@ -34,10 +34,10 @@ pub fn offer(guest: TestClient, reference: Str, to: Str, nightly: Int) {
   expect guest.put("/bookings/{reference}/offers/{to}", form).status() == 201
 }
 
-// One of a room type's counts, such as "booked", on the nights of 1 to 4 June.
-pub fn counts(desk: TestClient, code: Str, count: Str) -> List<Int> {
-  reply = desk.get("/desk/room-types/{code}/nights?first_night={june(1)}&last_night={june(4)}")
-  List.filled_by(4, i => reply.int_at("nights.{i}.{count}"))
+// One of a room type's counts, such as "booked", on the nights from 1 June to `last`.
+pub fn counts(desk: TestClient, code: Str, count: Str, last: Size = 4) -> List<Int> {
+  reply = desk.get("/desk/room-types/{code}/nights?first_night={june(1)}&last_night={june(last)}")
+  List.filled_by(last, i => reply.int_at("nights.{i}.{count}"))
 }
 
 // A round's summary and its three reports.

@@ -1,0 +1,150 @@
+// The desk moves an upgraded booking to other dates.
+import json
+import server/scenarios { TestClient, kill, start }
+import ./scenes { put_room_type, refusal }
+import ./won_chain {
+  WonChain, charges_on, charges_path, counts, end_upgrade, june, offers_of, restart_at, results_of,
+  save_a1, stay_form, the_list, with_won_chain,
+}
+
+with scenarios
+
+fn charges_for(desk: TestClient, day: Int) -> Text { charges_on(desk.get(charges_path(day, day))) }
+
+// The dates of one item of a reply, such as "charges.0".
+fn dates_at(reply: scenarios.Reply, item: Str) -> (Text, Text) {
+  (reply.text_at("{item}.check_in"), reply.text_at("{item}.check_out"))
+}
+
+fn sell_c3(desk: TestClient, room_type: Str) {
+  expect desk.put("/desk/bookings/C3", stay_form("Cy", room_type, 5, 7).finish()).status() == 201
+}
+
+test "a stay that's put back a day keeps its upgrade, and its charge moves with it" {
+  with_won_chain(hotel => {
+    WonChain { desk, ann, bo, round } = hotel
+    (results, bos_booking) = (results_of(desk, round), bo.get("/bookings/B2").body)
+    saved = save_a1(desk, 2, 6)
+    expect saved.status() == 200
+    expect saved.json_at("upgrade")
+      == `{"to":"suite","nightly":50.00,"total":200.00,"offered_by_holder":true}`
+
+    for _ in 0..2 {
+      expect ann.get("/bookings/A1").body == saved.body
+      expect counts(desk, "suite", "booked", last: 5) == [0, 1, 1, 1, 1]
+      expect the_list(desk) == "B2 due 80.00, A1 due 200.00, total 280.00"
+      expect dates_at(desk.get(charges_path()), "charges.1") == (june(2), june(6))
+      expect charges_for(desk, 5) == "total 0.00"
+      expect offers_of(ann) == ["won 200.00: due 200.00"]
+      expect dates_at(ann.get("/offers"), "offers.0") == (june(1), june(5))
+      expect results_of(desk, round) == results
+      expect bo.get("/bookings/B2").body == bos_booking
+      kill()
+      start([])
+    }
+  })
+}
+
+test "a stay may move clear of its old dates and its round, but can't get its nights back" {
+  with_won_chain(hotel => {
+    desk = hotel.desk
+    saved = save_a1(desk, 10, 12)
+    expect saved.status() == 200 and saved.json_at("upgrade.total") == "100.00"
+    expect the_list(desk) == "B2 due 80.00, total 80.00"
+    expect charges_for(desk, 12) == "A1 due 100.00, total 100.00"
+    expect offers_of(hotel.ann) == ["won 200.00: due 100.00"]
+    expect refusal(save_a1(desk, 10, 13)) == "409 already_upgraded"
+  })
+}
+
+test "a move needs the upgraded room type on its new nights, and a refusal changes nothing" {
+  with_won_chain(hotel => {
+    desk = hotel.desk
+    sell_c3(desk, "suite")
+    (booking, listed) = (desk.get("/desk/bookings/A1").body, desk.get(charges_path()).body)
+    expect refusal(save_a1(desk, 2, 6)) == "409 sold_out"
+    expect refusal(save_a1(desk, 1, 6)) == "409 already_upgraded"
+    expect refusal(save_a1(desk, 2, 6, "standard")) == "409 already_upgraded"
+    expect desk.get("/desk/bookings/A1").body == booking
+    expect desk.get(charges_path()).body == listed
+
+    earlier = stay_form("Ann", "deluxe", 1, 4).finish().replace(june(1), "2035-05-31")
+    expect desk.put("/desk/bookings/A1", earlier).status() == 200
+    expect the_list(desk) == "A1 due 200.00, B2 due 80.00, total 280.00"
+  })
+}
+
+test "a move doesn't need the booked room type, though ending the upgrade does" {
+  with_won_chain(hotel => {
+    desk = hotel.desk
+    sell_c3(desk, "deluxe")
+    expect save_a1(desk, 3, 7).status() == 200
+    refused = end_upgrade(desk, "A1")
+    expect refusal(refused) == "409 sold_out" and refused.text_at("message").contains("2035-06-03")
+  })
+}
+
+test "a move frees its old nights at once, and a canceled charge keeps the new ones" {
+  with_won_chain(hotel => {
+    desk = hotel.desk
+    saved = desk.put("/desk/bookings/B2", stay_form("Bo", "standard", 10, 12).finish())
+    expect saved.status() == 200 and saved.text_at("upgrade.to") == "deluxe"
+    expect saved.json_at("upgrade.total") == "80.00"
+    expect end_upgrade(desk, "A1").status() == 200
+    expect desk.delete("/desk/bookings/B2").status() == 204
+    expect the_list(desk) == "A1 ended 0.00, total 0.00"
+    expect charges_for(desk, 12) == "B2 canceled 0.00, total 0.00"
+    expect dates_at(desk.get(charges_path(12, 12)), "charges.0") == (june(10), june(12))
+  })
+}
+
+test "a stay that has begun can move, and being too late goes by its new check-in date" {
+  with_won_chain(_ => {
+    desk = restart_at("2035-06-02T12:00:00Z")
+    expect refusal(end_upgrade(desk, "A1")) == "409 too_late"
+    saved = save_a1(desk, 4, 7)
+    expect saved.status() == 200 and saved.json_at("upgrade.total") == "150.00"
+    expect end_upgrade(desk, "A1").status() == 200
+  })
+}
+
+fn set_suites(desk: TestClient, night: Int, rooms: Int, held: Int) {
+  form = json.object().put("first_night", june(night)).put("last_night", june(night))
+  path = "/desk/room-types/suite/nights"
+  expect desk.put(path, form.put("rooms", rooms).put("held", held).finish()).status() == 200
+}
+
+test "a move takes no held room and oversells nothing, even with overbook" {
+  with_won_chain(hotel => {
+    desk = hotel.desk
+    if each(true, false) { set_suites(desk, 5, rooms: 1, held: 1) } else { sell_c3(desk, "suite") }
+    form = stay_form("Ann", "deluxe", 2, 6).put("overbook", each(true, false)).finish()
+    refused = desk.put("/desk/bookings/A1", form)
+    expect refusal(refused) == "409 sold_out" and refused.text_at("message").contains(june(5))
+    expect charges_for(desk, 5) == "A1 due 200.00, total 200.00"
+
+    set_suites(desk, 5, rooms: 2, held: 0)
+    expect desk.put("/desk/bookings/A1", form).status() == 200
+  })
+}
+
+test "a move keeps the nights that it had, even if their rooms are now held or flooded" {
+  with_won_chain(hotel => {
+    desk = hotel.desk
+    set_suites(desk, 2, rooms: 1, held: 1)
+    set_suites(desk, 3, rooms: 0, held: 0)
+    expect save_a1(desk, 2, 6).status() == 200
+    expect counts(desk, "suite", "spare", last: 5) == [1, -1, -1, 0, 0]
+  })
+}
+
+test "a past stay can't move into a room type that has since lost a required feature" {
+  with_won_chain(hotel => {
+    step_free: List<Text> = ["step-free"]
+    form = stay_form("Ann", "deluxe", 1, 5).put("requires", step_free)
+    expect hotel.desk.put("/desk/bookings/A1", form.finish()).status() == 200
+    desk = restart_at("2035-06-06T00:00:00Z")
+    expect put_room_type(desk, "suite", 3, rooms: 1).status() == 200
+    expect refusal(save_a1(desk, 10, 12)) == "409 missing_feature"
+  })
+}
