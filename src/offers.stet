@@ -7,9 +7,9 @@ import server/private_rows { Private }
 import server/verbs { Verbs }
 import ./access
 import ./entries
-import ./hotel { Booking, Code, Money, Nightly, date_of, day_of }
+import ./hotel { Code, Money, Nightly, Stay, date_of, day_of }
 import ./paging { Paging }
-import ./state { ChargeStatus, database, OfferKey, State }
+import ./state { Charge, ChargeStatus, database, OfferKey, State }
 import ./upgrades { Offer, Outcome }
 
 // One change to the store settles all of a round's offers, so there can't be any number of them.
@@ -85,9 +85,9 @@ fn guest_view(state: State, key: OfferKey, offer: Offer) -> OfferView {
   shown
 }
 
-// Returns the id and the closing time of the round that's taking offers for this booking.
-fn open_round_for(state: State, booking: Booking, now: Moment) -> (Text, Moment)? {
-  arrival = booking.stay.check_in
+// Returns the id and the closing time of the round that's taking offers for this stay.
+fn open_round_for(state: State, stay: Stay, now: Moment) -> (Text, Moment)? {
+  arrival = stay.check_in
   (id, round) = try state.unsettled_round(arrival, arrival)
   if round.takes_offers(now) { (id, round.closes_at) } else { none }
 }
@@ -103,7 +103,7 @@ fn list_choices(guest: SignedIn<Text>, request: Request, reference: Code) -> Cho
   now = Clock.now()
   database.read(request, state => {
     booking = access.own_booking(state, guest.id, reference)
-    (_, closes_at) = open_round_for(state, booking, now) else fail no_open_round()
+    (_, closes_at) = open_round_for(state, booking.stay, now) else fail no_open_round()
     codes = state.room_types_by_rank()
     room_types = codes.filter(code => state.obstacle(booking, code, day_of(now)) is none)
     Choices { closes_at, room_types }
@@ -151,7 +151,7 @@ fn save_offer(edit state: State, wanted: Wanted, now: Moment, sequence: Str) -> 
 
   booking = access.own_booking(state, wanted.guest, wanted.booking)
   if not state.room_types.has(wanted.to) { fail error.not_found() }
-  (round, _) = open_round_for(state, booking, now) else fail no_open_round()
+  (round, _) = open_round_for(state, booking.stay, now) else fail no_open_round()
   if state.obstacle(booking, wanted.to, day_of(now)) is some(found) { fail found.refusal() }
 
   key = OfferKey { round, booking: wanted.booking, to: wanted.to, guest: wanted.guest }
@@ -195,16 +195,26 @@ fn withdraw(guest: SignedIn<Text>, request: Request, reference: Code, room_type:
   })
 }
 
-// Whether the offer has lost, and another round is taking offers for its guest's stay.
+// Whether the offer has lost or its upgrade has gone, and another round is taking offers for its
+// guest's stay.
 fn is_superseded(state: State, key: OfferKey, now: Moment) -> Bool {
-  if state.outcomes.get(key) is not some(:lost(_, _)) { return false }
+  outcome = state.outcomes.get(key) else return false
+  charge: Charge? = if outcome is :won { state.charge(key.booking, key.round) } else { none }
+  if charge?.status is some(:due) { return false }
+
+  // A canceled booking's last dates survive in its charge.
+  stay = own_stay(state, key) else charge?.stay else return false
+  open_round_for(state, stay, now) is not none
+}
+
+fn own_stay(state: State, key: OfferKey) -> Stay? {
   booking = access.own_booking(
     state, key.guest, key.booking,
   ) catch error.Error { status: 404, .. } {
-    return false
+    return none
   }
 
-  open_round_for(state, booking, now) is not none
+  booking.stay
 }
 
 pub data OfferPage { offers: List<OfferView>, next: Text? }
