@@ -1,5 +1,6 @@
 // The desk moves an upgraded booking to other dates.
 import json
+import tasks
 import server/scenarios { TestClient, kill, start }
 import ./scenes { put_room_type, refusal }
 import ./won_chain {
@@ -146,5 +147,24 @@ test "a past stay can't move into a room type that has since lost a required fea
     desk = restart_at("2035-06-06T00:00:00Z")
     expect put_room_type(desk, "suite", 3, rooms: 1).status() == 200
     expect refusal(save_a1(desk, 10, 12)) == "409 missing_feature"
+  })
+}
+
+test "when a move races with a sale of the last suite, one gets it, and the charge agrees" {
+  with_won_chain(hotel => {
+    desk = hotel.desk
+    late_sale = stay_form("Cy", "suite", 5, 7).finish()
+    statuses = simulate(only: [], () => tasks.map_index(2, i => {
+      if i == 0 { save_a1(desk, 3, 6) } else { desk.put("/desk/bookings/C3", late_sale) }
+    })).map(reply => reply.status())
+
+    if statuses[0] == 200 {
+      expect statuses[1] == 409 and counts(desk, "suite", "booked", last: 6) == [0, 0, 1, 1, 1, 0]
+      expect the_list(desk) == "B2 due 80.00, A1 due 150.00, total 230.00"
+    } else {
+      expect statuses == [409, 201]
+        and counts(desk, "suite", "booked", last: 6) == [1, 1, 1, 1, 1, 1]
+      expect the_list(desk) == "B2 due 80.00, A1 due 200.00, total 280.00"
+    }
   })
 }

@@ -1,5 +1,5 @@
-// Upgrades are won, shortened, ended and canceled at random. After each step, what the desk and the
-// guests can read is compared with a plain record that follows the rules' own words.
+// Upgrades are won, shortened, moved, ended and canceled at random. After each step, what the desk
+// and the guests can read is compared with a plain record that follows the rules' own words.
 import json
 import random
 import server/scenarios { TestClient }
@@ -10,10 +10,16 @@ import ./won_chain { charges_path, counts, end_upgrade, june, offer, open_june_r
 
 with scenarios
 
-// There's a suite for every booking, so each offer wins.
 const references: List<Text> = ["A", "A1", "B"]
 
+// No stay goes past this day of June.
+const last_day = 10
+
 data PlainStay { check_in: Int, check_out: Int }
+
+fn PlainStay.nights(self) -> List<Int> {
+  List.filled_by(@check_out - @check_in, i => @check_in + i)
+}
 
 // Every booking is for a standard room, and is held by one of the numbered guests.
 data PlainBooking { stay: PlainStay, holder: Int }
@@ -36,6 +42,7 @@ data PlainDesk {
   desk: TestClient,
   guests: List<TestClient>,
   standard_rooms: Int = 3,
+  unheld_suites: Int = 3,
   bookings: Map<Text, PlainBooking> = Map(),
   charges: List<PlainCharge> = [],
 }
@@ -50,6 +57,10 @@ fn PlainDesk.sleepers(self, night: Int, in_suite: Bool) -> Int {
   })
 }
 
+fn PlainDesk.has_spare_suite(self, night: Int) -> Bool {
+  @sleepers(night, in_suite: true) < @unheld_suites
+}
+
 fn PlainDesk.save(edit self, reference: Str, stay: PlainStay) {
   form = stay_form("A Guest", "standard", stay.check_in, stay.check_out).put("overbook", true)
   reply = @desk.put("/desk/bookings/{reference}", form.finish())
@@ -60,9 +71,14 @@ fn PlainDesk.save(edit self, reference: Str, stay: PlainStay) {
   }
 
   if @due(reference) is some(at) {
-    was = @bookings[reference].stay
-    if stay.check_out - stay.check_in > was.check_out - was.check_in {
+    had = @bookings[reference].stay.nights()
+    if stay.nights().size > had.size {
       expect refusal(reply) == "409 already_upgraded"
+      return
+    }
+
+    if stay.nights().any(night => not had.has(night) and not @has_spare_suite(night)) {
+      expect refusal(reply) == "409 sold_out"
       return
     }
 
@@ -79,9 +95,11 @@ fn PlainDesk.hand_over(edit self, reference: Str, guest: Int) {
   @bookings[reference].holder = guest
 }
 
+// An offer is made only if there's a suite for it, so each one wins.
 fn PlainDesk.win(edit self, reference: Str, nightly: Int) {
   PlainBooking { stay, holder } = @bookings.get(reference) else return
   if @due(reference) is not none { return }
+  if not stay.nights().all(night => @has_spare_suite(night)) { return }
   round = open_june_round(@desk)
   offer(@guests[holder], reference, "suite", nightly)
   close_round(@desk, round)
@@ -159,6 +177,7 @@ fn PlainDesk.check_guests(self) {
 
   for reference, booking in @bookings {
     shown = @guests[booking.holder].get("/bookings/{reference}")
+    expect shown.text_at("check_in") == june(booking.stay.check_in)
     expect shown.text_at("check_out") == june(booking.stay.check_out)
     expect shown.contains("upgrade") == (@due(reference) is not none)
     if @due(reference) is some(at) and @charges[at].bidder == booking.holder {
@@ -171,7 +190,8 @@ fn PlainDesk.check_guests(self) {
 
 fn PlainDesk.check_nights(self) {
   for (code, in_suite) in [("standard", false), ("suite", true)] {
-    expect counts(@desk, code, "booked") == List.filled_by(4, i => @sleepers(1 + i, in_suite))
+    expect counts(@desk, code, "booked", last_day)
+      == List.filled_by(last_day, i => @sleepers(1 + i, in_suite))
   }
 }
 
@@ -188,9 +208,9 @@ test "whatever becomes of upgrades, bookings, offers and the list agree on what'
       plain.save(reference, PlainStay { check_in: 1, check_out: 5 })
     }
 
-    for _ in 0..30 {
+    for _ in 0..40 {
       reference = references[rng.below(references.size)]
-      match rng.below(12) {
+      match rng.below(17) {
         0..=2 => {
           plain.save(reference, PlainStay {
             check_in: 1 + rng.below(2),
@@ -201,6 +221,15 @@ test "whatever becomes of upgrades, bookings, offers and the list agree on what'
         7 | 8 => plain.end(reference)
         9 => plain.cancel(reference)
         10 => plain.hand_over(reference, rng.below(2))
+        11..=14 => {
+          check_in = 1 + rng.below(7)
+          plain.save(reference, PlainStay { check_in, check_out: check_in + 1 + rng.below(3) })
+        }
+        15 => {
+          (rooms, held) = (1 + rng.below(3), rng.below(2))
+          plain.unheld_suites = rooms - held
+          expect put_room_type(desk, "suite", 2, rooms, held).status() == 200
+        }
         else => {
           plain.standard_rooms = 1 + rng.below(2)
           expect put_room_type(desk, "standard", 1, plain.standard_rooms).status() == 200
@@ -208,6 +237,7 @@ test "whatever becomes of upgrades, bookings, offers and the list agree on what'
       }
 
       plain.check_list(3 + rng.below(2), 4 + rng.below(2), limit: 1 + rng.below(4))
+      plain.check_list(1, last_day, limit: 500)
       plain.check_guests()
       plain.check_nights()
     }

@@ -155,6 +155,26 @@ fn Hotel.check_charges(self, first: Int, upgrades: Int, total: Str) {
   if rows != upgrades { panic("the charges don't have each winner once") }
 }
 
+// Moves each upgraded stay of 366 nights clear of its old dates, and then as much is owed for them.
+fn Hotel.move_upgrades(self, from: Int, to: Int) {
+  path: Url = "/desk/charges?first_departure={date(from + 366)}&last_departure={date(from + 366)}"
+  page = @desk.get_json<json.Tree>(path)
+  booking = json.object()
+    .put("guest_name", "A Guest")
+    .put("room_type", "t0")
+    .put("check_in", date(to))
+    .put("check_out", date(to + 366))
+  began = Clock.monotonic()
+  for charge in page.at("charges").items() {
+    _ = call(@desk, "PUT", "/desk/bookings/{charge.at("booking").text()}", booking)
+  }
+
+  moved = page.at("charges").items().count()
+  Console.print("moved {moved} stays in {Clock.monotonic() - began}")
+  @check_charges(from + 366, 0, "0.00")
+  @check_charges(to + 366, moved, page.at("total_owed").json())
+}
+
 // Ends each upgrade of the longest stays, and then nothing is owed for them.
 fn Hotel.end_upgrades(self, check_out: Int) {
   path: Url = "/desk/charges?first_departure={date(check_out)}&last_departure={date(check_out)}"
@@ -226,6 +246,7 @@ fn main() {
   quiet = hotel.fill_round(1000, long, Bidder { ..long[0], reference: "one-longer" })
   _ = call(hotel.desk, "POST", "/desk/rounds/{quiet}/close", json.object())
   hotel.check_results(quiet, 1000, 136)
-  hotel.end_upgrades(1366)
+  hotel.move_upgrades(1000, 2000)
+  hotel.end_upgrades(2366)
   if exec.stop(server, :term, 10s) is not :exited(0) { panic("the server didn't stop cleanly") }
 }
