@@ -128,6 +128,18 @@ fn save(desk: Staff<Text>, request: Request, reference: Code, form: BookingForm)
   })
 }
 
+spec fn may_move(state: State, was: Booking, to: Text, stay: Stay, form: BookingForm) -> Bool {
+  upgraded = state.room_types.row(to) else return false
+  required = form.requires else was.requires
+  form.room_type == was.room_type
+    and stay.check_out - stay.check_in <= was.stay.check_out - was.stay.check_in
+    and (every feature in required { upgraded.features.has(feature) })
+    and every night in stay.check_in..stay.check_out {
+      was.stay.check_in <= night < was.stay.check_out
+        or state.sleepers(to, night) < state.unheld_rooms(to, night)
+    }
+}
+
 fn save_booking(edit state: State, reference: Text, stay: Stay, form: BookingForm) -> Booking {
   // What a booking requires changes only to a list that the desk sent for that booking.
   claim every key: Text {
@@ -135,6 +147,35 @@ fn save_booking(edit state: State, reference: Text, stay: Stay, form: BookingFor
       state.bookings.row(key) is some(now)
         and (now.requires == was.requires
           or (key == reference and form.requires == some(now.requires)))
+    }
+  }
+
+  // A refusal changes nothing, and nobody else's booking or charge ever changes.
+  claim if fails { identical(state, old state) }
+  claim state.bookings.differs_only_at((old state).bookings, reference)
+  claim every key: (Text, Text) {
+    state.charges.row(key) == (old state).charges.row(key)
+      or (key.0 == reference and (old state).bookings.row(reference)?.upgrade?.round == some(key.1))
+  }
+
+  // An upgraded booking gets the dates that were sent. It keeps its upgrade, and owes no more.
+  claim if (old state).bookings.row(reference) is some(was) and was.upgrade is some(won) {
+    succeeds == may_move(old state, was, won.to, stay, form)
+      and if succeeds {
+        state.bookings.row(reference) == some(result)
+          and result.stay == stay
+          and result.upgrade == was.upgrade
+          and result.cents_owed() <= was.cents_owed()
+      }
+  }
+
+  // Saving it adds no guest to any room type on any night, unless they all fit in its unheld rooms.
+  claim if (old state).bookings.row(reference)?.upgrade is not none {
+    every code: Text {
+      every night: Int {
+        state.sleepers(code, night)
+          <= max((old state).sleepers(code, night), state.unheld_rooms(code, night))
+      }
     }
   }
 

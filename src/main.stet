@@ -7,6 +7,9 @@
 //   on `offers.save_offer`.
 // - A winner owes for a night that they didn't keep, or their booking and their charge disagree.
 //   See charge_rules.stet.
+// - Moving an upgraded stay oversells a room type, takes a held room, makes its guest owe more, or
+//   changes another booking or charge. See upgrade_rules.stet and the claims on
+//   `bookings.save_booking`.
 // - Ending an upgrade oversells a room type, or changes another booking. See upgrade_rules.stet and
 //   the claims on `bookings.move_back`.
 // - A loser's booking changes, or a guest loses a required feature. `State.rules` refuses both.

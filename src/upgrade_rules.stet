@@ -57,13 +57,8 @@ pub fn guard(before: State, after: State, edit tx: Tx) {
 
   moves_safely = after.bookings.all_changes(before.bookings, (_, earlier, saved) => {
     (some(was), some(now)) = (earlier, saved) else return true
-    (some(_), some(upgrade)) = (was.upgrade, now.upgrade) else return true
-    for night in now.stay.check_in..now.stay.check_out {
-      is_gained = night < was.stay.check_in or night >= was.stay.check_out
-      if is_gained and after.spare(upgrade.to, night) < 0 { return false }
-    }
-
-    true
+    upgrade = was.upgrade else return true
+    now.stay == was.stay or fits_on_gained_nights(after, upgrade.to, was.stay, now.stay)
   })
 
   kept_moves_safely =
@@ -79,6 +74,15 @@ pub fn guard(before: State, after: State, edit tx: Tx) {
   kept_ends_safely =
     tx.keeps_rule("an upgrade is ended in time, and that oversells nothing", ends_safely)
   proved require kept_ends_safely
+}
+
+fn fits_on_gained_nights(state: State, code: Str, was: Stay, now: Stay) -> Bool {
+  for night in now.check_in..now.check_out {
+    is_gained = night < was.check_in or night >= was.check_out
+    if is_gained and state.spare(code, night) < 0 { return false }
+  }
+
+  true
 }
 
 fn is_oversold(state: State, code: Str, nights: Stay) -> Bool {

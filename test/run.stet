@@ -166,7 +166,7 @@ fn Hotel.move_upgrades(self, from: Int, to: Int) {
     .put("check_out", date(to + 366))
   began = Clock.monotonic()
   for charge in page.at("charges").items() {
-    _ = call(@desk, "PUT", "/desk/bookings/{charge.at("booking").text()}", booking)
+    _ = call(@desk, "PUT", "/desk/bookings/{charge.at("booking").text()}", copy booking)
   }
 
   moved = page.at("charges").items().count()
