@@ -86,11 +86,14 @@ A booking's `upgrade` has the room type `to`, the price as `nightly` and `total`
 offer, so it's false while a code waits to be redeemed. When it's false, a guest is shown the booking
 without `nightly` and `total`. The desk always sees them, and the bidder still sees their own offer.
 
-The desk may save an upgraded booking with dates that lie within its present ones. It keeps its
-upgrade, and its `total` is for the nights that are left. Any other change of dates or room type gets
-`already_upgraded`. Ending an upgrade gets the first of these that applies: 404 if there's none,
-`too_late` once the check-in date has ended (UTC), `missing_feature`, or `sold_out` with the first
-full night.
+The desk may shorten or move an upgraded booking by saving it with other dates. It keeps its upgrade
+and its `nightly`, its `total` is for the new stay, and its charge moves with it. The save gets the
+first of these that applies: `already_upgraded` for more nights than it has now or another room type,
+`missing_feature`, or `sold_out` with the first gained night on which the upgraded room type has no
+spare room. A held room isn't spare, and `overbook` makes no difference.
+
+Ending an upgrade gets the first of these that applies: 404 if there's none, `too_late` once the
+present check-in date has ended (UTC), `missing_feature`, or `sold_out` with the first full night.
 
 Each upgrade that was won has a charge. While it's `due`, `owed` is `nightly` times the stay's present
 nights. Once the upgrade is `ended`, or its booking `canceled`, `owed` is 0. The list is in order of
@@ -130,13 +133,15 @@ search, or if offers in the millions made the search's arithmetic too rough to b
 settlement.
 - A new upgrade leaves its room type within its rooms and holds, is to a better room type, comes
   before the stay, and matches a winning offer's price and dates. Afterward its room type and price
-  never change, and its stay can only lose nights. The desk may end it, or cancel the booking.
+  never change, and its stay never gets longer. The desk may end it, or cancel the booking.
+- On each night that an upgraded stay gains by a move, all the guests in its upgraded room type fit in
+  the rooms that aren't held.
 - An upgrade is ended only by the end of its check-in date, and only if the booked room type then has
   a room for each of its guests on those nights. Nothing else about the booking changes.
 - A change to an upgrade, its dates or its charge leaves the two in agreement. The charge is due just
   while the upgrade stands, at its price and for its present nights.
-- A charge is never removed, never gains a night, and keeps its price. One that's ended or canceled
-  never changes again.
+- A charge is never removed, never gets longer, and keeps its nightly price. One that's ended or
+  canceled never changes again.
 - A booking is never put in a room type that lacks a feature that it requires. A room type doesn't
   lose a feature if a guest who hasn't left is found to require it. Finding them is only tested.
 - Only the desk changes stock, changes a booking's terms, cancels it, or closes a round early. Only
@@ -151,6 +156,14 @@ settlement.
   only to a value that was sent for it. Neither changes those of another room type or booking.
 - Three things are only tested: reading the request and its dates, that a value that's sent does get
   saved, and that no other route changes these.
+
+**Proved of moving or shortening an upgraded stay,** in the function that saves it:
+- It works just when the booked room type is the same, the stay is no longer, and the upgraded room type
+  has every required feature and a spare room on each night gained. A refusal changes nothing. Which
+  refusal is given is only tested.
+- The booking gets the new dates, keeps its upgrade and its nightly price, and owes no more.
+- No other booking or charge changes, and no room type gains a guest on a night when it has no spare
+  room for her.
 
 **Proved of ending an upgrade,** in the function that does it:
 - It works just when there's an upgrade, it isn't too late, and the booked room type has every required
@@ -187,8 +200,9 @@ cover calls that return: a panic while settling would save nothing, and the job 
 - That the search ends, and that `is_best` means the largest total, against trying every set of
   winners on small rounds.
 - That every upgrade from before charges were kept gets one, on data that the older build wrote.
-- That a shorter stay is accepted. Generated wins, edits, endings and cancellations are compared with
-  a plain record of what's owed.
+- That the replies about a booking, its offer and its charge agree. Generated wins, edits, moves,
+  endings and cancellations are compared with a plain record of what's owed.
+- Whether a withdrawal after closing gets 404 or `no_open_round`.
 - Each loser's reason, and what the chains and blocked nights say.
 - That nobody who wins nothing loses to a lower offer for the same move, or to an equal and later
   one. It's proved of the auction's bids, but putting the offers in order of time is only tested.
