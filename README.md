@@ -116,14 +116,14 @@ search, or if offers in the millions made the search's arithmetic too rough to b
 
 ## What's proved, and what's tested
 
-**Proved of settling a round,** from the stored rows to the stored rows, whatever the search proposes:
+**Proved of settling a round,** whichever winners the search proposes:
 - On every night of a winner's stay, all the guests in their new room type fit in its rooms that
   aren't held. No other room type or night gains guests. They're counted from the bookings themselves.
 - A booking stays exactly as it was unless it wins. A winner gets the room type and the nightly price
   of their own offer, which was made for that whole stay. The room type is a better one with every
   required feature, and the stay hasn't begun or been upgraded.
-- A guest whose offer could win is left without an upgrade only if that room type ends up full on a
-  night of their stay.
+- A guest whose offer could win is left without an upgrade only if that room type ends up with no
+  spare room on a night of their stay.
 - Every offer gets one result, which says "won" just when its guest got that upgrade. The summary has
   the number of offers, the number of winners and the sum that they owe at closing.
 - Each winner gets a charge that's due, at their price and for their stay. No other charge changes.
@@ -131,13 +131,14 @@ search, or if offers in the millions made the search's arithmetic too rough to b
 
 **Proved of every route and job,** and checked again as each change is saved. So no rule can refuse a
 settlement.
-- A new upgrade leaves its room type within its rooms and holds, is to a better room type, comes
-  before the stay, and matches a winning offer's price and dates. Afterward its room type and price
-  never change, and its stay never gets longer. The desk may end it, or cancel the booking.
+- An upgrade is won before the stay begins, for a better room type, at the price and for the dates of
+  a winning offer. It oversells nothing and takes no held room.
+- Afterward its room type and price never change, and its stay never gets longer.
 - On each night that an upgraded stay gains by a move, all the guests in its upgraded room type fit in
   the rooms that aren't held.
-- An upgrade is ended only by the end of its check-in date, and only if the booked room type then has
-  a room for each of its guests on those nights. Nothing else about the booking changes.
+- An upgrade can't be ended once its present check-in date is over, or if that would oversell the booked
+  room type. Nothing else about the booking changes. There's no such deadline for moving or canceling
+  the booking, and a canceled one owes nothing even after the stay.
 - A change to an upgrade, its dates or its charge leaves the two in agreement. The charge is due just
   while the upgrade stands, at its price and for its present nights.
 - A charge is never removed, never gets longer, and keeps its nightly price. One that's ended or
@@ -154,8 +155,7 @@ settlement.
   or neither was.
 - Saving a room type changes its `features` or `held`, and saving a booking changes its `requires`,
   only to a value that was sent for it. Neither changes those of another room type or booking.
-- Three things are only tested: reading the request and its dates, that a value that's sent does get
-  saved, and that no other route changes these.
+- That a value that's sent does get saved, and that no other route changes these, are only tested.
 
 **Proved of moving or shortening an upgraded stay,** in the function that saves it:
 - It works just when the booked room type is the same, the stay is no longer, and the upgraded room type
@@ -171,27 +171,33 @@ settlement.
   only tested.
 - No other booking changes, and no room type gains a guest on a night when it has no room for her.
 
-**Proved of what's owed:** the desk's view of a booking, a winner's offer and a row of the list each
-work out the stored nightly price times the stored nights, or 0 for a charge that isn't due. An offer
-shows a charge just if it won. Which rows the list has, their order and `total_owed` are only tested.
+**Proved of what's owed:**
+- The `total` that the desk sees on an upgraded booking is its nightly price times its present nights.
+  So is `owed`, on a winner's offer and in the desk's list, or it's 0 if the charge isn't due.
+- A guest's offer shows a charge just if it won.
+- The `total` that a guest sees on her booking is only tested. So are which rows the list has, their
+  order and `total_owed`.
 
 **Proved of offers:**
 - An offer that's accepted is saved with the sum that was read from the request, for the stay of its
   guest's own booking.
-- The code has three ways to open a stored offer. One is for the guest who made it. One works only
-  after closing, and only the settlement, the rules, the desk's reports and the step that gives old
-  upgrades their charges may call it. The third is for an index, which takes the number of nights from
-  it and nothing else.
-- That doesn't cover what a reply does with an opened offer. Any code can also see who has offered for
-  which room type, see the results and the charges, and test an exact guess at a whole offer. Keeping
-  those out of replies is only tested.
+- Before closing, a stored offer is opened only for the guest who made it, or to count its nights toward
+  the round's limit. After closing it may also be opened to settle the round, check the rules, write
+  the desk's reports, or give an old upgrade its charge.
+- That no reply gives an offer away is only tested. Any of the code can see who has offered for which
+  room type, see the results and the charges, and check an exact guess at a whole offer.
 - A guest's view of a booking has a price only if its holder's own offer won that upgrade. That every
   reply to a guest uses this view, and what `offered_by_holder` says, are only tested.
 - One thing is shown on purpose, as NOTES.md says: that a round is full.
 
-**Where the proofs stop.** They take the store's word for its tables and indexes, and sign-in's for
-who is calling. They start from the day that the clock gives, and end before a reply is written. They
-cover calls that return: a panic while settling would save nothing, and the job would be tried again.
+**Where the proofs stop.**
+- They judge an upgrade at the moment when it's won or moved. The desk can later overbook its room type,
+  cut the stock or change the ranks, and the upgrade stands.
+- Reading a request and its dates, and writing the reply, are only tested. The proofs trust the store,
+  the clock, and sign-in's word for who is calling.
+- They don't rule out a panic, which saves nothing. A settlement that panics is tried again. That a
+  charge agreed with its booking beforehand is checked on every save, ending or cancellation of an
+  upgraded booking, and it panics if not.
 
 **Only tested:**
 - That settling doesn't panic, and survives crashes and races. Generated hotels are settled and
