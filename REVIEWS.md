@@ -66,3 +66,68 @@ I tried each of these. They follow the ticket, README.md or NOTES.md, but could 
 - Years 0000 to 9999, a leap day, the edges of closing times and prices, and odd names.
 - Rounds of up to 5,000 offers and 50,000 nights, with the longest codes and names, 50 features, all
   ties, and many nights short of rooms. The slowest settled in 17 seconds, and each survived a restart.
+
+## 2027-01-09, a second review of the same code (c462bc6)
+
+This looked where the review above didn't: accounts, how requests are read, rounds too large for brute
+force, small machines, and damaged or old data. It found one bug, in appointing staff. I saw no wrong
+sum, false `is_best`, lost data or panic. The bug above is still open.
+
+### Bug: someone who joined with an email address as her name can't be appointed to the desk
+
+1. Send `POST /join` with the name `dee@example.com` and a password. It gets 200, and she can log in.
+2. The manager sends `PUT /desk/staff/dee@example.com`.
+
+**Right answer:** 204, and Dee can then use the desk's routes. README.md says that the manager appoints
+"someone who has joined", and neither it nor NOTES.md rules out such a name.
+
+**It gave:** 404 `not_found`, "it wasn't found", as for a name that nobody has. Dee still gets 403 from
+`GET /desk/rounds`. It's the same with `%40` for the `@`, after a restart, and for `dee@desk`.
+`DELETE /desk/staff/:name` gets 404 for such a name too. The names `dee`, `dee.smith` and `@dee` work,
+so she can join again under one of those, but nothing tells her or the manager that.
+
+### For the owner to decide
+
+I tried each of these. None breaks a written rule, but each could hurt someone.
+
+- **A manager's password can't be changed, and a manager can't be dismissed.** A restart with a new
+  `MANAGER_PASSWORD` leaves the old one working, and the new one gets 401. A new `MANAGER_NAME` adds a
+  second manager, who gets 403 `outranked` on dismissing the first. So a manager who leaves, or whoever
+  learns that password, keeps the whole desk for good.
+- **Saving another guest over a reference leaves it with the first guest's account.** Save A1 as Cy's,
+  with other dates and step-free access, without canceling it or issuing a code. Ann can read Cy's name,
+  dates and needs. She offered 900 a night on it and won, and the desk's list showed Cy owing 2,700, with
+  `offered_by_holder: true`. The service can't tell this from a corrected name. Should it ask?
+- **An offer that can no longer win still says `pending`.** Both offer, and the desk then adds a night
+  to A1. NOTES.md lets Ann renew her offer, but no reply says that she has to. At closing she loses for
+  `booking_changed`, and Bo, who needed her room, for `no_room`.
+- **On a small machine a large round never settles.** With `STET_MEMORY=256M`, a round of 5,000 offers
+  for 46,845 nights, in 10 room types, ran out of memory on each of six tries. It stayed `closed`, its
+  offers `pending` and its dates closed to new rounds. `/healthz` said ok, and only the log said why. A
+  restart with 512M settled it. README.md doesn't say how much memory the server needs.
+- **A round can't be corrected or called off.** One with a mistyped date or closing time blocks other
+  rounds for its dates. The only way out is to close it, which awards and charges its offers so far.
+- **Names that look alike are different accounts.** A stranger could join as `manager` spelled with a
+  Cyrillic "а". That gives no rights, but staff are appointed by name, and no route lists who they are.
+- **When the search runs out of work, it can cost real money.** I put 25 groups of offers that share no
+  night into one round, 4,612 offers with a third of the nights short of rooms. It took 47,575, with
+  `is_best` false. As 25 rounds they took 50,875, in under a second in all. Even 120 offers, the same four
+  in each of 30 weeks, used up the work, though their total was right.
+
+### What I tried, on the built server
+
+- 3,043 rounds of 32 to 812 offers, against a separate exact solver, with ties, prices from 0.01 to
+  millions, and nights short of rooms. Each had the best total, and said so.
+- 910 rounds built from parts whose best totals were known. Whenever `is_best` was true, the total was
+  their sum.
+- Data from the build before charges, with 8,000 winners, reused references and a closed round waiting.
+  I killed the new build at nine moments as it started, and all 12,000 charges were right and in order
+  each time. The old build then refused the data, as README.md says.
+- A journal that was cut short, altered or missing, and a second server on the same folder. Each was
+  refused at startup. A linked folder worked, as did SIGTERM during a search, and a search on one core,
+  during which the desk was still answered at once.
+- Eight guests changing and withdrawing offers up to a timed closing, 25 times. Each got just what her
+  last accepted request said. Eight accounts racing for one code, 50 times. Just one got it each time.
+- Prices with exponents, extra digits or a repeated key, misspelled fields, repeated features, odd paths,
+  closing times with offsets, 28 account names, and a logout followed by a restart.
+- One account with 200,000 offers over 40 rounds. A withdrawal took 50 ms, and a restart under a second.
