@@ -1,5 +1,6 @@
-import server/scenarios { TestClient, start }
-import ./scenes { guest_with, sign_up, with_hotel }
+import random
+import server/scenarios { TestClient, power_loss, start }
+import ./scenes { guest_with, sign_up, with_hotel, with_server }
 
 with scenarios
 
@@ -47,5 +48,68 @@ test "a new manager takes the desk from all earlier staff, who keep their bookin
       restart_as(name)
       expect [boss, ann, manager, bo].map(it => desk_status(it)) == [200, 200, 403, 403]
     }
+  })
+}
+
+test "only the latest manager, and those whom she has appointed, have the desk" (seed: u64) {
+  set_time_limit(5m)
+  with_server(() => {
+    names: List<Text> = ["manager", "ann", "bo", "cy", "dee"]
+    var rng = random.new(seed), manager = "manager", clerks = Set<Text>()
+    var accounts = Map<Text, TestClient>()
+    accounts[manager] = scenes.log_in(manager)
+    for _ in 0..20 {
+      name = names[rng.below(names.size)]
+      match rng.below(6) {
+        0 => if not accounts.has(name) { accounts[name] = sign_up(name) }
+        1 => {
+          restart_as(name)
+          if not accounts.has(name) {
+            accounts[name] = scenes.log_in(name)
+            manager = name
+            clerks = Set()
+          }
+        }
+        else => {
+          caller = if rng.below(3) == 0 {
+            accounts.keys()[rng.below(accounts.size)]
+          } else {
+            manager
+          }
+
+          (client, path, appoints) = (accounts[caller], "/desk/staff/{name}", rng.below(3) > 0)
+          status = if appoints {
+            client.put(path, "").status()
+          } else {
+            client.delete(path).status()
+          }
+
+          if caller != manager or name == manager {
+            expect status == 403
+          } else if not accounts.has(name) {
+            expect status == 404
+          } else {
+            expect status == 204
+            if appoints { _ = clerks.add(name) } else { _ = clerks.swap_remove(name) }
+          }
+        }
+      }
+
+      for who, client in accounts {
+        expect desk_status(client) == if who == manager or clerks.has(who) { 200 } else { 403 }
+      }
+    }
+  })
+}
+
+test "whatever fails as a manager is replaced, the old staff lose the desk" {
+  set_time_limit(5m)
+  with_server(() => {
+    (manager, dee) = (scenes.log_in("manager"), sign_up("dee"))
+    expect manager.put("/desk/staff/dee", "").status() == 204
+    simulate(() => restart_as("boss"))
+    power_loss()
+    restart_as("boss")
+    expect [scenes.log_in("boss"), manager, dee].map(it => desk_status(it)) == [200, 403, 403]
   })
 }
