@@ -25,6 +25,7 @@
 10. Every upgrade that was ever won has one charge. One that's ended or canceled never changes again.
 11. Moving my stay never changes my nightly price or makes me owe more.
 12. A move changes nobody else's booking or charge.
+13. Once a new manager is added, nobody has the desk but her and those whom she appoints.
 
 ## Other rules
 - The desk may sell held rooms. It may oversell a room type only by sending `"overbook": true`, even

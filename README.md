@@ -44,6 +44,12 @@ api $bo GET /offers
 api $desk GET /desk/rounds/$round/chains
 ```
 
+**To replace the manager,** restart with a `MANAGER_NAME` that nobody has, and a `MANAGER_PASSWORD` for
+it. Before any request is answered, every earlier manager and clerk becomes an ordinary guest. They
+keep their accounts and bookings, and the new manager may appoint them as clerks. A new password alone
+does nothing, so replace the manager if hers gets out. A start that adds nobody, as when the name is
+taken, changes nobody's role, so check that the new manager can use the desk.
+
 ## Routes
 
 Bodies are JSON, and `?` marks a field that may be left out. An error has a code and a message, as
@@ -213,6 +219,8 @@ settlement.
 - That nobody who wins nothing loses to a lower offer for the same move, or to an equal and later
   one. It's proved of the auction's bids, but putting the offers in order of time is only tested.
 - That a booking goes only to someone who has its code, and that only the manager appoints staff.
+- That only the latest manager and her clerks have the desk. Generated starts, appointments and
+  dismissals are compared with a plain record, and a start is tried with crashes.
 - That valid requests are accepted, what replies contain, and who may read each route.
 - That no reply gives an offer away: to the desk before closing, or to another guest before or after.
   In a nearly full round, the replies are the same whoever made an offer, for whatever room type and

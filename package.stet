@@ -11,3 +11,6 @@ limits src/main.stet
   only src/entries, src/old_charges, src/reports, src/upgrade_rules may use src/access.unsealed
   only src/settlement may use src/entries.entries_for
   only src/main may use src/old_charges.stet
+  // This lowers any role, whoever asks, so it's only for replacing the manager at a start.
+  only src/accounts may use members.allowed_by_app
+  only src/main may use src/accounts.install_manager

@@ -1,4 +1,4 @@
-// Signing up, logging in and appointing desk staff.
+// Signing up, logging in, appointing desk staff and replacing the manager.
 import error
 import server/http { Anyone, NoLimit, Request, Response, SignedIn, Staff }
 import server/members
@@ -15,6 +15,23 @@ pub fn add_routes(edit router: http.Router<Text>) {
     group.write("POST /join", join)
     group.write("POST /login", log_in)
   })
+}
+
+// Adds the manager that the settings name, if the name is new. The earlier staff become guests in
+// the same change, so no crash can leave both with the desk.
+pub fn install_manager() {
+  members.add_admin_from_env_with(
+    "MANAGER_NAME",
+    "MANAGER_PASSWORD",
+    database,
+    role: manager_role,
+    on_added: (draft, manager) => {
+      for member in draft.tx.members.list().items {
+        if member.role == guest_role or member.id == manager.id { continue }
+        members.set_role(edit draft.tx, member.id, guest_role, members.allowed_by_app(), database)
+      }
+    },
+  )
 }
 
 // server/members limits the rate of these two itself.

@@ -21,6 +21,7 @@
 //   `nights.set_counts`, `rooms.save_room_type` and `bookings.save_booking`.
 // - A round is settled twice or in part, or its results change. See result_rules.stet.
 // - A rule refuses a settlement, so that its guests get no results. Every rule is proved.
+// - Earlier staff keep the desk once a new manager is added. See `accounts.install_manager`.
 
 import cores
 import settings
@@ -44,7 +45,7 @@ import ./rooms
 import ./rounds
 import ./secrecy
 import ./settlement
-import ./state { database, desk_role, manager_role }
+import ./state { database, desk_role }
 
 // These are the only ways to look inside a stored offer. package.stet says who may call `unsealed`.
 claim never uses private_rows.read_as except [access.own_offer, access.unsealed]
@@ -77,7 +78,7 @@ pub fn main() {
   // Check the settings first, since opening the data may upgrade it, and that can't be undone.
   http_config.validate(host)
   with saved_state.Store = database.open() {
-    members.add_admin_from_env("MANAGER_NAME", "MANAGER_PASSWORD", database, role: manager_role)
+    accounts.install_manager()
     old_charges.add_missing()
     cores.each(config.core_count(port), _ => {
       http.serve(
