@@ -86,9 +86,9 @@ pub fn restart_at(moment: Str) -> TestClient {
 
 pub data WonChain { desk: TestClient, ann: TestClient, bo: TestClient, round: Text }
 
-// There are ten standard rooms, a deluxe and a suite, all step-free. Ann's A1, a deluxe from 1 to 5
-// June, has won the suite for 50. Bo's B2, a standard from 2 to 4 June, has won the deluxe for 40.
-pub fn with_won_chain(scene: fn(WonChain)) {
+// There are ten standard rooms, a deluxe and a suite, all step-free. Ann has A1, a deluxe from 1 to
+// 5 June, and Bo has B2, a standard from 2 to 4 June. The scene is given the desk, Ann and Bo.
+pub fn with_ann_and_bo(scene: fn(TestClient, TestClient, TestClient)) {
   with_server(() => {
     (desk, ann, bo) = (log_in("manager"), sign_up("ann"), sign_up("bo"))
     for (code, rank, rooms) in [("standard", 1, 10), ("deluxe", 2, 1), ("suite", 3, 1)] {
@@ -99,10 +99,19 @@ pub fn with_won_chain(scene: fn(WonChain)) {
     expect desk.put("/desk/bookings/B2", stay_form("Bo", "standard", 2, 4).finish()).status() == 201
     expect redeem(ann, code_for(desk, "A1")).status() == 201
     expect redeem(bo, code_for(desk, "B2")).status() == 201
-    round = open_june_round(desk)
-    offer(ann, "A1", "suite", 50)
-    offer(bo, "B2", "deluxe", 40)
-    close_round(desk, round)
-    scene(WonChain { desk, ann, bo, round })
+    scene(desk, ann, bo)
   })
+}
+
+// A1 wins the suite for 50, and B2 the deluxe for 40.
+pub fn both_win(desk: TestClient, ann: TestClient, bo: TestClient) -> WonChain {
+  round = open_june_round(desk)
+  offer(ann, "A1", "suite", 50)
+  offer(bo, "B2", "deluxe", 40)
+  close_round(desk, round)
+  WonChain { desk, ann, bo, round }
+}
+
+pub fn with_won_chain(scene: fn(WonChain)) {
+  with_ann_and_bo((desk, ann, bo) => scene(both_win(desk, ann, bo)))
 }
