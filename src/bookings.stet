@@ -114,7 +114,10 @@ data BookingForm {
 
 BookingForm is Json { null_is_none = false }
 
-fn save(desk: Staff<Text>, request: Request, reference: Code, form: BookingForm) -> Response {
+// The desk adds `?confirm=true` to a request that would otherwise be refused as a likely slip.
+data Confirmation is http.Query { confirm: Bool = false }
+
+fn save(desk: Staff<Text>, request: Request, reference: Code, query: Confirmation, form: BookingForm) -> Response {
   stay = error.check_field(
     "check_out",
     Stay.between(form.check_in, form.check_out),
@@ -123,7 +126,7 @@ fn save(desk: Staff<Text>, request: Request, reference: Code, form: BookingForm)
 
   database.write(request, desk, (state, _) => {
     is_new = not state.bookings.has(reference)
-    booking = save_booking(edit state, reference, stay, form)
+    booking = save_booking(edit state, reference, stay, form, query.confirm)
     http.json_of(if is_new { 201 } else { 200 }, desk_view(state, reference, booking))
   })
 }
@@ -140,13 +143,22 @@ spec fn may_move(state: State, was: Booking, to: Text, stay: Stay, form: Booking
     }
 }
 
-fn save_booking(edit state: State, reference: Text, stay: Stay, form: BookingForm) -> Booking {
+fn save_booking(edit state: State, reference: Text, stay: Stay, form: BookingForm, is_confirmed: Bool) -> Booking {
   // What a booking requires changes only to a list that the desk sent for that booking.
   claim every key: Text {
     if (old state).bookings.row(key) is some(was) {
       state.bookings.row(key) is some(now)
         and (now.requires == was.requires
           or (key == reference and form.requires == some(now.requires)))
+    }
+  }
+
+  // A booking keeps its account or its code, and its guest's name too unless the desk confirms.
+  claim every key: Text {
+    if (old state).bookings.row(key) is some(was) and was.holder is not :nobody {
+      state.bookings.row(key) is some(now)
+        and now.holder == was.holder
+        and (is_confirmed or now.guest_name == was.guest_name)
     }
   }
 

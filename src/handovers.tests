@@ -1,9 +1,10 @@
 // Bookings pass between accounts at random, and each reply that shows one is compared with a plain
-// record of who has it and who won its upgrade.
+// record of who has it, whose name is on it and who won its upgrade.
 import random
 import server/scenarios { Reply, TestClient }
 import ./scenes {
-  book, close_round, code_for, open_round, put_room_type, redeem, sign_up, with_hotel,
+  book, booking_form, close_round, code_for, open_round, put_room_type, redeem, refusal, sign_up,
+  with_hotel,
 }
 
 with scenarios
@@ -12,7 +13,13 @@ with scenarios
 fn price_of(guest: Int) -> Int { 100 + guest }
 
 // `bidders` have an offer in the round that's open.
-data PlainBooking { holder: Int? = none, bidders: Set<Int> = Set(), winner: Int? = none }
+data PlainBooking {
+  guest_name: Text = "A Guest",
+  has_had_code: Bool = false,
+  holder: Int? = none,
+  bidders: Set<Int> = Set(),
+  winner: Int? = none,
+}
 
 // There are enough suites for every booking, so its holder's offer always wins.
 fn PlainBooking.settle(edit self) {
@@ -21,6 +28,7 @@ fn PlainBooking.settle(edit self) {
 }
 
 fn PlainBooking.check(self, shown: Str, is_for_desk: Bool) {
+  expect shown.contains("\"guest_name\":\"{@guest_name}\"")
   winner = @winner else {
     expect not shown.contains("upgrade")
     return
@@ -31,6 +39,18 @@ fn PlainBooking.check(self, shown: Str, is_for_desk: Bool) {
   shown_price = if is_for_desk or is_holders { price } else { "" }
   expect shown.cut_text(`"upgrade":`).1
     == some("\{\"to\":\"suite\",{shown_price}\"offered_by_holder\":{is_holders}}}")
+}
+
+fn PlainBooking.save(edit self, desk: TestClient, reference: Str, guest_name: Str, query: Str) {
+  form = booking_form("standard", 10, 12).finish().replace("A Guest", guest_name)
+  reply = desk.put("/desk/bookings/{reference}{query}", form)
+  if @has_had_code and guest_name != @guest_name and query != "?confirm=true" {
+    expect refusal(reply) == "409 another_guest"
+    return
+  }
+
+  @guest_name = guest_name
+  @check(reply.body, is_for_desk: true)
 }
 
 // Finds a booking in a page of them.
@@ -47,7 +67,9 @@ fn PlainBooking.check_reads(self, desk: TestClient, guests: [TestClient], refere
   @check(listed(guest.get("/bookings"), reference), is_for_desk: false)
 }
 
-test "however bookings change hands, a guest sees a price just when it's their own" (seed: u64) {
+test "however bookings change hands, a guest sees just their own price, and no unconfirmed name" (
+  seed: u64,
+) {
   set_time_limit(5m)
   with_hotel(desk => {
     guests = [sign_up("ann"), sign_up("eve")]
@@ -58,12 +80,13 @@ test "however bookings change hands, a guest sees a price just when it's their o
       expect book(desk, reference, "standard", 10, 12).status() == 201
     }
 
-    for _ in 0..30 {
+    for _ in 0..40 {
       reference = ["A", "B"][rng.below(2)]
-      match rng.below(12) {
+      match rng.below(15) {
         0..=3 => {
           guest = rng.below(guests.size)
           plain[reference].holder = guest
+          plain[reference].has_had_code = true
           reply = redeem(guests[guest], code_for(desk, reference))
           plain[reference].check(reply.body, is_for_desk: false)
         }
@@ -81,6 +104,7 @@ test "however bookings change hands, a guest sees a price just when it's their o
         9 => {
           _ = code_for(desk, reference)
           plain[reference].holder = none
+          plain[reference].has_had_code = true
         }
         10 => {
           expect desk.delete("/desk/bookings/{reference}").status() == 204
@@ -88,8 +112,9 @@ test "however bookings change hands, a guest sees a price just when it's their o
           plain[reference] = PlainBooking { bidders: plain[reference].bidders }
         }
         else => {
-          reply = book(desk, reference, "standard", 10, 12)
-          plain[reference].check(reply.body, is_for_desk: true)
+          guest_name = ["A Guest", "a guest", "Cy"][rng.below(3)]
+          query = ["", "?confirm=false", "?confirm=true"][rng.below(3)]
+          plain[reference].save(desk, reference, guest_name, query)
         }
       }
 
