@@ -26,6 +26,7 @@
 11. Moving my stay never changes my nightly price or makes me owe more.
 12. A move changes nobody else's booking or charge.
 13. Once a new manager is added, nobody has the desk but her and those whom she appoints.
+14. Unless the desk confirms it, a booking that has had a code keeps its guest's name.
 
 ## Other rules
 - The desk may sell held rooms. It may oversell a room type only by sending `"overbook": true`, even

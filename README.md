@@ -87,6 +87,10 @@ When a room type or a booking is saved again, a `held`, `features` or `requires`
 its value, and the rules are checked against what's kept. `0` or `[]` clears it, and a new one starts
 that way. `overbook` applies to its own request alone.
 
+Once a code has been issued for a booking, a save with any other `guest_name` gets 409 `another_guest`.
+To correct a name, confirm the save by adding `?confirm=true`. That keeps the booking's account or code,
+so **for another guest, cancel the booking first,** and then save the new one.
+
 A booking's `upgrade` has the room type `to`, the price as `nightly` and `total`, and
 `offered_by_holder`. That's true just when the account that has the booking now made the winning
 offer, so it's false while a code waits to be redeemed. When it's false, a guest is shown the booking

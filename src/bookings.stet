@@ -5,7 +5,7 @@ import time { Date }
 import server/http { Request, Response, Staff }
 import server/verbs { Verbs }
 import ./charges
-import ./hotel { Booking, Code, Day, Features, Money, Name, Stay, Stock, date_of, day_of }
+import ./hotel { Booking, Code, Day, Features, Money, Name, RoomType, Stay, Stock, date_of, day_of }
 import ./paging { Paging }
 import ./state { database, OfferKey, State }
 import ./upgrades { Reason }
@@ -117,7 +117,13 @@ BookingForm is Json { null_is_none = false }
 // The desk adds `?confirm=true` to a request that would otherwise be refused as a likely slip.
 data Confirmation is http.Query { confirm: Bool = false }
 
-fn save(desk: Staff<Text>, request: Request, reference: Code, query: Confirmation, form: BookingForm) -> Response {
+fn save(
+  desk: Staff<Text>,
+  request: Request,
+  reference: Code,
+  query: Confirmation,
+  form: BookingForm,
+) -> Response {
   stay = error.check_field(
     "check_out",
     Stay.between(form.check_in, form.check_out),
@@ -143,7 +149,17 @@ spec fn may_move(state: State, was: Booking, to: Text, stay: Stay, form: Booking
     }
 }
 
-fn save_booking(edit state: State, reference: Text, stay: Stay, form: BookingForm, is_confirmed: Bool) -> Booking {
+spec fn needs_confirming(was: Booking, form: BookingForm) -> Bool {
+  was.holder is not :nobody and form.guest_name != was.guest_name
+}
+
+fn save_booking(
+  edit state: State,
+  reference: Text,
+  stay: Stay,
+  form: BookingForm,
+  is_confirmed: Bool,
+) -> Booking {
   // What a booking requires changes only to a list that the desk sent for that booking.
   claim every key: Text {
     if (old state).bookings.row(key) is some(was) {
@@ -172,7 +188,9 @@ fn save_booking(edit state: State, reference: Text, stay: Stay, form: BookingFor
 
   // An upgraded booking gets the dates that were sent. It keeps its upgrade, and owes no more.
   claim if (old state).bookings.row(reference) is some(was) and was.upgrade is some(won) {
-    succeeds == may_move(old state, was, won.to, stay, form)
+    succeeds
+        == (may_move(old state, was, won.to, stay, form)
+          and (is_confirmed or not needs_confirming(was, form)))
       and if succeeds {
         state.bookings.row(reference) == some(result)
           and result.stay == stay
@@ -201,6 +219,22 @@ fn save_booking(edit state: State, reference: Text, stay: Stay, form: BookingFor
     upgrade: earlier?.upgrade,
   }
 
+  room_type = error.check_field(
+    "room_type",
+    state.room_types.get(booking.current_type()),
+    "isn't a room type",
+  )
+
+  // A corrected name looks just like another guest, who mustn't go to the first one's account.
+  if earlier is some(was) and not is_confirmed {
+    if was.holder is not :nobody and form.guest_name != was.guest_name {
+      fail error.conflict(
+        "a code was issued under another name: cancel the booking first, or confirm a corrected name",
+        code: "another_guest",
+      )
+    }
+  }
+
   // The guest offered to leave that room type, and to pay for no more nights than that.
   if earlier is some(was) and was.upgrade is not none {
     if stay.nights() > was.stay.nights() or was.room_type != form.room_type {
@@ -208,7 +242,7 @@ fn save_booking(edit state: State, reference: Text, stay: Stay, form: BookingFor
     }
   }
 
-  check_features(state, booking)
+  check_features(room_type, booking)
   if booking.upgrade is not none {
     // Not even `overbook` lets an upgrade oversell a room type.
     if first_full_night(state, booking, earlier) is some(night) {
@@ -226,12 +260,7 @@ fn save_booking(edit state: State, reference: Text, stay: Stay, form: BookingFor
   booking
 }
 
-fn check_features(state: State, booking: Booking) {
-  room_type = error.check_field(
-    "room_type",
-    state.room_types.get(booking.current_type()),
-    "isn't a room type",
-  )
+fn check_features(room_type: RoomType, booking: Booking) {
   if not room_type.has_all(booking.requires) { fail Reason.missing_feature.refusal() }
 }
 
@@ -307,7 +336,7 @@ fn move_back(edit state: State, reference: Text, today: Day) -> Booking {
   }
 
   booking = Booking { ..upgraded, upgrade: none }
-  check_features(state, booking)
+  check_features(state.room_type(booking.room_type), booking)
   if first_full_night(state, booking, none) is some(night) {
     fail error.conflict(
       "the booked room type is full on {date_in_message(date_of(night))}",

@@ -85,7 +85,8 @@ test "correcting a guest's name keeps the features that she requires, until they
     expect desk.put(path, june_booking().put("requires", step_free).finish()).status() == 200
     expect redeem(ann, code_for(desk, "A1")).status() == 201
 
-    expect desk.put(path, june_booking("Anne").finish()).json_at("requires") == `["step-free"]`
+    corrected = desk.put("{path}?confirm=true", june_booking("Anne").finish())
+    expect corrected.json_at("requires") == `["step-free"]`
     expect refusal(ann.put("/bookings/A1/offers/suite", `{"nightly":50}`)) == "409 missing_feature"
     expect refusal(desk.put(path, june_booking("Anne", "suite").finish())) == "409 missing_feature"
     expect desk.put(path, june_booking().finish().replace("}", `,"requires":null}`)).status() == 400

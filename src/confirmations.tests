@@ -2,7 +2,7 @@
 import json
 import server/scenarios { Reply, TestClient }
 import ./scenes { code_for, redeem, refusal, sign_up }
-import ./won_chain { stay_form, with_ann_and_bo }
+import ./won_chain { both_win, stay_form, with_ann_and_bo }
 
 with scenarios
 
@@ -40,5 +40,25 @@ test "a name changes freely until a code is issued, and a confirmed change keeps
     expect refusal(save(desk, "C3", cys)) == "409 another_guest"
     expect save(desk, "C3?confirm=true", cys).status() == 200
     expect redeem(sign_up("cy"), code).text_at("guest_name") == "Cy"
+  })
+}
+
+test "another_guest comes before the other conflicts, which confirming doesn't lift" {
+  with_ann_and_bo((desk, ann, bo) => {
+    cot: List<Text> = ["cot"]
+    (oversold, lacking) = (stay_form("Cy", "deluxe", 2, 4), stay_form("Cy", "standard", 2, 4))
+    for (form, next) in [
+      (oversold, "sold_out"),
+      (lacking.put("requires", cot), "missing_feature"),
+    ] {
+      expect refusal(save(desk, "B2", form)) == "409 another_guest"
+      expect refusal(save(desk, "B2?confirm=true", form)) == "409 {next}"
+    }
+
+    expect save(desk, "B2", stay_form("Cy", "attic", 2, 4)).status() == 400
+    _ = both_win(desk, ann, bo)
+    longer = stay_form("Cy", "standard", 2, 5)
+    expect refusal(save(desk, "B2", longer)) == "409 another_guest"
+    expect refusal(save(desk, "B2?confirm=true", longer)) == "409 already_upgraded"
   })
 }

@@ -17,6 +17,8 @@
 //   below.
 // - A guest is shown the price of an upgrade that another account won. A guest's routes show a
 //   booking through `bookings.guest_view`, whose claim rules that out.
+// - Another guest's stay is saved into a guest's account, unless the desk confirms it. See the
+//   claims on `bookings.save_booking`.
 // - An edit undoes a cut in stock, a hold or a feature that it left out. See the claims on
 //   `nights.set_counts`, `rooms.save_room_type` and `bookings.save_booking`.
 // - A round is settled twice or in part, or its results change. See result_rules.stet.

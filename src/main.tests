@@ -91,7 +91,7 @@ fn set_up_customer(name: Str) -> Customer {
   features: List<Text> = ["cot", "bath"]
   expect put_room_type(desk, "annex", 0, rooms: 1, features: features).status() is 200 | 201
   form = booking_form("annex", 26, 27).put("requires", features).put("overbook", true)
-  expect desk.put("/desk/bookings/{name}-extra", form.finish()).status() == 201
+  expect desk.put("/desk/bookings/{name}-extra?confirm=true", form.finish()).status() == 201
 
   expect desk.put("/desk/staff/{name}", "").status() == 204
   expect desk.delete("/desk/staff/{name}").status() == 204
