@@ -2,7 +2,10 @@
 import json
 import server/scenarios { Reply, TestClient }
 import ./scenes { code_for, redeem, refusal, sign_up }
-import ./won_chain { both_win, stay_form, with_ann_and_bo }
+import ./won_chain {
+  both_win, charges_on, end_upgrade, restart_at, stay_form, the_list, wait_until, with_ann_and_bo,
+  with_won_chain,
+}
 
 with scenarios
 
@@ -60,5 +63,58 @@ test "another_guest comes before the other conflicts, which confirming doesn't l
     longer = stay_form("Cy", "standard", 2, 5)
     expect refusal(save(desk, "B2", longer)) == "409 another_guest"
     expect refusal(save(desk, "B2?confirm=true", longer)) == "409 already_upgraded"
+  })
+}
+
+// A1's room type, from 1 June of a year.
+fn deluxe_stay(guest_name: Str, year: Int, check_out: Int) -> json.Writer {
+  json.object()
+    .put("guest_name", guest_name)
+    .put("room_type", "deluxe")
+    .put("check_in", "{year}-06-01")
+    .put("check_out", "{year}-06-{check_out.zero_pad(2)}")
+}
+
+test "an upgraded stay that's over is canceled or moved only if that's confirmed" {
+  with_won_chain(hotel => {
+    desk = hotel.desk
+    expect save(desk, "A1", deluxe_stay("Ann", 2025, 5)).status() == 200
+    expect refusal(desk.delete("/desk/bookings/A1")) == "409 stay_over"
+    expect refusal(desk.delete("/desk/bookings/A1?confirm=false")) == "409 stay_over"
+    expect desk.delete("/desk/bookings/A1?confirm=maybe").status() == 400
+    for (guest_name, year, check_out) in [("Ann", 2025, 4), ("Ann", 2035, 5), ("Cy", 2035, 9)] {
+      expect refusal(save(desk, "A1", deluxe_stay(guest_name, year, check_out))) == "409 stay_over"
+    }
+
+    expect refusal(save(desk, "A1", deluxe_stay("Cy", 2025, 5))) == "409 another_guest"
+    expect save(desk, "A1", deluxe_stay("Ann", 2025, 5)).status() == 200
+    expect charges_on(
+      desk.get("/desk/charges?first_departure=2025-06-05&last_departure=2025-06-05")
+    ) == "A1 due 200.00, total 200.00"
+
+    expect refusal(save(desk, "A1?confirm=true", deluxe_stay("Ann", 2035, 6)))
+      == "409 already_upgraded"
+    moved = save(desk, "A1?confirm=true", deluxe_stay("Ann", 2035, 5))
+    expect moved.status() == 200 and moved.json_at("upgrade.total") == "200.00"
+  })
+}
+
+test "an upgraded stay is over from midnight on its check-out date, and no other stay is" {
+  with_won_chain(_ => {
+    desk = restart_at("2035-06-03T23:59:59Z")
+    shortened = save(desk, "B2", stay_form("Bo", "standard", 3, 4))
+    expect shortened.status() == 200 and shortened.json_at("upgrade.total") == "40.00"
+
+    wait_until("2035-06-04T00:00:00Z")
+    expect refusal(desk.delete("/desk/bookings/B2")) == "409 stay_over"
+    expect refusal(end_upgrade(desk, "B2")) == "409 too_late"
+    expect the_list(desk) == "B2 due 40.00, A1 due 200.00, total 240.00"
+    expect desk.delete("/desk/bookings/B2?confirm=true").status() == 204
+    expect the_list(desk) == "B2 canceled 0.00, A1 due 200.00, total 200.00"
+
+    expect desk.delete("/desk/bookings/A1").status() == 204
+    expect save(desk, "C3", stay_form("Cy", "standard", 1, 3)).status() == 201
+    expect save(desk, "C3", stay_form("Cy", "standard", 1, 2)).status() == 200
+    expect desk.delete("/desk/bookings/C3").status() == 204
   })
 }

@@ -76,10 +76,14 @@ pub fn end_upgrade(desk: TestClient, reference: Str) -> Reply {
   desk.delete("/desk/bookings/{reference}/upgrade")
 }
 
+pub fn wait_until(moment: Str) {
+  wait((time.parse(moment) else panic("that's a time")) - Clock.now())
+}
+
 // Starts the server again at a later time, and returns a new client for the desk.
 pub fn restart_at(moment: Str) -> TestClient {
   kill()
-  wait((time.parse(moment) else panic("that's a time")) - Clock.now())
+  wait_until(moment)
   start([])
   log_in("manager")
 }
