@@ -130,9 +130,9 @@ fn save(
     "must be 1 to 366 days after check_in",
   )
 
-  database.write(request, desk, (state, _) => {
+  database.write(request, desk, (state, tx) => {
     is_new = not state.bookings.has(reference)
-    booking = save_booking(edit state, reference, stay, form, query.confirm)
+    booking = save_booking(edit state, reference, stay, form, day_of(tx.now), query.confirm)
     http.json_of(if is_new { 201 } else { 200 }, desk_view(state, reference, booking))
   })
 }
@@ -153,11 +153,21 @@ spec fn needs_confirming(was: Booking, form: BookingForm) -> Bool {
   was.holder is not :nobody and form.guest_name != was.guest_name
 }
 
+// Whether the charge for each upgraded stay that's over is just as it was.
+spec fn keeps_past_charges(before: State, after: State, today: Int) -> Bool {
+  every key: (Text, Text) {
+    if before.charges.row(key) is some(charge) and charge.stay.check_out <= today {
+      after.charges.row(key) == some(charge)
+    }
+  }
+}
+
 fn save_booking(
   edit state: State,
   reference: Text,
   stay: Stay,
   form: BookingForm,
+  today: Day,
   is_confirmed: Bool,
 ) -> Booking {
   // What a booking requires changes only to a list that the desk sent for that booking.
@@ -177,6 +187,8 @@ fn save_booking(
         and (is_confirmed or now.guest_name == was.guest_name)
     }
   }
+
+  claim is_confirmed or keeps_past_charges(old state, state, today)
 
   // A refusal changes nothing, and nobody else's booking or charge ever changes.
   claim if fails { identical(state, old state) }
@@ -281,13 +293,19 @@ fn first_full_night(state: State, booking: Booking, earlier: Booking?) -> Day? {
   none
 }
 
-fn cancel(desk: Staff<Text>, request: Request, reference: Code) -> Response {
-  database.write(request, desk, (state, _) => {
-    booking = error.found(state.bookings.get(reference))
-    charges.revise(edit state, reference, booking, booking.stay, :canceled)
-    state.bookings.remove(reference)
+fn cancel(desk: Staff<Text>, request: Request, reference: Code, query: Confirmation) -> Response {
+  database.write(request, desk, (state, tx) => {
+    cancel_booking(edit state, reference, day_of(tx.now), query.confirm)
     http.empty(204)
   })
+}
+
+fn cancel_booking(edit state: State, reference: Text, today: Day, is_confirmed: Bool) {
+  claim is_confirmed or keeps_past_charges(old state, state, today)
+
+  booking = error.found(state.bookings.get(reference))
+  charges.revise(edit state, reference, booking, booking.stay, :canceled)
+  state.bookings.remove(reference)
 }
 
 fn end_upgrade(desk: Staff<Text>, request: Request, reference: Code) -> Response {
@@ -312,6 +330,7 @@ spec fn may_move_back(state: State, reference: Text, today: Int) -> Bool {
 fn move_back(edit state: State, reference: Text, today: Day) -> Booking {
   claim succeeds == may_move_back(old state, reference, today)
   claim if fails { identical(state, old state) }
+  claim keeps_past_charges(old state, state, today)
 
   // She loses her upgrade and nothing else, and nobody else's booking changes.
   claim state.bookings.differs_only_at((old state).bookings, reference)

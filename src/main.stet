@@ -38,6 +38,7 @@ import ./access
 import ./accounts
 import ./billing
 import ./bookings
+import ./charges
 import ./guests
 import ./nights
 import ./offers
@@ -52,6 +53,9 @@ import ./state { database, desk_role }
 // These are the only ways to look inside a stored offer. package.stet says who may call `unsealed`.
 claim never uses private_rows.read_as except [access.own_offer, access.unsealed]
 claim never uses private_rows.Private.read_for_index except [state.OfferIndexes.add_keys]
+
+// Each of these claims that it leaves alone the charge for a stay that's over, unless it's confirmed.
+claim never uses charges.revise except [bookings.save_booking, bookings.cancel_booking, bookings.move_back]
 
 fn add_routes(edit router: http.Router<Text>) {
   accounts.add_routes(edit router)

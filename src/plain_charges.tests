@@ -1,12 +1,14 @@
-// Upgrades are won, shortened, moved, ended and canceled at random. After each step, what the desk
-// and the guests can read is compared with a plain record that follows the rules' own words.
+// Upgrades are won, shortened, moved, ended and canceled at random, and then their days go by.
+// After each step, what the desk and the guests can read is compared with a plain record that
+// follows the rules' own words.
 import json
 import random
 import server/scenarios { TestClient }
-import ./scenes {
-  close_round, code_for, log_in, put_room_type, redeem, refusal, sign_up, with_server,
+import ./scenes { close_round, code_for, put_room_type, redeem, refusal, sign_up, with_server }
+import ./won_chain {
+  charges_path, counts, end_upgrade, june, offer, open_june_round, restart_at, stay_form,
+  wait_until,
 }
-import ./won_chain { charges_path, counts, end_upgrade, june, offer, open_june_round, stay_form }
 
 with scenarios
 
@@ -37,10 +39,11 @@ fn PlainCharge.owed(self) -> Int {
   if @status == "due" { @nightly * (@stay.check_out - @stay.check_in) } else { 0 }
 }
 
-// `charges` are in the order that they were won.
+// `charges` are in the order that they were won. `today` is a day of June, or 0 before then.
 data PlainDesk {
   desk: TestClient,
   guests: List<TestClient>,
+  today: Int = 0,
   standard_rooms: Int = 3,
   unheld_suites: Int = 3,
   bookings: Map<Text, PlainBooking> = Map(),
@@ -61,13 +64,22 @@ fn PlainDesk.has_spare_suite(self, night: Int) -> Bool {
   @sleepers(night, in_suite: true) < @unheld_suites
 }
 
-fn PlainDesk.save(edit self, reference: Str, stay: PlainStay) {
+fn PlainDesk.is_over(self, reference: Str) -> Bool {
+  @due(reference) is not none and @today >= @bookings[reference].stay.check_out
+}
+
+fn PlainDesk.save(edit self, reference: Str, stay: PlainStay, confirm: Bool = false) {
   form = stay_form("A Guest", "standard", stay.check_in, stay.check_out).put("overbook", true)
-  reply = @desk.put("/desk/bookings/{reference}", form.finish())
+  reply = @desk.put("/desk/bookings/{reference}?confirm={confirm}", form.finish())
   if not @bookings.has(reference) {
     expect reply.status() == 201
     @bookings[reference] = PlainBooking { stay, holder: 0 }
     return @hand_over(reference, 0)
+  }
+
+  if @is_over(reference) and stay != @bookings[reference].stay and not confirm {
+    expect refusal(reply) == "409 stay_over"
+    return
   }
 
   if @due(reference) is some(at) {
@@ -98,7 +110,7 @@ fn PlainDesk.hand_over(edit self, reference: Str, guest: Int) {
 // An offer is made only if there's a suite for it, so each one wins.
 fn PlainDesk.win(edit self, reference: Str, nightly: Int) {
   PlainBooking { stay, holder } = @bookings.get(reference) else return
-  if @due(reference) is not none { return }
+  if @today > 0 or @due(reference) is not none { return }
   if not stay.nights().all(night => @has_spare_suite(night)) { return }
   round = open_june_round(@desk)
   offer(@guests[holder], reference, "suite", nightly)
@@ -114,6 +126,11 @@ fn PlainDesk.end(edit self, reference: Str) {
   }
 
   stay = @bookings[reference].stay
+  if @today > stay.check_in {
+    expect refusal(reply) == "409 too_late"
+    return
+  }
+
   for night in stay.check_in..stay.check_out {
     if @sleepers(night, in_suite: false) >= @standard_rooms {
       expect refusal(reply) == "409 sold_out" and reply.text_at("message").contains(june(night))
@@ -125,10 +142,15 @@ fn PlainDesk.end(edit self, reference: Str) {
   @charges[at].status = "ended"
 }
 
-fn PlainDesk.cancel(edit self, reference: Str) {
-  status = @desk.delete("/desk/bookings/{reference}").status()
+fn PlainDesk.cancel(edit self, reference: Str, confirm: Bool) {
+  reply = @desk.delete("/desk/bookings/{reference}?confirm={confirm}")
+  if @is_over(reference) and not confirm {
+    expect refusal(reply) == "409 stay_over"
+    return
+  }
+
   if @due(reference) is some(at) { @charges[at].status = "canceled" }
-  expect status == if @bookings.swap_remove(reference) is none { 404 } else { 204 }
+  expect reply.status() == if @bookings.swap_remove(reference) is none { 404 } else { 204 }
 }
 
 fn PlainDesk.row_for(self, charge: PlainCharge) -> Text {
@@ -200,7 +222,7 @@ test "whatever becomes of upgrades, bookings, offers and the list agree on what'
 ) {
   set_time_limit(5m)
   with_server(() => {
-    desk = log_in("manager")
+    desk = restart_at("2035-05-25T00:00:00Z")
     expect put_room_type(desk, "standard", 1, rooms: 3).status() == 201
     expect put_room_type(desk, "suite", 2, rooms: 3).status() == 201
     var rng = random.new(seed), plain = PlainDesk { desk, guests: [sign_up("ann"), sign_up("bo")] }
@@ -208,22 +230,29 @@ test "whatever becomes of upgrades, bookings, offers and the list agree on what'
       plain.save(reference, PlainStay { check_in: 1, check_out: 5 })
     }
 
-    for _ in 0..40 {
-      reference = references[rng.below(references.size)]
+    for step in 0..60 {
+      if step >= 40 and step % 2 == 0 {
+        plain.today += 1
+        wait_until("{june(plain.today)}T00:00:00Z")
+      }
+
+      (reference, confirm) = (references[rng.below(references.size)], rng.below(3) == 0)
       match rng.below(17) {
         0..=2 => {
-          plain.save(reference, PlainStay {
-            check_in: 1 + rng.below(2),
-            check_out: 3 + rng.below(3),
-          })
+          stay = PlainStay { check_in: 1 + rng.below(2), check_out: 3 + rng.below(3) }
+          plain.save(reference, stay, confirm)
         }
         3..=6 => plain.win(reference, 1 + rng.below(99))
         7 | 8 => plain.end(reference)
-        9 => plain.cancel(reference)
+        9 => plain.cancel(reference, confirm)
         10 => plain.hand_over(reference, rng.below(2))
         11..=14 => {
           check_in = 1 + rng.below(7)
-          plain.save(reference, PlainStay { check_in, check_out: check_in + 1 + rng.below(3) })
+          plain.save(
+            reference,
+            PlainStay { check_in, check_out: check_in + 1 + rng.below(3) },
+            confirm,
+          )
         }
         15 => {
           (rooms, held) = (1 + rng.below(3), rng.below(2))
