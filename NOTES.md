@@ -1,8 +1,6 @@
 # Notes
 
 ## Open questions about the spec
-- May the desk move an upgraded stay into a held room, or oversell with `"overbook": true`, as it may
-  for other bookings? Rule 1 forbids both, so they get `sold_out`. The desk can lower the hold first.
 - Should withdrawing a lost offer get 404 when its guest no longer has the booking, and another round
   is open for those dates? It still gets `no_open_round`, though a won offer whose booking was
   canceled gets 404 there.
@@ -26,7 +24,8 @@
 11. Moving my stay never changes my nightly price or makes me owe more.
 12. A move changes nobody else's booking or charge.
 13. Once a new manager is added, nobody has the desk but her and those whom she appoints.
-14. Unless the desk confirms it, a booking that has had a code keeps its guest's name.
+14. Unless the desk confirms it, a booking that has had a code keeps its guest's name, and the charge for
+    a stay that's over never changes.
 
 ## Other rules
 - The desk may sell held rooms. It may oversell a room type only by sending `"overbook": true`, even
@@ -60,9 +59,9 @@
 - If the server is down at closing, it settles when it's back, and leaves out stays that have begun.
 - A booking has one upgrade at a time. A loser may offer again in a later round, and so may a guest
   whose upgrade was ended.
-- The desk may shorten an upgraded stay or move it to any dates, at any time, even if its nights have
-  passed. It can't give it more nights than it has now, or change that booking's room type, or an
-  upgrade's room type or price.
+- The desk may shorten an upgraded stay or move it to any dates, even past ones. Once the stay is over,
+  it has to confirm that. It can't give it more nights than it has now, or change that booking's room
+  type, or an upgrade's room type or price.
 - Each night that a move gains needs a room of the upgraded type that's free and isn't held, even with
   `overbook`. The nights that it keeps need none, and the booked room type may be full.
 - The desk may end an upgrade until its present check-in date has ended (UTC), even if the stay had

@@ -72,7 +72,7 @@ the reply's `next` as `cursor`.
 | `PUT /desk/room-types/:code`, `GET /desk/room-types` | `name`, `rank`, `rooms`, `held`?, `features`? |
 | `PUT /desk/room-types/:code/nights` | `first_night`, `last_night`, `rooms`?, `held`?. A count that's left out stays as it was on each night, so one that was following the usual count goes on following it. Sending neither puts both back to the usual counts |
 | `GET /desk/room-types/:code/nights?first_night=…&last_night=…` | Rooms, held, booked and spare on each night |
-| `PUT`, `GET`, `DELETE /desk/bookings/:reference`, `GET /desk/bookings` | `guest_name`, `room_type`, `check_in`, `check_out`, `requires`? (features), `overbook`? |
+| `PUT`, `GET`, `DELETE /desk/bookings/:reference`, `GET /desk/bookings` | `guest_name`, `room_type`, `check_in`, `check_out`, `requires`? (features), `overbook`?. `PUT` and `DELETE` take `?confirm=true` |
 | `DELETE /desk/bookings/:reference/upgrade` | Puts the guest back in the room type that she booked, and returns the booking |
 | `GET /desk/charges?first_departure=…&last_departure=…` | The `charges` with a check-out in that range of up to 366 dates, and their `total_owed` |
 | `POST /desk/bookings/:reference/code` | Returns a code to give to the guest |
@@ -87,9 +87,15 @@ When a room type or a booking is saved again, a `held`, `features` or `requires`
 its value, and the rules are checked against what's kept. `0` or `[]` clears it, and a new one starts
 that way. `overbook` applies to its own request alone.
 
-Once a code has been issued for a booking, a save with any other `guest_name` gets 409 `another_guest`.
-To correct a name, confirm the save by adding `?confirm=true`. That keeps the booking's account or code,
-so **for another guest, cancel the booking first,** and then save the new one.
+Two things get 409 unless the desk confirms them, by adding `?confirm=true` to the save or the
+cancellation. That applies to its own request alone, and lifts no other refusal. They come ahead of every
+other 409, in this order, and change nothing:
+- `stay_over`, for canceling an upgraded stay that's over, or saving it with other dates. It's over from
+  00:00 UTC on its present check-out date. Confirm that for a no-show or a mistyped year, since the
+  charge goes or moves with the booking.
+- `another_guest`, for a save with any other `guest_name` once a code has been issued for the booking.
+  Confirm that to correct a name. A confirmed save keeps the booking's account or code, so **for another
+  guest, cancel the booking first,** and then save the new one.
 
 A booking's `upgrade` has the room type `to`, the price as `nightly` and `total`, and
 `offered_by_holder`. That's true just when the account that has the booking now made the winning
@@ -97,10 +103,10 @@ offer, so it's false while a code waits to be redeemed. When it's false, a guest
 without `nightly` and `total`. The desk always sees them, and the bidder still sees their own offer.
 
 The desk may shorten or move an upgraded booking by saving it with other dates. It keeps its upgrade
-and its `nightly`, its `total` is for the new stay, and its charge moves with it. The save gets the
-first of these that applies: `already_upgraded` for more nights than it has now or another room type,
-`missing_feature`, or `sold_out` with the first gained night on which the upgraded room type has no
-spare room. A held room isn't spare, and `overbook` makes no difference.
+and its `nightly`, its `total` is for the new stay, and its charge moves with it. After the two above,
+the save gets the first of these that applies: `already_upgraded` for more nights than it has now or
+another room type, `missing_feature`, or `sold_out` with the first gained night on which the upgraded
+room type has no spare room. A held room isn't spare, and `overbook` makes no difference.
 
 Ending an upgrade gets the first of these that applies: 404 if there's none, `too_late` once the
 present check-in date has ended (UTC), `missing_feature`, or `sold_out` with the first full night.

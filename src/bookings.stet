@@ -149,8 +149,10 @@ spec fn may_move(state: State, was: Booking, to: Text, stay: Stay, form: Booking
     }
 }
 
-spec fn needs_confirming(was: Booking, form: BookingForm) -> Bool {
-  was.holder is not :nobody and form.guest_name != was.guest_name
+// `was` is an upgraded booking.
+spec fn needs_confirming(was: Booking, stay: Stay, form: BookingForm, today: Int) -> Bool {
+  (was.stay.check_out <= today and stay != was.stay)
+    or (was.holder is not :nobody and form.guest_name != was.guest_name)
 }
 
 // Whether the charge for each upgraded stay that's over is just as it was.
@@ -202,7 +204,7 @@ fn save_booking(
   claim if (old state).bookings.row(reference) is some(was) and was.upgrade is some(won) {
     succeeds
         == (may_move(old state, was, won.to, stay, form)
-          and (is_confirmed or not needs_confirming(was, form)))
+          and (is_confirmed or not needs_confirming(was, stay, form, today)))
       and if succeeds {
         state.bookings.row(reference) == some(result)
           and result.stay == stay
@@ -237,8 +239,10 @@ fn save_booking(
     "isn't a room type",
   )
 
-  // A corrected name looks just like another guest, who mustn't go to the first one's account.
   if earlier is some(was) and not is_confirmed {
+    if stay != was.stay { check_not_over(was, today) }
+
+    // A corrected name looks just like another guest, who mustn't go to the first one's account.
     if was.holder is not :nobody and form.guest_name != was.guest_name {
       fail error.conflict(
         "a code was issued under another name: cancel the booking first, or confirm a corrected name",
@@ -272,6 +276,16 @@ fn save_booking(
   booking
 }
 
+// Once an upgraded guest has left, what she owes is final.
+fn check_not_over(booking: Booking, today: Day) {
+  if booking.upgrade is not none and today >= booking.stay.check_out {
+    fail error.conflict(
+      "the upgraded stay is over: confirm this if its charge should change",
+      code: "stay_over",
+    )
+  }
+}
+
 fn check_features(room_type: RoomType, booking: Booking) {
   if not room_type.has_all(booking.requires) { fail Reason.missing_feature.refusal() }
 }
@@ -302,8 +316,13 @@ fn cancel(desk: Staff<Text>, request: Request, reference: Code, query: Confirmat
 
 fn cancel_booking(edit state: State, reference: Text, today: Day, is_confirmed: Bool) {
   claim is_confirmed or keeps_past_charges(old state, state, today)
+  claim succeeds
+    == ((old state).bookings.row(reference) is some(was)
+      and (is_confirmed or was.upgrade is none or today < was.stay.check_out))
+  claim if fails { identical(state, old state) }
 
   booking = error.found(state.bookings.get(reference))
+  if not is_confirmed { check_not_over(booking, today) }
   charges.revise(edit state, reference, booking, booking.stay, :canceled)
   state.bookings.remove(reference)
 }

@@ -7,6 +7,8 @@
 //   on `offers.save_offer`.
 // - A winner owes for a night that they didn't keep, or their booking and their charge disagree.
 //   See charge_rules.stet.
+// - The charge for a stay that's over changes, unless the desk confirms it. See the claim on
+//   `charges.revise` below.
 // - Moving an upgraded stay oversells a room type, takes a held room, makes its guest owe more, or
 //   changes another booking or charge. See upgrade_rules.stet and the claims on
 //   `bookings.save_booking`.
@@ -54,8 +56,13 @@ import ./state { database, desk_role }
 claim never uses private_rows.read_as except [access.own_offer, access.unsealed]
 claim never uses private_rows.Private.read_for_index except [state.OfferIndexes.add_keys]
 
-// Each of these claims that it leaves alone the charge for a stay that's over, unless it's confirmed.
-claim never uses charges.revise except [bookings.save_booking, bookings.cancel_booking, bookings.move_back]
+// Each of these claims that it leaves alone the charge for a stay that's over, unless it's
+// confirmed.
+claim never uses charges.revise except [
+  bookings.save_booking,
+  bookings.cancel_booking,
+  bookings.move_back,
+]
 
 fn add_routes(edit router: http.Router<Text>) {
   accounts.add_routes(edit router)

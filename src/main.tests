@@ -71,6 +71,11 @@ fn with_busy_hotel(scene: fn()) {
 // A guest with the results of one round, and an offer in the round that's open.
 fn set_up_customer(name: Str) -> Customer {
   desk = log_in("manager")
+
+  // The access test takes a route's query from the first request that it sees work.
+  confirmed = "/desk/bookings/{name}-confirmed?confirm=true"
+  expect desk.put(confirmed, booking_form("standard", 26, 27).finish()).status() == 201
+
   guest = guest_with(desk, name, "standard", 10, 12)
   round = open_round(desk)
   expect make_offer(guest, "deluxe", "30").status() == 201
@@ -91,7 +96,7 @@ fn set_up_customer(name: Str) -> Customer {
   features: List<Text> = ["cot", "bath"]
   expect put_room_type(desk, "annex", 0, rooms: 1, features: features).status() is 200 | 201
   form = booking_form("annex", 26, 27).put("requires", features).put("overbook", true)
-  expect desk.put("/desk/bookings/{name}-extra?confirm=true", form.finish()).status() == 201
+  expect desk.put("/desk/bookings/{name}-extra", form.finish()).status() == 201
 
   expect desk.put("/desk/staff/{name}", "").status() == 204
   expect desk.delete("/desk/staff/{name}").status() == 204

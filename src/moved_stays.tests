@@ -146,7 +146,9 @@ test "a past stay can't move into a room type that has since lost a required fea
     expect hotel.desk.put("/desk/bookings/A1", form.finish()).status() == 200
     desk = restart_at("2035-06-06T00:00:00Z")
     expect put_room_type(desk, "suite", 3, rooms: 1).status() == 200
-    expect refusal(save_a1(desk, 10, 12)) == "409 missing_feature"
+    expect refusal(save_a1(desk, 10, 12)) == "409 stay_over"
+    later = stay_form("Ann", "deluxe", 10, 12).finish()
+    expect refusal(desk.put("/desk/bookings/A1?confirm=true", later)) == "409 missing_feature"
   })
 }
 
