@@ -28,6 +28,17 @@ fn restart_as(name: Str) {
 
 fn desk_status(client: TestClient) -> Int { client.get("/desk/rounds").status() }
 
+test "someone who joined with an email address is appointed and dismissed by it" {
+  with_server(() => {
+    (manager, dee) = (scenes.log_in("manager"), sign_up("dee@example.com"))
+    expect manager.put("/desk/staff/dee@example.com", "").status() == 204
+    expect desk_status(dee) == 200
+    expect manager.delete("/desk/staff/Dee%40Example.com").status() == 204
+    expect desk_status(dee) == 403
+    expect manager.put("/desk/staff/nobody@example.com", "").status() == 404
+  })
+}
+
 test "a new manager takes the desk from all earlier staff, who keep their bookings" {
   with_hotel(manager => {
     (ann, bo) = (guest_with(manager, "ann", "deluxe", 10, 12), sign_up("bo"))
