@@ -50,6 +50,9 @@ keep their accounts and bookings, and the new manager may appoint them as clerks
 does nothing, so replace the manager if hers gets out. A start that adds nobody, as when the name is
 taken, changes nobody's role, so check that the new manager can use the desk.
 
+**No name is verified, even an email address.** Anyone can join as `dee@example.com`, so before you
+appoint a name, ask the person herself which one she joined with.
+
 ## Routes
 
 Bodies are JSON, and `?` marks a field that may be left out. An error has a code and a message, as

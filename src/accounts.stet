@@ -58,7 +58,8 @@ fn dismiss(caller: Staff<Text>, request: Request, name: Str) -> Response {
 fn set_role(caller: Staff<Text>, request: Request, name: Str, role: Int) -> Response {
   if caller.role < manager_role { fail error.forbidden() }
   database.write(request, caller, (_, tx) => {
-    member = error.found(tx.members.by_name(name))
+    // No name is verified here, so an email address is a name like any other.
+    member = error.found(tx.members.any_by_name(name))
     members.set_role(edit tx, member.id, role, members.as_staff(caller), database)
     http.empty(204)
   })

@@ -1,5 +1,6 @@
+import json
 import random
-import server/scenarios { TestClient, power_loss, start }
+import server/scenarios { TestClient, anonymous, as_user, power_loss, start }
 import ./scenes { guest_with, sign_up, with_hotel, with_server }
 
 with scenarios
@@ -39,6 +40,25 @@ test "someone who joined with an email address is appointed and dismissed by it"
   })
 }
 
+test "every name that can join can be appointed and dismissed" {
+  with_server(() => {
+    manager = scenes.log_in("manager")
+    for part in ["a", "É", "ß", "😀", "a b", "a+b", "a/b", "..", `a\b`, "a%2Fb", "a?b#c"] {
+      for name in ["{part}", "{part}@example.com", "a@{part}"] {
+        login = json.object().put("name", name).put("password", "a long password")
+        joined = anonymous().post("/join", login.finish())
+        (path, can_join) =
+          ("/desk/staff/{name.percent_encode()}", not name.contains("/") and name != "..")
+        expect joined.status() == if can_join { 200 } else { 400 }
+        if not can_join { continue }
+        clerk = as_user("clerk").with_login(joined)
+        expect manager.put(path, "").status() == 204 and desk_status(clerk) == 200
+        expect manager.delete(path).status() == 204 and desk_status(clerk) == 403
+      }
+    }
+  })
+}
+
 test "a new manager takes the desk from all earlier staff, who keep their bookings" {
   with_hotel(manager => {
     (ann, bo) = (guest_with(manager, "ann", "deluxe", 10, 12), sign_up("bo"))
@@ -65,7 +85,7 @@ test "a new manager takes the desk from all earlier staff, who keep their bookin
 test "only the latest manager, and those whom she has appointed, have the desk" (seed: u64) {
   set_time_limit(5m)
   with_server(() => {
-    names: List<Text> = ["manager", "ann", "bo", "cy", "dee"]
+    names: List<Text> = ["manager", "ann", "bo", "cy@desk", "dee@example.com"]
     var rng = random.new(seed), manager = "manager", clerks = Set<Text>()
     var accounts = Map<Text, TestClient>()
     accounts[manager] = scenes.log_in(manager)
