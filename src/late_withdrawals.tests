@@ -1,8 +1,9 @@
-// A guest withdraws an offer that won in an earlier round.
-import server/scenarios { Reply, TestClient }
-import ./scenes { code_for, redeem, refusal }
+// A guest withdraws an offer whose round has closed.
+import server/scenarios { Reply, TestClient, move_clock }
+import ./scenes { await_results, close_round, code_for, redeem, refusal, result_for }
 import ./won_chain {
-  WonChain, end_upgrade, offer, offers_of, open_june_round, stay_form, with_won_chain,
+  WonChain, both_win, end_upgrade, offer, offers_of, open_june_round, stay_form, with_ann_and_bo,
+  with_won_chain,
 }
 
 with scenarios
@@ -59,5 +60,46 @@ test "if a canceled booking is made again for its guest, a withdrawal goes by th
     expect withdraw(bo).status() == 204
     expect withdraw(bo).status() == 404
     expect offers_of(bo) == ["won 80.00: canceled 0.00"]
+  })
+}
+
+test "an offer that lost leaves nothing to withdraw, and nor does a win that's canceled" {
+  with_ann_and_bo((desk, ann, bo) => {
+    first = open_june_round(desk)
+    offer(bo, "B2", "deluxe", 40)
+    close_round(desk, first)
+    expect result_for(bo, "deluxe") == "lost no_room"
+    expect withdraw(bo).status() == 404
+
+    _ = both_win(desk, ann, bo)
+    expect refusal(withdraw(bo)) == "409 no_open_round"
+    expect desk.delete("/desk/bookings/B2").status() == 204
+    expect withdraw(bo).status() == 404
+    _ = open_june_round(desk)
+    expect withdraw(bo).status() == 404
+    expect refusal(ann.delete("/bookings/A1/offers/suite")) == "409 no_open_round"
+  })
+}
+
+test "a withdrawal is too late from closing until the offer's charge stops being due" {
+  with_won_chain(hotel => {
+    WonChain { desk, bo, .. } = hotel
+    expect end_upgrade(desk, "B2").status() == 200
+    expect save_b2(desk, 10, 12).status() == 200
+    round = open_june_round(desk, 10, 10, closes_at: "2027-03-01T12:00:00Z")
+    offer(bo, "B2", "deluxe", 30)
+
+    // The step that closes the round takes a moment to notice this.
+    move_clock(3h)
+    expect refusal(withdraw(bo)) == "409 no_open_round"
+    expect result_for(bo, "deluxe") == "pending"
+    await_results(desk, round)
+    expect result_for(bo, "deluxe") == "won"
+    expect refusal(withdraw(bo)) == "409 no_open_round"
+
+    expect desk.delete("/desk/bookings/B2").status() == 204
+    _ = open_june_round(desk, 10, 10)
+    expect withdraw(bo).status() == 404
+    expect offers_of(bo) == ["won 60.00: canceled 0.00", "won 80.00: ended 0.00"]
   })
 }
