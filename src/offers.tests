@@ -1,6 +1,9 @@
 import random
-import server/scenarios { TestClient, wait }
-import ./scenes { book, close_round, guest_with, make_offer, open_round, refusal, with_hotel }
+import server/scenarios { TestClient, move_clock, wait }
+import ./scenes {
+  await_results, book, close_round, code_for, guest_with, make_offer, open_round, post_round,
+  redeem, refusal, sign_up, with_hotel,
+}
 
 with scenarios
 
@@ -77,39 +80,80 @@ test "a repeated withdrawal isn't told that the round has closed because an earl
   })
 }
 
-// Withdraws Ann's offer for the suite, and checks the reply against what she could see beforehand.
-// Each of her rounds is open or settled.
-fn check_withdrawal(ann: TestClient) {
-  offers = ann.get("/offers")
-  statuses = List.filled_by(offers.int_at("offers.size"), i => offers.text_at("offers.{i}.status"))
-  is_open = ann.get("/bookings/ann/upgrades").status() == 200
-  status = ann.delete("/bookings/ann/offers/suite").status()
-  if statuses.has("pending") {
-    expect status == 204 and not ann.get("/offers").contains("pending")
-  } else if statuses.has("won") {
-    expect status == 409
+// What Ann can see of her offers for one booking and room type.
+fn shown_offers(ann: TestClient, reference: Str, to: Str) -> List<Text> {
+  page = ann.get("/offers")
+  List
+    .filled_by(page.int_at("offers.size"), i => page.json_at("offers.{i}"))
+    .filter(it => it.contains("\"booking\":\"{reference}\"") and it.contains("\"to\":\"{to}\""))
+}
+
+fn any_has_status(shown: [Text], status: Str) -> Bool {
+  shown.any(it => it.contains("\"status\":\"{status}\""))
+}
+
+// It's too late just when an offer still binds her.
+fn right_refusal(shown: [Text]) -> Str {
+  is_bound = any_has_status(shown, "pending") or any_has_status(shown, "due")
+  if is_bound { "409 no_open_round" } else { "404 not_found" }
+}
+
+fn check_withdrawal(ann: TestClient, reference: Str, to: Str, takes_offers: Bool) {
+  before = shown_offers(ann, reference, to)
+  reply = ann.delete("/bookings/{reference}/offers/{to}")
+  after = shown_offers(ann, reference, to)
+  if takes_offers and any_has_status(before, "pending") {
+    expect reply.status() == 204 and after == before.filter(it => not it.contains("pending"))
   } else {
-    expect status == if is_open or statuses.is_empty() { 404 } else { 409 }
+    // The two views differ only if a round is settled between them.
+    expect refusal(reply) == right_refusal(before) or refusal(reply) == right_refusal(after)
+    expect after.size == before.size
+  }
+}
+
+fn check_withdrawals(ann: TestClient, takes_offers: Bool) {
+  for reference in ["A", "B"] {
+    for to in ["deluxe", "suite"] { check_withdrawal(ann, reference, to, takes_offers) }
   }
 }
 
 test "over several rounds, a withdrawal's reply agrees with what the guest can see" (seed: u64) {
-  set_time_limit(120s)
+  set_time_limit(5m)
   with_hotel(desk => {
-    ann = guest_with(desk, "ann", "standard", 10, 13)
+    (ann, eve) = (sign_up("ann"), sign_up("eve"))
+    for reference in ["A", "B"] {
+      expect book(desk, reference, "standard", 10, 13).status() == 201
+      expect redeem(ann, code_for(desk, reference)).status() == 201
+    }
+
     expect book(desk, "other", "suite", 10, 20).status() == 201
-    var rng = random.new(seed), round = open_round(desk)
-    for _ in 0..20 {
-      match rng.below(12) {
-        0..=2 => _ = make_offer(ann, "suite", "40")
-        3 | 4 => {
-          close_round(desk, round)
-          round = open_round(desk)
+    var rng = random.new(seed), closes_at = Clock.now()
+    for _ in 0..5 {
+      closes_at += 1h
+      round = post_round(desk, 10, 19, "{closes_at}").text_at("id")
+      for _ in 0..8 {
+        (reference, to) = (["A", "B"][rng.below(2)], ["deluxe", "suite"][rng.below(2)])
+        match rng.below(14) {
+          0..=4 => _ = ann.put("/bookings/{reference}/offers/{to}", `{"nightly":40}`)
+          5 | 6 => if book(desk, reference, "standard", [10, 19, 20][rng.below(3)], 22).status()
+              == 201 {
+            expect redeem(ann, code_for(desk, reference)).status() == 201
+          }
+          7 => _ = desk.delete("/desk/bookings/other")
+          8 => _ = desk.delete("/desk/bookings/{reference}")
+          9 => _ = desk.delete("/desk/bookings/{reference}/upgrade")
+          10 => if desk.get("/desk/bookings/{reference}").status() == 200 {
+            expect redeem([ann, eve][rng.below(2)], code_for(desk, reference)).status() == 201
+          }
+          else => check_withdrawal(ann, reference, to, takes_offers: true)
         }
-        5 => _ = book(desk, "ann", "standard", [10, 19, 20][rng.below(3)], 22)
-        6 => _ = desk.delete("/desk/bookings/other")
-        else => check_withdrawal(ann)
       }
+
+      // The step that closes the round takes a moment to notice the clock.
+      move_clock(1h + 1s)
+      check_withdrawals(ann, takes_offers: false)
+      await_results(desk, round)
+      check_withdrawals(ann, takes_offers: false)
     }
   })
 }
