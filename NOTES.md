@@ -1,9 +1,7 @@
 # Notes
 
 ## Open questions about the spec
-- Should withdrawing a lost offer get 404 when its guest no longer has the booking, and another round
-  is open for those dates? It still gets `no_open_round`, though a won offer whose booking was
-  canceled gets 404 there.
+None.
 
 ## What must always hold
 1. No room type is oversold on any night because of an upgrade, and no upgrade takes a room that's
@@ -49,10 +47,9 @@
 - A full round says `round_full`, though that shows how full it is. Otherwise offers are sealed from
   staff until closing.
 - The hotel sets no lowest price, so every offer counts as profit.
-- A guest may offer for several room types, and may change or withdraw an offer until closing. After
-  that a withdrawal gets `no_open_round`. It gets 404 if another round is open for the stay, and the
-  offer lost, or it won and its upgrade has been ended or its booking canceled. If that winner no
-  longer has a booking with the reference, the stay is the one on her charge.
+- A guest may offer for several room types, and may change or withdraw an offer until closing.
+- With no open offer to withdraw for a booking and room type, a guest gets `no_open_round` if one of
+  those offers still awaits its result, or won and its charge is due. Otherwise she gets 404.
 - An offer is for the booking's dates, room type and guest when it was made. If those differ at
   closing, it loses. The guest can renew it by sending it again.
 - A freed room first makes up for any that were oversold or sold out of the hold on that night.

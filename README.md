@@ -227,7 +227,7 @@ settlement.
 - That every upgrade from before charges were kept gets one, on data that the older build wrote.
 - That the replies about a booking, its offer and its charge agree. Generated wins, edits, moves,
   endings and cancellations are compared with a plain record of what's owed.
-- Whether a withdrawal after closing gets 404 or `no_open_round`.
+- Whether a withdrawal after closing gets 404 or `no_open_round`, against the guest's own list of offers.
 - Each loser's reason, and what the chains and blocked nights say.
 - That nobody who wins nothing loses to a lower offer for the same move, or to an equal and later
   one. It's proved of the auction's bids, but putting the offers in order of time is only tested.

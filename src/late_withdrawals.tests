@@ -14,11 +14,11 @@ fn save_b2(desk: TestClient, check_in: Int, check_out: Int) -> Reply {
   desk.put("/desk/bookings/B2", stay_form("Bo", "standard", check_in, check_out).finish())
 }
 
-test "once an upgrade has been ended, a repeated withdrawal in a new round gets 404" {
+test "once an upgrade has been ended, a withdrawal gets 404 unless there's a new offer" {
   with_won_chain(hotel => {
     WonChain { desk, bo, .. } = hotel
     expect end_upgrade(desk, "B2").status() == 200
-    expect refusal(withdraw(bo)) == "409 no_open_round"
+    expect withdraw(bo).status() == 404
     _ = open_june_round(desk)
     offer(bo, "B2", "deluxe", 30)
     expect withdraw(bo).status() == 204
@@ -34,27 +34,27 @@ test "an offer whose upgrade stands can't be withdrawn, even if another round is
   })
 }
 
-test "once a booking is canceled, a withdrawal gets 404 if a round is open for its last dates" {
+test "once a booking is canceled, a withdrawal gets 404 whichever rounds are open" {
   with_won_chain(hotel => {
     WonChain { desk, bo, .. } = hotel
     expect save_b2(desk, 10, 12).status() == 200
     if each(true, false) { expect end_upgrade(desk, "B2").status() == 200 }
     expect desk.delete("/desk/bookings/B2").status() == 204
     _ = open_june_round(desk)
-    expect refusal(withdraw(bo)) == "409 no_open_round"
+    expect withdraw(bo).status() == 404
     _ = open_june_round(desk, 10, 10)
     expect withdraw(bo).status() == 404
   })
 }
 
-test "if a canceled booking is made again for its guest, a withdrawal goes by the new stay" {
+test "if a canceled booking is made again for its guest, only his new offer can be withdrawn" {
   with_won_chain(hotel => {
     WonChain { desk, bo, .. } = hotel
     expect desk.delete("/desk/bookings/B2").status() == 204
     expect save_b2(desk, 10, 12).status() == 201
     expect redeem(bo, code_for(desk, "B2")).status() == 201
     _ = open_june_round(desk)
-    expect refusal(withdraw(bo)) == "409 no_open_round"
+    expect withdraw(bo).status() == 404
     _ = open_june_round(desk, 10, 10)
     offer(bo, "B2", "deluxe", 30)
     expect withdraw(bo).status() == 204

@@ -181,7 +181,7 @@ fn withdraw(guest: SignedIn<Text>, request: Request, reference: Code, room_type:
       if state.round(key.round).takes_offers(tx.now) {
         state.offers.remove(key)
         has_withdrawn = true
-      } else if not is_superseded(state, key, tx.now) {
+      } else if still_binds(state, key) {
         is_too_late = true
       }
     }
@@ -195,26 +195,10 @@ fn withdraw(guest: SignedIn<Text>, request: Request, reference: Code, room_type:
   })
 }
 
-// Whether the offer has lost or its upgrade has gone, and another round is taking offers for its
-// guest's stay.
-fn is_superseded(state: State, key: OfferKey, now: Moment) -> Bool {
-  outcome = state.outcomes.get(key) else return false
-  charge: Charge? = if outcome is :won { state.charge(key.booking, key.round) } else { none }
-  if charge?.status is some(:due) { return false }
-
-  // A canceled booking's last dates survive in its charge.
-  stay = own_stay(state, key) else charge?.stay else return false
-  open_round_for(state, stay, now) is not none
-}
-
-fn own_stay(state: State, key: OfferKey) -> Stay? {
-  booking = access.own_booking(
-    state, key.guest, key.booking,
-  ) catch error.Error { status: 404, .. } {
-    return none
-  }
-
-  booking.stay
+// Whether an offer awaits its result, or won and its charge is due.
+fn still_binds(state: State, key: OfferKey) -> Bool {
+  outcome = state.outcomes.get(key) else return true
+  outcome is :won and state.charge(key.booking, key.round).status is :due
 }
 
 pub data OfferPage { offers: List<OfferView>, next: Text? }

@@ -34,7 +34,7 @@ test "after closing, another guest can't tell what Ann offered, or what else she
     close_round(desk, round)
     expect result_for(ann, "suite") == "won" and result_for(bo, "suite") == "lost no_room"
     expect bo.delete("/bookings/ann/offers/deluxe").status() == 404
-    expect bo.delete("/bookings/bo/offers/suite").status() == 409
+    expect bo.delete("/bookings/bo/offers/suite").status() == 404
   })
 }
 

@@ -24,7 +24,12 @@ pub fn save_a1(
   desk.put("/desk/bookings/A1", stay_form("Ann", room_type, check_in, check_out).finish())
 }
 
-pub fn open_june_round(desk: TestClient, first: Int = 1, last: Int = 7, closes_at: Str = "2035-05-30T18:00:00Z") -> Text {
+pub fn open_june_round(
+  desk: TestClient,
+  first: Int = 1,
+  last: Int = 7,
+  closes_at: Str = "2035-05-30T18:00:00Z",
+) -> Text {
   form = json.object().put("first_arrival", june(first)).put("last_arrival", june(last))
   desk.post("/desk/rounds", form.put("closes_at", closes_at).finish()).text_at("id")
 }
