@@ -1,5 +1,6 @@
 // The saves and cancellations that the desk has to confirm.
 import json
+import tasks
 import server/scenarios { Reply, TestClient }
 import ./scenes { code_for, redeem, refusal, sign_up }
 import ./won_chain {
@@ -116,5 +117,21 @@ test "an upgraded stay is over from midnight on its check-out date, and no other
     expect save(desk, "C3", stay_form("Cy", "standard", 1, 3)).status() == 201
     expect save(desk, "C3", stay_form("Cy", "standard", 1, 2)).status() == 200
     expect desk.delete("/desk/bookings/C3").status() == 204
+  })
+}
+
+test "a confirmation covers its own request, and not one that races with it" {
+  with_won_chain(hotel => {
+    desk = hotel.desk
+    expect save(desk, "A1", deluxe_stay("Ann", 2025, 5)).status() == 200
+    replies = simulate(only: [], () => tasks.map_index(3, i => match i {
+      0 => save(desk, "A1?confirm=true", deluxe_stay("Anne", 2024, 5))
+      1 => save(desk, "A1", deluxe_stay("Cy", 2035, 5))
+      else => desk.delete("/desk/bookings/A1")
+    }))
+
+    expect replies[0].status() == 200
+    expect refusal(replies[1]) == "409 stay_over" and refusal(replies[2]) == "409 stay_over"
+    expect hotel.ann.get("/bookings/A1").body == replies[0].body
   })
 }
