@@ -32,6 +32,10 @@ None.
   lose a feature while a guest who hasn't left requires it. If it loses one after they've left, saving
   their booking again gets `missing_feature`, unless the desk sends a `requires` without it.
 - A null `requires`, `features` or room type's `held` gets 400. For nights, a null count is left out.
+- `another_guest` goes by the exact spelling of `guest_name`, so even a change of case needs confirming.
+  A save that gets 400, as for an unknown room type, gets that first.
+- `confirm` also takes other usual spellings of true and false, such as `1` and `no`. An empty or a
+  repeated one gets 400.
 - A late sale doesn't lower the number of held rooms. The desk does that.
 - The desk may cut a night's stock below what's booked. The night then shows a `spare` below 0.
 - A booking's code works once. A new code takes the booking from the account that had it. An

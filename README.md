@@ -156,8 +156,8 @@ settlement.
 - On each night that an upgraded stay gains by a move, all the guests in its upgraded room type fit in
   the rooms that aren't held.
 - An upgrade can't be ended once its present check-in date is over, or if that would oversell the booked
-  room type. Nothing else about the booking changes. There's no such deadline for moving or canceling
-  the booking, and a canceled one owes nothing even after the stay.
+  room type. Nothing else about the booking changes. A canceled booking owes nothing, even after the
+  stay.
 - A change to an upgrade, its dates or its charge leaves the two in agreement. The charge is due just
   while the upgrade stands, at its price and for its present nights.
 - A charge is never removed, never gets longer, and keeps its nightly price. One that's ended or
@@ -176,10 +176,20 @@ settlement.
   only to a value that was sent for it. Neither changes those of another room type or booking.
 - That a value that's sent does get saved, and that no other route changes these, are only tested.
 
+**Proved of what the desk has to confirm,** in the functions that save and cancel a booking and end an
+upgrade:
+- Unless it's confirmed, none of them changes a charge whose check-out date has begun (UTC).
+- A save keeps a booking's account or code. If it has either, it keeps its guest's name too, unless
+  that's confirmed.
+- Canceling a booking works just when it's confirmed, has no upgrade or isn't over. A refusal changes
+  nothing.
+- That the routes pass these the right date and confirmation, and that no other route changes such a
+  name or charge, are only tested.
+
 **Proved of moving or shortening an upgraded stay,** in the function that saves it:
-- It works just when the booked room type is the same, the stay is no longer, and the upgraded room type
-  has every required feature and a spare room on each night gained. A refusal changes nothing. Which
-  refusal is given is only tested.
+- It works just when it's confirmed or needn't be, the booked room type is the same, the stay is no
+  longer, and the upgraded room type has every required feature and a spare room on each night gained.
+  A refusal changes nothing. Which refusal is given is only tested.
 - The booking gets the new dates, keeps its upgrade and its nightly price, and owes no more.
 - No other booking or charge changes, and no room type gains a guest on a night when it has no spare
   room for her.
@@ -227,11 +237,13 @@ settlement.
 - That every upgrade from before charges were kept gets one, on data that the older build wrote.
 - That the replies about a booking, its offer and its charge agree. Generated wins, edits, moves,
   endings and cancellations are compared with a plain record of what's owed.
-- Whether a withdrawal after closing gets 404 or `no_open_round`, against the guest's own list of offers.
+- Whether a withdrawal after closing gets 404 or `no_open_round`, against the guest's own list of
+  offers.
 - Each loser's reason, and what the chains and blocked nights say.
 - That nobody who wins nothing loses to a lower offer for the same move, or to an equal and later
   one. It's proved of the auction's bids, but putting the offers in order of time is only tested.
-- That a booking goes only to someone who has its code, and that only the manager appoints staff.
+- That a booking goes only to someone who has its code, and that only the manager appoints staff,
+  by any name that can join.
 - That only the latest manager and her clerks have the desk. Generated starts, appointments and
   dismissals are compared with a plain record, and a start is tried with crashes.
 - That valid requests are accepted, what replies contain, and who may read each route.
