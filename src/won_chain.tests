@@ -82,7 +82,11 @@ pub fn end_upgrade(desk: TestClient, reference: Str) -> Reply {
 }
 
 pub fn wait_until(moment: Str) {
-  wait((time.parse(moment) else panic("that's a time")) - Clock.now())
+  target = time.parse(moment) else panic("that's a time")
+
+  // `wait` drops any part of a millisecond, so this rounds up.
+  wait(Duration.from_ms((target - Clock.now()).micros().ceil_div(1000)))
+  expect target <= Clock.now() < target + 1ms
 }
 
 // Starts the server again at a later time, and returns a new client for the desk.
