@@ -1,7 +1,8 @@
 import json
 import random
 import server/scenarios { TestClient, anonymous, as_user, power_loss, start }
-import ./scenes { guest_with, sign_up, with_hotel, with_server }
+import ./scenes { code_for, guest_with, redeem, sign_up, with_hotel, with_server }
+import ./won_chain { with_ann_and_bo }
 
 with scenarios
 
@@ -142,5 +143,20 @@ test "whatever fails as a manager is replaced, the old staff lose the desk" {
     power_loss()
     restart_as("boss")
     expect [scenes.log_in("boss"), manager, dee].map(it => desk_status(it)) == [200, 403, 403]
+  })
+}
+
+test "a new manager's short password replaces nobody, and a code outlasts the clerk who issued it" {
+  with_ann_and_bo((manager, ann, bo) => {
+    expect manager.put("/desk/staff/ann", "").status() == 204
+    code = code_for(ann, "B2")
+
+    start(["MANAGER_NAME=boss", "MANAGER_PASSWORD=short"])
+    expect anonymous().post("/login", "name=boss&password=short", :form).status() == 401
+    expect [manager, ann].map(it => desk_status(it)) == [200, 200]
+
+    restart_as("boss")
+    expect [manager, ann].map(it => desk_status(it)) == [403, 403]
+    expect redeem(bo, code).status() == 201
   })
 }

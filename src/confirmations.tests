@@ -135,3 +135,13 @@ test "a confirmation covers its own request, and not one that races with it" {
     expect hotel.ann.get("/bookings/A1").body == replies[0].body
   })
 }
+
+test "confirm takes other spellings of true and false, but can't be empty or repeated" {
+  with_ann_and_bo((desk, _, _) => {
+    annes = stay_form("Anne", "deluxe", 1, 5)
+    expect refusal(save(desk, "A1?confirm=no", annes)) == "409 another_guest"
+    expect save(desk, "A1?confirm=", annes).status() == 400
+    expect save(desk, "A1?confirm=true&confirm=true", annes).status() == 400
+    expect save(desk, "A1?confirm=1", annes).status() == 200
+  })
+}

@@ -4,6 +4,7 @@ import ./scenes {
   book, close_round, code_for, guest_with, make_offer, open_round, put_room_type, redeem, sign_up,
   with_hotel, with_june_hotel,
 }
+import ./won_chain { with_won_chain }
 
 with scenarios
 
@@ -106,5 +107,15 @@ test "a guest's own offer for the same room type doesn't show her the price of a
     close_round(desk, second)
     expect redeem(ann, code_for(desk, "ann")).json_at("upgrade")
       == `{"to":"suite","offered_by_holder":false}`
+  })
+}
+
+test "staff who hold a booking see its upgrade's price only under /desk" {
+  with_won_chain(hotel => {
+    desk = hotel.desk
+    expect redeem(desk, code_for(desk, "A1")).status() == 201
+    expect desk.get("/bookings/A1").json_at("upgrade") == `{"to":"suite","offered_by_holder":false}`
+    expect desk.get("/desk/bookings/A1").json_at("upgrade")
+      == `{"to":"suite","nightly":50.00,"total":200.00,"offered_by_holder":false}`
   })
 }

@@ -170,3 +170,48 @@ test "when a move races with a sale of the last suite, one gets it, and the char
     }
   })
 }
+
+test "a sale, a move and an ending each say which room type is full" {
+  with_won_chain(hotel => {
+    desk = hotel.desk
+    sale = desk.put("/desk/bookings/C3", stay_form("Cy", "suite", 4, 6).finish())
+    expect desk.put("/desk/bookings/C3", stay_form("Cy", "suite", 6, 8).finish()).status() == 201
+    for (refused, message) in [
+      (sale, "that room type is full on a night of the stay"),
+      (save_a1(desk, 4, 8), "the upgraded room type has no spare room on 2035-06-06"),
+      (end_upgrade(desk, "A1"), "the booked room type is full on 2035-06-02"),
+    ] {
+      expect refusal(refused) == "409 sold_out" and refused.text_at("message") == message
+    }
+  })
+}
+
+test "a move is refused for other terms, then for a missing feature, and then for a full night" {
+  with_won_chain(hotel => {
+    desk = hotel.desk
+    expect refusal(save_a1(desk, 1, 5, "attic")) == "409 already_upgraded"
+    expect desk.put("/desk/bookings/C3", stay_form("Cy", "attic", 1, 5).finish()).status() == 400
+    sell_c3(desk, "suite")
+    (cot, nothing): (List<Text>, List<Text>) = (["cot"], [])
+    for (check_out, requires, code) in [
+      (7, cot, "already_upgraded"),
+      (6, cot, "missing_feature"),
+      (6, nothing, "sold_out"),
+    ] {
+      form = stay_form("Ann", "deluxe", 2, check_out).put("requires", requires)
+      expect refusal(desk.put("/desk/bookings/A1", form.finish())) == "409 {code}"
+    }
+  })
+}
+
+test "an upgrade stands, and can be shortened, when its room type loses its rank and its rooms" {
+  with_won_chain(hotel => {
+    desk = hotel.desk
+    expect put_room_type(desk, "suite", 0, rooms: 0).status() == 200
+    expect hotel.ann.get("/bookings/A1").text_at("upgrade.to") == "suite"
+    expect counts(desk, "suite", "spare") == [-1, -1, -1, -1]
+    expect the_list(desk) == "B2 due 80.00, A1 due 200.00, total 280.00"
+    saved = save_a1(desk, 1, 3)
+    expect saved.status() == 200 and saved.json_at("upgrade.total") == "100.00"
+  })
+}

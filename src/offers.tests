@@ -2,8 +2,9 @@ import random
 import server/scenarios { TestClient, move_clock, wait }
 import ./scenes {
   await_results, book, close_round, code_for, guest_with, make_offer, open_round, post_round,
-  redeem, refusal, sign_up, with_hotel,
+  redeem, refusal, result_for, sign_up, with_hotel,
 }
+import ./won_chain { offer, open_june_round, save_a1, with_ann_and_bo }
 
 with scenarios
 
@@ -155,5 +156,19 @@ test "over several rounds, a withdrawal's reply agrees with what the guest can s
       await_results(desk, round)
       check_withdrawals(ann, takes_offers: false)
     }
+  })
+}
+
+test "an offer for a stay that has since changed is still pending, and sending it again renews it" {
+  with_ann_and_bo((desk, ann, bo) => {
+    round = open_june_round(desk)
+    offer(ann, "A1", "suite", 50)
+    offer(bo, "B2", "deluxe", 40)
+    expect save_a1(desk, 1, 6).status() == 200
+    expect result_for(ann, "suite") == "pending"
+    renewed = ann.put("/bookings/A1/offers/suite", `{"nightly":50}`)
+    expect renewed.status() == 200 and renewed.json_at("total") == "250.00"
+    close_round(desk, round)
+    expect desk.get("/desk/rounds/{round}").json_at("summary.total") == "330.00"
   })
 }

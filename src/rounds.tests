@@ -1,5 +1,6 @@
 import server/scenarios { kill, start, wait }
-import ./scenes { open_round, post_round, refusal, with_hotel }
+import ./scenes { close_round, open_round, post_round, refusal, result_for, with_hotel }
+import ./won_chain { offer, open_june_round, with_ann_and_bo }
 
 with scenarios
 
@@ -46,5 +47,27 @@ test "unsettled rounds share no arrival date" {
 
     expect post_round(desk, 8, 9).status() == 201 and post_round(desk, 13, 14).status() == 201
     expect desk.get("/desk/rounds").text_at("rounds.0.last_arrival") == "2027-03-14"
+  })
+}
+
+test "a chain never spans two rounds, and a later round has the room that an earlier one freed" {
+  with_ann_and_bo((desk, ann, bo) => {
+    (anns, bos) = (open_june_round(desk, 1, 1), open_june_round(desk, 2, 2))
+    offer(ann, "A1", "suite", 50)
+    offer(bo, "B2", "deluxe", 40)
+    for (round, total) in [(bos, "0.00"), (anns, "200.00")] {
+      close_round(desk, round)
+      expect desk.get("/desk/rounds/{round}").json_at("summary.total") == total
+      expect result_for(bo, "deluxe") == "lost no_room"
+    }
+
+    later = open_june_round(desk, 2, 2)
+    offer(bo, "B2", "deluxe", 40)
+    close_round(desk, later)
+    expect result_for(bo, "deluxe") == "won"
+    chains = desk.get("/desk/rounds/{later}/chains")
+    expect chains.int_at("chains.size") == 1 and chains.int_at("chains.0.moves.size") == 1
+    expect chains.text_at("chains.0.moves.0.offer.booking") == "B2"
+    expect chains.json_at("chains.0.moves.0.takes_room_of") == "[]"
   })
 }
