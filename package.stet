@@ -10,6 +10,7 @@ limits src/main.stet
   // Once a round has closed, `unsealed` opens anyone's offer. No guest's route may reach it.
   only src/entries, src/old_charges, src/reports, src/upgrade_rules may use src/access.unsealed
   only src/settlement may use src/entries.entries_for
+  only src/bookings may use src/booking_edits.stet, src/booking_views.desk_view
   only src/main may use src/old_charges.stet
   // This lowers any role, whoever asks, so it's only for replacing the manager at a start.
   only src/accounts may use members.allowed_by_app

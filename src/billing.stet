@@ -4,7 +4,7 @@ import json { Json }
 import time { Date }
 import server/http { Request, Staff }
 import server/verbs { Verbs }
-import ./bookings
+import ./booking_views
 import ./hotel { Day, Money, date_of }
 import ./paging { Paging }
 import ./state { Charge, ChargeStatus, database, State }
@@ -49,7 +49,7 @@ fn view(state: State, reference: Str, round: Str, charge: Charge) -> ChargeRow {
   if charge.status is :due {
     booking = state.bookings.get(reference) else panic("a charge that's due has a booking")
     row.guest_name = booking.guest_name
-    row.offered_by_holder = bookings.is_offered_by_holder(state, reference, booking)
+    row.offered_by_holder = booking_views.is_offered_by_holder(state, reference, booking)
   }
 
   row

@@ -1,14 +1,12 @@
-// The desk's routes for bookings, and what the desk and guests are shown of one.
+// The desk's routes for bookings.
 import error
-import json { Json }
-import time { Date }
 import server/http { Request, Response, Staff }
 import server/verbs { Verbs }
-import ./charges
-import ./hotel { Booking, Code, Day, Features, Money, Name, RoomType, Stay, Stock, date_of, day_of }
+import ./booking_edits { BookingForm, cancel_booking, move_back, save_booking }
+import ./booking_views { BookingPage, BookingView, desk_view }
+import ./hotel { Code, Stay, day_of }
 import ./paging { Paging }
-import ./state { database, OfferKey, State }
-import ./upgrades { Reason }
+import ./state { database }
 
 pub fn add_routes(edit router: http.Router<Text>) {
   router.read("GET /desk/bookings", list)
@@ -16,77 +14,6 @@ pub fn add_routes(edit router: http.Router<Text>) {
   router.write("PUT /desk/bookings/:reference", save)
   router.write("DELETE /desk/bookings/:reference", cancel)
   router.write("DELETE /desk/bookings/:reference/upgrade", end_upgrade)
-}
-
-pub data UpgradeView { to: Text, nightly: Money?, total: Money?, offered_by_holder: Bool }
-
-pub data BookingView {
-  reference: Text,
-  guest_name: Text,
-  room_type: Text,
-  check_in: Date,
-  check_out: Date,
-  requires: List<Text>,
-  is_redeemed: Bool,
-  upgrade: UpgradeView?,
-}
-
-pub BookingView is Json
-
-pub data BookingPage { bookings: List<BookingView>, next: Text? }
-pub BookingPage is Json
-
-// Whether the account that has the booking now made the offer that won its upgrade.
-pub fn is_offered_by_holder(state: State, reference: Str, booking: Booking) -> Bool {
-  (some(upgrade), :member(guest)) = (booking.upgrade, booking.holder) else return false
-  key = OfferKey { round: upgrade.round, booking: reference, to: upgrade.to, guest }
-  state.outcomes.get(key) is some(:won)
-}
-
-fn desk_view(state: State, reference: Str, booking: Booking) -> BookingView {
-  // An upgrade's total is for the nights that the stay has now.
-  claim if booking.upgrade is some(won) {
-    result.upgrade?.total is some(total)
-      and total.units == won.nightly.units * (booking.stay.check_out - booking.stay.check_in)
-  }
-
-  BookingView {
-    reference,
-    guest_name: booking.guest_name,
-    room_type: booking.room_type,
-    check_in: date_of(booking.stay.check_in),
-    check_out: date_of(booking.stay.check_out),
-    requires: booking.requires,
-    is_redeemed: booking.holder is :member(_),
-    upgrade: booking.upgrade.map(won => {
-      UpgradeView {
-        to: won.to,
-        nightly: won.nightly,
-        total: booking.stay.price(won.nightly),
-        offered_by_holder: is_offered_by_holder(state, reference, booking),
-      }
-    }),
-  }
-}
-
-// For the account that has the booking. An upgrade's price belongs to the account that offered it.
-pub fn guest_view(state: State, reference: Str, booking: Booking) -> BookingView {
-  // Nobody is shown a price unless their own offer won this upgrade.
-  claim if result.upgrade is some(shown)
-      and (shown.nightly is not none or shown.total is not none) {
-    booking.holder is :member(guest)
-      and booking.upgrade is some(won)
-      and state.outcomes.row(OfferKey { round: won.round, booking: reference, to: won.to, guest })
-        is some(:won)
-  }
-
-  var view = desk_view(state, reference, booking)
-  if edit view.upgrade is some(upgrade) and not upgrade.offered_by_holder {
-    upgrade.nightly = none
-    upgrade.total = none
-  }
-
-  view
 }
 
 fn list(_: Staff<Text>, request: Request, paging: Paging) -> BookingPage {
@@ -101,18 +28,6 @@ fn show(_: Staff<Text>, reference: Code) -> BookingView {
   state = database.state()
   desk_view(state, reference, error.found(state.bookings.get(reference)))
 }
-
-// If `requires` is left out, a booking that's already there keeps its own.
-data BookingForm {
-  guest_name: Name,
-  room_type: Code,
-  check_in: Date,
-  check_out: Date,
-  requires: Features?,
-  overbook: Bool = false,
-}
-
-BookingForm is Json { null_is_none = false }
 
 // The desk adds `?confirm=true` to a request that would otherwise be refused as a likely slip.
 data Confirmation is http.Query { confirm: Bool = false }
@@ -137,176 +52,6 @@ fn save(
   })
 }
 
-spec fn may_move(state: State, was: Booking, to: Text, stay: Stay, form: BookingForm) -> Bool {
-  upgraded = state.room_types.row(to) else return false
-  required = form.requires else was.requires
-  form.room_type == was.room_type
-    and stay.check_out - stay.check_in <= was.stay.check_out - was.stay.check_in
-    and (every feature in required { upgraded.features.has(feature) })
-    and every night in stay.check_in..stay.check_out {
-      was.stay.check_in <= night < was.stay.check_out
-        or state.sleepers(to, night) < state.unheld_rooms(to, night)
-    }
-}
-
-// `was` is an upgraded booking.
-spec fn needs_confirming(was: Booking, stay: Stay, form: BookingForm, today: Int) -> Bool {
-  (was.stay.check_out <= today and stay != was.stay)
-    or (was.holder is not :nobody and form.guest_name != was.guest_name)
-}
-
-// Whether the charge for each upgraded stay that's over is just as it was.
-spec fn keeps_past_charges(before: State, after: State, today: Int) -> Bool {
-  every key: (Text, Text) {
-    if before.charges.row(key) is some(charge) and charge.stay.check_out <= today {
-      after.charges.row(key) == some(charge)
-    }
-  }
-}
-
-fn save_booking(
-  edit state: State,
-  reference: Text,
-  stay: Stay,
-  form: BookingForm,
-  today: Day,
-  is_confirmed: Bool,
-) -> Booking {
-  // What a booking requires changes only to a list that the desk sent for that booking.
-  claim every key: Text {
-    if (old state).bookings.row(key) is some(was) {
-      state.bookings.row(key) is some(now)
-        and (now.requires == was.requires
-          or (key == reference and form.requires == some(now.requires)))
-    }
-  }
-
-  // A booking keeps its account or its code, and its guest's name too unless the desk confirms.
-  claim every key: Text {
-    if (old state).bookings.row(key) is some(was) and was.holder is not :nobody {
-      state.bookings.row(key) is some(now)
-        and now.holder == was.holder
-        and (is_confirmed or now.guest_name == was.guest_name)
-    }
-  }
-
-  claim is_confirmed or keeps_past_charges(old state, state, today)
-
-  // A refusal changes nothing, and nobody else's booking or charge ever changes.
-  claim if fails { identical(state, old state) }
-  claim state.bookings.differs_only_at((old state).bookings, reference)
-  claim every key: (Text, Text) {
-    state.charges.row(key) == (old state).charges.row(key)
-      or (key.0 == reference and (old state).bookings.row(reference)?.upgrade?.round == some(key.1))
-  }
-
-  // An upgraded booking gets the dates that were sent. It keeps its upgrade, and owes no more.
-  claim if (old state).bookings.row(reference) is some(was) and was.upgrade is some(won) {
-    succeeds
-        == (may_move(old state, was, won.to, stay, form)
-          and (is_confirmed or not needs_confirming(was, stay, form, today)))
-      and if succeeds {
-        state.bookings.row(reference) == some(result)
-          and result.stay == stay
-          and result.upgrade == was.upgrade
-          and result.cents_owed() <= was.cents_owed()
-      }
-  }
-
-  // Saving it adds no guest to any room type on any night, unless they all fit in its unheld rooms.
-  claim if (old state).bookings.row(reference)?.upgrade is not none {
-    every code: Text {
-      every night: Int {
-        state.sleepers(code, night)
-          <= max((old state).sleepers(code, night), state.unheld_rooms(code, night))
-      }
-    }
-  }
-
-  earlier = state.bookings.get(reference)
-  booking = Booking {
-    guest_name: form.guest_name,
-    room_type: form.room_type,
-    stay,
-    requires: form.requires else earlier?.requires else [],
-    holder: earlier?.holder else :nobody,
-    upgrade: earlier?.upgrade,
-  }
-
-  room_type = error.check_field(
-    "room_type",
-    state.room_types.get(booking.current_type()),
-    "isn't a room type",
-  )
-
-  if earlier is some(was) and not is_confirmed {
-    if stay != was.stay { check_not_over(was, today) }
-
-    // A corrected name looks just like another guest, who mustn't go to the first one's account.
-    if was.holder is not :nobody and form.guest_name != was.guest_name {
-      fail error.conflict(
-        "a code was issued under another name: cancel the booking first, or confirm a corrected name",
-        code: "another_guest",
-      )
-    }
-  }
-
-  // The guest offered to leave that room type, and to pay for no more nights than that.
-  if earlier is some(was) and was.upgrade is not none {
-    if stay.nights() > was.stay.nights() or was.room_type != form.room_type {
-      fail Reason.already_upgraded.refusal()
-    }
-  }
-
-  check_features(room_type, booking)
-  if booking.upgrade is not none {
-    // Not even `overbook` lets an upgrade oversell a room type.
-    if first_full_night(state, booking, earlier) is some(night) {
-      fail error.conflict(
-        "the upgraded room type has no spare room on {date_in_message(date_of(night))}",
-        code: "sold_out",
-      )
-    }
-  } else if not form.overbook and first_full_night(state, booking, earlier) is not none {
-    fail error.conflict("that room type is full on a night of the stay", code: "sold_out")
-  }
-
-  if earlier is some(was) { charges.revise(edit state, reference, was, stay, :due) }
-  state.bookings.put(reference, booking)
-  booking
-}
-
-// Once an upgraded guest has left, what she owes is final.
-fn check_not_over(booking: Booking, today: Day) {
-  if booking.upgrade is not none and today >= booking.stay.check_out {
-    fail error.conflict(
-      "the upgraded stay is over: confirm this if its charge should change",
-      code: "stay_over",
-    )
-  }
-}
-
-fn check_features(room_type: RoomType, booking: Booking) {
-  if not room_type.has_all(booking.requires) { fail Reason.missing_feature.refusal() }
-}
-
-// The desk may sell the rooms that are held, since that's what they're held for. An upgrade can't
-// have one.
-fn first_full_night(state: State, booking: Booking, earlier: Booking?) -> Day? {
-  code = booking.current_type()
-  for night in booking.stay.check_in..booking.stay.check_out {
-    if earlier is some(kept) and kept.current_type() == code and kept.stay.covers(night) {
-      continue
-    }
-
-    Stock { rooms, held } = state.stock(code, night)
-    usable = if booking.upgrade is none { rooms } else { rooms - held }
-    if state.booked(code, night) >= usable { return night }
-  }
-
-  none
-}
-
 fn cancel(desk: Staff<Text>, request: Request, reference: Code, query: Confirmation) -> Response {
   database.write(request, desk, (state, tx) => {
     cancel_booking(edit state, reference, day_of(tx.now), query.confirm)
@@ -314,80 +59,9 @@ fn cancel(desk: Staff<Text>, request: Request, reference: Code, query: Confirmat
   })
 }
 
-fn cancel_booking(edit state: State, reference: Text, today: Day, is_confirmed: Bool) {
-  claim is_confirmed or keeps_past_charges(old state, state, today)
-  claim succeeds
-    == ((old state).bookings.row(reference) is some(was)
-      and (is_confirmed or was.upgrade is none or today < was.stay.check_out))
-  claim if fails { identical(state, old state) }
-
-  booking = error.found(state.bookings.get(reference))
-  if not is_confirmed { check_not_over(booking, today) }
-  charges.revise(edit state, reference, booking, booking.stay, :canceled)
-  state.bookings.remove(reference)
-}
-
 fn end_upgrade(desk: Staff<Text>, request: Request, reference: Code) -> Response {
   database.write(request, desk, (state, tx) => {
     booking = move_back(edit state, reference, day_of(tx.now))
     http.json_of(200, desk_view(state, reference, booking))
   })
-}
-
-spec fn may_move_back(state: State, reference: Text, today: Int) -> Bool {
-  booking = state.bookings.row(reference) else return false
-  booked = state.room_types.row(booking.room_type) else return false
-  booking.upgrade is not none
-    and today <= booking.stay.check_in
-    and (every feature in booking.requires { booked.features.has(feature) })
-    and every night in booking.stay.check_in..booking.stay.check_out {
-      state.sleepers(booking.room_type, night) < state.rooms(booking.room_type, night)
-    }
-}
-
-// Puts an upgraded guest back in the room type that she booked.
-fn move_back(edit state: State, reference: Text, today: Day) -> Booking {
-  claim succeeds == may_move_back(old state, reference, today)
-  claim if fails { identical(state, old state) }
-  claim keeps_past_charges(old state, state, today)
-
-  // She loses her upgrade and nothing else, and nobody else's booking changes.
-  claim state.bookings.differs_only_at((old state).bookings, reference)
-  claim if succeeds {
-    (old state).bookings.row(reference) is some(was)
-      and result == Booking { ..was, upgrade: none }
-      and state.bookings.row(reference) == some(result)
-  }
-
-  // No room type gains a guest on any night, unless it has a room for each of its guests.
-  claim every code: Text {
-    every night: Int {
-      state.sleepers(code, night)
-        <= max((old state).sleepers(code, night), state.rooms(code, night))
-    }
-  }
-
-  upgraded = error.found(state.bookings.get(reference))
-  if upgraded.upgrade is none { fail error.not_found() }
-  if today > upgraded.stay.check_in {
-    fail error.conflict("the check-in date has ended", code: "too_late")
-  }
-
-  booking = Booking { ..upgraded, upgrade: none }
-  check_features(state.room_type(booking.room_type), booking)
-  if first_full_night(state, booking, none) is some(night) {
-    fail error.conflict(
-      "the booked room type is full on {date_in_message(date_of(night))}",
-      code: "sold_out",
-    )
-  }
-
-  charges.revise(edit state, reference, upgraded, upgraded.stay, :ended)
-  state.bookings.put(reference, booking)
-  booking
-}
-
-// As in 2035-06-02. An error's message can have numbers in it, but no Date or padded text.
-fn date_in_message(date: Date) -> error.Sentence {
-  "{date.year}-{date.month / 10}{date.month % 10}-{date.day / 10}{date.day % 10}"
 }

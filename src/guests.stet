@@ -7,7 +7,7 @@ import sha256
 import server/http { Request, Response, SignedIn, Staff }
 import server/verbs { Verbs }
 import ./access
-import ./bookings { BookingPage, BookingView }
+import ./booking_views { BookingPage, BookingView, guest_view }
 import ./hotel { Booking, Code }
 import ./paging { Paging }
 import ./state { database }
@@ -39,7 +39,7 @@ fn redeem_code(guest: SignedIn<Text>, request: Request, form: BookingCode) -> Re
     (reference, found) = error.found(state.bookings.find(it => it.code_hash, hash_of(form.code)))
     booking = Booking { ..found, holder: :member(tx.user_id) }
     state.bookings.put(reference, booking)
-    http.json_of(201, bookings.guest_view(state, reference, booking))
+    http.json_of(201, guest_view(state, reference, booking))
   })
 }
 
@@ -47,12 +47,12 @@ fn list(guest: SignedIn<Text>, request: Request, paging: Paging) -> BookingPage 
   database.read(request, state => {
     page = state.bookings
       .all_with_key(it => it.member, guest.id)
-      .page(paging.cursor, paging.limit, (key, row) => bookings.guest_view(state, key, row))
+      .page(paging.cursor, paging.limit, (key, row) => guest_view(state, key, row))
     BookingPage { bookings: page.items, next: page.next }
   })
 }
 
 fn show(guest: SignedIn<Text>, reference: Code) -> BookingView {
   state = database.state()
-  bookings.guest_view(state, reference, access.own_booking(state, guest.id, reference))
+  guest_view(state, reference, access.own_booking(state, guest.id, reference))
 }

@@ -11,18 +11,18 @@
 //   `charges.revise` below.
 // - Moving an upgraded stay oversells a room type, takes a held room, makes its guest owe more, or
 //   changes another booking or charge. See upgrade_rules.stet and the claims on
-//   `bookings.save_booking`.
+//   `booking_edits.save_booking`.
 // - Ending an upgrade oversells a room type, or changes another booking. See upgrade_rules.stet and
-//   the claims on `bookings.move_back`.
+//   the claims on `booking_edits.move_back`.
 // - A loser's booking changes, or a guest loses a required feature. `State.rules` refuses both.
 // - An offer is seen too early, or by another guest. See access.stet, secrecy.stet and the claims
 //   below.
 // - A guest is shown the price of an upgrade that another account won. A guest's routes show a
-//   booking through `bookings.guest_view`, whose claim rules that out.
+//   booking through `booking_views.guest_view`, whose claim rules that out.
 // - Another guest's stay is saved into a guest's account, unless the desk confirms it. See the
-//   claims on `bookings.save_booking`.
+//   claims on `booking_edits.save_booking`.
 // - An edit undoes a cut in stock, a hold or a feature that it left out. See the claims on
-//   `nights.set_counts`, `rooms.save_room_type` and `bookings.save_booking`.
+//   `nights.set_counts`, `rooms.save_room_type` and `booking_edits.save_booking`.
 // - A round is settled twice or in part, or its results change. See result_rules.stet.
 // - A rule refuses a settlement, so that its guests get no results. Every rule is proved.
 // - Earlier staff keep the desk once a new manager is added. See `accounts.install_manager`.
@@ -39,6 +39,7 @@ import server/saved_state
 import ./access
 import ./accounts
 import ./billing
+import ./booking_edits
 import ./bookings
 import ./charges
 import ./guests
@@ -59,9 +60,9 @@ claim never uses private_rows.Private.read_for_index except [state.OfferIndexes.
 // Each of these claims that it leaves alone the charge for a stay that's over, unless it's
 // confirmed.
 claim never uses charges.revise except [
-  bookings.save_booking,
-  bookings.cancel_booking,
-  bookings.move_back,
+  booking_edits.save_booking,
+  booking_edits.cancel_booking,
+  booking_edits.move_back,
 ]
 
 fn add_routes(edit router: http.Router<Text>) {
