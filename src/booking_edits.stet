@@ -3,7 +3,7 @@ import error
 import json { Json }
 import time { Date }
 import ./charges
-import ./hotel { Booking, Code, Day, Features, Name, RoomType, Stay, Stock, date_of }
+import ./hotel { Booking, Code, Day, Features, Name, RoomType, Stay, Upgrade, date_of }
 import ./state { State }
 import ./upgrades { Reason }
 
@@ -105,88 +105,90 @@ pub fn save_booking(
     }
   }
 
-  earlier = state.bookings.get(reference)
-  booking = Booking {
-    guest_name: form.guest_name,
-    room_type: form.room_type,
-    stay,
-    requires: form.requires else earlier?.requires else [],
-    holder: earlier?.holder else :nobody,
-    upgrade: earlier?.upgrade,
-  }
-
-  room_type = error.check_field(
-    "room_type",
-    state.room_types.get(booking.current_type()),
-    "isn't a room type",
-  )
-
-  if earlier is some(was) and not is_confirmed {
-    if stay != was.stay { check_not_over(was, today) }
-
-    // A corrected name looks just like another guest, who mustn't go to the first one's account.
-    if was.holder is not :nobody and form.guest_name != was.guest_name {
-      fail error.conflict(
-        "a code was issued under another name: cancel the booking first, or confirm a corrected name",
-        code: "another_guest",
-      )
+  booking = match state.bookings.get(reference) {
+    none => sell(state, stay, form)
+    some(was) => match was.upgrade {
+      none => resell(state, was, stay, form, is_confirmed)
+      some(upgrade) => {
+        moved = move_upgraded(state, was, upgrade, stay, form, today, is_confirmed)
+        charges.move(edit state, reference, was, upgrade, stay)
+        moved
+      }
     }
   }
 
-  // The guest offered to leave that room type, and to pay for no more nights than that.
-  if earlier is some(was) and was.upgrade is not none {
-    if stay.nights() > was.stay.nights() or was.room_type != form.room_type {
-      fail Reason.already_upgraded.refusal()
-    }
-  }
-
-  check_features(room_type, booking)
-  if booking.upgrade is not none {
-    // Not even `overbook` lets an upgrade oversell a room type.
-    if first_full_night(state, booking, earlier) is some(night) {
-      fail error.conflict(
-        "the upgraded room type has no spare room on {date_in_message(date_of(night))}",
-        code: "sold_out",
-      )
-    }
-  } else if not form.overbook and first_full_night(state, booking, earlier) is not none {
-    fail error.conflict("that room type is full on a night of the stay", code: "sold_out")
-  }
-
-  if earlier is some(was) { charges.revise(edit state, reference, was, stay, :due) }
   state.bookings.put(reference, booking)
   booking
 }
 
-// Once an upgraded guest has left, what she owes is final.
-fn check_not_over(booking: Booking, today: Day) {
-  if booking.upgrade is not none and today >= booking.stay.check_out {
+// Each of the next three returns the booking to save, or fails with the first refusal that applies.
+fn sell(state: State, stay: Stay, form: BookingForm) -> Booking {
+  room_type = room_type_in(state, form)
+  requires = form.requires else []
+  booking = Booking { guest_name: form.guest_name, room_type: form.room_type, stay, requires }
+  check_features(room_type, booking)
+  if not form.overbook { check_not_sold_out(state, booking, kept: none) }
+  booking
+}
+
+// Changes a booking that has no upgrade.
+fn resell(
+  state: State,
+  was: Booking,
+  stay: Stay,
+  form: BookingForm,
+  is_confirmed: Bool,
+) -> Booking {
+  room_type = room_type_in(state, form)
+  if not is_confirmed { check_same_guest(was, form) }
+  booking = with_changes(was, stay, form)
+  check_features(room_type, booking)
+  kept: Stay? = if form.room_type == was.room_type { was.stay } else { none }
+  if not form.overbook { check_not_sold_out(state, booking, kept) }
+  booking
+}
+
+// Changes an upgraded booking, whose dates may also stay as they are.
+fn move_upgraded(
+  state: State,
+  was: Booking,
+  upgrade: Upgrade,
+  stay: Stay,
+  form: BookingForm,
+  today: Day,
+  is_confirmed: Bool,
+) -> Booking {
+  if not is_confirmed {
+    if stay != was.stay { check_not_over(was.stay, today) }
+    check_same_guest(was, form)
+  }
+
+  // The guest offered to leave that room type, and to pay for no more nights than that.
+  if stay.nights() > was.stay.nights() or form.room_type != was.room_type {
+    fail Reason.already_upgraded.refusal()
+  }
+
+  booking = with_changes(was, stay, form)
+  check_features(state.room_type(upgrade.to), booking)
+
+  // Not even `overbook` lets an upgrade oversell a room type.
+  if first_night_without_spare_room(state, upgrade.to, stay, kept: was.stay) is some(night) {
     fail error.conflict(
-      "the upgraded stay is over: confirm this if its charge should change",
-      code: "stay_over",
+      "the upgraded room type has no spare room on {date_in_message(date_of(night))}",
+      code: "sold_out",
     )
   }
+
+  booking
 }
 
-fn check_features(room_type: RoomType, booking: Booking) {
-  if not room_type.has_all(booking.requires) { fail Reason.missing_feature.refusal() }
+fn room_type_in(state: State, form: BookingForm) -> RoomType {
+  error.check_field("room_type", state.room_types.get(form.room_type), "isn't a room type")
 }
 
-// The desk may sell the rooms that are held, since that's what they're held for. An upgrade can't
-// have one.
-fn first_full_night(state: State, booking: Booking, earlier: Booking?) -> Day? {
-  code = booking.current_type()
-  for night in booking.stay.check_in..booking.stay.check_out {
-    if earlier is some(kept) and kept.current_type() == code and kept.stay.covers(night) {
-      continue
-    }
-
-    Stock { rooms, held } = state.stock(code, night)
-    usable = if booking.upgrade is none { rooms } else { rooms - held }
-    if state.booked(code, night) >= usable { return night }
-  }
-
-  none
+fn with_changes(was: Booking, stay: Stay, form: BookingForm) -> Booking {
+  requires = form.requires else was.requires
+  Booking { ..was, guest_name: form.guest_name, room_type: form.room_type, stay, requires }
 }
 
 pub fn cancel_booking(edit state: State, reference: Text, today: Day, is_confirmed: Bool) {
@@ -197,12 +199,15 @@ pub fn cancel_booking(edit state: State, reference: Text, today: Day, is_confirm
   claim if fails { identical(state, old state) }
 
   booking = error.found(state.bookings.get(reference))
-  if not is_confirmed { check_not_over(booking, today) }
-  charges.revise(edit state, reference, booking, booking.stay, :canceled)
+  if booking.upgrade is some(upgrade) {
+    if not is_confirmed { check_not_over(booking.stay, today) }
+    charges.stop(edit state, reference, booking, upgrade, :canceled)
+  }
+
   state.bookings.remove(reference)
 }
 
-spec fn may_move_back(state: State, reference: Text, today: Int) -> Bool {
+spec fn may_end_upgrade(state: State, reference: Text, today: Int) -> Bool {
   booking = state.bookings.row(reference) else return false
   booked = state.room_types.row(booking.room_type) else return false
   booking.upgrade is not none
@@ -214,8 +219,8 @@ spec fn may_move_back(state: State, reference: Text, today: Int) -> Bool {
 }
 
 // Puts an upgraded guest back in the room type that she booked.
-pub fn move_back(edit state: State, reference: Text, today: Day) -> Booking {
-  claim succeeds == may_move_back(old state, reference, today)
+pub fn end_upgrade(edit state: State, reference: Text, today: Day) -> Booking {
+  claim succeeds == may_end_upgrade(old state, reference, today)
   claim if fails { identical(state, old state) }
   claim keeps_past_charges(old state, state, today)
 
@@ -236,23 +241,74 @@ pub fn move_back(edit state: State, reference: Text, today: Day) -> Booking {
   }
 
   upgraded = error.found(state.bookings.get(reference))
-  if upgraded.upgrade is none { fail error.not_found() }
+  upgrade = upgraded.upgrade else fail error.not_found()
   if today > upgraded.stay.check_in {
     fail error.conflict("the check-in date has ended", code: "too_late")
   }
 
   booking = Booking { ..upgraded, upgrade: none }
   check_features(state.room_type(booking.room_type), booking)
-  if first_full_night(state, booking, none) is some(night) {
+  if first_night_without_room(state, booking, kept: none) is some(night) {
     fail error.conflict(
       "the booked room type is full on {date_in_message(date_of(night))}",
       code: "sold_out",
     )
   }
 
-  charges.revise(edit state, reference, upgraded, upgraded.stay, :ended)
+  charges.stop(edit state, reference, upgraded, upgrade, :ended)
   state.bookings.put(reference, booking)
   booking
+}
+
+// Once an upgraded guest has left, what she owes is final.
+fn check_not_over(upgraded: Stay, today: Day) {
+  if today >= upgraded.check_out {
+    fail error.conflict(
+      "the upgraded stay is over: confirm this if its charge should change",
+      code: "stay_over",
+    )
+  }
+}
+
+// A corrected name looks just like another guest, who mustn't go to the first one's account.
+fn check_same_guest(was: Booking, form: BookingForm) {
+  if was.holder is not :nobody and form.guest_name != was.guest_name {
+    fail error.conflict(
+      "a code was issued under another name: cancel the booking first, or confirm a corrected name",
+      code: "another_guest",
+    )
+  }
+}
+
+fn check_features(room_type: RoomType, booking: Booking) {
+  if not room_type.has_all(booking.requires) { fail Reason.missing_feature.refusal() }
+}
+
+fn check_not_sold_out(state: State, booking: Booking, kept: Stay?) {
+  if first_night_without_room(state, booking, kept) is not none {
+    fail error.conflict("that room type is full on a night of the stay", code: "sold_out")
+  }
+}
+
+// For the room type that was booked. Held rooms count, since sales are what they're held for. The
+// booking has its room already on the nights of `kept`.
+fn first_night_without_room(state: State, booking: Booking, kept: Stay?) -> Day? {
+  code = booking.room_type
+  for night in booking.stay.check_in..booking.stay.check_out {
+    if kept is some(nights) and nights.covers(night) { continue }
+    if state.booked(code, night) >= state.stock(code, night).rooms { return night }
+  }
+
+  none
+}
+
+// For an upgrade, which can't have a held room.
+fn first_night_without_spare_room(state: State, code: Str, stay: Stay, kept: Stay) -> Day? {
+  for night in stay.check_in..stay.check_out {
+    if not kept.covers(night) and state.spare(code, night) <= 0 { return night }
+  }
+
+  none
 }
 
 // As in 2035-06-02. An error's message can have numbers in it, but no Date or padded text.

@@ -2,7 +2,7 @@
 import error
 import server/http { Request, Response, Staff }
 import server/verbs { Verbs }
-import ./booking_edits { BookingForm, cancel_booking, move_back, save_booking }
+import ./booking_edits { BookingForm, cancel_booking, end_upgrade, save_booking }
 import ./booking_views { BookingPage, BookingView, desk_view }
 import ./hotel { Code, Stay, day_of }
 import ./paging { Paging }
@@ -13,7 +13,7 @@ pub fn add_routes(edit router: http.Router<Text>) {
   router.read("GET /desk/bookings/:reference", show)
   router.write("PUT /desk/bookings/:reference", save)
   router.write("DELETE /desk/bookings/:reference", cancel)
-  router.write("DELETE /desk/bookings/:reference/upgrade", end_upgrade)
+  router.write("DELETE /desk/bookings/:reference/upgrade", delete_upgrade)
 }
 
 fn list(_: Staff<Text>, request: Request, paging: Paging) -> BookingPage {
@@ -59,9 +59,9 @@ fn cancel(desk: Staff<Text>, request: Request, reference: Code, query: Confirmat
   })
 }
 
-fn end_upgrade(desk: Staff<Text>, request: Request, reference: Code) -> Response {
+fn delete_upgrade(desk: Staff<Text>, request: Request, reference: Code) -> Response {
   database.write(request, desk, (state, tx) => {
-    booking = move_back(edit state, reference, day_of(tx.now))
+    booking = end_upgrade(edit state, reference, day_of(tx.now))
     http.json_of(200, desk_view(state, reference, booking))
   })
 }

@@ -7,13 +7,13 @@
 //   on `offers.save_offer`.
 // - A winner owes for a night that they didn't keep, or their booking and their charge disagree.
 //   See charge_rules.stet.
-// - The charge for a stay that's over changes, unless the desk confirms it. See the claim on
-//   `charges.revise` below.
+// - The charge for a stay that's over changes, unless the desk confirms it. See the claims on
+//   `charges.move` and `charges.stop` below.
 // - Moving an upgraded stay oversells a room type, takes a held room, makes its guest owe more, or
 //   changes another booking or charge. See upgrade_rules.stet and the claims on
 //   `booking_edits.save_booking`.
 // - Ending an upgrade oversells a room type, or changes another booking. See upgrade_rules.stet and
-//   the claims on `booking_edits.move_back`.
+//   the claims on `booking_edits.end_upgrade`.
 // - A loser's booking changes, or a guest loses a required feature. `State.rules` refuses both.
 // - An offer is seen too early, or by another guest. See access.stet, secrecy.stet and the claims
 //   below.
@@ -57,13 +57,10 @@ import ./state { database, desk_role }
 claim never uses private_rows.read_as except [access.own_offer, access.unsealed]
 claim never uses private_rows.Private.read_for_index except [state.OfferIndexes.add_keys]
 
-// Each of these claims that it leaves alone the charge for a stay that's over, unless it's
+// Each of these edits claims that it leaves alone the charge for a stay that's over, unless it's
 // confirmed.
-claim never uses charges.revise except [
-  booking_edits.save_booking,
-  booking_edits.cancel_booking,
-  booking_edits.move_back,
-]
+claim never uses charges.move except [booking_edits.save_booking]
+claim never uses charges.stop except [booking_edits.cancel_booking, booking_edits.end_upgrade]
 
 fn add_routes(edit router: http.Router<Text>) {
   accounts.add_routes(edit router)
