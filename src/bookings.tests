@@ -1,8 +1,8 @@
 import tasks
 import server/scenarios
 import ./scenes {
-  book, booking_form, code_for, june_booking, put_room_type, redeem, refusal, sign_up, with_hotel,
-  with_june_hotel,
+  book, booking_form, code_for, june, june_booking, put_room_type, redeem, refusal, sign_up,
+  wait_until, with_hotel, with_june_hotel,
 }
 
 with scenarios
@@ -11,7 +11,7 @@ test "the desk enters, changes and cancels a booking" {
   with_hotel(desk => {
     expect book(desk, "A", "suite", 10, 12).status() == 201
     expect book(desk, "A", "suite", 11, 14).status() == 200
-    expect desk.get("/desk/bookings/A").text_at("check_out") == "2027-03-14"
+    expect desk.get("/desk/bookings/A").text_at("check_out") == "2035-06-14"
     expect book(desk, "B", "suite", 10, 11).status() == 201
 
     first = desk.get("/desk/bookings?limit=1")
@@ -31,8 +31,8 @@ test "a booking needs a room type and a stay of 1 to 366 nights" {
     expect book(desk, "A", "suite", 10, 10).status() == 400
     expect book(desk, "A", "suite", 12, 10).status() == 400
     form = booking_form("suite", 10, 11).finish()
-    expect desk.put("/desk/bookings/A", form.replace("2027-03-11", "2028-03-11")).status() == 400
-    expect desk.put("/desk/bookings/A", form.replace("2027-03-11", "2028-03-10")).status() == 201
+    expect desk.put("/desk/bookings/A", form.replace("2035-06-11", "2036-06-11")).status() == 400
+    expect desk.put("/desk/bookings/A", form.replace("2035-06-11", "2036-06-10")).status() == 201
   })
 }
 
@@ -64,7 +64,7 @@ test "a booking's room type has to have, and keep, the features that it requires
     expect refusal(put_room_type(desk, "deluxe", 2, rooms: 1)) == "409 feature_in_use"
     expect put_room_type(desk, "standard", 1, rooms: 2).status() == 200
 
-    scenarios.wait(48h)
+    wait_until("2035-06-03T09:00:00Z")
     expect put_room_type(desk, "deluxe", 2, rooms: 1).status() == 200
   })
 }
@@ -73,7 +73,10 @@ test "a feature may be listed twice, and a stay may be in the far future" {
   with_hotel(desk => {
     expect book(desk, "A", "deluxe", 10, 12, ["step-free", "step-free"]).status() == 201
     expect desk.delete("/desk/bookings/A").status() == 204
-    form = booking_form("suite", 30, 31).finish().replace("2027-03", "9999-12")
+    form = booking_form("suite", 30, 31)
+      .finish()
+      .replace(june(30), "9999-12-30")
+      .replace(june(31), "9999-12-31")
     expect desk.put("/desk/bookings/A", form).text_at("check_out") == "9999-12-31"
   })
 }

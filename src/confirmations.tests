@@ -2,10 +2,9 @@
 import json
 import tasks
 import server/scenarios { Reply, TestClient }
-import ./scenes { code_for, redeem, refusal, sign_up }
+import ./scenes { code_for, redeem, refusal, restart_at, sign_up, wait_until }
 import ./won_chain {
-  both_win, charges_on, end_upgrade, restart_at, stay_form, the_list, wait_until, with_ann_and_bo,
-  with_won_chain,
+  both_win, charges_on, end_upgrade, stay_form, the_list, with_ann_and_bo, with_won_chain,
 }
 
 with scenarios

@@ -3,7 +3,7 @@
 import json
 import random
 import server/scenarios { TestClient }
-import ./scenes { booking_form, log_in, march, refusal, set_nights, with_server }
+import ./scenes { booking_form, june, log_in, refusal, set_nights, with_server }
 
 with scenarios
 
@@ -133,7 +133,7 @@ fn PlainDesk.check(self, desk: TestClient) {
     expect listed.int_at("room_types.{i}.held") == plain.held
   }
 
-  range = "first_night={march(first_night)}&last_night={march(last_night)}"
+  range = "first_night={june(first_night)}&last_night={june(last_night)}"
   for code, plain in @room_types {
     shown = desk.get("/desk/room-types/{code}/nights?{range}")
     for night in first_night..=last_night {

@@ -2,10 +2,10 @@
 import json
 import tasks
 import server/scenarios { kill, start }
-import ./scenes { close_round, put_room_type, refusal }
+import ./scenes { close_round, june, put_room_type, refusal, restart_at }
 import ./won_chain {
-  WonChain, charges_on, charges_path, counts, end_upgrade, june, offer, offers_of, open_june_round,
-  restart_at, results_of, save_a1, stay_form, the_list, with_won_chain,
+  WonChain, charges_on, charges_path, counts, end_upgrade, offer, offers_of, open_june_round,
+  results_of, save_a1, stay_form, the_list, with_won_chain,
 }
 
 with scenarios

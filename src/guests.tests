@@ -2,7 +2,7 @@ import tasks
 import server/scenarios { kill, start }
 import ./scenes {
   book, close_round, code_for, guest_with, make_offer, open_round, put_room_type, redeem, sign_up,
-  with_hotel, with_june_hotel,
+  wait_until, with_hotel, with_june_hotel,
 }
 import ./won_chain { with_won_chain }
 
@@ -19,7 +19,7 @@ test "a code gives one guest the booking, which they keep when the desk edits it
     expect redeem(bo, code).status() == 404
 
     expect book(desk, "A", "suite", 10, 13).status() == 200
-    expect ann.get("/bookings").text_at("bookings.0.check_out") == "2027-03-13"
+    expect ann.get("/bookings").text_at("bookings.0.check_out") == "2035-06-13"
     expect bo.get("/bookings").int_at("bookings.size") == 0
     expect bo.get("/bookings/A").status() == 404
   })
@@ -48,7 +48,7 @@ test "when two guests redeem a code at once, one succeeds" {
 test "a past booking can be given to its guest after its room type loses a feature" {
   with_hotel(desk => {
     expect book(desk, "A1", "standard", 2, 3, ["step-free"]).status() == 201
-    scenarios.wait(3 * 24h)
+    wait_until("2035-06-04T09:00:00Z")
     expect put_room_type(desk, "standard", 1, rooms: 2).status() == 200
     issued = desk.post("/desk/bookings/A1/code", "")
     expect issued.status() == 201

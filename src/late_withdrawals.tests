@@ -86,7 +86,7 @@ test "a withdrawal is too late from closing until the offer's charge stops being
     WonChain { desk, bo, .. } = hotel
     expect end_upgrade(desk, "B2").status() == 200
     expect save_b2(desk, 10, 12).status() == 200
-    round = open_june_round(desk, 10, 10, closes_at: "2027-03-01T12:00:00Z")
+    round = open_june_round(desk, 10, 10)
     offer(bo, "B2", "deluxe", 30)
 
     // The step that closes the round takes a moment to notice this.
@@ -98,7 +98,7 @@ test "a withdrawal is too late from closing until the offer's charge stops being
     expect refusal(withdraw(bo)) == "409 no_open_round"
 
     expect desk.delete("/desk/bookings/B2").status() == 204
-    _ = open_june_round(desk, 10, 10)
+    _ = open_june_round(desk, 10, 10, closes_at: "2035-06-01T12:00:00Z")
     expect withdraw(bo).status() == 404
     expect offers_of(bo) == ["won 60.00: canceled 0.00", "won 80.00: ended 0.00"]
   })

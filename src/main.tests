@@ -63,7 +63,7 @@ test "a late sale and a changed offer that race with closing each count in full 
 fn with_busy_hotel(scene: fn()) {
   with_hotel(desk => {
     expect set_nights(desk, "standard", 10, 25, rooms: 9).status() == 200
-    expect post_round(desk, 20, 25, "2027-03-19T12:00:00Z").status() == 201
+    expect post_round(desk, 20, 25, "2035-06-19T12:00:00Z").status() == 201
     scene()
   })
 }
@@ -82,7 +82,7 @@ fn set_up_customer(name: Str) -> Customer {
   expect make_offer(guest, "suite", "40").status() == 201
   close_round(desk, round)
 
-  expect desk.get("/desk/charges?first_departure=2027-03-01&last_departure=2027-03-31").status()
+  expect desk.get("/desk/charges?first_departure=2035-06-01&last_departure=2035-06-30").status()
     == 200
 
   later = "{name}-later"

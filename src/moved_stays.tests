@@ -2,10 +2,10 @@
 import json
 import tasks
 import server/scenarios { TestClient, kill, start }
-import ./scenes { put_room_type, refusal }
+import ./scenes { june, put_room_type, refusal, restart_at }
 import ./won_chain {
-  WonChain, charges_on, charges_path, counts, end_upgrade, june, offers_of, restart_at, results_of,
-  save_a1, stay_form, the_list, with_won_chain,
+  WonChain, charges_on, charges_path, counts, end_upgrade, offers_of, results_of, save_a1,
+  stay_form, the_list, with_won_chain,
 }
 
 with scenarios

@@ -17,7 +17,7 @@ test "each night shows its rooms, less those that are held or booked" {
     // A held room can be sold, and stays held until the desk says otherwise.
     expect book(desk, "B", "standard", 11, 12).status() == 201
     expect set_nights(desk, "standard", 11, 11, held: 1).json_at("nights.0")
-      == `{"night":"2027-03-11","rooms":2,"held":1,"booked":2,"spare":-1}`
+      == `{"night":"2035-06-11","rooms":2,"held":1,"booked":2,"spare":-1}`
 
     expect set_nights(desk, "standard", 11, 12).status() == 200
     expect spare_rooms(desk, "standard", 9, 13) == [2, 1, 0, 2, 2]
@@ -49,8 +49,8 @@ test "a range of nights has to be in order, within a year and for a known room t
     expect set_nights(desk, "suite", 11, 10).status() == 400
     expect set_nights(desk, "attic", 10, 10).status() == 404
     path = "/desk/room-types/suite/nights"
-    expect desk.get("{path}?first_night=2027-03-01&last_night=2028-02-29").status() == 200
-    expect desk.get("{path}?first_night=2027-03-01&last_night=2028-03-01").status() == 400
+    expect desk.get("{path}?first_night=2035-06-01&last_night=2036-05-31").status() == 200
+    expect desk.get("{path}?first_night=2035-06-01&last_night=2036-06-01").status() == 400
     expect desk.get("{path}?first_night=9999-12-31&last_night=9999-12-31").status() == 400
   })
 }

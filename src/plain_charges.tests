@@ -4,11 +4,11 @@
 import json
 import random
 import server/scenarios { TestClient }
-import ./scenes { close_round, code_for, put_room_type, redeem, refusal, sign_up, with_server }
-import ./won_chain {
-  charges_path, counts, end_upgrade, june, offer, open_june_round, restart_at, stay_form,
-  wait_until,
+import ./scenes {
+  close_round, code_for, june, log_in, put_room_type, redeem, refusal, sign_up, wait_until,
+  with_server,
 }
+import ./won_chain { charges_path, counts, end_upgrade, offer, open_june_round, stay_form }
 
 with scenarios
 
@@ -222,7 +222,7 @@ test "whatever becomes of upgrades, bookings, offers and the list agree on what'
 ) {
   set_time_limit(5m)
   with_server(() => {
-    desk = restart_at("2035-05-25T00:00:00Z")
+    desk = log_in("manager")
     expect put_room_type(desk, "standard", 1, rooms: 3).status() == 201
     expect put_room_type(desk, "suite", 2, rooms: 3).status() == 201
     var rng = random.new(seed), plain = PlainDesk { desk, guests: [sign_up("ann"), sign_up("bo")] }

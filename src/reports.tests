@@ -28,10 +28,10 @@ test "the desk sees each chain, and the nights that blocked other offers" {
     expect chains.text_at("chains.0.moves.0.offer.booking") == "ann"
     expect chains.text_at("chains.0.moves.1.offer.booking") == "bo"
     expect chains.json_at("chains.0.moves.1.takes_room_of")
-      == `[{"booking":"ann","nights":["2027-03-11","2027-03-12"]}]`
+      == `[{"booking":"ann","nights":["2035-06-11","2035-06-12"]}]`
 
     expect desk.get("{path}/offers").json_at("offers.2.blocked_nights")
-      == `["2027-03-12","2027-03-15"]`
+      == `["2035-06-12","2035-06-15"]`
     expect not cy.get("/offers").contains("blocked_nights")
 
     // The report has the rooms as they were at closing, whatever is booked later.
@@ -39,9 +39,9 @@ test "the desk sees each chain, and the nights that blocked other offers" {
     nights = desk.get("{path}/blocked-nights")
     expect nights.int_at("nights.size") == 2
     expect nights.json_at("nights.0")
-      == `{"night":"2027-03-12","room_type":"suite","rooms":1,"held":0,"booked":1,"offers_blocked":1}`
+      == `{"night":"2035-06-12","room_type":"suite","rooms":1,"held":0,"booked":1,"offers_blocked":1}`
     expect nights.json_at("nights.1")
-      == `{"night":"2027-03-15","room_type":"suite","rooms":1,"held":1,"booked":0,"offers_blocked":1}`
+      == `{"night":"2035-06-15","room_type":"suite","rooms":1,"held":1,"booked":0,"offers_blocked":1}`
   })
 }
 

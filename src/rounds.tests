@@ -14,7 +14,7 @@ test "a round closes by itself, even if the server was down at the time" {
     start([])
     wait(5s)
     expect desk.get(path).text_at("status") == "settled"
-    expect desk.get(path).text_at("closes_at").starts_with("2027-03-01T12:00:00")
+    expect desk.get(path).text_at("closes_at").starts_with("2035-05-31T12:00:00")
   })
 }
 
@@ -22,7 +22,7 @@ test "the desk can close a round early, and doing so again changes nothing" {
   with_hotel(desk => {
     path = "/desk/rounds/{open_round(desk)}"
     closed_at = desk.post("{path}/close", "").text_at("closes_at")
-    expect closed_at.starts_with("2027-03-01T09:")
+    expect closed_at.starts_with("2035-05-31T09:")
     wait(1h)
     expect desk.post("{path}/close", "").text_at("closes_at") == closed_at
     expect desk.post("/desk/rounds/none/close", "").status() == 404
@@ -31,10 +31,10 @@ test "the desk can close a round early, and doing so again changes nothing" {
 
 test "a round closes in the future, and an hour before its first stay begins" {
   with_hotel(desk => {
-    expect post_round(desk, 10, 12, "2027-03-01T08:00:00Z").status() == 400
-    expect post_round(desk, 10, 12, "2027-03-09T23:00:01Z").status() == 400
-    expect post_round(desk, 12, 10, "2027-03-09T23:00:00Z").status() == 400
-    expect post_round(desk, 10, 12, "2027-03-09T23:00:00Z").status() == 201
+    expect post_round(desk, 10, 12, "2035-05-31T08:00:00Z").status() == 400
+    expect post_round(desk, 10, 12, "2035-06-09T23:00:01Z").status() == 400
+    expect post_round(desk, 12, 10, "2035-06-09T23:00:00Z").status() == 400
+    expect post_round(desk, 10, 12, "2035-06-09T23:00:00Z").status() == 201
   })
 }
 
@@ -46,7 +46,7 @@ test "unsettled rounds share no arrival date" {
     }
 
     expect post_round(desk, 8, 9).status() == 201 and post_round(desk, 13, 14).status() == 201
-    expect desk.get("/desk/rounds").text_at("rounds.0.last_arrival") == "2027-03-14"
+    expect desk.get("/desk/rounds").text_at("rounds.0.last_arrival") == "2035-06-14"
   })
 }
 

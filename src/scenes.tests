@@ -1,12 +1,44 @@
 // Helpers for the tests that run the real server. Its network, disk and clock are simulated, and it
-// starts on 2027-03-01 at 09:00 UTC.
+// starts on 31 May 2035 at 09:00 UTC. A date is given as a day of that June.
 import json
-import server/scenarios { Reply, TestClient, anonymous, as_user, becomes_true }
+import time { Date }
+import server/scenarios {
+  Reply, TestClient, anonymous, as_user, becomes_true, kill, move_clock, start, wait,
+}
 import ./main
 
 const server_settings: List<Text> = ["MANAGER_NAME=manager", "MANAGER_PASSWORD=manager password"]
 
-pub fn with_server(scene: fn()) { scenarios.run(main.main, settings: server_settings, scene) }
+pub fn with_server(scene: fn()) {
+  scenarios.run(main.main, autostart: false, settings: server_settings, () => {
+    move_clock(moment_of("2035-05-31T09:00:00Z") - Clock.now())
+    start([])
+    scene()
+  })
+}
+
+fn day_number(date: Str) -> Int { (Date.parse(date) else panic("that's a date")).day_number() }
+
+// The count runs on past both ends of the month, so day 0 is 31 May.
+pub fn june(day: Int) -> Text { "{Date.from_day_number(day_number("2035-05-31") + day)}" }
+
+fn moment_of(text: Str) -> Moment { time.parse(text) else panic("that's a time") }
+
+pub fn wait_until(moment: Str) {
+  target = moment_of(moment)
+
+  // `wait` drops any part of a millisecond, so this rounds up.
+  wait(Duration.from_ms((target - Clock.now()).micros().ceil_div(1000)))
+  expect target <= Clock.now() < target + 1ms
+}
+
+// Starts the server again at a later time, and returns a new client for the desk.
+pub fn restart_at(moment: Str) -> TestClient {
+  kill()
+  wait_until(moment)
+  start([])
+  log_in("manager")
+}
 
 pub fn sign_up(name: Str) -> TestClient {
   as_user(name).with_login(anonymous().post("/join", "name={name}&password={name}+password", :form))
@@ -44,15 +76,12 @@ pub fn with_hotel(scene: fn(TestClient)) {
   })
 }
 
-// These helpers' stays are in March 2027, and are given as days of that month.
-pub fn march(day: Int) -> Text { "2027-03-{day.zero_pad(2)}" }
-
 pub fn booking_form(room_type: Str, check_in: Int, check_out: Int) -> json.Writer {
   json.object()
     .put("guest_name", "A Guest")
     .put("room_type", room_type)
-    .put("check_in", march(check_in))
-    .put("check_out", march(check_out))
+    .put("check_in", june(check_in))
+    .put("check_out", june(check_out))
 }
 
 pub fn book(
@@ -75,12 +104,12 @@ pub fn set_nights(
   rooms: Int? = none,
   held: Int? = none,
 ) -> Reply {
-  form = json.object().put("first_night", march(first)).put("last_night", march(last))
+  form = json.object().put("first_night", june(first)).put("last_night", june(last))
   desk.put("/desk/room-types/{code}/nights", form.put("rooms", rooms).put("held", held).finish())
 }
 
 pub fn spare_rooms(desk: TestClient, code: Str, first: Int, last: Int) -> List<Int> {
-  range = "first_night={march(first)}&last_night={march(last)}"
+  range = "first_night={june(first)}&last_night={june(last)}"
   reply = desk.get("/desk/room-types/{code}/nights?{range}")
   List.filled_by(reply.int_at("nights.size"), i => reply.int_at("nights.{i}.spare"))
 }
@@ -112,13 +141,13 @@ pub fn post_round(
   desk: TestClient,
   first: Int,
   last: Int,
-  closes_at: Str = "2027-03-01T12:00:00Z",
+  closes_at: Str = "2035-05-31T12:00:00Z",
 ) -> Reply {
-  form = json.object().put("first_arrival", march(first)).put("last_arrival", march(last))
+  form = json.object().put("first_arrival", june(first)).put("last_arrival", june(last))
   desk.post("/desk/rounds", form.put("closes_at", closes_at).finish())
 }
 
-// Opens a round for arrivals from 10 to 19 March, which closes at noon on the first day.
+// Opens a round for arrivals from 10 to 19 June, which closes at noon on the first day.
 pub fn open_round(desk: TestClient) -> Text { post_round(desk, 10, 19).text_at("id") }
 
 // The guest is one from `guest_with`.
@@ -166,7 +195,7 @@ pub fn with_june_hotel(scene: fn(TestClient, Str)) {
     expect put_room_type(desk, "suite", 2, rooms: 3).status() == 201
     expect desk.put("/desk/bookings/A1", june_booking().finish()).status() == 201
     form = json.object().put("first_arrival", "2035-06-01").put("last_arrival", "2035-06-07")
-    round = desk.post("/desk/rounds", form.put("closes_at", "2035-05-30T18:00:00Z").finish())
+    round = desk.post("/desk/rounds", form.put("closes_at", "2035-05-31T12:00:00Z").finish())
     scene(desk, round.text_at("id"))
   })
 }

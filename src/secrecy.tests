@@ -72,9 +72,9 @@ test "a booking's next holder sees its upgrade, but none of Ann's offers" {
   })
 }
 
-// Gives the guest a standard room from 10 March.
+// Gives the guest a standard room from 10 June.
 fn give_booking(desk: TestClient, guest: TestClient, reference: Str, nights: Int) {
-  check_in = Date.parse("2027-03-10") else panic("that's a date")
+  check_in = Date.parse("2035-06-10") else panic("that's a date")
   form = json.object()
     .put("guest_name", "A Guest")
     .put("room_type", "standard")

@@ -6,7 +6,7 @@ import ./hotel { RoomType, Stay, Stock }
 import ./plain_hotel { PlainHotel, PlainOffer, cents_of, some_hotel }
 import ./scenes {
   book, close_round, code_for, guest_with, make_offer, open_round, put_room_type, refusal,
-  result_for, set_nights, spare_rooms, with_hotel,
+  result_for, set_nights, spare_rooms, wait_until, with_hotel,
 }
 
 with scenarios
@@ -83,7 +83,7 @@ test "after a long outage, a stay that has begun isn't upgraded" {
     expect make_offer(ann, "suite", "90").status() == 201
       and make_offer(bo, "suite", "9").status() == 201
     kill()
-    wait(9 * 24h)
+    wait_until("2035-06-10T09:00:00Z")
     start([])
     wait(5s)
     expect result_for(ann, "suite") == "lost stay_begun" and result_for(bo, "suite") == "won"

@@ -1,7 +1,7 @@
 // The desk takes nights off an upgraded booking.
 import server/scenarios
-import ./scenes { put_room_type, refusal }
-import ./won_chain { WonChain, counts, restart_at, results_of, save_a1, stay_form, with_won_chain }
+import ./scenes { put_room_type, refusal, restart_at }
+import ./won_chain { WonChain, counts, results_of, save_a1, stay_form, with_won_chain }
 
 with scenarios
 

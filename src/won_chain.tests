@@ -1,11 +1,7 @@
 // A hotel where a chain has just won, for the tests of what happens to an upgrade afterward.
-// Dates are days of June 2035.
 import json
-import time
-import server/scenarios { Reply, TestClient, kill, start, wait }
-import ./scenes { close_round, code_for, log_in, put_room_type, redeem, sign_up, with_server }
-
-pub fn june(day: Int) -> Text { "2035-06-{day.zero_pad(2)}" }
+import server/scenarios { Reply, TestClient }
+import ./scenes { close_round, code_for, june, log_in, put_room_type, redeem, sign_up, with_server }
 
 pub fn stay_form(guest_name: Str, room_type: Str, check_in: Int, check_out: Int) -> json.Writer {
   json.object()
@@ -28,7 +24,7 @@ pub fn open_june_round(
   desk: TestClient,
   first: Int = 1,
   last: Int = 7,
-  closes_at: Str = "2035-05-30T18:00:00Z",
+  closes_at: Str = "2035-05-31T12:00:00Z",
 ) -> Text {
   form = json.object().put("first_arrival", june(first)).put("last_arrival", june(last))
   desk.post("/desk/rounds", form.put("closes_at", closes_at).finish()).text_at("id")
@@ -79,22 +75,6 @@ pub fn offers_of(guest: TestClient) -> List<Text> {
 
 pub fn end_upgrade(desk: TestClient, reference: Str) -> Reply {
   desk.delete("/desk/bookings/{reference}/upgrade")
-}
-
-pub fn wait_until(moment: Str) {
-  target = time.parse(moment) else panic("that's a time")
-
-  // `wait` drops any part of a millisecond, so this rounds up.
-  wait(Duration.from_ms((target - Clock.now()).micros().ceil_div(1000)))
-  expect target <= Clock.now() < target + 1ms
-}
-
-// Starts the server again at a later time, and returns a new client for the desk.
-pub fn restart_at(moment: Str) -> TestClient {
-  kill()
-  wait_until(moment)
-  start([])
-  log_in("manager")
 }
 
 pub data WonChain { desk: TestClient, ann: TestClient, bo: TestClient, round: Text }
