@@ -1,7 +1,7 @@
 import server/scenarios
-import ./scenes { close_round, code_for, redeem }
+import ./scenes { book, close_round, code_for, redeem }
 import ./won_chain {
-  WonChain, charges_on, charges_path, offer, open_june_round, save_a1, the_list, with_won_chain,
+  WonChain, charges_on, charges_path, offer, open_june_round, the_list, with_won_chain,
 }
 
 with scenarios
@@ -13,7 +13,7 @@ test "the desk lists what's owed by check-out, and a shorter stay moves up the l
     expect charges_on(desk.get(charges_path(5, 5))) == "A1 due 200.00, total 200.00"
     expect charges_on(desk.get(charges_path(1, 4))) == "B2 due 80.00, total 80.00"
 
-    expect save_a1(desk, 2, 4).status() == 200
+    expect book(desk, "A1", "deluxe", 2, 4, "Ann").status() == 200
     expect the_list(desk) == "A1 due 100.00, B2 due 80.00, total 180.00"
     expect desk.get(charges_path(5, 5)).body == `{"charges":[],"total_owed":0.00}`
     expect desk.get(charges_path()).json_at("charges.0").replace(round, "R")
@@ -52,7 +52,7 @@ test "a reference's charges come in the order that they were won, whichever roun
     (opened_first, opened_last) = (open_june_round(desk, 3, 3), open_june_round(desk, 2, 2))
     for (check_in, round) in [(2, opened_last), (3, opened_first)] {
       expect desk.delete("/desk/bookings/A1").status() == 204
-      expect save_a1(desk, check_in, 5, "standard").status() == 201
+      expect book(desk, "A1", "standard", check_in, 5, "Ann").status() == 201
       expect redeem(ann, code_for(desk, "A1")).status() == 201
       offer(ann, "A1", "suite", 10)
       close_round(desk, round)

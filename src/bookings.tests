@@ -1,8 +1,8 @@
 import tasks
 import server/scenarios
 import ./scenes {
-  book, booking_form, code_for, june, june_booking, put_room_type, redeem, refusal, sign_up,
-  wait_until, with_hotel, with_june_hotel,
+  book, code_for, day_for, put_room_type, redeem, refusal, sign_up, wait_until, with_hotel,
+  with_june_hotel,
 }
 
 with scenarios
@@ -30,9 +30,8 @@ test "a booking needs a room type and a stay of 1 to 366 nights" {
     expect book(desk, "A", "attic", 10, 12).status() == 400
     expect book(desk, "A", "suite", 10, 10).status() == 400
     expect book(desk, "A", "suite", 12, 10).status() == 400
-    form = booking_form("suite", 10, 11).finish()
-    expect desk.put("/desk/bookings/A", form.replace("2035-06-11", "2036-06-11")).status() == 400
-    expect desk.put("/desk/bookings/A", form.replace("2035-06-11", "2036-06-10")).status() == 201
+    expect book(desk, "A", "suite", 10, 10 + 367).status() == 400
+    expect book(desk, "A", "suite", 10, 10 + 366).status() == 201
   })
 }
 
@@ -42,8 +41,7 @@ test "the desk oversells a room type only when it says so" {
     expect refusal(book(desk, "B", "suite", 11, 13)) == "409 sold_out"
     expect book(desk, "B", "suite", 12, 13).status() == 201
     expect refusal(book(desk, "A", "suite", 10, 13)) == "409 sold_out"
-    form = booking_form("suite", 10, 13).put("overbook", true).finish()
-    expect desk.put("/desk/bookings/A", form).status() == 200
+    expect book(desk, "A", "suite", 10, 13, overbook: true).status() == 200
   })
 }
 
@@ -59,8 +57,8 @@ test "when three clerks sell the last room at once, one succeeds" {
 
 test "a booking's room type has to have, and keep, the features that it requires" {
   with_hotel(desk => {
-    expect refusal(book(desk, "A", "suite", 1, 2, ["step-free"])) == "409 missing_feature"
-    expect book(desk, "A", "deluxe", 1, 2, ["step-free"]).status() == 201
+    expect refusal(book(desk, "A", "suite", 1, 2, requires: ["step-free"])) == "409 missing_feature"
+    expect book(desk, "A", "deluxe", 1, 2, requires: ["step-free"]).status() == 201
     expect refusal(put_room_type(desk, "deluxe", 2, rooms: 1)) == "409 feature_in_use"
     expect put_room_type(desk, "standard", 1, rooms: 2).status() == 200
 
@@ -71,30 +69,28 @@ test "a booking's room type has to have, and keep, the features that it requires
 
 test "a feature may be listed twice, and a stay may be in the far future" {
   with_hotel(desk => {
-    expect book(desk, "A", "deluxe", 10, 12, ["step-free", "step-free"]).status() == 201
+    expect book(desk, "A", "deluxe", 10, 12, requires: ["step-free", "step-free"]).status() == 201
     expect desk.delete("/desk/bookings/A").status() == 204
-    form = booking_form("suite", 30, 31)
-      .finish()
-      .replace(june(30), "9999-12-30")
-      .replace(june(31), "9999-12-31")
-    expect desk.put("/desk/bookings/A", form).text_at("check_out") == "9999-12-31"
+    last = day_for("9999-12-31")
+    expect book(desk, "A", "suite", last - 1, last).text_at("check_out") == "9999-12-31"
   })
 }
 
 test "correcting a guest's name keeps the features that she requires, until they're cleared" {
   with_june_hotel((desk, _) => {
-    (ann, path) = (sign_up("ann"), "/desk/bookings/A1")
-    (step_free, nothing): (List<Text>, List<Text>) = (["step-free"], [])
-    expect desk.put(path, june_booking().put("requires", step_free).finish()).status() == 200
+    ann = sign_up("ann")
+    expect book(desk, "A1", "standard", 1, 4, "Ann", requires: ["step-free"]).status() == 200
     expect redeem(ann, code_for(desk, "A1")).status() == 201
 
-    corrected = desk.put("{path}?confirm=true", june_booking("Anne").finish())
+    corrected = book(desk, "A1", "standard", 1, 4, "Anne", query: "?confirm=true")
     expect corrected.json_at("requires") == `["step-free"]`
     expect refusal(ann.put("/bookings/A1/offers/suite", `{"nightly":50}`)) == "409 missing_feature"
-    expect refusal(desk.put(path, june_booking("Anne", "suite").finish())) == "409 missing_feature"
-    expect desk.put(path, june_booking().finish().replace("}", `,"requires":null}`)).status() == 400
+    expect refusal(book(desk, "A1", "suite", 1, 4, "Anne")) == "409 missing_feature"
+    with_null = `{"guest_name":"Ann","room_type":"standard","check_in":"2035-06-01",`
+      + `"check_out":"2035-06-04","requires":null}`
+    expect desk.put("/desk/bookings/A1", with_null).status() == 400
 
-    expect desk.put(path, june_booking("Anne").put("requires", nothing).finish()).status() == 200
+    expect book(desk, "A1", "standard", 1, 4, "Anne", requires: []).status() == 200
     expect ann.put("/bookings/A1/offers/suite", `{"nightly":50}`).status() == 201
   })
 }

@@ -1,9 +1,9 @@
 import server/scenarios
 import ./scenes {
-  close_round, code_for, guest_with, make_offer, open_round, redeem, sign_up, with_hotel,
+  book, close_round, code_for, guest_with, make_offer, open_round, redeem, sign_up, with_hotel,
 }
 import ./won_chain {
-  WonChain, charges_path, end_upgrade, offers_of, results_of, save_a1, the_list, with_won_chain,
+  WonChain, charges_path, end_upgrade, offers_of, results_of, the_list, with_won_chain,
 }
 
 with scenarios
@@ -12,7 +12,7 @@ test "a winner's charge is for the nights that are left, and the round's reports
   with_won_chain(hotel => {
     WonChain { desk, ann, round, .. } = hotel
     expect ann.get("/offers").json_at("offers.0.charge") == `{"status":"due","owed":200.00}`
-    expect save_a1(desk, 2, 4).status() == 200
+    expect book(desk, "A1", "deluxe", 2, 4, "Ann").status() == 200
     expect offers_of(ann) == ["won 200.00: due 100.00"]
     expect ann.get("/offers").text_at("offers.0.check_out") == "2035-06-05"
     expect results_of(desk, round).all(report => not report.contains("charge"))
@@ -39,7 +39,7 @@ test "a canceled booking's charge stays canceled when its reference is used agai
   with_won_chain(hotel => {
     WonChain { desk, ann, .. } = hotel
     expect desk.delete("/desk/bookings/A1").status() == 204
-    expect save_a1(desk, 1, 5, "standard").status() == 201
+    expect book(desk, "A1", "standard", 1, 5, "Ann").status() == 201
     expect not redeem(ann, code_for(desk, "A1")).contains("upgrade")
     expect offers_of(ann) == ["won 200.00: canceled 0.00"]
     expect the_list(desk) == "B2 due 80.00, A1 canceled 0.00, total 80.00"
@@ -52,7 +52,7 @@ test "a charge stays with the account that offered it when the booking changes h
   with_won_chain(hotel => {
     (desk, cy) = (hotel.desk, sign_up("cy"))
     expect redeem(cy, code_for(desk, "A1")).status() == 201
-    expect save_a1(desk, 1, 3).status() == 200
+    expect book(desk, "A1", "deluxe", 1, 3, "Ann").status() == 200
     expect cy.get("/bookings/A1").json_at("upgrade") == `{"to":"suite","offered_by_holder":false}`
     expect offers_of(cy) == []
     expect offers_of(hotel.ann) == ["won 200.00: due 100.00"]

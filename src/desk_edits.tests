@@ -3,7 +3,7 @@
 import json
 import random
 import server/scenarios { TestClient }
-import ./scenes { booking_form, june, log_in, refusal, set_nights, with_server }
+import ./scenes { book, june, log_in, refusal, set_nights, with_server }
 
 with scenarios
 
@@ -73,16 +73,11 @@ fn PlainDesk.save_booking(
 ) {
   room_type = @room_types.get(code) else return
   earlier = @bookings.get(reference)
-  var form = booking_form(code, first_night, first_night + 1)
-  var plain = PlainBooking { room_type: code, requires: earlier?.requires else [] }
-  if some_features(edit rng) is some(requires) {
-    form = form.put("requires", requires)
-    plain.requires = requires
-  }
-
+  requires = some_features(edit rng)
+  plain = PlainBooking { room_type: code, requires: requires else earlier?.requires else [] }
   may_overbook = rng.below(2) == 0
-  if may_overbook { form = form.put("overbook", true) }
-  reply = desk.put("/desk/bookings/{reference}", form.finish())
+  overbook: Bool? = if may_overbook { true } else { none }
+  reply = book(desk, reference, code, first_night, first_night + 1, "A Guest", requires, overbook)
 
   rooms = room_type.rooms_on.get(first_night) else room_type.rooms
   is_full = @bookings.count((_, it) => it.room_type == code) >= rooms

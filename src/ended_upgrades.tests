@@ -2,10 +2,10 @@
 import json
 import tasks
 import server/scenarios { kill, start }
-import ./scenes { close_round, june, put_room_type, refusal, restart_at }
+import ./scenes { book, close_round, june, put_room_type, refusal, restart_at }
 import ./won_chain {
   WonChain, charges_on, charges_path, counts, end_upgrade, offer, offers_of, open_june_round,
-  results_of, save_a1, stay_form, the_list, with_won_chain,
+  results_of, the_list, with_won_chain,
 }
 
 with scenarios
@@ -31,7 +31,7 @@ test "a chain is undone from its end, and its charges then stay as they are" {
     expect results_of(desk, round) == results
 
     listed = desk.get(charges_path()).body
-    expect save_a1(desk, 10, 12).status() == 200
+    expect book(desk, "A1", "deluxe", 10, 12, "Ann").status() == 200
     expect desk.get(charges_path()).body == listed
     expect desk.delete("/desk/bookings/A1").status() == 204
     expect desk.get(charges_path()).body == listed
@@ -53,9 +53,7 @@ test "ending an upgrade may use a held room" {
 test "a lost feature is named before a full room type, and being too late before either" {
   with_won_chain(hotel => {
     desk = hotel.desk
-    step_free: List<Text> = ["step-free"]
-    form = stay_form("Ann", "deluxe", 1, 5).put("requires", step_free)
-    expect desk.put("/desk/bookings/A1", form.finish()).status() == 200
+    expect book(desk, "A1", "deluxe", 1, 5, "Ann", requires: ["step-free"]).status() == 200
     expect put_room_type(desk, "deluxe", 2, rooms: 1).status() == 200
     expect refusal(end_upgrade(desk, "A1")) == "409 missing_feature"
     expect refusal(end_upgrade(restart_at("2035-06-02T00:00:00Z"), "A1")) == "409 too_late"
@@ -96,9 +94,8 @@ test "when two clerks end an upgrade as a third sells the last room, one gets th
   with_won_chain(hotel => {
     desk = hotel.desk
     expect end_upgrade(desk, "B2").status() == 200
-    late_sale = stay_form("Cy", "deluxe", 4, 6).finish()
     statuses = simulate(only: [], () => tasks.map_index(3, i => {
-      if i == 0 { desk.put("/desk/bookings/C3", late_sale) } else { end_upgrade(desk, "A1") }
+      if i == 0 { book(desk, "C3", "deluxe", 4, 6, "Cy") } else { end_upgrade(desk, "A1") }
     })).map(reply => reply.status())
 
     if statuses[0] == 201 {

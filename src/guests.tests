@@ -47,7 +47,7 @@ test "when two guests redeem a code at once, one succeeds" {
 
 test "a past booking can be given to its guest after its room type loses a feature" {
   with_hotel(desk => {
-    expect book(desk, "A1", "standard", 2, 3, ["step-free"]).status() == 201
+    expect book(desk, "A1", "standard", 2, 3, requires: ["step-free"]).status() == 201
     wait_until("2035-06-04T09:00:00Z")
     expect put_room_type(desk, "standard", 1, rooms: 2).status() == 200
     issued = desk.post("/desk/bookings/A1/code", "")

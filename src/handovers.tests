@@ -3,8 +3,7 @@
 import random
 import server/scenarios { Reply, TestClient }
 import ./scenes {
-  book, booking_form, close_round, code_for, open_round, put_room_type, redeem, refusal, sign_up,
-  with_hotel,
+  book, close_round, code_for, open_round, put_room_type, redeem, refusal, sign_up, with_hotel,
 }
 
 with scenarios
@@ -42,8 +41,7 @@ fn PlainBooking.check(self, shown: Str, is_for_desk: Bool) {
 }
 
 fn PlainBooking.save(edit self, desk: TestClient, reference: Str, guest_name: Str, query: Str) {
-  form = booking_form("standard", 10, 12).finish().replace("A Guest", guest_name)
-  reply = desk.put("/desk/bookings/{reference}{query}", form)
+  reply = book(desk, reference, "standard", 10, 12, guest_name, query: query)
   if @has_had_code and guest_name != @guest_name and query != "?confirm=true" {
     expect refusal(reply) == "409 another_guest"
     return

@@ -1,18 +1,14 @@
 // A guest withdraws an offer whose round has closed.
 import server/scenarios { Reply, TestClient, move_clock }
-import ./scenes { await_results, close_round, code_for, redeem, refusal, result_for }
+import ./scenes { await_results, book, close_round, code_for, redeem, refusal, result_for }
 import ./won_chain {
-  WonChain, both_win, end_upgrade, offer, offers_of, open_june_round, stay_form, with_ann_and_bo,
+  WonChain, both_win, end_upgrade, offer, offers_of, open_june_round, with_ann_and_bo,
   with_won_chain,
 }
 
 with scenarios
 
 fn withdraw(bo: TestClient) -> Reply { bo.delete("/bookings/B2/offers/deluxe") }
-
-fn save_b2(desk: TestClient, check_in: Int, check_out: Int) -> Reply {
-  desk.put("/desk/bookings/B2", stay_form("Bo", "standard", check_in, check_out).finish())
-}
 
 test "once an upgrade has been ended, a withdrawal gets 404 unless there's a new offer" {
   with_won_chain(hotel => {
@@ -37,7 +33,7 @@ test "an offer whose upgrade stands can't be withdrawn, even if another round is
 test "once a booking is canceled, a withdrawal gets 404 whichever rounds are open" {
   with_won_chain(hotel => {
     WonChain { desk, bo, .. } = hotel
-    expect save_b2(desk, 10, 12).status() == 200
+    expect book(desk, "B2", "standard", 10, 12, "Bo").status() == 200
     if each(true, false) { expect end_upgrade(desk, "B2").status() == 200 }
     expect desk.delete("/desk/bookings/B2").status() == 204
     _ = open_june_round(desk)
@@ -51,7 +47,7 @@ test "if a canceled booking is made again for its guest, only his new offer can 
   with_won_chain(hotel => {
     WonChain { desk, bo, .. } = hotel
     expect desk.delete("/desk/bookings/B2").status() == 204
-    expect save_b2(desk, 10, 12).status() == 201
+    expect book(desk, "B2", "standard", 10, 12, "Bo").status() == 201
     expect redeem(bo, code_for(desk, "B2")).status() == 201
     _ = open_june_round(desk)
     expect withdraw(bo).status() == 404
@@ -85,7 +81,7 @@ test "a withdrawal is too late from closing until the offer's charge stops being
   with_won_chain(hotel => {
     WonChain { desk, bo, .. } = hotel
     expect end_upgrade(desk, "B2").status() == 200
-    expect save_b2(desk, 10, 12).status() == 200
+    expect book(desk, "B2", "standard", 10, 12, "Bo").status() == 200
     round = open_june_round(desk, 10, 10)
     offer(bo, "B2", "deluxe", 30)
 

@@ -5,8 +5,8 @@ import server/request_search
 import server/scenarios { TestClient, anonymous, power_loss, start }
 import server/two_worlds
 import ./scenes {
-  await_results, book, booking_form, close_round, code_for, guest_with, log_in, make_offer,
-  open_round, post_round, put_room_type, redeem, result_for, set_nights, spare_rooms, with_hotel,
+  await_results, book, close_round, code_for, guest_with, log_in, make_offer, open_round,
+  post_round, put_room_type, redeem, result_for, set_nights, spare_rooms, with_hotel,
 }
 
 with scenarios
@@ -73,8 +73,7 @@ fn set_up_customer(name: Str) -> Customer {
   desk = log_in("manager")
 
   // The access test takes a route's query from the first request that it sees work.
-  confirmed = "/desk/bookings/{name}-confirmed?confirm=true"
-  expect desk.put(confirmed, booking_form("standard", 26, 27).finish()).status() == 201
+  expect book(desk, "{name}-confirmed", "standard", 26, 27, query: "?confirm=true").status() == 201
 
   guest = guest_with(desk, name, "standard", 10, 12)
   round = open_round(desk)
@@ -95,8 +94,8 @@ fn set_up_customer(name: Str) -> Customer {
   // The access test tries only the fields that it has seen work.
   features: List<Text> = ["cot", "bath"]
   expect put_room_type(desk, "annex", 0, rooms: 1, features: features).status() is 200 | 201
-  form = booking_form("annex", 26, 27).put("requires", features).put("overbook", true)
-  expect desk.put("/desk/bookings/{name}-extra", form.finish()).status() == 201
+  extra = book(desk, "{name}-extra", "annex", 26, 27, requires: features, overbook: true)
+  expect extra.status() == 201
 
   expect desk.put("/desk/staff/{name}", "").status() == 204
   expect desk.delete("/desk/staff/{name}").status() == 204

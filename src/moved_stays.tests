@@ -2,10 +2,10 @@
 import json
 import tasks
 import server/scenarios { TestClient, kill, start }
-import ./scenes { june, put_room_type, refusal, restart_at }
+import ./scenes { book, day_for, june, put_room_type, refusal, restart_at }
 import ./won_chain {
-  WonChain, charges_on, charges_path, counts, end_upgrade, offers_of, results_of, save_a1,
-  stay_form, the_list, with_won_chain,
+  WonChain, charges_on, charges_path, counts, end_upgrade, offers_of, results_of, the_list,
+  with_won_chain,
 }
 
 with scenarios
@@ -17,15 +17,11 @@ fn dates_at(reply: scenarios.Reply, item: Str) -> (Text, Text) {
   (reply.text_at("{item}.check_in"), reply.text_at("{item}.check_out"))
 }
 
-fn sell_c3(desk: TestClient, room_type: Str) {
-  expect desk.put("/desk/bookings/C3", stay_form("Cy", room_type, 5, 7).finish()).status() == 201
-}
-
 test "a stay that's put back a day keeps its upgrade, and its charge moves with it" {
   with_won_chain(hotel => {
     WonChain { desk, ann, bo, round } = hotel
     (results, bos_booking) = (results_of(desk, round), bo.get("/bookings/B2").body)
-    saved = save_a1(desk, 2, 6)
+    saved = book(desk, "A1", "deluxe", 2, 6, "Ann")
     expect saved.status() == 200
     expect saved.json_at("upgrade")
       == `{"to":"suite","nightly":50.00,"total":200.00,"offered_by_holder":true}`
@@ -49,28 +45,27 @@ test "a stay that's put back a day keeps its upgrade, and its charge moves with 
 test "a stay may move clear of its old dates and its round, but can't get its nights back" {
   with_won_chain(hotel => {
     desk = hotel.desk
-    saved = save_a1(desk, 10, 12)
+    saved = book(desk, "A1", "deluxe", 10, 12, "Ann")
     expect saved.status() == 200 and saved.json_at("upgrade.total") == "100.00"
     expect the_list(desk) == "B2 due 80.00, total 80.00"
     expect charges_for(desk, 12) == "A1 due 100.00, total 100.00"
     expect offers_of(hotel.ann) == ["won 200.00: due 100.00"]
-    expect refusal(save_a1(desk, 10, 13)) == "409 already_upgraded"
+    expect refusal(book(desk, "A1", "deluxe", 10, 13, "Ann")) == "409 already_upgraded"
   })
 }
 
 test "a move needs the upgraded room type on its new nights, and a refusal changes nothing" {
   with_won_chain(hotel => {
     desk = hotel.desk
-    sell_c3(desk, "suite")
+    expect book(desk, "C3", "suite", 5, 7, "Cy").status() == 201
     (booking, listed) = (desk.get("/desk/bookings/A1").body, desk.get(charges_path()).body)
-    expect refusal(save_a1(desk, 2, 6)) == "409 sold_out"
-    expect refusal(save_a1(desk, 1, 6)) == "409 already_upgraded"
-    expect refusal(save_a1(desk, 2, 6, "standard")) == "409 already_upgraded"
+    expect refusal(book(desk, "A1", "deluxe", 2, 6, "Ann")) == "409 sold_out"
+    expect refusal(book(desk, "A1", "deluxe", 1, 6, "Ann")) == "409 already_upgraded"
+    expect refusal(book(desk, "A1", "standard", 2, 6, "Ann")) == "409 already_upgraded"
     expect desk.get("/desk/bookings/A1").body == booking
     expect desk.get(charges_path()).body == listed
 
-    earlier = stay_form("Ann", "deluxe", 1, 4).finish().replace(june(1), "2035-05-31")
-    expect desk.put("/desk/bookings/A1", earlier).status() == 200
+    expect book(desk, "A1", "deluxe", day_for("2035-05-31"), 4, "Ann").status() == 200
     expect the_list(desk) == "A1 due 200.00, B2 due 80.00, total 280.00"
   })
 }
@@ -78,8 +73,8 @@ test "a move needs the upgraded room type on its new nights, and a refusal chang
 test "a move doesn't need the booked room type, though ending the upgrade does" {
   with_won_chain(hotel => {
     desk = hotel.desk
-    sell_c3(desk, "deluxe")
-    expect save_a1(desk, 3, 7).status() == 200
+    expect book(desk, "C3", "deluxe", 5, 7, "Cy").status() == 201
+    expect book(desk, "A1", "deluxe", 3, 7, "Ann").status() == 200
     refused = end_upgrade(desk, "A1")
     expect refusal(refused) == "409 sold_out" and refused.text_at("message").contains("2035-06-03")
   })
@@ -88,7 +83,7 @@ test "a move doesn't need the booked room type, though ending the upgrade does" 
 test "a move frees its old nights at once, and a canceled charge keeps the new ones" {
   with_won_chain(hotel => {
     desk = hotel.desk
-    saved = desk.put("/desk/bookings/B2", stay_form("Bo", "standard", 10, 12).finish())
+    saved = book(desk, "B2", "standard", 10, 12, "Bo")
     expect saved.status() == 200 and saved.text_at("upgrade.to") == "deluxe"
     expect saved.json_at("upgrade.total") == "80.00"
     expect end_upgrade(desk, "A1").status() == 200
@@ -103,7 +98,7 @@ test "a stay that has begun can move, and being too late goes by its new check-i
   with_won_chain(_ => {
     desk = restart_at("2035-06-02T12:00:00Z")
     expect refusal(end_upgrade(desk, "A1")) == "409 too_late"
-    saved = save_a1(desk, 4, 7)
+    saved = book(desk, "A1", "deluxe", 4, 7, "Ann")
     expect saved.status() == 200 and saved.json_at("upgrade.total") == "150.00"
     expect end_upgrade(desk, "A1").status() == 200
   })
@@ -118,14 +113,19 @@ fn set_suites(desk: TestClient, night: Int, rooms: Int, held: Int) {
 test "a move takes no held room and oversells nothing, even with overbook" {
   with_won_chain(hotel => {
     desk = hotel.desk
-    if each(true, false) { set_suites(desk, 5, rooms: 1, held: 1) } else { sell_c3(desk, "suite") }
-    form = stay_form("Ann", "deluxe", 2, 6).put("overbook", each(true, false)).finish()
-    refused = desk.put("/desk/bookings/A1", form)
+    if each(true, false) {
+      set_suites(desk, 5, rooms: 1, held: 1)
+    } else {
+      expect book(desk, "C3", "suite", 5, 7, "Cy").status() == 201
+    }
+
+    overbook = each(true, false)
+    refused = book(desk, "A1", "deluxe", 2, 6, "Ann", overbook: overbook)
     expect refusal(refused) == "409 sold_out" and refused.text_at("message").contains(june(5))
     expect charges_for(desk, 5) == "A1 due 200.00, total 200.00"
 
     set_suites(desk, 5, rooms: 2, held: 0)
-    expect desk.put("/desk/bookings/A1", form).status() == 200
+    expect book(desk, "A1", "deluxe", 2, 6, "Ann", overbook: overbook).status() == 200
   })
 }
 
@@ -134,30 +134,31 @@ test "a move keeps the nights that it had, even if their rooms are now held or f
     desk = hotel.desk
     set_suites(desk, 2, rooms: 1, held: 1)
     set_suites(desk, 3, rooms: 0, held: 0)
-    expect save_a1(desk, 2, 6).status() == 200
+    expect book(desk, "A1", "deluxe", 2, 6, "Ann").status() == 200
     expect counts(desk, "suite", "spare", last: 5) == [1, -1, -1, 0, 0]
   })
 }
 
 test "a past stay can't move into a room type that has since lost a required feature" {
   with_won_chain(hotel => {
-    step_free: List<Text> = ["step-free"]
-    form = stay_form("Ann", "deluxe", 1, 5).put("requires", step_free)
-    expect hotel.desk.put("/desk/bookings/A1", form.finish()).status() == 200
+    expect book(hotel.desk, "A1", "deluxe", 1, 5, "Ann", requires: ["step-free"]).status() == 200
     desk = restart_at("2035-06-06T00:00:00Z")
     expect put_room_type(desk, "suite", 3, rooms: 1).status() == 200
-    expect refusal(save_a1(desk, 10, 12)) == "409 stay_over"
-    later = stay_form("Ann", "deluxe", 10, 12).finish()
-    expect refusal(desk.put("/desk/bookings/A1?confirm=true", later)) == "409 missing_feature"
+    expect refusal(book(desk, "A1", "deluxe", 10, 12, "Ann")) == "409 stay_over"
+    confirmed = book(desk, "A1", "deluxe", 10, 12, "Ann", query: "?confirm=true")
+    expect refusal(confirmed) == "409 missing_feature"
   })
 }
 
 test "when a move races with a sale of the last suite, one gets it, and the charge agrees" {
   with_won_chain(hotel => {
     desk = hotel.desk
-    late_sale = stay_form("Cy", "suite", 5, 7).finish()
     statuses = simulate(only: [], () => tasks.map_index(2, i => {
-      if i == 0 { save_a1(desk, 3, 6) } else { desk.put("/desk/bookings/C3", late_sale) }
+      if i == 0 {
+        book(desk, "A1", "deluxe", 3, 6, "Ann")
+      } else {
+        book(desk, "C3", "suite", 5, 7, "Cy")
+      }
     })).map(reply => reply.status())
 
     if statuses[0] == 200 {
@@ -174,11 +175,14 @@ test "when a move races with a sale of the last suite, one gets it, and the char
 test "a sale, a move and an ending each say which room type is full" {
   with_won_chain(hotel => {
     desk = hotel.desk
-    sale = desk.put("/desk/bookings/C3", stay_form("Cy", "suite", 4, 6).finish())
-    expect desk.put("/desk/bookings/C3", stay_form("Cy", "suite", 6, 8).finish()).status() == 201
+    sale = book(desk, "C3", "suite", 4, 6, "Cy")
+    expect book(desk, "C3", "suite", 6, 8, "Cy").status() == 201
     for (refused, message) in [
       (sale, "that room type is full on a night of the stay"),
-      (save_a1(desk, 4, 8), "the upgraded room type has no spare room on 2035-06-06"),
+      (
+        book(desk, "A1", "deluxe", 4, 8, "Ann"),
+        "the upgraded room type has no spare room on 2035-06-06",
+      ),
       (end_upgrade(desk, "A1"), "the booked room type is full on 2035-06-02"),
     ] {
       expect refusal(refused) == "409 sold_out" and refused.text_at("message") == message
@@ -189,17 +193,16 @@ test "a sale, a move and an ending each say which room type is full" {
 test "a move is refused for other terms, then for a missing feature, and then for a full night" {
   with_won_chain(hotel => {
     desk = hotel.desk
-    expect refusal(save_a1(desk, 1, 5, "attic")) == "409 already_upgraded"
-    expect desk.put("/desk/bookings/C3", stay_form("Cy", "attic", 1, 5).finish()).status() == 400
-    sell_c3(desk, "suite")
+    expect refusal(book(desk, "A1", "attic", 1, 5, "Ann")) == "409 already_upgraded"
+    expect book(desk, "C3", "attic", 1, 5, "Cy").status() == 400
+    expect book(desk, "C3", "suite", 5, 7, "Cy").status() == 201
     (cot, nothing): (List<Text>, List<Text>) = (["cot"], [])
     for (check_out, requires, code) in [
       (7, cot, "already_upgraded"),
       (6, cot, "missing_feature"),
       (6, nothing, "sold_out"),
     ] {
-      form = stay_form("Ann", "deluxe", 2, check_out).put("requires", requires)
-      expect refusal(desk.put("/desk/bookings/A1", form.finish())) == "409 {code}"
+      expect refusal(book(desk, "A1", "deluxe", 2, check_out, "Ann", requires)) == "409 {code}"
     }
   })
 }
@@ -211,7 +214,7 @@ test "an upgrade stands, and can be shortened, when its room type loses its rank
     expect hotel.ann.get("/bookings/A1").text_at("upgrade.to") == "suite"
     expect counts(desk, "suite", "spare") == [-1, -1, -1, -1]
     expect the_list(desk) == "B2 due 80.00, A1 due 200.00, total 280.00"
-    saved = save_a1(desk, 1, 3)
+    saved = book(desk, "A1", "deluxe", 1, 3, "Ann")
     expect saved.status() == 200 and saved.json_at("upgrade.total") == "100.00"
   })
 }

@@ -4,7 +4,7 @@ import ./scenes {
   await_results, book, close_round, code_for, guest_with, make_offer, open_round, post_round,
   redeem, refusal, result_for, sign_up, with_hotel,
 }
-import ./won_chain { offer, open_june_round, save_a1, with_ann_and_bo }
+import ./won_chain { offer, open_june_round, with_ann_and_bo }
 
 with scenarios
 
@@ -164,7 +164,7 @@ test "an offer for a stay that has since changed is still pending, and sending i
     round = open_june_round(desk)
     offer(ann, "A1", "suite", 50)
     offer(bo, "B2", "deluxe", 40)
-    expect save_a1(desk, 1, 6).status() == 200
+    expect book(desk, "A1", "deluxe", 1, 6, "Ann").status() == 200
     expect result_for(ann, "suite") == "pending"
     renewed = ann.put("/bookings/A1/offers/suite", `{"nightly":50}`)
     expect renewed.status() == 200 and renewed.json_at("total") == "250.00"

@@ -2,10 +2,10 @@ import server/private_rows { Private }
 import server/scenarios { kill, power_loss, start }
 import ./hotel { Booking, Stay, Upgrade }
 import ./main
-import ./scenes { log_in }
+import ./scenes { book, log_in }
 import ./state { Charge, Round }
 import ./upgrades { Offer }
-import ./won_chain { charges_path, stay_form, the_list }
+import ./won_chain { charges_path, the_list }
 
 with scenarios
 
@@ -34,7 +34,7 @@ test "upgrades that an older build saved have charges, even one whose booking wa
     expect not desk.get("/desk/bookings/A1").contains("upgrade")
 
     // A later start doesn't put a charge back as it was won.
-    expect desk.put("/desk/bookings/B2", stay_form("Bo", "standard", 2, 3).finish()).status() == 200
+    expect book(desk, "B2", "standard", 2, 3, "Bo").status() == 200
     kill()
     start([])
     expect the_list(desk) == "B2 due 40.00, A1 canceled 0.00, total 40.00"

@@ -5,10 +5,10 @@ import json
 import random
 import server/scenarios { TestClient }
 import ./scenes {
-  close_round, code_for, june, log_in, put_room_type, redeem, refusal, sign_up, wait_until,
+  book, close_round, code_for, june, log_in, put_room_type, redeem, refusal, sign_up, wait_until,
   with_server,
 }
-import ./won_chain { charges_path, counts, end_upgrade, offer, open_june_round, stay_form }
+import ./won_chain { charges_path, counts, end_upgrade, offer, open_june_round }
 
 with scenarios
 
@@ -69,8 +69,9 @@ fn PlainDesk.is_over(self, reference: Str) -> Bool {
 }
 
 fn PlainDesk.save(edit self, reference: Str, stay: PlainStay, confirm: Bool = false) {
-  form = stay_form("A Guest", "standard", stay.check_in, stay.check_out).put("overbook", true)
-  reply = @desk.put("/desk/bookings/{reference}?confirm={confirm}", form.finish())
+  PlainStay { check_in, check_out } = stay
+  query = "?confirm={confirm}"
+  reply = book(@desk, reference, "standard", check_in, check_out, overbook: true, query: query)
   if not @bookings.has(reference) {
     expect reply.status() == 201
     @bookings[reference] = PlainBooking { stay, holder: 0 }

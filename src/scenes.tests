@@ -22,6 +22,9 @@ fn day_number(date: Str) -> Int { (Date.parse(date) else panic("that's a date"))
 // The count runs on past both ends of the month, so day 0 is 31 May.
 pub fn june(day: Int) -> Text { "{Date.from_day_number(day_number("2035-05-31") + day)}" }
 
+// A far-off date as such a day.
+pub fn day_for(date: Str) -> Int { day_number(date) - day_number(june(0)) }
+
 fn moment_of(text: Str) -> Moment { time.parse(text) else panic("that's a time") }
 
 pub fn wait_until(moment: Str) {
@@ -76,24 +79,26 @@ pub fn with_hotel(scene: fn(TestClient)) {
   })
 }
 
-pub fn booking_form(room_type: Str, check_in: Int, check_out: Int) -> json.Writer {
-  json.object()
-    .put("guest_name", "A Guest")
-    .put("room_type", room_type)
-    .put("check_in", june(check_in))
-    .put("check_out", june(check_out))
-}
-
+// Saves a booking. A field that isn't given isn't sent. `query` is as in "?confirm=true".
 pub fn book(
   desk: TestClient,
   reference: Str,
   room_type: Str,
   check_in: Int,
   check_out: Int,
-  requires: List<Text> = [],
+  name: Str = "A Guest",
+  requires: List<Text>? = none,
+  overbook: Bool? = none,
+  query: Str = "",
 ) -> Reply {
-  form = booking_form(room_type, check_in, check_out).put("requires", requires)
-  desk.put("/desk/bookings/{reference}", form.finish())
+  var form = json.object()
+    .put("guest_name", name)
+    .put("room_type", room_type)
+    .put("check_in", june(check_in))
+    .put("check_out", june(check_out))
+  if requires is some(features) { form = form.put("requires", features) }
+  if overbook is some(flag) { form = form.put("overbook", flag) }
+  desk.put("/desk/bookings/{reference}{query}", form.finish())
 }
 
 pub fn set_nights(
@@ -132,7 +137,7 @@ pub fn guest_with(
   requires: List<Text> = [],
 ) -> TestClient {
   guest = sign_up(name)
-  expect book(desk, name, room_type, check_in, check_out, requires).status() == 201
+  expect book(desk, name, room_type, check_in, check_out, requires: requires).status() == 201
   expect redeem(guest, code_for(desk, name)).status() == 201
   guest
 }
@@ -177,23 +182,14 @@ pub fn result_for(guest: TestClient, to: Str) -> Text {
   "no offer"
 }
 
-// A booking from 1 to 4 June 2035.
-pub fn june_booking(guest_name: Str = "Ann", room_type: Str = "standard") -> json.Writer {
-  json.object()
-    .put("guest_name", guest_name)
-    .put("room_type", room_type)
-    .put("check_in", "2035-06-01")
-    .put("check_out", "2035-06-04")
-}
-
 // Runs a scene in a hotel with ten step-free standard rooms and three suites, where A1 is a
-// `june_booking`. The scene is given the desk, and the id of a round that's open for that stay.
+// standard from 1 to 4 June. The scene is given the desk, and the id of a round that's open for it.
 pub fn with_june_hotel(scene: fn(TestClient, Str)) {
   with_server(() => {
     desk = log_in("manager")
     expect put_room_type(desk, "standard", 1, rooms: 10, features: ["step-free"]).status() == 201
     expect put_room_type(desk, "suite", 2, rooms: 3).status() == 201
-    expect desk.put("/desk/bookings/A1", june_booking().finish()).status() == 201
+    expect book(desk, "A1", "standard", 1, 4, "Ann").status() == 201
     form = json.object().put("first_arrival", "2035-06-01").put("last_arrival", "2035-06-07")
     round = desk.post("/desk/rounds", form.put("closes_at", "2035-05-31T12:00:00Z").finish())
     scene(desk, round.text_at("id"))

@@ -1,11 +1,9 @@
 // Tests that no reply gives an offer away, when its round is nearly full and after it has closed.
-import json
-import time { Date }
 import server/scenarios { TestClient }
 import server/two_worlds
 import ./scenes {
-  close_round, code_for, guest_with, log_in, make_offer, open_round, put_room_type, redeem, refusal,
-  result_for, sign_up, with_hotel,
+  book, close_round, code_for, guest_with, log_in, make_offer, open_round, put_room_type, redeem,
+  refusal, result_for, sign_up, with_hotel,
 }
 
 with scenarios
@@ -72,19 +70,6 @@ test "a booking's next holder sees its upgrade, but none of Ann's offers" {
   })
 }
 
-// Gives the guest a standard room from 10 June.
-fn give_booking(desk: TestClient, guest: TestClient, reference: Str, nights: Int) {
-  check_in = Date.parse("2035-06-10") else panic("that's a date")
-  form = json.object()
-    .put("guest_name", "A Guest")
-    .put("room_type", "standard")
-    .put("check_in", check_in)
-    .put("check_out", Date.from_day_number(check_in.day_number() + nights))
-    .put("overbook", true)
-  expect desk.put("/desk/bookings/{reference}", form.finish()).status() == 201
-  expect redeem(guest, code_for(desk, reference)).status() == 201
-}
-
 // Makes offers for 49,994 nights, which leaves the round room for six more.
 fn nearly_fill_round(desk: TestClient) {
   filler = sign_up("filler")
@@ -93,7 +78,8 @@ fn nearly_fill_round(desk: TestClient) {
   }
 
   for (reference, nights, offers) in [("a", 366, 68), ("b", 366, 68), ("c", 218, 1)] {
-    give_booking(desk, filler, reference, nights)
+    expect book(desk, reference, "standard", 10, 10 + nights, overbook: true).status() == 201
+    expect redeem(filler, code_for(desk, reference)).status() == 201
     for i in 0..offers {
       expect filler.put("/bookings/{reference}/offers/t{i}", `{"nightly":1}`).status() == 201
     }
@@ -128,7 +114,10 @@ test "a nearly full round shows how many nights it has left, and nothing else of
   with_hotel(desk => {
     (ann, bo) = (guest_with(desk, "ann", "standard", 10, 12), sign_up("bo"))
     cy = guest_with(desk, "cy", "standard", 15, 17)
-    for nights in [4, 5] { give_booking(desk, bo, "bo{nights}", nights) }
+    for nights in [4, 5] {
+      expect book(desk, "bo{nights}", "standard", 10, 10 + nights, overbook: true).status() == 201
+      expect redeem(bo, code_for(desk, "bo{nights}")).status() == 201
+    }
 
     round = open_round(desk)
     nearly_fill_round(desk)

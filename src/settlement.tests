@@ -64,7 +64,7 @@ test "an offer loses if the desk has since changed what it was made for" {
         "room type" => _ = book(desk, "ann", "deluxe", 10, 13)
         "guest" => _ = code_for(desk, "ann")
         "canceled" => _ = desk.delete("/desk/bookings/ann")
-        "needs" => _ = book(desk, "ann", "standard", 10, 13, ["step-free"])
+        "needs" => _ = book(desk, "ann", "standard", 10, 13, requires: ["step-free"])
         else => _ = put_room_type(desk, "suite", 1, rooms: 1)
       }
 
@@ -100,7 +100,8 @@ test "a winner keeps their stay, room and price, and a loser may try in a later 
     close_round(desk, first)
     expect refusal(book(desk, "ann", "standard", 10, 14)) == "409 already_upgraded"
     expect refusal(book(desk, "late", "deluxe", 12, 14)) == "409 sold_out"
-    expect book(desk, "ann", "standard", 10, 13, ["step-free"]).json_at("upgrade.total") == "60.00"
+    expect book(desk, "ann", "standard", 10, 13, requires: ["step-free"]).json_at("upgrade.total")
+      == "60.00"
     expect refusal(put_room_type(desk, "deluxe", 2, rooms: 1)) == "409 feature_in_use"
 
     second = open_round(desk)
@@ -108,7 +109,8 @@ test "a winner keeps their stay, room and price, and a loser may try in a later 
     expect make_offer(bo, "suite", "9").status() == 201
     close_round(desk, second)
     expect result_for(bo, "suite") == "won"
-    expect refusal(book(desk, "bo", "standard", 10, 13, ["step-free"])) == "409 missing_feature"
+    expect refusal(book(desk, "bo", "standard", 10, 13, requires: ["step-free"]))
+      == "409 missing_feature"
   })
 }
 

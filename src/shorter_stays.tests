@@ -1,7 +1,7 @@
 // The desk takes nights off an upgraded booking.
 import server/scenarios
-import ./scenes { put_room_type, refusal, restart_at }
-import ./won_chain { WonChain, counts, results_of, save_a1, stay_form, with_won_chain }
+import ./scenes { book, put_room_type, refusal, restart_at }
+import ./won_chain { WonChain, counts, results_of, with_won_chain }
 
 with scenarios
 
@@ -10,7 +10,7 @@ test "a shorter stay keeps its upgrade and frees the dropped nights, and can't g
     WonChain { desk, ann, round, .. } = hotel
     results = results_of(desk, round)
     upgrade = `{"to":"suite","nightly":50.00,"total":100.00,"offered_by_holder":true}`
-    saved = save_a1(desk, 2, 4)
+    saved = book(desk, "A1", "deluxe", 2, 4, "Ann")
     expect saved.status() == 200 and saved.json_at("upgrade") == upgrade
     expect ann.get("/bookings/A1").json_at("upgrade") == upgrade
     expect counts(desk, "suite", "booked") == [0, 1, 1, 0]
@@ -19,11 +19,12 @@ test "a shorter stay keeps its upgrade and frees the dropped nights, and can't g
     expect results_of(desk, round) == results
 
     for (check_in, check_out) in [(1, 4), (2, 5), (1, 5), (10, 13)] {
-      expect refusal(save_a1(desk, check_in, check_out)) == "409 already_upgraded"
+      expect refusal(book(desk, "A1", "deluxe", check_in, check_out, "Ann"))
+        == "409 already_upgraded"
     }
 
-    expect refusal(save_a1(desk, 2, 3, "standard")) == "409 already_upgraded"
-    expect desk.put("/desk/bookings/C3", stay_form("Cy", "suite", 4, 5).finish()).status() == 201
+    expect refusal(book(desk, "A1", "standard", 2, 3, "Ann")) == "409 already_upgraded"
+    expect book(desk, "C3", "suite", 4, 5, "Cy").status() == 201
   })
 }
 
@@ -31,7 +32,7 @@ test "a stay can be shortened after it has begun, and after its suite has floode
   with_won_chain(_ => {
     desk = restart_at("2035-06-02T12:00:00Z")
     expect put_room_type(desk, "suite", 3, rooms: 0).status() == 200
-    saved = save_a1(desk, 1, 3)
+    saved = book(desk, "A1", "deluxe", 1, 3, "Ann")
     expect saved.status() == 200 and saved.json_at("upgrade.total") == "100.00"
   })
 }

@@ -1,23 +1,8 @@
 // A hotel where a chain has just won, for the tests of what happens to an upgrade afterward.
 import json
 import server/scenarios { Reply, TestClient }
-import ./scenes { close_round, code_for, june, log_in, put_room_type, redeem, sign_up, with_server }
-
-pub fn stay_form(guest_name: Str, room_type: Str, check_in: Int, check_out: Int) -> json.Writer {
-  json.object()
-    .put("guest_name", guest_name)
-    .put("room_type", room_type)
-    .put("check_in", june(check_in))
-    .put("check_out", june(check_out))
-}
-
-pub fn save_a1(
-  desk: TestClient,
-  check_in: Int,
-  check_out: Int,
-  room_type: Str = "deluxe",
-) -> Reply {
-  desk.put("/desk/bookings/A1", stay_form("Ann", room_type, check_in, check_out).finish())
+import ./scenes {
+  book, close_round, code_for, june, log_in, put_room_type, redeem, sign_up, with_server,
 }
 
 pub fn open_june_round(
@@ -88,8 +73,8 @@ pub fn with_ann_and_bo(scene: fn(TestClient, TestClient, TestClient)) {
       expect put_room_type(desk, code, rank, rooms, features: ["step-free"]).status() == 201
     }
 
-    expect save_a1(desk, 1, 5).status() == 201
-    expect desk.put("/desk/bookings/B2", stay_form("Bo", "standard", 2, 4).finish()).status() == 201
+    expect book(desk, "A1", "deluxe", 1, 5, "Ann").status() == 201
+    expect book(desk, "B2", "standard", 2, 4, "Bo").status() == 201
     expect redeem(ann, code_for(desk, "A1")).status() == 201
     expect redeem(bo, code_for(desk, "B2")).status() == 201
     scene(desk, ann, bo)
