@@ -1,8 +1,6 @@
 import server/scenarios
-import ./scenes { book, close_round, code_for, redeem }
-import ./won_chain {
-  WonChain, charges_on, charges_path, offer, open_june_round, the_list, with_won_chain,
-}
+import ./scenes { book, close_round, code_for, make_offer, open_round, redeem }
+import ./won_chain { WonChain, charges_on, charges_path, the_list, with_won_chain }
 
 with scenarios
 
@@ -49,12 +47,13 @@ test "a cursor from another range shows no charge from outside this one" {
 test "a reference's charges come in the order that they were won, whichever round opened first" {
   with_won_chain(hotel => {
     WonChain { desk, ann, .. } = hotel
-    (opened_first, opened_last) = (open_june_round(desk, 3, 3), open_june_round(desk, 2, 2))
+    opened_first = open_round(desk, 3, 3).text_at("id")
+    opened_last = open_round(desk, 2, 2).text_at("id")
     for (check_in, round) in [(2, opened_last), (3, opened_first)] {
       expect desk.delete("/desk/bookings/A1").status() == 204
       expect book(desk, "A1", "standard", check_in, 5, "Ann").status() == 201
       expect redeem(ann, code_for(desk, "A1")).status() == 201
-      offer(ann, "A1", "suite", 10)
+      expect make_offer(ann, "A1", "suite", "10").status() == 201
       close_round(desk, round)
     }
 

@@ -1,8 +1,8 @@
 import tasks
 import server/scenarios
 import ./scenes {
-  book, code_for, day_for, put_room_type, redeem, refusal, sign_up, wait_until, with_hotel,
-  with_june_hotel,
+  book, code_for, day_for, make_offer, put_room_type, redeem, refusal, sign_up, wait_until,
+  with_hotel, with_june_hotel,
 }
 
 with scenarios
@@ -84,13 +84,13 @@ test "correcting a guest's name keeps the features that she requires, until they
 
     corrected = book(desk, "A1", "standard", 1, 4, "Anne", query: "?confirm=true")
     expect corrected.json_at("requires") == `["step-free"]`
-    expect refusal(ann.put("/bookings/A1/offers/suite", `{"nightly":50}`)) == "409 missing_feature"
+    expect refusal(make_offer(ann, "A1", "suite", "50")) == "409 missing_feature"
     expect refusal(book(desk, "A1", "suite", 1, 4, "Anne")) == "409 missing_feature"
     with_null = `{"guest_name":"Ann","room_type":"standard","check_in":"2035-06-01",`
       + `"check_out":"2035-06-04","requires":null}`
     expect desk.put("/desk/bookings/A1", with_null).status() == 400
 
     expect book(desk, "A1", "standard", 1, 4, "Anne", requires: []).status() == 200
-    expect ann.put("/bookings/A1/offers/suite", `{"nightly":50}`).status() == 201
+    expect make_offer(ann, "A1", "suite", "50").status() == 201
   })
 }

@@ -22,13 +22,13 @@ test "a winner's charge is for the nights that are left, and the round's reports
 test "an offer that's pending or has lost has no charge" {
   with_hotel(desk => {
     (ann, bo) = (guest_with(desk, "ann", "standard", 10, 12), sign_up("bo"))
-    round = open_round(desk)
-    expect make_offer(ann, "suite", "50").status() == 201
+    round = open_round(desk, 10, 19).text_at("id")
+    expect make_offer(ann, "ann", "suite", "50").status() == 201
     expect not ann.get("/offers").contains("charge")
 
     // Bo wins the same room type for the same booking, in the same round.
     expect redeem(bo, code_for(desk, "ann")).status() == 201
-    expect bo.put("/bookings/ann/offers/suite", `{"nightly":70}`).status() == 201
+    expect make_offer(bo, "ann", "suite", "70").status() == 201
     close_round(desk, round)
     expect offers_of(bo) == ["won 140.00: due 140.00"]
     expect not ann.get("/offers").contains("charge")

@@ -2,10 +2,12 @@
 import json
 import tasks
 import server/scenarios { kill, start }
-import ./scenes { book, close_round, june, put_room_type, refusal, restart_at }
+import ./scenes {
+  book, close_round, june, make_offer, open_round, put_room_type, refusal, restart_at,
+}
 import ./won_chain {
-  WonChain, charges_on, charges_path, counts, end_upgrade, offer, offers_of, open_june_round,
-  results_of, the_list, with_won_chain,
+  WonChain, charges_on, charges_path, counts, end_upgrade, offers_of, results_of, the_list,
+  with_won_chain,
 }
 
 with scenarios
@@ -64,8 +66,8 @@ test "a guest whose upgrade was ended may win again, and then has two charges" {
   with_won_chain(hotel => {
     WonChain { desk, bo, .. } = hotel
     expect end_upgrade(desk, "B2").status() == 200
-    round = open_june_round(desk)
-    offer(bo, "B2", "deluxe", 30)
+    round = open_round(desk, 1, 7).text_at("id")
+    expect make_offer(bo, "B2", "deluxe", "30").status() == 201
     close_round(desk, round)
     for _ in 0..2 {
       expect the_list(desk) == "B2 ended 0.00, B2 due 60.00, A1 due 200.00, total 260.00"

@@ -63,7 +63,7 @@ test "an upgrade's room stays with the booking, and its price with the account t
     others_price = `{"to":"suite","nightly":9000.00,"total":27000.00,"offered_by_holder":false}`
     no_price = `{"to":"suite","offered_by_holder":false}`
     expect redeem(eve, code_for(desk, "A1")).status() == 201
-    expect eve.put("/bookings/A1/offers/suite", `{"nightly":9000}`).status() == 201
+    expect make_offer(eve, "A1", "suite", "9000").status() == 201
     close_round(desk, round)
     as_won = eve.get("/bookings/A1")
     code = code_for(desk, "A1")
@@ -91,17 +91,17 @@ test "an upgrade's room stays with the booking, and its price with the account t
 test "a guest's own offer for the same room type doesn't show her the price of a stranger's" {
   with_hotel(desk => {
     (ann, eve) = (guest_with(desk, "ann", "standard", 10, 12), sign_up("eve"))
-    first = open_round(desk)
-    expect make_offer(ann, "suite", "50").status() == 201
+    first = open_round(desk, 10, 19).text_at("id")
+    expect make_offer(ann, "ann", "suite", "50").status() == 201
     close_round(desk, first)
     expect desk.delete("/desk/bookings/ann").status() == 204
     expect book(desk, "ann", "standard", 10, 12).status() == 201
 
     // Ann's offer won before the booking was entered again, and loses to Eve's afterward.
-    second = open_round(desk)
-    for (guest, form) in [(ann, `{"nightly":50}`), (eve, `{"nightly":9000}`)] {
+    second = open_round(desk, 10, 19).text_at("id")
+    for (guest, nightly) in [(ann, "50"), (eve, "9000")] {
       expect redeem(guest, code_for(desk, "ann")).status() == 201
-      expect guest.put("/bookings/ann/offers/suite", form).status() == 201
+      expect make_offer(guest, "ann", "suite", nightly).status() == 201
     }
 
     close_round(desk, second)

@@ -3,7 +3,8 @@
 import random
 import server/scenarios { Reply, TestClient }
 import ./scenes {
-  book, close_round, code_for, open_round, put_room_type, redeem, refusal, sign_up, with_hotel,
+  book, close_round, code_for, make_offer, open_round, put_room_type, redeem, refusal, sign_up,
+  with_hotel,
 }
 
 with scenarios
@@ -72,7 +73,7 @@ test "however bookings change hands, a guest sees just their own price, and no u
   with_hotel(desk => {
     guests = [sign_up("ann"), sign_up("eve")]
     expect put_room_type(desk, "suite", 3, rooms: 2).status() == 200
-    var rng = random.new(seed), round = open_round(desk)
+    var rng = random.new(seed), round = open_round(desk, 10, 19).text_at("id")
     var plain = Map.of_pairs([("A", PlainBooking {}), ("B", PlainBooking {})])
     for reference in plain.keys() {
       expect book(desk, reference, "standard", 10, 12).status() == 201
@@ -89,15 +90,15 @@ test "however bookings change hands, a guest sees just their own price, and no u
           plain[reference].check(reply.body, is_for_desk: false)
         }
         4..=6 => if plain[reference].holder is some(guest) and plain[reference].winner is none {
-          form = "\{\"nightly\":{price_of(guest)}}"
-          expect guests[guest].put("/bookings/{reference}/offers/suite", form).status() is 200 | 201
+          offered = make_offer(guests[guest], reference, "suite", "{price_of(guest)}")
+          expect offered.status() is 200 | 201
           plain[reference].bidders.add(guest)
         }
         7 | 8 => {
           close_round(desk, round)
           for key in plain.keys() { plain[key].settle() }
 
-          round = open_round(desk)
+          round = open_round(desk, 10, 19).text_at("id")
         }
         9 => {
           _ = code_for(desk, reference)

@@ -6,7 +6,7 @@ import server/scenarios { TestClient, anonymous, power_loss, start }
 import server/two_worlds
 import ./scenes {
   await_results, book, close_round, code_for, guest_with, log_in, make_offer, open_round,
-  post_round, put_room_type, redeem, result_for, set_nights, spare_rooms, with_hotel,
+  put_room_type, redeem, result_for, set_nights, spare_rooms, with_hotel, withdraw_offer,
 }
 
 with scenarios
@@ -16,9 +16,9 @@ test "whatever fails at closing, the round is settled once and in full" {
   with_hotel(desk => {
     ann = guest_with(desk, "ann", "deluxe", 10, 12)
     bo = guest_with(desk, "bo", "standard", 10, 12)
-    round = open_round(desk)
-    expect make_offer(ann, "suite", "50").status() == 201
-    expect make_offer(bo, "deluxe", "40").status() == 201
+    round = open_round(desk, 10, 19).text_at("id")
+    expect make_offer(ann, "ann", "suite", "50").status() == 201
+    expect make_offer(bo, "bo", "deluxe", "40").status() == 201
     simulate(() => {
       _ = desk.post("/desk/rounds/{round}/close", "")
       scenarios.wait(2s)
@@ -39,13 +39,13 @@ test "a late sale and a changed offer that race with closing each count in full 
   with_hotel(desk => {
     ann = guest_with(desk, "ann", "deluxe", 10, 12)
     bo = guest_with(desk, "bo", "standard", 10, 12)
-    round = open_round(desk)
-    expect make_offer(ann, "suite", "50").status() == 201
-    expect make_offer(bo, "deluxe", "40").status() == 201
+    round = open_round(desk, 10, 19).text_at("id")
+    expect make_offer(ann, "ann", "suite", "50").status() == 201
+    expect make_offer(bo, "bo", "deluxe", "40").status() == 201
     statuses = simulate(only: [], () => tasks.map_index(3, i => match i {
       0 => desk.post("/desk/rounds/{round}/close", "").status()
       1 => book(desk, "late", "suite", 11, 13).status()
-      else => make_offer(ann, "suite", "70").status()
+      else => make_offer(ann, "ann", "suite", "70").status()
     }))
 
     await_results(desk, round)
@@ -63,7 +63,7 @@ test "a late sale and a changed offer that race with closing each count in full 
 fn with_busy_hotel(scene: fn()) {
   with_hotel(desk => {
     expect set_nights(desk, "standard", 10, 25, rooms: 9).status() == 200
-    expect post_round(desk, 20, 25, "2035-06-19T12:00:00Z").status() == 201
+    expect open_round(desk, 20, 25, "2035-06-19T12:00:00Z").status() == 201
     scene()
   })
 }
@@ -76,9 +76,9 @@ fn set_up_customer(name: Str) -> Customer {
   expect book(desk, "{name}-confirmed", "standard", 26, 27, query: "?confirm=true").status() == 201
 
   guest = guest_with(desk, name, "standard", 10, 12)
-  round = open_round(desk)
-  expect make_offer(guest, "deluxe", "30").status() == 201
-  expect make_offer(guest, "suite", "40").status() == 201
+  round = open_round(desk, 10, 19).text_at("id")
+  expect make_offer(guest, guest.name, "deluxe", "30").status() == 201
+  expect make_offer(guest, guest.name, "suite", "40").status() == 201
   close_round(desk, round)
 
   expect desk.get("/desk/charges?first_departure=2035-06-01&last_departure=2035-06-30").status()
@@ -87,9 +87,9 @@ fn set_up_customer(name: Str) -> Customer {
   later = "{name}-later"
   expect book(desk, later, "standard", 20, 22).status() == 201
   expect redeem(guest, code_for(desk, later)).status() == 201
-  expect guest.put("/bookings/{later}/offers/deluxe", `{"nightly":15}`).status() == 201
-  expect guest.delete("/bookings/{later}/offers/deluxe").status() == 204
-  expect guest.put("/bookings/{later}/offers/suite", `{"nightly":25}`).status() == 201
+  expect make_offer(guest, later, "deluxe", "15").status() == 201
+  expect withdraw_offer(guest, later, "deluxe").status() == 204
+  expect make_offer(guest, later, "suite", "25").status() == 201
 
   // The access test tries only the fields that it has seen work.
   features: List<Text> = ["cot", "bath"]
@@ -125,10 +125,10 @@ fn hide_anns_offer(edit worlds: two_worlds.Worlds, from_desk: Bool) {
   desk = log_in("manager")
   ann = guest_with(desk, "ann", "standard", 10, 12)
   bo = guest_with(desk, "bo", "standard", 10, 12)
-  _ = open_round(desk)
-  expect make_offer(bo, "suite", "30").status() == 201
+  expect open_round(desk, 10, 19).status() == 201
+  expect make_offer(bo, "bo", "suite", "30").status() == 201
   outsiders: List<TestClient> = if from_desk { [desk] } else { [bo, anonymous()] }
-  _ = worlds.secretly(owner: ann, outsiders, () => make_offer(ann, "suite", "77"))
+  _ = worlds.secretly(owner: ann, outsiders, () => make_offer(ann, "ann", "suite", "77"))
 }
 
 fn with_open_hotel(scene: fn()) { with_hotel(_ => scene()) }

@@ -2,8 +2,8 @@ import json
 import tasks
 import server/scenarios { TestClient }
 import ./scenes {
-  book, close_round, code_for, put_room_type, redeem, refusal, result_for, set_nights, sign_up,
-  spare_rooms, with_hotel, with_june_hotel,
+  book, close_round, code_for, make_offer, put_room_type, redeem, refusal, result_for, set_nights,
+  sign_up, spare_rooms, with_hotel, with_june_hotel,
 }
 
 with scenarios
@@ -75,7 +75,7 @@ test "setting a hold keeps a cut in stock, and setting the rooms keeps a hold" {
 
     ann = sign_up("ann")
     expect redeem(ann, code_for(desk, "A1")).status() == 201
-    expect ann.put("/bookings/A1/offers/suite", `{"nightly":50}`).status() == 201
+    expect make_offer(ann, "A1", "suite", "50").status() == 201
     close_round(desk, round)
     expect result_for(ann, "suite") == "lost no_room"
     expect desk.get("/desk/rounds/{round}/offers").json_at("offers.0.blocked_nights")

@@ -5,10 +5,10 @@ import json
 import random
 import server/scenarios { TestClient }
 import ./scenes {
-  book, close_round, code_for, june, log_in, put_room_type, redeem, refusal, sign_up, wait_until,
-  with_server,
+  book, close_round, code_for, june, log_in, make_offer, open_round, put_room_type, redeem, refusal,
+  sign_up, wait_until, with_server,
 }
-import ./won_chain { charges_path, counts, end_upgrade, offer, open_june_round }
+import ./won_chain { charges_path, counts, end_upgrade }
 
 with scenarios
 
@@ -113,8 +113,8 @@ fn PlainDesk.win(edit self, reference: Str, nightly: Int) {
   PlainBooking { stay, holder } = @bookings.get(reference) else return
   if @today > 0 or @due(reference) is not none { return }
   if not stay.nights().all(night => @has_spare_suite(night)) { return }
-  round = open_june_round(@desk)
-  offer(@guests[holder], reference, "suite", nightly)
+  round = open_round(@desk, 1, 7).text_at("id")
+  expect make_offer(@guests[holder], reference, "suite", "{nightly}").status() == 201
   close_round(@desk, round)
   @charges.push(PlainCharge { booking: reference, round, bidder: holder, nightly, stay })
 }

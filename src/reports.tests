@@ -11,10 +11,10 @@ test "the desk sees each chain, and the nights that blocked other offers" {
     bo = guest_with(desk, "bo", "standard", 11, 14)
     cy = guest_with(desk, "cy", "standard", 12, 17)
     expect set_nights(desk, "suite", 15, 15, held: 1).status() == 200
-    round = open_round(desk)
-    expect make_offer(ann, "suite", "50").status() == 201
-    expect make_offer(bo, "deluxe", "30").status() == 201
-    expect make_offer(cy, "suite", "20").status() == 201
+    round = open_round(desk, 10, 19).text_at("id")
+    expect make_offer(ann, "ann", "suite", "50").status() == 201
+    expect make_offer(bo, "bo", "deluxe", "30").status() == 201
+    expect make_offer(cy, "cy", "suite", "20").status() == 201
     path = "/desk/rounds/{round}"
     for report in ["chains", "offers", "blocked-nights"] {
       expect refusal(desk.get("{path}/{report}")) == "409 not_settled"
@@ -49,9 +49,9 @@ test "no night is said to block an offer whose guest won with a larger one" {
   with_hotel(desk => {
     ann = guest_with(desk, "ann", "standard", 10, 12)
     expect book(desk, "other", "deluxe", 10, 12).status() == 201
-    round = open_round(desk)
-    expect make_offer(ann, "suite", "50").status() == 201
-    expect make_offer(ann, "deluxe", "30").status() == 201
+    round = open_round(desk, 10, 19).text_at("id")
+    expect make_offer(ann, "ann", "suite", "50").status() == 201
+    expect make_offer(ann, "ann", "deluxe", "30").status() == 201
     close_round(desk, round)
     expect desk.get("/desk/rounds/{round}/blocked-nights").json_at("nights") == "[]"
   })

@@ -1,12 +1,13 @@
 import server/scenarios { kill, start, wait }
-import ./scenes { close_round, open_round, post_round, refusal, result_for, with_hotel }
-import ./won_chain { offer, open_june_round, with_ann_and_bo }
+import ./scenes { close_round, make_offer, open_round, refusal, result_for, with_hotel }
+import ./won_chain { with_ann_and_bo }
 
 with scenarios
 
 test "a round closes by itself, even if the server was down at the time" {
   with_hotel(desk => {
-    path = "/desk/rounds/{open_round(desk)}"
+    round = open_round(desk, 10, 19).text_at("id")
+    path = "/desk/rounds/{round}"
     wait(2h)
     expect desk.get(path).text_at("status") == "open"
     kill()
@@ -20,7 +21,8 @@ test "a round closes by itself, even if the server was down at the time" {
 
 test "the desk can close a round early, and doing so again changes nothing" {
   with_hotel(desk => {
-    path = "/desk/rounds/{open_round(desk)}"
+    round = open_round(desk, 10, 19).text_at("id")
+    path = "/desk/rounds/{round}"
     closed_at = desk.post("{path}/close", "").text_at("closes_at")
     expect closed_at.starts_with("2035-05-31T09:")
     wait(1h)
@@ -31,38 +33,39 @@ test "the desk can close a round early, and doing so again changes nothing" {
 
 test "a round closes in the future, and an hour before its first stay begins" {
   with_hotel(desk => {
-    expect post_round(desk, 10, 12, "2035-05-31T08:00:00Z").status() == 400
-    expect post_round(desk, 10, 12, "2035-06-09T23:00:01Z").status() == 400
-    expect post_round(desk, 12, 10, "2035-06-09T23:00:00Z").status() == 400
-    expect post_round(desk, 10, 12, "2035-06-09T23:00:00Z").status() == 201
+    expect open_round(desk, 10, 12, "2035-05-31T08:00:00Z").status() == 400
+    expect open_round(desk, 10, 12, "2035-06-09T23:00:01Z").status() == 400
+    expect open_round(desk, 12, 10, "2035-06-09T23:00:00Z").status() == 400
+    expect open_round(desk, 10, 12, "2035-06-09T23:00:00Z").status() == 201
   })
 }
 
 test "unsettled rounds share no arrival date" {
   with_hotel(desk => {
-    expect post_round(desk, 10, 12).status() == 201
+    expect open_round(desk, 10, 12).status() == 201
     for (first, last) in [(8, 10), (12, 14), (11, 11), (9, 13)] {
-      expect refusal(post_round(desk, first, last)) == "409 rounds_overlap"
+      expect refusal(open_round(desk, first, last)) == "409 rounds_overlap"
     }
 
-    expect post_round(desk, 8, 9).status() == 201 and post_round(desk, 13, 14).status() == 201
+    expect open_round(desk, 8, 9).status() == 201 and open_round(desk, 13, 14).status() == 201
     expect desk.get("/desk/rounds").text_at("rounds.0.last_arrival") == "2035-06-14"
   })
 }
 
 test "a chain never spans two rounds, and a later round has the room that an earlier one freed" {
   with_ann_and_bo((desk, ann, bo) => {
-    (anns, bos) = (open_june_round(desk, 1, 1), open_june_round(desk, 2, 2))
-    offer(ann, "A1", "suite", 50)
-    offer(bo, "B2", "deluxe", 40)
+    anns = open_round(desk, 1, 1).text_at("id")
+    bos = open_round(desk, 2, 2).text_at("id")
+    expect make_offer(ann, "A1", "suite", "50").status() == 201
+    expect make_offer(bo, "B2", "deluxe", "40").status() == 201
     for (round, total) in [(bos, "0.00"), (anns, "200.00")] {
       close_round(desk, round)
       expect desk.get("/desk/rounds/{round}").json_at("summary.total") == total
       expect result_for(bo, "deluxe") == "lost no_room"
     }
 
-    later = open_june_round(desk, 2, 2)
-    offer(bo, "B2", "deluxe", 40)
+    later = open_round(desk, 2, 2).text_at("id")
+    expect make_offer(bo, "B2", "deluxe", "40").status() == 201
     close_round(desk, later)
     expect result_for(bo, "deluxe") == "won"
     chains = desk.get("/desk/rounds/{later}/chains")

@@ -142,7 +142,8 @@ pub fn guest_with(
   guest
 }
 
-pub fn post_round(
+// Opens a round for some arrival dates. It usually closes three hours into the scene.
+pub fn open_round(
   desk: TestClient,
   first: Int,
   last: Int,
@@ -152,12 +153,13 @@ pub fn post_round(
   desk.post("/desk/rounds", form.put("closes_at", closes_at).finish())
 }
 
-// Opens a round for arrivals from 10 to 19 June, which closes at noon on the first day.
-pub fn open_round(desk: TestClient) -> Text { post_round(desk, 10, 19).text_at("id") }
+// `nightly` is sent as it's written.
+pub fn make_offer(guest: TestClient, reference: Str, to: Str, nightly: Str) -> Reply {
+  guest.put("/bookings/{reference}/offers/{to}", "\{\"nightly\":{nightly}}")
+}
 
-// The guest is one from `guest_with`.
-pub fn make_offer(guest: TestClient, to: Str, nightly: Str) -> Reply {
-  guest.put("/bookings/{guest.name}/offers/{to}", "\{\"nightly\":{nightly}}")
+pub fn withdraw_offer(guest: TestClient, reference: Str, to: Str) -> Reply {
+  guest.delete("/bookings/{reference}/offers/{to}")
 }
 
 // Closes a round early, and waits for its results.
@@ -190,8 +192,6 @@ pub fn with_june_hotel(scene: fn(TestClient, Str)) {
     expect put_room_type(desk, "standard", 1, rooms: 10, features: ["step-free"]).status() == 201
     expect put_room_type(desk, "suite", 2, rooms: 3).status() == 201
     expect book(desk, "A1", "standard", 1, 4, "Ann").status() == 201
-    form = json.object().put("first_arrival", "2035-06-01").put("last_arrival", "2035-06-07")
-    round = desk.post("/desk/rounds", form.put("closes_at", "2035-05-31T12:00:00Z").finish())
-    scene(desk, round.text_at("id"))
+    scene(desk, open_round(desk, 1, 7).text_at("id"))
   })
 }

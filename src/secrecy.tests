@@ -3,7 +3,7 @@ import server/scenarios { TestClient }
 import server/two_worlds
 import ./scenes {
   book, close_round, code_for, guest_with, log_in, make_offer, open_round, put_room_type, redeem,
-  refusal, result_for, sign_up, with_hotel,
+  refusal, result_for, sign_up, with_hotel, withdraw_offer,
 }
 
 with scenarios
@@ -17,22 +17,22 @@ test "after closing, another guest can't tell what Ann offered, or what else she
     desk = log_in("manager")
     ann = guest_with(desk, "ann", "standard", 10, 12)
     bo = guest_with(desk, "bo", "standard", 10, 12)
-    round = open_round(desk)
-    expect make_offer(bo, "suite", "30").status() == 201
+    round = open_round(desk, 10, 19).text_at("id")
+    expect make_offer(bo, "bo", "suite", "30").status() == 201
     _ = worlds.secretly_either(
       owner: ann,
       outsiders: [bo],
-      () => make_offer(ann, "suite", "77"),
+      () => make_offer(ann, "ann", "suite", "77"),
       () => {
-        expect make_offer(ann, "deluxe", "1").status() == 201
-        make_offer(ann, "suite", "88")
+        expect make_offer(ann, "ann", "deluxe", "1").status() == 201
+        make_offer(ann, "ann", "suite", "88")
       },
     )
 
     close_round(desk, round)
     expect result_for(ann, "suite") == "won" and result_for(bo, "suite") == "lost no_room"
-    expect bo.delete("/bookings/ann/offers/deluxe").status() == 404
-    expect bo.delete("/bookings/bo/offers/suite").status() == 404
+    expect withdraw_offer(bo, "ann", "deluxe").status() == 404
+    expect withdraw_offer(bo, "bo", "suite").status() == 404
   })
 }
 
@@ -42,31 +42,31 @@ test "a booking's next holder can't tell what Ann offered to win its upgrade" {
   two_worlds.run(with_open_hotel, worlds => {
     desk = log_in("manager")
     (ann, bo) = (guest_with(desk, "ann", "standard", 10, 12), sign_up("bo"))
-    round = open_round(desk)
+    round = open_round(desk, 10, 19).text_at("id")
     _ = worlds.secretly_either(
       owner: ann,
       outsiders: [bo],
-      () => make_offer(ann, "suite", "77"),
-      () => make_offer(ann, "suite", "88"),
+      () => make_offer(ann, "ann", "suite", "77"),
+      () => make_offer(ann, "ann", "suite", "88"),
     )
 
     close_round(desk, round)
     expect redeem(bo, code_for(desk, "ann")).text_at("upgrade.to") == "suite"
-    expect bo.delete("/bookings/ann/offers/suite").status() == 404
+    expect withdraw_offer(bo, "ann", "suite").status() == 404
   })
 }
 
 test "a booking's next holder sees its upgrade, but none of Ann's offers" {
   with_hotel(desk => {
     (ann, bo) = (guest_with(desk, "ann", "standard", 10, 12), sign_up("bo"))
-    round = open_round(desk)
-    expect make_offer(ann, "suite", "77").status() == 201
-    expect make_offer(ann, "deluxe", "11").status() == 201
+    round = open_round(desk, 10, 19).text_at("id")
+    expect make_offer(ann, "ann", "suite", "77").status() == 201
+    expect make_offer(ann, "ann", "deluxe", "11").status() == 201
     close_round(desk, round)
     expect redeem(bo, code_for(desk, "ann")).json_at("upgrade")
       == `{"to":"suite","offered_by_holder":false}`
     expect bo.get("/offers").json_at("offers") == "[]"
-    expect bo.delete("/bookings/ann/offers/deluxe").status() == 404
+    expect withdraw_offer(bo, "ann", "deluxe").status() == 404
   })
 }
 
@@ -81,7 +81,7 @@ fn nearly_fill_round(desk: TestClient) {
     expect book(desk, reference, "standard", 10, 10 + nights, overbook: true).status() == 201
     expect redeem(filler, code_for(desk, reference)).status() == 201
     for i in 0..offers {
-      expect filler.put("/bookings/{reference}/offers/t{i}", `{"nightly":1}`).status() == 201
+      expect make_offer(filler, reference, "t{i}", "1").status() == 201
     }
   }
 }
@@ -93,11 +93,10 @@ fn probe(desk: TestClient, bo: TestClient, round: Str) -> List<Text> {
   for nights in [4, 5] {
     for to in ["deluxe", "suite"] {
       for nightly in ["0.01", "50", "10000000"] {
-        path = "/bookings/bo{nights}/offers/{to}"
-        replies.push(bo.put(path, "\{\"nightly\":{nightly}}"))
+        replies.push(make_offer(bo, "bo{nights}", to, nightly))
         replies.push(bo.get("/offers"))
         replies.push(bo.get("/bookings/bo{nights}/upgrades"))
-        replies.push(bo.delete(path))
+        replies.push(withdraw_offer(bo, "bo{nights}", to))
       }
     }
   }
@@ -119,7 +118,7 @@ test "a nearly full round shows how many nights it has left, and nothing else of
       expect redeem(bo, code_for(desk, "bo{nights}")).status() == 201
     }
 
-    round = open_round(desk)
+    round = open_round(desk, 10, 19).text_at("id")
     nearly_fill_round(desk)
 
     var seen = List<List<Text>>()
@@ -129,22 +128,22 @@ test "a nearly full round shows how many nights it has left, and nothing else of
       (ann, "deluxe", "50"),
       (cy, "deluxe", "60"),
     ] {
-      expect make_offer(guest, to, nightly).status() == 201
+      expect make_offer(guest, guest.name, to, nightly).status() == 201
       seen.push(probe(desk, bo, round))
-      expect guest.delete("/bookings/{guest.name}/offers/{to}").status() == 204
+      expect withdraw_offer(guest, guest.name, to).status() == 204
     }
 
     expect seen.all(replies => replies == seen[0])
 
     // This much does show, as NOTES.md says: two nights of someone's leave room for four, not five.
-    expect bo.put("/bookings/bo5/offers/suite", `{"nightly":9}`).status() == 201
-    expect refusal(make_offer(ann, "suite", "77")) == "409 round_full"
+    expect make_offer(bo, "bo5", "suite", "9").status() == 201
+    expect refusal(make_offer(ann, "ann", "suite", "77")) == "409 round_full"
     expect ann.get("/offers").json_at("offers") == "[]"
-    expect bo.delete("/bookings/bo5/offers/suite").status() == 204
-    expect bo.put("/bookings/bo4/offers/suite", `{"nightly":9}`).status() == 201
-    expect make_offer(ann, "suite", "77").status() == 201
+    expect withdraw_offer(bo, "bo5", "suite").status() == 204
+    expect make_offer(bo, "bo4", "suite", "9").status() == 201
+    expect make_offer(ann, "ann", "suite", "77").status() == 201
 
     // A guest can still change their price when the round is exactly full.
-    expect make_offer(ann, "suite", "78").status() == 200
+    expect make_offer(ann, "ann", "suite", "78").status() == 200
   })
 }

@@ -16,10 +16,10 @@ test "at closing, one guest moves to the suite and another takes the room that f
     ann = guest_with(desk, "ann", "deluxe", 10, 14)
     bo = guest_with(desk, "bo", "standard", 11, 13, ["step-free"])
     cy = guest_with(desk, "cy", "standard", 12, 15)
-    _ = open_round(desk)
-    expect make_offer(ann, "suite", "50.25").status() == 201
-    expect make_offer(bo, "deluxe", "30").status() == 201
-    expect make_offer(cy, "deluxe", "10").status() == 201
+    expect open_round(desk, 10, 19).status() == 201
+    expect make_offer(ann, "ann", "suite", "50.25").status() == 201
+    expect make_offer(bo, "bo", "deluxe", "30").status() == 201
+    expect make_offer(cy, "cy", "deluxe", "10").status() == 201
     cys_booking = cy.get("/bookings/cy").body
     expect result_for(ann, "suite") == "pending"
 
@@ -37,9 +37,9 @@ test "at closing, one guest moves to the suite and another takes the room that f
 test "a hold on one night blocks the whole stay, and a guest wins only one offer" {
   with_hotel(desk => {
     ann = guest_with(desk, "ann", "standard", 10, 13)
-    round = open_round(desk)
-    expect make_offer(ann, "suite", "90").status() == 201
-    expect make_offer(ann, "deluxe", "20").status() == 201
+    round = open_round(desk, 10, 19).text_at("id")
+    expect make_offer(ann, "ann", "suite", "90").status() == 201
+    expect make_offer(ann, "ann", "deluxe", "20").status() == 201
     expect set_nights(desk, "suite", 12, 12, held: 1).status() == 200
     close_round(desk, round)
     expect result_for(ann, "deluxe") == "won" and result_for(ann, "suite") == "lost other_offer_won"
@@ -57,8 +57,8 @@ test "an offer loses if the desk has since changed what it was made for" {
   ] {
     with_hotel(desk => {
       ann = guest_with(desk, "ann", "standard", 10, 13)
-      round = open_round(desk)
-      expect make_offer(ann, "suite", "90").status() == 201
+      round = open_round(desk, 10, 19).text_at("id")
+      expect make_offer(ann, "ann", "suite", "90").status() == 201
       match change {
         "dates" => _ = book(desk, "ann", "standard", 10, 14)
         "room type" => _ = book(desk, "ann", "deluxe", 10, 13)
@@ -79,9 +79,9 @@ test "after a long outage, a stay that has begun isn't upgraded" {
   with_hotel(desk => {
     (ann, bo) =
       (guest_with(desk, "ann", "standard", 10, 13), guest_with(desk, "bo", "standard", 11, 13))
-    _ = open_round(desk)
-    expect make_offer(ann, "suite", "90").status() == 201
-      and make_offer(bo, "suite", "9").status() == 201
+    expect open_round(desk, 10, 19).status() == 201
+    expect make_offer(ann, "ann", "suite", "90").status() == 201
+    expect make_offer(bo, "bo", "suite", "9").status() == 201
     kill()
     wait_until("2035-06-10T09:00:00Z")
     start([])
@@ -94,9 +94,9 @@ test "a winner keeps their stay, room and price, and a loser may try in a later 
   with_hotel(desk => {
     (ann, bo) =
       (guest_with(desk, "ann", "standard", 10, 13), guest_with(desk, "bo", "standard", 10, 13))
-    first = open_round(desk)
-    expect make_offer(ann, "deluxe", "20").status() == 201
-      and make_offer(bo, "deluxe", "9").status() == 201
+    first = open_round(desk, 10, 19).text_at("id")
+    expect make_offer(ann, "ann", "deluxe", "20").status() == 201
+    expect make_offer(bo, "bo", "deluxe", "9").status() == 201
     close_round(desk, first)
     expect refusal(book(desk, "ann", "standard", 10, 14)) == "409 already_upgraded"
     expect refusal(book(desk, "late", "deluxe", 12, 14)) == "409 sold_out"
@@ -104,9 +104,9 @@ test "a winner keeps their stay, room and price, and a loser may try in a later 
       == "60.00"
     expect refusal(put_room_type(desk, "deluxe", 2, rooms: 1)) == "409 feature_in_use"
 
-    second = open_round(desk)
-    expect refusal(make_offer(ann, "suite", "20")) == "409 already_upgraded"
-    expect make_offer(bo, "suite", "9").status() == 201
+    second = open_round(desk, 10, 19).text_at("id")
+    expect refusal(make_offer(ann, "ann", "suite", "20")) == "409 already_upgraded"
+    expect make_offer(bo, "bo", "suite", "9").status() == 201
     close_round(desk, second)
     expect result_for(bo, "suite") == "won"
     expect refusal(book(desk, "bo", "standard", 10, 13, requires: ["step-free"]))
@@ -119,10 +119,10 @@ test "a chain that pays more beats the highest offer for the suite" {
     ann = guest_with(desk, "ann", "deluxe", 10, 12)
     bo = guest_with(desk, "bo", "standard", 10, 12)
     cy = guest_with(desk, "cy", "standard", 10, 12)
-    round = open_round(desk)
-    expect make_offer(cy, "suite", "80").status() == 201
-    expect make_offer(ann, "suite", "50").status() == 201
-    expect make_offer(bo, "deluxe", "40").status() == 201
+    round = open_round(desk, 10, 19).text_at("id")
+    expect make_offer(cy, "cy", "suite", "80").status() == 201
+    expect make_offer(ann, "ann", "suite", "50").status() == 201
+    expect make_offer(bo, "bo", "deluxe", "40").status() == 201
     close_round(desk, round)
     expect result_for(ann, "suite") == "won" and result_for(bo, "deluxe") == "won"
     expect result_for(cy, "suite") == "lost no_room"
@@ -133,8 +133,8 @@ test "of two equal offers the earlier wins, and sending one again makes it the l
   with_hotel(desk => {
     ann = guest_with(desk, "ann", "standard", 10, 12)
     bo = guest_with(desk, "bo", "standard", 10, 12)
-    round = open_round(desk)
-    for guest in [ann, bo, ann] { _ = make_offer(guest, "suite", "50") }
+    round = open_round(desk, 10, 19).text_at("id")
+    for guest in [ann, bo, ann] { _ = make_offer(guest, guest.name, "suite", "50") }
 
     close_round(desk, round)
     expect result_for(bo, "suite") == "won" and result_for(ann, "suite") == "lost no_room"

@@ -1,23 +1,8 @@
 // A hotel where a chain has just won, for the tests of what happens to an upgrade afterward.
-import json
 import server/scenarios { Reply, TestClient }
 import ./scenes {
-  book, close_round, code_for, june, log_in, put_room_type, redeem, sign_up, with_server,
-}
-
-pub fn open_june_round(
-  desk: TestClient,
-  first: Int = 1,
-  last: Int = 7,
-  closes_at: Str = "2035-05-31T12:00:00Z",
-) -> Text {
-  form = json.object().put("first_arrival", june(first)).put("last_arrival", june(last))
-  desk.post("/desk/rounds", form.put("closes_at", closes_at).finish()).text_at("id")
-}
-
-pub fn offer(guest: TestClient, reference: Str, to: Str, nightly: Int) {
-  form = json.object().put("nightly", nightly).finish()
-  expect guest.put("/bookings/{reference}/offers/{to}", form).status() == 201
+  book, close_round, code_for, june, log_in, make_offer, open_round, put_room_type, redeem, sign_up,
+  with_server,
 }
 
 // One of a room type's counts, such as "booked", on the nights from 1 June to `last`.
@@ -83,9 +68,9 @@ pub fn with_ann_and_bo(scene: fn(TestClient, TestClient, TestClient)) {
 
 // A1 wins the suite for 50, and B2 the deluxe for 40.
 pub fn both_win(desk: TestClient, ann: TestClient, bo: TestClient) -> WonChain {
-  round = open_june_round(desk)
-  offer(ann, "A1", "suite", 50)
-  offer(bo, "B2", "deluxe", 40)
+  round = open_round(desk, 1, 7).text_at("id")
+  expect make_offer(ann, "A1", "suite", "50").status() == 201
+  expect make_offer(bo, "B2", "deluxe", "40").status() == 201
   close_round(desk, round)
   WonChain { desk, ann, bo, round }
 }
