@@ -3,7 +3,7 @@
 import json
 import random
 import server/scenarios { TestClient }
-import ./scenes { book, june, log_in, refusal, set_nights, with_server }
+import ./scenes { book, counts, log_in, refusal, set_nights, with_server }
 
 with scenarios
 
@@ -128,13 +128,12 @@ fn PlainDesk.check(self, desk: TestClient) {
     expect listed.int_at("room_types.{i}.held") == plain.held
   }
 
-  range = "first_night={june(first_night)}&last_night={june(last_night)}"
   for code, plain in @room_types {
-    shown = desk.get("/desk/room-types/{code}/nights?{range}")
+    rooms = counts(desk, code, "rooms", first_night, last_night)
+    held = counts(desk, code, "held", first_night, last_night)
     for night in first_night..=last_night {
-      at = "nights.{night - first_night}"
-      expect shown.int_at("{at}.rooms") == (plain.rooms_on.get(night) else plain.rooms)
-      expect shown.int_at("{at}.held") == (plain.held_on.get(night) else plain.held)
+      expect rooms[night - first_night] == (plain.rooms_on.get(night) else plain.rooms)
+      expect held[night - first_night] == (plain.held_on.get(night) else plain.held)
     }
   }
 }

@@ -1,13 +1,11 @@
 // The desk puts an upgraded guest back in the room type that she booked.
-import json
 import tasks
 import server/scenarios { kill, start }
 import ./scenes {
-  book, close_round, june, make_offer, open_round, put_room_type, refusal, restart_at,
+  book, close_round, counts, make_offer, open_round, put_room_type, refusal, restart_at, set_nights,
 }
 import ./won_chain {
-  WonChain, charges_on, charges_path, counts, end_upgrade, offers_of, results_of, the_list,
-  with_won_chain,
+  WonChain, charges_on, charges_path, end_upgrade, offers_of, results_of, the_list, with_won_chain,
 }
 
 with scenarios
@@ -26,8 +24,8 @@ test "a chain is undone from its end, and its charges then stay as they are" {
     ended = end_upgrade(desk, "A1")
     expect ended.status() == 200 and not ended.contains("upgrade")
     expect ann.get("/bookings/A1").body == ended.body
-    expect counts(desk, "deluxe", "booked") == [1, 1, 1, 1]
-    expect counts(desk, "suite", "booked") == [0, 0, 0, 0]
+    expect counts(desk, "deluxe", "booked", 1, 4) == [1, 1, 1, 1]
+    expect counts(desk, "suite", "booked", 1, 4) == [0, 0, 0, 0]
     expect the_list(desk) == "B2 ended 0.00, A1 ended 0.00, total 0.00"
     expect end_upgrade(desk, each("A1", "Z9")).status() == 404
     expect results_of(desk, round) == results
@@ -43,11 +41,10 @@ test "a chain is undone from its end, and its charges then stay as they are" {
 test "ending an upgrade may use a held room" {
   with_won_chain(hotel => {
     desk = hotel.desk
-    form = json.object().put("first_night", june(2)).put("last_night", june(3)).put("rooms", 2)
-    expect desk.put("/desk/room-types/deluxe/nights", form.put("held", 1).finish()).status() == 200
+    expect set_nights(desk, "deluxe", 2, 3, rooms: 2, held: 1).status() == 200
     expect end_upgrade(desk, "A1").status() == 200
-    expect counts(desk, "deluxe", "booked") == [1, 2, 2, 1]
-    expect counts(desk, "deluxe", "spare") == [0, -1, -1, 0]
+    expect counts(desk, "deluxe", "booked", 1, 4) == [1, 2, 2, 1]
+    expect counts(desk, "deluxe", "spare", 1, 4) == [0, -1, -1, 0]
     expect hotel.bo.get("/bookings/B2").text_at("upgrade.to") == "deluxe"
   })
 }
@@ -108,6 +105,6 @@ test "when two clerks end an upgrade as a third sells the last room, one gets th
       expect the_list(desk) == "B2 ended 0.00, A1 ended 0.00, total 0.00"
     }
 
-    expect counts(desk, "deluxe", "booked")[3] == 1
+    expect counts(desk, "deluxe", "booked", 1, 4)[3] == 1
   })
 }

@@ -5,8 +5,8 @@ import server/request_search
 import server/scenarios { TestClient, anonymous, power_loss, start }
 import server/two_worlds
 import ./scenes {
-  await_results, book, close_round, code_for, guest_with, log_in, make_offer, open_round,
-  put_room_type, redeem, result_for, set_nights, spare_rooms, with_hotel, withdraw_offer,
+  await_results, book, close_round, code_for, counts, guest_with, log_in, make_offer, open_round,
+  put_room_type, redeem, result_for, set_nights, with_hotel, withdraw_offer,
 }
 
 with scenarios
@@ -30,7 +30,7 @@ test "whatever fails at closing, the round is settled once and in full" {
     expect result_for(ann, "suite") == "won" and result_for(bo, "deluxe") == "won"
     expect desk.get("/desk/rounds/{round}").json_at("summary.total") == "180.00"
     expect desk.get("/desk/rounds/{round}/chains").int_at("chains.size") == 1
-    expect spare_rooms(desk, "suite", 10, 11) == [0, 0]
+    expect counts(desk, "suite", "spare", 10, 11) == [0, 0]
   })
 }
 
@@ -50,7 +50,8 @@ test "a late sale and a changed offer that race with closing each count in full 
 
     await_results(desk, round)
     expect statuses[0] == 202 and statuses[1] is 201 | 409 and statuses[2] is 200 | 409
-    expect spare_rooms(desk, "suite", 11, 11) == [0] and spare_rooms(desk, "deluxe", 11, 11) == [0]
+    expect counts(desk, "suite", "spare", 11, 11) == [0]
+      and counts(desk, "deluxe", "spare", 11, 11) == [0]
     expected = if statuses[1] == 201 { "lost no_room" } else { "won" }
     expect result_for(ann, "suite") == expected and result_for(bo, "deluxe") == expected
     if expected == "won" {

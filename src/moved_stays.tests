@@ -1,11 +1,9 @@
 // The desk moves an upgraded booking to other dates.
-import json
 import tasks
 import server/scenarios { TestClient, kill, start }
-import ./scenes { book, day_for, june, put_room_type, refusal, restart_at }
+import ./scenes { book, counts, day_for, june, put_room_type, refusal, restart_at, set_nights }
 import ./won_chain {
-  WonChain, charges_on, charges_path, counts, end_upgrade, offers_of, results_of, the_list,
-  with_won_chain,
+  WonChain, charges_on, charges_path, end_upgrade, offers_of, results_of, the_list, with_won_chain,
 }
 
 with scenarios
@@ -28,7 +26,7 @@ test "a stay that's put back a day keeps its upgrade, and its charge moves with 
 
     for _ in 0..2 {
       expect ann.get("/bookings/A1").body == saved.body
-      expect counts(desk, "suite", "booked", last: 5) == [0, 1, 1, 1, 1]
+      expect counts(desk, "suite", "booked", 1, 5) == [0, 1, 1, 1, 1]
       expect the_list(desk) == "B2 due 80.00, A1 due 200.00, total 280.00"
       expect dates_at(desk.get(charges_path()), "charges.1") == (june(2), june(6))
       expect charges_for(desk, 5) == "total 0.00"
@@ -104,17 +102,11 @@ test "a stay that has begun can move, and being too late goes by its new check-i
   })
 }
 
-fn set_suites(desk: TestClient, night: Int, rooms: Int, held: Int) {
-  form = json.object().put("first_night", june(night)).put("last_night", june(night))
-  path = "/desk/room-types/suite/nights"
-  expect desk.put(path, form.put("rooms", rooms).put("held", held).finish()).status() == 200
-}
-
 test "a move takes no held room and oversells nothing, even with overbook" {
   with_won_chain(hotel => {
     desk = hotel.desk
     if each(true, false) {
-      set_suites(desk, 5, rooms: 1, held: 1)
+      expect set_nights(desk, "suite", 5, 5, rooms: 1, held: 1).status() == 200
     } else {
       expect book(desk, "C3", "suite", 5, 7, "Cy").status() == 201
     }
@@ -124,7 +116,7 @@ test "a move takes no held room and oversells nothing, even with overbook" {
     expect refusal(refused) == "409 sold_out" and refused.text_at("message").contains(june(5))
     expect charges_for(desk, 5) == "A1 due 200.00, total 200.00"
 
-    set_suites(desk, 5, rooms: 2, held: 0)
+    expect set_nights(desk, "suite", 5, 5, rooms: 2, held: 0).status() == 200
     expect book(desk, "A1", "deluxe", 2, 6, "Ann", overbook: overbook).status() == 200
   })
 }
@@ -132,10 +124,10 @@ test "a move takes no held room and oversells nothing, even with overbook" {
 test "a move keeps the nights that it had, even if their rooms are now held or flooded" {
   with_won_chain(hotel => {
     desk = hotel.desk
-    set_suites(desk, 2, rooms: 1, held: 1)
-    set_suites(desk, 3, rooms: 0, held: 0)
+    expect set_nights(desk, "suite", 2, 2, rooms: 1, held: 1).status() == 200
+    expect set_nights(desk, "suite", 3, 3, rooms: 0, held: 0).status() == 200
     expect book(desk, "A1", "deluxe", 2, 6, "Ann").status() == 200
-    expect counts(desk, "suite", "spare", last: 5) == [1, -1, -1, 0, 0]
+    expect counts(desk, "suite", "spare", 1, 5) == [1, -1, -1, 0, 0]
   })
 }
 
@@ -162,11 +154,10 @@ test "when a move races with a sale of the last suite, one gets it, and the char
     })).map(reply => reply.status())
 
     if statuses[0] == 200 {
-      expect statuses[1] == 409 and counts(desk, "suite", "booked", last: 6) == [0, 0, 1, 1, 1, 0]
+      expect statuses[1] == 409 and counts(desk, "suite", "booked", 1, 6) == [0, 0, 1, 1, 1, 0]
       expect the_list(desk) == "B2 due 80.00, A1 due 150.00, total 230.00"
     } else {
-      expect statuses == [409, 201]
-        and counts(desk, "suite", "booked", last: 6) == [1, 1, 1, 1, 1, 1]
+      expect statuses == [409, 201] and counts(desk, "suite", "booked", 1, 6) == [1, 1, 1, 1, 1, 1]
       expect the_list(desk) == "B2 due 80.00, A1 due 200.00, total 280.00"
     }
   })
@@ -212,7 +203,7 @@ test "an upgrade stands, and can be shortened, when its room type loses its rank
     desk = hotel.desk
     expect put_room_type(desk, "suite", 0, rooms: 0).status() == 200
     expect hotel.ann.get("/bookings/A1").text_at("upgrade.to") == "suite"
-    expect counts(desk, "suite", "spare") == [-1, -1, -1, -1]
+    expect counts(desk, "suite", "spare", 1, 4) == [-1, -1, -1, -1]
     expect the_list(desk) == "B2 due 80.00, A1 due 200.00, total 280.00"
     saved = book(desk, "A1", "deluxe", 1, 3, "Ann")
     expect saved.status() == 200 and saved.json_at("upgrade.total") == "100.00"

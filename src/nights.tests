@@ -1,9 +1,8 @@
-import json
 import tasks
 import server/scenarios { TestClient }
 import ./scenes {
-  book, close_round, code_for, make_offer, put_room_type, redeem, refusal, result_for, set_nights,
-  sign_up, spare_rooms, with_hotel, with_june_hotel,
+  book, close_round, code_for, counts, make_offer, put_room_type, redeem, refusal, result_for,
+  set_nights, sign_up, with_hotel, with_june_hotel,
 }
 
 with scenarios
@@ -12,7 +11,7 @@ test "each night shows its rooms, less those that are held or booked" {
   with_hotel(desk => {
     expect book(desk, "A", "standard", 10, 12).status() == 201
     expect set_nights(desk, "standard", 11, 12, held: 1).status() == 200
-    expect spare_rooms(desk, "standard", 9, 13) == [2, 1, 0, 1, 2]
+    expect counts(desk, "standard", "spare", 9, 13) == [2, 1, 0, 1, 2]
 
     // A held room can be sold, and stays held until the desk says otherwise.
     expect book(desk, "B", "standard", 11, 12).status() == 201
@@ -20,7 +19,7 @@ test "each night shows its rooms, less those that are held or booked" {
       == `{"night":"2035-06-11","rooms":2,"held":1,"booked":2,"spare":-1}`
 
     expect set_nights(desk, "standard", 11, 12).status() == 200
-    expect spare_rooms(desk, "standard", 9, 13) == [2, 1, 0, 2, 2]
+    expect counts(desk, "standard", "spare", 9, 13) == [2, 1, 0, 2, 2]
   })
 }
 
@@ -28,7 +27,7 @@ test "a room that's out of service can't be booked, even if it already is" {
   with_hotel(desk => {
     expect book(desk, "A", "suite", 10, 11).status() == 201
     expect set_nights(desk, "suite", 10, 11, rooms: 0).status() == 200
-    expect spare_rooms(desk, "suite", 10, 12) == [-1, 0, 1]
+    expect counts(desk, "suite", "spare", 10, 12) == [-1, 0, 1]
     expect refusal(book(desk, "B", "suite", 11, 13)) == "409 sold_out"
   })
 }
@@ -40,7 +39,7 @@ test "when one clerk cuts the stock as another sets a hold, both count" {
       else => set_nights(desk, "standard", 10, 12, held: 1).status()
     }))
 
-    expect statuses == [200, 200] and spare_rooms(desk, "standard", 10, 12) == [1, 0, 1]
+    expect statuses == [200, 200] and counts(desk, "standard", "spare", 10, 12) == [1, 0, 1]
   })
 }
 
@@ -55,23 +54,17 @@ test "a range of nights has to be in order, within a year and for a known room t
   })
 }
 
-// `first` and `last` are days of June 2035.
-fn set_june_suites(desk: TestClient, first: Int, last: Int, take counts: json.Writer) {
-  form = counts.put("first_night", "2035-06-0{first}").put("last_night", "2035-06-0{last}")
-  expect desk.put("/desk/room-types/suite/nights", form.finish()).status() == 200
-}
-
 // The suite's rooms and holds on 1, 2 and 3 June.
-fn june_suites(desk: TestClient) -> List<(Int, Int)> {
-  reply = desk.get("/desk/room-types/suite/nights?first_night=2035-06-01&last_night=2035-06-03")
-  List.filled_by(3, i => (reply.int_at("nights.{i}.rooms"), reply.int_at("nights.{i}.held")))
+fn suite_stock(desk: TestClient) -> List<(Int, Int)> {
+  (rooms, held) = (counts(desk, "suite", "rooms", 1, 3), counts(desk, "suite", "held", 1, 3))
+  List.filled_by(3, i => (rooms[i], held[i]))
 }
 
 test "setting a hold keeps a cut in stock, and setting the rooms keeps a hold" {
   with_june_hotel((desk, round) => {
-    set_june_suites(desk, 2, 2, json.object().put("rooms", 1))
-    set_june_suites(desk, 1, 3, json.object().put("held", 1))
-    expect june_suites(desk) == [(3, 1), (1, 1), (3, 1)]
+    expect set_nights(desk, "suite", 2, 2, rooms: 1).status() == 200
+    expect set_nights(desk, "suite", 1, 3, held: 1).status() == 200
+    expect suite_stock(desk) == [(3, 1), (1, 1), (3, 1)]
 
     ann = sign_up("ann")
     expect redeem(ann, code_for(desk, "A1")).status() == 201
@@ -81,11 +74,26 @@ test "setting a hold keeps a cut in stock, and setting the rooms keeps a hold" {
     expect desk.get("/desk/rounds/{round}/offers").json_at("offers.0.blocked_nights")
       == `["2035-06-02"]`
 
-    set_june_suites(desk, 3, 3, json.object().put("rooms", 2))
-    expect june_suites(desk) == [(3, 1), (1, 1), (2, 1)]
+    expect set_nights(desk, "suite", 3, 3, rooms: 2).status() == 200
+    expect suite_stock(desk) == [(3, 1), (1, 1), (2, 1)]
     expect put_room_type(desk, "suite", 2, rooms: 5).status() == 200
-    expect june_suites(desk) == [(5, 1), (1, 1), (2, 1)]
-    set_june_suites(desk, 2, 2, json.object())
-    expect june_suites(desk) == [(5, 1), (5, 0), (2, 1)]
+    expect suite_stock(desk) == [(5, 1), (1, 1), (2, 1)]
+    expect set_nights(desk, "suite", 2, 2).status() == 200
+    expect suite_stock(desk) == [(5, 1), (5, 0), (2, 1)]
+  })
+}
+
+test "a count that's null is taken as left out" {
+  with_hotel(desk => {
+    expect set_nights(desk, "suite", 1, 3, rooms: 3, held: 2).status() == 200
+    for form in [
+      `{"first_night":"2035-06-01","last_night":"2035-06-01","rooms":4,"held":null}`,
+      `{"first_night":"2035-06-02","last_night":"2035-06-02","rooms":null,"held":1}`,
+      `{"first_night":"2035-06-03","last_night":"2035-06-03","rooms":null,"held":null}`,
+    ] {
+      expect desk.put("/desk/room-types/suite/nights", form).status() == 200
+    }
+
+    expect suite_stock(desk) == [(4, 2), (3, 1), (1, 0)]
   })
 }

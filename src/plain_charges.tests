@@ -5,10 +5,10 @@ import json
 import random
 import server/scenarios { TestClient }
 import ./scenes {
-  book, close_round, code_for, june, log_in, make_offer, open_round, put_room_type, redeem, refusal,
-  sign_up, wait_until, with_server,
+  book, close_round, code_for, counts, june, log_in, make_offer, open_round, put_room_type, redeem,
+  refusal, sign_up, wait_until, with_server,
 }
-import ./won_chain { charges_path, counts, end_upgrade }
+import ./won_chain { charges_path, end_upgrade }
 
 with scenarios
 
@@ -213,7 +213,7 @@ fn PlainDesk.check_guests(self) {
 
 fn PlainDesk.check_nights(self) {
   for (code, in_suite) in [("standard", false), ("suite", true)] {
-    expect counts(@desk, code, "booked", last_day)
+    expect counts(@desk, code, "booked", 1, last_day)
       == List.filled_by(last_day, i => @sleepers(1 + i, in_suite))
   }
 }

@@ -101,6 +101,7 @@ pub fn book(
   desk.put("/desk/bookings/{reference}{query}", form.finish())
 }
 
+// A count that isn't given isn't sent.
 pub fn set_nights(
   desk: TestClient,
   code: Str,
@@ -109,14 +110,17 @@ pub fn set_nights(
   rooms: Int? = none,
   held: Int? = none,
 ) -> Reply {
-  form = json.object().put("first_night", june(first)).put("last_night", june(last))
-  desk.put("/desk/room-types/{code}/nights", form.put("rooms", rooms).put("held", held).finish())
+  var form = json.object().put("first_night", june(first)).put("last_night", june(last))
+  if rooms is some(count) { form = form.put("rooms", count) }
+  if held is some(count) { form = form.put("held", count) }
+  desk.put("/desk/room-types/{code}/nights", form.finish())
 }
 
-pub fn spare_rooms(desk: TestClient, code: Str, first: Int, last: Int) -> List<Int> {
+// One of a room type's counts, such as "booked" or "spare", on each night from `first` to `last`.
+pub fn counts(desk: TestClient, code: Str, count: Str, first: Int, last: Int) -> List<Int> {
   range = "first_night={june(first)}&last_night={june(last)}"
   reply = desk.get("/desk/room-types/{code}/nights?{range}")
-  List.filled_by(reply.int_at("nights.size"), i => reply.int_at("nights.{i}.spare"))
+  List.filled_by(reply.int_at("nights.size"), i => reply.int_at("nights.{i}.{count}"))
 }
 
 pub fn code_for(desk: TestClient, reference: Str) -> Text {

@@ -5,8 +5,8 @@ import server/scenarios { kill, start, wait }
 import ./hotel { RoomType, Stay, Stock }
 import ./plain_hotel { PlainHotel, PlainOffer, cents_of, some_hotel }
 import ./scenes {
-  book, close_round, code_for, guest_with, make_offer, open_round, put_room_type, refusal,
-  result_for, set_nights, spare_rooms, wait_until, with_hotel,
+  book, close_round, code_for, counts, guest_with, make_offer, open_round, put_room_type, refusal,
+  result_for, set_nights, wait_until, with_hotel,
 }
 
 with scenarios
@@ -29,8 +29,8 @@ test "at closing, one guest moves to the suite and another takes the room that f
       == `{"to":"suite","nightly":50.25,"total":201.00,"offered_by_holder":true}`
     expect result_for(cy, "deluxe") == "lost no_room"
     expect cy.get("/bookings/cy").body == cys_booking
-    expect spare_rooms(desk, "suite", 10, 14) == [0, 0, 0, 0, 1]
-    expect spare_rooms(desk, "deluxe", 10, 14) == [1, 0, 0, 1, 1]
+    expect counts(desk, "suite", "spare", 10, 14) == [0, 0, 0, 0, 1]
+    expect counts(desk, "deluxe", "spare", 10, 14) == [1, 0, 0, 1, 1]
   })
 }
 
@@ -70,7 +70,7 @@ test "an offer loses if the desk has since changed what it was made for" {
 
       close_round(desk, round)
       expect result_for(ann, "suite") == "lost {reason}"
-      expect spare_rooms(desk, "suite", 10, 10) == [1]
+      expect counts(desk, "suite", "spare", 10, 10) == [1]
     })
   }
 }

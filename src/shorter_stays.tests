@@ -1,7 +1,7 @@
 // The desk takes nights off an upgraded booking.
 import server/scenarios
-import ./scenes { book, put_room_type, refusal, restart_at }
-import ./won_chain { WonChain, counts, results_of, with_won_chain }
+import ./scenes { book, counts, put_room_type, refusal, restart_at }
+import ./won_chain { WonChain, results_of, with_won_chain }
 
 with scenarios
 
@@ -13,7 +13,7 @@ test "a shorter stay keeps its upgrade and frees the dropped nights, and can't g
     saved = book(desk, "A1", "deluxe", 2, 4, "Ann")
     expect saved.status() == 200 and saved.json_at("upgrade") == upgrade
     expect ann.get("/bookings/A1").json_at("upgrade") == upgrade
-    expect counts(desk, "suite", "booked") == [0, 1, 1, 0]
+    expect counts(desk, "suite", "booked", 1, 4) == [0, 1, 1, 0]
     expect ann.get("/offers").text_at("offers.0.status") == "won"
     expect ann.get("/offers").json_at("offers.0.total") == "200.00"
     expect results_of(desk, round) == results

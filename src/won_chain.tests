@@ -5,12 +5,6 @@ import ./scenes {
   with_server,
 }
 
-// One of a room type's counts, such as "booked", on the nights from 1 June to `last`.
-pub fn counts(desk: TestClient, code: Str, count: Str, last: Size = 4) -> List<Int> {
-  reply = desk.get("/desk/room-types/{code}/nights?first_night={june(1)}&last_night={june(last)}")
-  List.filled_by(last, i => reply.int_at("nights.{i}.{count}"))
-}
-
 // A round's summary and its three reports.
 pub fn results_of(desk: TestClient, round: Str) -> List<Text> {
   reports: List<Text> = ["", "/chains", "/offers", "/blocked-nights"]
