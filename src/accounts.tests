@@ -1,8 +1,8 @@
 import json
 import random
 import server/scenarios { TestClient, anonymous, as_user, power_loss, start }
-import ./scenes { code_for, guest_with, redeem, sign_up, with_hotel, with_server }
-import ./won_chain { with_ann_and_bo }
+import ./helpers/requests { code_for, redeem, sign_up }
+import ./helpers/scenes { guest_with, with_ann_and_bo, with_hotel, with_server }
 
 with scenarios
 
@@ -32,7 +32,7 @@ fn desk_status(client: TestClient) -> Int { client.get("/desk/rounds").status() 
 
 test "someone who joined with an email address is appointed and dismissed by it" {
   with_server(() => {
-    (manager, dee) = (scenes.log_in("manager"), sign_up("dee@example.com"))
+    (manager, dee) = (requests.log_in("manager"), sign_up("dee@example.com"))
     expect manager.put("/desk/staff/dee@example.com", "").status() == 204
     expect desk_status(dee) == 200
     expect manager.delete("/desk/staff/Dee%40Example.com").status() == 204
@@ -43,7 +43,7 @@ test "someone who joined with an email address is appointed and dismissed by it"
 
 test "every name that can join can be appointed and dismissed" {
   with_server(() => {
-    manager = scenes.log_in("manager")
+    manager = requests.log_in("manager")
     for part in ["a", "É", "ß", "😀", "a b", "a+b", "a/b", "..", `a\b`, "a%2Fb", "a?b#c"] {
       for name in ["{part}", "{part}@example.com", "a@{part}"] {
         login = json.object().put("name", name).put("password", "a long password")
@@ -66,9 +66,9 @@ test "a new manager takes the desk from all earlier staff, who keep their bookin
     expect manager.put("/desk/staff/ann", "").status() == 204
 
     restart_as("boss")
-    boss = scenes.log_in("boss")
+    boss = requests.log_in("boss")
     expect desk_status(boss) == 200
-    for former in [manager, ann, scenes.log_in("manager"), scenes.log_in("ann")] {
+    for former in [manager, ann, requests.log_in("manager"), requests.log_in("ann")] {
       expect desk_status(former) == 403
     }
 
@@ -89,7 +89,7 @@ test "only the latest manager, and those whom she has appointed, have the desk" 
     names: List<Text> = ["manager", "ann", "bo", "cy@desk", "dee@example.com"]
     var rng = random.new(seed), manager = "manager", clerks = Set<Text>()
     var accounts = Map<Text, TestClient>()
-    accounts[manager] = scenes.log_in(manager)
+    accounts[manager] = requests.log_in(manager)
     for _ in 0..20 {
       name = names[rng.below(names.size)]
       match rng.below(6) {
@@ -97,7 +97,7 @@ test "only the latest manager, and those whom she has appointed, have the desk" 
         1 => {
           restart_as(name)
           if not accounts.has(name) {
-            accounts[name] = scenes.log_in(name)
+            accounts[name] = requests.log_in(name)
             manager = name
             clerks = Set()
           }
@@ -137,12 +137,12 @@ test "only the latest manager, and those whom she has appointed, have the desk" 
 test "whatever fails as a manager is replaced, the old staff lose the desk" {
   set_time_limit(5m)
   with_server(() => {
-    (manager, dee) = (scenes.log_in("manager"), sign_up("dee"))
+    (manager, dee) = (requests.log_in("manager"), sign_up("dee"))
     expect manager.put("/desk/staff/dee", "").status() == 204
     simulate(() => restart_as("boss"))
     power_loss()
     restart_as("boss")
-    expect [scenes.log_in("boss"), manager, dee].map(it => desk_status(it)) == [200, 403, 403]
+    expect [requests.log_in("boss"), manager, dee].map(it => desk_status(it)) == [200, 403, 403]
   })
 }
 

@@ -1,4 +1,4 @@
-import ./model { all_fit, auction_of, bid, small_auction }
+import ./helpers/plain_auction { all_fit, auction_of, bid, small_auction }
 
 fn winning_bookings(auction: Frozen<Auction>) -> List<Int> {
   allocate(auction, auction.bids.map(_ => false)).winners().map(winner => winner.booking)

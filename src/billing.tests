@@ -1,6 +1,8 @@
 import server/scenarios
-import ./scenes { book, close_round, code_for, make_offer, open_round, redeem }
-import ./won_chain { WonChain, charges_on, charges_path, the_list, with_won_chain }
+import ./helpers/requests {
+  book, charges_on, charges_path, close_round, code_for, make_offer, open_round, redeem, the_list,
+}
+import ./helpers/scenes { WonChain, with_won_chain }
 
 with scenarios
 

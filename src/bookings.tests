@@ -1,9 +1,10 @@
 import tasks
 import server/scenarios
-import ./scenes {
-  book, code_for, day_for, make_offer, put_room_type, redeem, refusal, sign_up, wait_until,
-  with_hotel, with_june_hotel,
+import ./helpers/calendar { day_for, wait_until }
+import ./helpers/requests {
+  book, code_for, make_offer, open_round, put_room_type, redeem, refusal, sign_up,
 }
+import ./helpers/scenes { with_hotel }
 
 with scenarios
 
@@ -77,8 +78,10 @@ test "a feature may be listed twice, and a stay may be in the far future" {
 }
 
 test "correcting a guest's name keeps the features that she requires, until they're cleared" {
-  with_june_hotel((desk, _) => {
+  with_hotel(desk => {
     ann = sign_up("ann")
+    expect open_round(desk, 1, 7).status() == 201
+    expect book(desk, "A1", "standard", 1, 4, "Ann").status() == 201
     expect book(desk, "A1", "standard", 1, 4, "Ann", requires: ["step-free"]).status() == 200
     expect redeem(ann, code_for(desk, "A1")).status() == 201
 

@@ -1,4 +1,4 @@
-import ./model { auction_of, bid, small_auction }
+import ./helpers/plain_auction { auction_of, bid, small_auction }
 
 test "a long stay takes the rooms that two short ones free" {
   winners = [

@@ -1,10 +1,9 @@
 import server/scenarios
-import ./scenes {
-  book, close_round, code_for, guest_with, make_offer, open_round, redeem, sign_up, with_hotel,
+import ./helpers/requests {
+  book, charges_path, close_round, code_for, end_upgrade, make_offer, offers_of, open_round, redeem,
+  results_of, sign_up, the_list,
 }
-import ./won_chain {
-  WonChain, charges_path, end_upgrade, offers_of, results_of, the_list, with_won_chain,
-}
+import ./helpers/scenes { WonChain, guest_with, with_hotel, with_won_chain }
 
 with scenarios
 

@@ -1,10 +1,11 @@
 // The saves and cancellations that the desk has to confirm.
 import tasks
 import server/scenarios
-import ./scenes { book, code_for, day_for, redeem, refusal, restart_at, sign_up, wait_until }
-import ./won_chain {
-  both_win, charges_on, charges_path, end_upgrade, the_list, with_ann_and_bo, with_won_chain,
+import ./helpers/calendar { day_for, wait_until }
+import ./helpers/requests {
+  book, charges_on, charges_path, code_for, end_upgrade, redeem, refusal, sign_up, the_list,
 }
+import ./helpers/scenes { both_win, restart_at, with_ann_and_bo, with_won_chain }
 
 with scenarios
 

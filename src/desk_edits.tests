@@ -3,7 +3,8 @@
 import json
 import random
 import server/scenarios { TestClient }
-import ./scenes { book, counts, log_in, refusal, set_nights, with_server }
+import ./helpers/requests { book, counts, log_in, refusal, set_nights }
+import ./helpers/scenes { with_server }
 
 with scenarios
 

@@ -1,12 +1,11 @@
 // The desk puts an upgraded guest back in the room type that she booked.
 import tasks
 import server/scenarios { kill, start }
-import ./scenes {
-  book, close_round, counts, make_offer, open_round, put_room_type, refusal, restart_at, set_nights,
+import ./helpers/requests {
+  book, charges_on, charges_path, close_round, counts, end_upgrade, make_offer, offers_of,
+  open_round, put_room_type, refusal, results_of, set_nights, the_list,
 }
-import ./won_chain {
-  WonChain, charges_on, charges_path, end_upgrade, offers_of, results_of, the_list, with_won_chain,
-}
+import ./helpers/scenes { WonChain, restart_at, with_won_chain }
 
 with scenarios
 

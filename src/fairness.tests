@@ -1,4 +1,4 @@
-import ./model { all_fit, auction_of, bid, small_auction }
+import ./helpers/plain_auction { all_fit, auction_of, bid, small_auction }
 
 test "of equal offers for the same move, the earlier wins" {
   bids = [bid(0, 0, 1, 0, 1, 40), bid(1, 0, 1, 0, 1, 50), bid(2, 0, 1, 0, 1, 50)]

@@ -1,10 +1,10 @@
 import tasks
 import server/scenarios { kill, start }
-import ./scenes {
-  book, close_round, code_for, guest_with, make_offer, open_round, put_room_type, redeem, sign_up,
-  wait_until, with_hotel, with_june_hotel,
+import ./helpers/calendar { wait_until }
+import ./helpers/requests {
+  book, close_round, code_for, make_offer, open_round, put_room_type, redeem, sign_up,
 }
-import ./won_chain { with_won_chain }
+import ./helpers/scenes { guest_with, with_hotel, with_won_chain }
 
 with scenarios
 
@@ -57,8 +57,10 @@ test "a past booking can be given to its guest after its room type loses a featu
 }
 
 test "an upgrade's room stays with the booking, and its price with the account that offered it" {
-  with_june_hotel((desk, round) => {
+  with_hotel(desk => {
     (ann, eve) = (sign_up("ann"), sign_up("eve"))
+    expect book(desk, "A1", "standard", 1, 4, "Ann").status() == 201
+    round = open_round(desk, 1, 7).text_at("id")
     own_price = `{"to":"suite","nightly":9000.00,"total":27000.00,"offered_by_holder":true}`
     others_price = `{"to":"suite","nightly":9000.00,"total":27000.00,"offered_by_holder":false}`
     no_price = `{"to":"suite","offered_by_holder":false}`

@@ -2,10 +2,10 @@
 // record of who has it, whose name is on it and who won its upgrade.
 import random
 import server/scenarios { Reply, TestClient }
-import ./scenes {
+import ./helpers/requests {
   book, close_round, code_for, make_offer, open_round, put_room_type, redeem, refusal, sign_up,
-  with_hotel,
 }
+import ./helpers/scenes { with_hotel }
 
 with scenarios
 

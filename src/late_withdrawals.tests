@@ -1,10 +1,10 @@
 // A guest withdraws an offer whose round has closed.
 import server/scenarios { move_clock }
-import ./scenes {
-  await_results, book, close_round, code_for, make_offer, open_round, redeem, refusal, result_for,
-  withdraw_offer,
+import ./helpers/requests {
+  await_results, book, close_round, code_for, end_upgrade, make_offer, offers_of, open_round,
+  redeem, refusal, result_for, withdraw_offer,
 }
-import ./won_chain { WonChain, both_win, end_upgrade, offers_of, with_ann_and_bo, with_won_chain }
+import ./helpers/scenes { WonChain, both_win, with_ann_and_bo, with_won_chain }
 
 with scenarios
 

@@ -4,10 +4,11 @@ import server/access_test { Customer }
 import server/request_search
 import server/scenarios { TestClient, anonymous, power_loss, start }
 import server/two_worlds
-import ./scenes {
-  await_results, book, close_round, code_for, counts, guest_with, log_in, make_offer, open_round,
-  put_room_type, redeem, result_for, set_nights, with_hotel, withdraw_offer,
+import ./helpers/requests {
+  await_results, book, close_round, code_for, counts, log_in, make_offer, open_round, put_room_type,
+  redeem, result_for, set_nights, withdraw_offer,
 }
+import ./helpers/scenes { guest_with, with_hotel }
 
 with scenarios
 

@@ -1,10 +1,12 @@
 // The desk moves an upgraded booking to other dates.
 import tasks
 import server/scenarios { TestClient, kill, start }
-import ./scenes { book, counts, day_for, june, put_room_type, refusal, restart_at, set_nights }
-import ./won_chain {
-  WonChain, charges_on, charges_path, end_upgrade, offers_of, results_of, the_list, with_won_chain,
+import ./helpers/calendar { day_for, june }
+import ./helpers/requests {
+  book, charges_on, charges_path, counts, end_upgrade, offers_of, put_room_type, refusal,
+  results_of, set_nights, the_list,
 }
+import ./helpers/scenes { WonChain, restart_at, with_won_chain }
 
 with scenarios
 

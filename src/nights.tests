@@ -1,9 +1,9 @@
 import tasks
 import server/scenarios { TestClient }
-import ./scenes {
-  book, close_round, code_for, counts, make_offer, put_room_type, redeem, refusal, result_for,
-  set_nights, sign_up, with_hotel, with_june_hotel,
+import ./helpers/requests {
+  book, close_round, counts, make_offer, open_round, put_room_type, refusal, result_for, set_nights,
 }
+import ./helpers/scenes { guest_with, with_hotel }
 
 with scenarios
 
@@ -61,14 +61,15 @@ fn suite_stock(desk: TestClient) -> List<(Int, Int)> {
 }
 
 test "setting a hold keeps a cut in stock, and setting the rooms keeps a hold" {
-  with_june_hotel((desk, round) => {
+  with_hotel(desk => {
+    expect put_room_type(desk, "suite", 3, rooms: 3).status() == 200
     expect set_nights(desk, "suite", 2, 2, rooms: 1).status() == 200
     expect set_nights(desk, "suite", 1, 3, held: 1).status() == 200
     expect suite_stock(desk) == [(3, 1), (1, 1), (3, 1)]
 
-    ann = sign_up("ann")
-    expect redeem(ann, code_for(desk, "A1")).status() == 201
-    expect make_offer(ann, "A1", "suite", "50").status() == 201
+    ann = guest_with(desk, "ann", "standard", 1, 4)
+    round = open_round(desk, 1, 7).text_at("id")
+    expect make_offer(ann, "ann", "suite", "50").status() == 201
     close_round(desk, round)
     expect result_for(ann, "suite") == "lost no_room"
     expect desk.get("/desk/rounds/{round}/offers").json_at("offers.0.blocked_nights")
@@ -76,7 +77,7 @@ test "setting a hold keeps a cut in stock, and setting the rooms keeps a hold" {
 
     expect set_nights(desk, "suite", 3, 3, rooms: 2).status() == 200
     expect suite_stock(desk) == [(3, 1), (1, 1), (2, 1)]
-    expect put_room_type(desk, "suite", 2, rooms: 5).status() == 200
+    expect put_room_type(desk, "suite", 3, rooms: 5).status() == 200
     expect suite_stock(desk) == [(5, 1), (1, 1), (2, 1)]
     expect set_nights(desk, "suite", 2, 2).status() == 200
     expect suite_stock(desk) == [(5, 1), (5, 0), (2, 1)]

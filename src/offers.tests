@@ -1,10 +1,10 @@
 import random
 import server/scenarios { TestClient, move_clock, wait }
-import ./scenes {
-  await_results, book, close_round, code_for, guest_with, make_offer, open_round, redeem, refusal,
-  result_for, sign_up, with_hotel, withdraw_offer,
+import ./helpers/requests {
+  await_results, book, close_round, code_for, make_offer, open_round, redeem, refusal, result_for,
+  sign_up, withdraw_offer,
 }
-import ./won_chain { with_ann_and_bo }
+import ./helpers/scenes { guest_with, with_ann_and_bo, with_hotel }
 
 with scenarios
 

@@ -1,11 +1,10 @@
 import server/private_rows { Private }
 import server/scenarios { kill, power_loss, start }
+import ./helpers/requests { book, charges_path, log_in, the_list }
 import ./hotel { Booking, Stay, Upgrade }
 import ./main
-import ./scenes { book, log_in }
 import ./state { Charge, Round }
 import ./upgrades { Offer }
-import ./won_chain { charges_path, the_list }
 
 with scenarios
 

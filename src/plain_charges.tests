@@ -4,11 +4,12 @@
 import json
 import random
 import server/scenarios { TestClient }
-import ./scenes {
-  book, close_round, code_for, counts, june, log_in, make_offer, open_round, put_room_type, redeem,
-  refusal, sign_up, wait_until, with_server,
+import ./helpers/calendar { june, wait_until }
+import ./helpers/requests {
+  book, charges_path, close_round, code_for, counts, end_upgrade, log_in, make_offer, open_round,
+  put_room_type, redeem, refusal, sign_up,
 }
-import ./won_chain { charges_path, end_upgrade }
+import ./helpers/scenes { with_server }
 
 with scenarios
 

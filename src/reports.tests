@@ -1,7 +1,6 @@
 import server/scenarios
-import ./scenes {
-  book, close_round, guest_with, make_offer, open_round, refusal, set_nights, with_hotel,
-}
+import ./helpers/requests { book, close_round, make_offer, open_round, refusal, set_nights }
+import ./helpers/scenes { guest_with, with_hotel }
 
 with scenarios
 

@@ -1,7 +1,6 @@
 import server/scenarios { anonymous, kill, start }
-import ./scenes {
-  log_in, put_room_type, refusal, sign_up, with_hotel, with_june_hotel, with_server,
-}
+import ./helpers/requests { log_in, put_room_type, refusal, sign_up }
+import ./helpers/scenes { with_hotel, with_server }
 
 with scenarios
 
@@ -48,20 +47,20 @@ test "a hotel has at most 100 room types, and can still edit those" {
 }
 
 test "renaming a room type keeps its hold and its features, until they're cleared" {
-  with_june_hotel((desk, _) => {
-    expect put_room_type(desk, "suite", 2, rooms: 3, held: 2, features: ["tub"]).status() == 200
-    renamed = `{"name":"Royal","rank":2,"rooms":3}`
+  with_hotel(desk => {
+    expect put_room_type(desk, "suite", 3, rooms: 3, held: 2, features: ["tub"]).status() == 200
+    renamed = `{"name":"Royal","rank":3,"rooms":3}`
     expect desk.put("/desk/room-types/suite", renamed).status() == 200
     for null in [`,"held":null}`, `,"features":null}`] {
       expect desk.put("/desk/room-types/suite", renamed.replace("}", null)).status() == 400
     }
 
-    expect desk.get("/desk/room-types").json_at("room_types.1")
-      == `{"code":"suite","name":"Royal","rank":2,"features":["tub"],"rooms":3,"held":2}`
+    expect desk.get("/desk/room-types").json_at("room_types.2")
+      == `{"code":"suite","name":"Royal","rank":3,"features":["tub"],"rooms":3,"held":2}`
 
-    cleared = `{"name":"Royal","rank":2,"rooms":3,"held":0,"features":[]}`
+    cleared = `{"name":"Royal","rank":3,"rooms":3,"held":0,"features":[]}`
     expect desk.put("/desk/room-types/suite", cleared).status() == 200
-    expect desk.get("/desk/room-types").json_at("room_types.1")
-      == `{"code":"suite","name":"Royal","rank":2,"features":[],"rooms":3,"held":0}`
+    expect desk.get("/desk/room-types").json_at("room_types.2")
+      == `{"code":"suite","name":"Royal","rank":3,"features":[],"rooms":3,"held":0}`
   })
 }

@@ -1,6 +1,6 @@
 import server/scenarios { kill, start, wait }
-import ./scenes { close_round, make_offer, open_round, refusal, result_for, with_hotel }
-import ./won_chain { with_ann_and_bo }
+import ./helpers/requests { close_round, make_offer, open_round, refusal, result_for }
+import ./helpers/scenes { with_ann_and_bo, with_hotel }
 
 with scenarios
 

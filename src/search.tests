@@ -1,4 +1,4 @@
-import ./model { auction_of, best_cents, bid, large_auction, small_auction }
+import ./helpers/plain_auction { auction_of, best_cents, bid, large_auction, small_auction }
 
 fn cents_of(bidding: Frozen<Auction>, proposal: Proposal) -> Int {
   auction.allocate(bidding, proposal.is_favored).cents()

@@ -1,10 +1,11 @@
 // Tests that no reply gives an offer away, when its round is nearly full and after it has closed.
 import server/scenarios { TestClient }
 import server/two_worlds
-import ./scenes {
-  book, close_round, code_for, guest_with, log_in, make_offer, open_round, put_room_type, redeem,
-  refusal, result_for, sign_up, with_hotel, withdraw_offer,
+import ./helpers/requests {
+  book, close_round, code_for, log_in, make_offer, open_round, put_room_type, redeem, refusal,
+  result_for, sign_up, withdraw_offer,
 }
+import ./helpers/scenes { guest_with, with_hotel }
 
 with scenarios
 

@@ -2,12 +2,14 @@ import random
 import time
 import server/private_rows { Private }
 import server/scenarios { kill, start, wait }
-import ./hotel { RoomType, Stay, Stock }
-import ./plain_hotel { PlainHotel, PlainOffer, cents_of, some_hotel }
-import ./scenes {
-  book, close_round, code_for, counts, guest_with, make_offer, open_round, put_room_type, refusal,
-  result_for, set_nights, wait_until, with_hotel,
+import ./helpers/calendar { wait_until }
+import ./helpers/plain_hotel { PlainHotel, PlainOffer, cents_of, some_hotel }
+import ./helpers/requests {
+  book, close_round, code_for, counts, make_offer, open_round, put_room_type, refusal, result_for,
+  set_nights,
 }
+import ./helpers/scenes { guest_with, with_hotel }
+import ./hotel { RoomType, Stay, Stock }
 
 with scenarios
 

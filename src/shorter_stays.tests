@@ -1,7 +1,7 @@
 // The desk takes nights off an upgraded booking.
 import server/scenarios
-import ./scenes { book, counts, put_room_type, refusal, restart_at }
-import ./won_chain { WonChain, results_of, with_won_chain }
+import ./helpers/requests { book, counts, put_room_type, refusal, results_of }
+import ./helpers/scenes { WonChain, restart_at, with_won_chain }
 
 with scenarios
 

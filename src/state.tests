@@ -1,8 +1,8 @@
 // These tests break each rule in `State.rules` on purpose. The routes never do, so nothing else
 // would notice if a rule were weakened or removed.
 import random
+import ./helpers/plain_hotel
 import ./hotel { Nightly, Upgrade }
-import ./plain_hotel
 
 const stay = Stay { check_in: 10, check_out: 12 }
 const anns_key = OfferKey { round: "r", booking: "A", to: "suite", guest: "ann" }

@@ -1,7 +1,7 @@
 // Small auctions for the tests, and a slow model of the spec that calls none of the code.
 import random
-import ./auction { Auction, Bid, Slot }
-import ./hotel { Stay }
+import /src/auction { Auction, Bid, Slot }
+import /src/hotel { Stay }
 
 pub fn bid(booking: Int, from: Int, to: Int, check_in: Int, check_out: Int, cents: Int) -> Bid {
   Bid { booking, from, to, stay: Stay { check_in, check_out }, cents }

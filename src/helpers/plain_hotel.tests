@@ -2,9 +2,9 @@
 // looking at every booking, and calls none of the program's code except to save its rows.
 import random
 import server/private_rows { Private }
-import ./hotel { Booking, Feature, Money, Nightly, RoomCount, RoomType, Stay, Stock, Upgrade }
-import ./state { OfferKey, Round, State, StockOverride }
-import ./upgrades { Offer }
+import /src/hotel { Booking, Feature, Money, Nightly, RoomCount, RoomType, Stay, Stock, Upgrade }
+import /src/state { OfferKey, Round, State, StockOverride }
+import /src/upgrades { Offer }
 
 // The round that's settled, and the day on which that happens. Every night is before `horizon`.
 pub const round = "r"
