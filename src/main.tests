@@ -1,9 +1,8 @@
-// Tests of the whole server: races, crashes, and who can see or do what.
+// Tests of the whole server: races, crashes, and who may use each route.
 import tasks
 import server/access_test { Customer }
 import server/request_search
-import server/scenarios { TestClient, anonymous, power_loss, start }
-import server/two_worlds
+import server/scenarios { power_loss, start }
 import ./helpers/requests {
   await_results, book, close_round, code_for, counts, log_in, make_offer, open_round, put_room_type,
   redeem, result_for, set_nights, withdraw_offer,
@@ -121,33 +120,4 @@ test "each route keeps guests apart, and the desk's routes refuse them" {
 test "no sequence of requests breaks a rule" (seed: request_search.Seed) {
   set_time_limit(5m)
   request_search.run(with_busy_hotel, seed, set_up_customer)
-}
-
-fn hide_anns_offer(edit worlds: two_worlds.Worlds, from_desk: Bool) {
-  desk = log_in("manager")
-  ann = guest_with(desk, "ann", "standard", 10, 12)
-  bo = guest_with(desk, "bo", "standard", 10, 12)
-  expect open_round(desk, 10, 19).status() == 201
-  expect make_offer(bo, "bo", "suite", "30").status() == 201
-  outsiders: List<TestClient> = if from_desk { [desk] } else { [bo, anonymous()] }
-  _ = worlds.secretly(owner: ann, outsiders, () => make_offer(ann, "ann", "suite", "77"))
-}
-
-fn with_open_hotel(scene: fn()) { with_hotel(_ => scene()) }
-
-test "before closing, another guest can't tell that Ann has made an offer" {
-  set_time_limit(10m)
-  two_worlds.run(with_open_hotel, worlds => hide_anns_offer(edit worlds, from_desk: false))
-}
-
-test "before closing, the desk can't tell that Ann has made an offer" {
-  set_time_limit(10m)
-
-  // Trying either of these ends with the round closed, and then the desk is meant to see.
-  closing = ["POST /desk/rounds", "POST /desk/rounds/:id/close"]
-  two_worlds.run(
-    with_open_hotel,
-    worlds => hide_anns_offer(edit worlds, from_desk: true),
-    except: closing,
-  )
 }

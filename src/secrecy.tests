@@ -1,5 +1,5 @@
-// Tests that no reply gives an offer away, when its round is nearly full and after it has closed.
-import server/scenarios { TestClient }
+// Tests that no reply gives an offer away: before closing, after it, or in a nearly full round.
+import server/scenarios { TestClient, anonymous }
 import server/two_worlds
 import ./helpers/requests {
   book, close_round, code_for, log_in, make_offer, open_round, put_room_type, redeem, refusal,
@@ -10,6 +10,33 @@ import ./helpers/scenes { guest_with, with_hotel }
 with scenarios
 
 fn with_open_hotel(scene: fn()) { with_hotel(_ => scene()) }
+
+fn hide_anns_offer(edit worlds: two_worlds.Worlds, from_desk: Bool) {
+  desk = log_in("manager")
+  ann = guest_with(desk, "ann", "standard", 10, 12)
+  bo = guest_with(desk, "bo", "standard", 10, 12)
+  expect open_round(desk, 10, 19).status() == 201
+  expect make_offer(bo, "bo", "suite", "30").status() == 201
+  outsiders: List<TestClient> = if from_desk { [desk] } else { [bo, anonymous()] }
+  _ = worlds.secretly(owner: ann, outsiders, () => make_offer(ann, "ann", "suite", "77"))
+}
+
+test "before closing, another guest can't tell that Ann has made an offer" {
+  set_time_limit(10m)
+  two_worlds.run(with_open_hotel, worlds => hide_anns_offer(edit worlds, from_desk: false))
+}
+
+test "before closing, the desk can't tell that Ann has made an offer" {
+  set_time_limit(10m)
+
+  // Trying either of these ends with the round closed, and then the desk is meant to see.
+  closing = ["POST /desk/rounds", "POST /desk/rounds/:id/close"]
+  two_worlds.run(
+    with_open_hotel,
+    worlds => hide_anns_offer(edit worlds, from_desk: true),
+    except: closing,
+  )
+}
 
 // Ann wins the suite from Bo in both worlds.
 test "after closing, another guest can't tell what Ann offered, or what else she offered for" {
