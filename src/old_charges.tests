@@ -12,18 +12,18 @@ with scenarios
 // desk canceled A1, entered a new A1 as a standard from 1 to 5 June, and gave it to Ann.
 const old_data = embed "../test/before_charges/"
 
-// A scene can't check a real password's hash, so this adds another manager. test/old_data.sh signs
-// in to the old accounts.
+// A scene can't check a real password's hash, so this replaces the old manager with a new one.
+// test/old_data.sh signs in to the old accounts.
 fn with_old_data(autostart: Bool, scene: fn()) {
   paths = old_data.map(((name, _)) => "data/{name}")
   files = List.filled_by(paths.size, i => (paths[i][..], old_data[i].1))
-  settings: List<Text> = ["MANAGER_NAME=clerk", "MANAGER_PASSWORD=clerk password"]
+  settings: List<Text> = ["MANAGER_NAME=boss", "MANAGER_PASSWORD=boss password"]
   scenarios.run(main.main, autostart, settings, files, scene)
 }
 
 test "upgrades that an older build saved have charges, even one whose booking was canceled" {
   with_old_data(autostart: true, () => {
-    desk = log_in("clerk")
+    desk = log_in("boss")
     expect the_list(desk) == "B2 due 80.00, A1 canceled 0.00, total 80.00"
     page = desk.get(charges_path())
     expect page.text_at("charges.0.guest_name") == "Bo"
@@ -45,7 +45,7 @@ test "whatever fails during the first start on old data, each upgrade gets one c
     simulate(() => start([]))
     power_loss()
     start([])
-    expect the_list(log_in("clerk")) == "B2 due 80.00, A1 canceled 0.00, total 80.00"
+    expect the_list(log_in("boss")) == "B2 due 80.00, A1 canceled 0.00, total 80.00"
   })
 }
 

@@ -25,7 +25,7 @@ fn PlainStay.nights(self) -> List<Int> {
 }
 
 // Every booking is for a standard room, and is held by one of the numbered guests.
-data PlainBooking { stay: PlainStay, holder: Int }
+data HeldStay { stay: PlainStay, holder: Int }
 
 data PlainCharge {
   booking: Text,
@@ -40,42 +40,42 @@ fn PlainCharge.owed(self) -> Int {
   if @status == "due" { @nightly * (@stay.check_out - @stay.check_in) } else { 0 }
 }
 
-// `charges` are in the order that they were won. `today` is a day of June, or 0 before then.
-data PlainDesk {
+// The plain record. `charges` are in the order that they were won, and `today` is a day of June.
+data Ledger {
   desk: TestClient,
   guests: List<TestClient>,
   today: Int = 0,
   standard_rooms: Int = 3,
   unheld_suites: Int = 3,
-  bookings: Map<Text, PlainBooking> = Map(),
+  bookings: Map<Text, HeldStay> = Map(),
   charges: List<PlainCharge> = [],
 }
 
-fn PlainDesk.due(self, reference: Str) -> Size? {
+fn Ledger.due(self, reference: Str) -> Size? {
   @charges.find_where(it => it.booking == reference and it.status == "due")
 }
 
-fn PlainDesk.sleepers(self, night: Int, in_suite: Bool) -> Int {
+fn Ledger.sleepers(self, night: Int, in_suite: Bool) -> Int {
   @bookings.count((reference, it) => {
     it.stay.check_in <= night < it.stay.check_out and (@due(reference) is not none) == in_suite
   })
 }
 
-fn PlainDesk.has_spare_suite(self, night: Int) -> Bool {
+fn Ledger.has_spare_suite(self, night: Int) -> Bool {
   @sleepers(night, in_suite: true) < @unheld_suites
 }
 
-fn PlainDesk.is_over(self, reference: Str) -> Bool {
+fn Ledger.is_over(self, reference: Str) -> Bool {
   @due(reference) is not none and @today >= @bookings[reference].stay.check_out
 }
 
-fn PlainDesk.save(edit self, reference: Str, stay: PlainStay, confirm: Bool = false) {
+fn Ledger.save(edit self, reference: Str, stay: PlainStay, confirm: Bool = false) {
   PlainStay { check_in, check_out } = stay
   query = "?confirm={confirm}"
   reply = book(@desk, reference, "standard", check_in, check_out, overbook: true, query: query)
   if not @bookings.has(reference) {
     expect reply.status() == 201
-    @bookings[reference] = PlainBooking { stay, holder: 0 }
+    @bookings[reference] = HeldStay { stay, holder: 0 }
     return @hand_over(reference, 0)
   }
 
@@ -103,15 +103,15 @@ fn PlainDesk.save(edit self, reference: Str, stay: PlainStay, confirm: Bool = fa
   @bookings[reference].stay = stay
 }
 
-fn PlainDesk.hand_over(edit self, reference: Str, guest: Int) {
+fn Ledger.hand_over(edit self, reference: Str, guest: Int) {
   if not @bookings.has(reference) { return }
   expect redeem(@guests[guest], code_for(@desk, reference)).status() == 201
   @bookings[reference].holder = guest
 }
 
 // An offer is made only if there's a suite for it, so each one wins.
-fn PlainDesk.win(edit self, reference: Str, nightly: Int) {
-  PlainBooking { stay, holder } = @bookings.get(reference) else return
+fn Ledger.win(edit self, reference: Str, nightly: Int) {
+  HeldStay { stay, holder } = @bookings.get(reference) else return
   if @today > 0 or @due(reference) is not none { return }
   if not stay.nights().all(night => @has_spare_suite(night)) { return }
   round = open_round(@desk, 1, 7).text_at("id")
@@ -120,7 +120,7 @@ fn PlainDesk.win(edit self, reference: Str, nightly: Int) {
   @charges.push(PlainCharge { booking: reference, round, bidder: holder, nightly, stay })
 }
 
-fn PlainDesk.end(edit self, reference: Str) {
+fn Ledger.end(edit self, reference: Str) {
   reply = end_upgrade(@desk, reference)
   at = @due(reference) else {
     expect reply.status() == 404
@@ -144,7 +144,7 @@ fn PlainDesk.end(edit self, reference: Str) {
   @charges[at].status = "ended"
 }
 
-fn PlainDesk.cancel(edit self, reference: Str, confirm: Bool) {
+fn Ledger.cancel(edit self, reference: Str, confirm: Bool) {
   reply = @desk.delete("/desk/bookings/{reference}?confirm={confirm}")
   if @is_over(reference) and not confirm {
     expect refusal(reply) == "409 stay_over"
@@ -155,7 +155,7 @@ fn PlainDesk.cancel(edit self, reference: Str, confirm: Bool) {
   expect reply.status() == if @bookings.swap_remove(reference) is none { 404 } else { 204 }
 }
 
-fn PlainDesk.row_for(self, charge: PlainCharge) -> Text {
+fn Ledger.row_for(self, charge: PlainCharge) -> Text {
   var row = json.object()
     .put("booking", charge.booking)
     .put("round", charge.round)
@@ -170,7 +170,7 @@ fn PlainDesk.row_for(self, charge: PlainCharge) -> Text {
   row.put("guest_name", "A Guest").put("offered_by_holder", is_holders).finish()
 }
 
-fn PlainDesk.check_list(self, first: Int, last: Int, limit: Int) {
+fn Ledger.check_list(self, first: Int, last: Int, limit: Int) {
   expected = @charges
     .filter(it => first <= it.stay.check_out <= last)
     .sorted_by(it => (it.stay.check_out, it.booking[..]))
@@ -189,7 +189,7 @@ fn PlainDesk.check_list(self, first: Int, last: Int, limit: Int) {
   expect rows == expected.map(it => @row_for(it))
 }
 
-fn PlainDesk.check_guests(self) {
+fn Ledger.check_guests(self) {
   for guest, client in @guests {
     (shown, own) = (client.get("/offers"), @charges.filter(it => it.bidder == guest).reversed())
     expect shown.int_at("offers.size") == own.size
@@ -212,7 +212,7 @@ fn PlainDesk.check_guests(self) {
   }
 }
 
-fn PlainDesk.check_nights(self) {
+fn Ledger.check_nights(self) {
   for (code, in_suite) in [("standard", false), ("suite", true)] {
     expect counts(@desk, code, "booked", 1, last_day)
       == List.filled_by(last_day, i => @sleepers(1 + i, in_suite))
@@ -227,7 +227,7 @@ test "whatever becomes of upgrades, bookings, offers and the list agree on what'
     desk = log_in("manager")
     expect put_room_type(desk, "standard", 1, rooms: 3).status() == 201
     expect put_room_type(desk, "suite", 2, rooms: 3).status() == 201
-    var rng = random.new(seed), plain = PlainDesk { desk, guests: [sign_up("ann"), sign_up("bo")] }
+    var rng = random.new(seed), plain = Ledger { desk, guests: [sign_up("ann"), sign_up("bo")] }
     for reference in references {
       plain.save(reference, PlainStay { check_in: 1, check_out: 5 })
     }

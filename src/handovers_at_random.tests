@@ -12,8 +12,8 @@ with scenarios
 // Guests are numbered, and each always offers the same price, which no other does.
 fn price_of(guest: Int) -> Int { 100 + guest }
 
-// `bidders` have an offer in the round that's open.
-data PlainBooking {
+// The plain record of one booking. `bidders` have an offer in the round that's open.
+data Custody {
   guest_name: Text = "A Guest",
   has_had_code: Bool = false,
   holder: Int? = none,
@@ -22,12 +22,12 @@ data PlainBooking {
 }
 
 // There are enough suites for every booking, so its holder's offer always wins.
-fn PlainBooking.settle(edit self) {
+fn Custody.settle(edit self) {
   if @winner is none and @holder is some(guest) and @bidders.has(guest) { @winner = guest }
   @bidders = Set()
 }
 
-fn PlainBooking.check(self, shown: Str, is_for_desk: Bool) {
+fn Custody.check(self, shown: Str, is_for_desk: Bool) {
   expect shown.contains("\"guest_name\":\"{@guest_name}\"")
   winner = @winner else {
     expect not shown.contains("upgrade")
@@ -41,7 +41,7 @@ fn PlainBooking.check(self, shown: Str, is_for_desk: Bool) {
     == some("\{\"to\":\"suite\",{shown_price}\"offered_by_holder\":{is_holders}}}")
 }
 
-fn PlainBooking.save(edit self, desk: TestClient, reference: Str, guest_name: Str, query: Str) {
+fn Custody.save(edit self, desk: TestClient, reference: Str, guest_name: Str, query: Str) {
   reply = book(desk, reference, "standard", 10, 12, guest_name, query: query)
   if @has_had_code and guest_name != @guest_name and query != "?confirm=true" {
     expect refusal(reply) == "409 another_guest"
@@ -58,7 +58,7 @@ fn listed(page: Reply, reference: Str) -> Text {
   shown.first_where(it => it.contains("\"reference\":\"{reference}\"")) else panic("it's listed")
 }
 
-fn PlainBooking.check_reads(self, desk: TestClient, guests: [TestClient], reference: Str) {
+fn Custody.check_reads(self, desk: TestClient, guests: [TestClient], reference: Str) {
   @check(desk.get("/desk/bookings/{reference}").body, is_for_desk: true)
   @check(listed(desk.get("/desk/bookings"), reference), is_for_desk: true)
   guest = guests[@holder else return]
@@ -74,7 +74,7 @@ test "however bookings change hands, a guest sees just their own price, and no u
     guests = [sign_up("ann"), sign_up("eve")]
     expect put_room_type(desk, "suite", 3, rooms: 2).status() == 200
     var rng = random.new(seed), round = open_round(desk, 10, 19).text_at("id")
-    var plain = Map.of_pairs([("A", PlainBooking {}), ("B", PlainBooking {})])
+    var plain = Map.of_pairs([("A", Custody {}), ("B", Custody {})])
     for reference in plain.keys() {
       expect book(desk, reference, "standard", 10, 12).status() == 201
     }
@@ -108,7 +108,7 @@ test "however bookings change hands, a guest sees just their own price, and no u
         10 => {
           expect desk.delete("/desk/bookings/{reference}").status() == 204
           expect book(desk, reference, "standard", 10, 12).status() == 201
-          plain[reference] = PlainBooking { bidders: plain[reference].bidders }
+          plain[reference] = Custody { bidders: plain[reference].bidders }
         }
         else => {
           guest_name = ["A Guest", "a guest", "Cy"][rng.below(3)]

@@ -13,7 +13,7 @@ const first_night = 10
 const last_night = 13
 
 // `rooms_on` and `held_on` have the nights that don't follow the usual count.
-data PlainType {
+data AskedRoomType {
   features: List<Text> = [],
   rooms: Int = 0,
   held: Int = 0,
@@ -22,11 +22,12 @@ data PlainType {
 }
 
 // Every booking is for the first night alone.
-data PlainBooking { room_type: Text, requires: List<Text> }
+data AskedBooking { room_type: Text, requires: List<Text> }
 
-data PlainDesk {
-  room_types: Map<Text, PlainType> = Map(),
-  bookings: Map<Text, PlainBooking> = Map(),
+// The plain record.
+data AskedFor {
+  room_types: Map<Text, AskedRoomType> = Map(),
+  bookings: Map<Text, AskedBooking> = Map(),
 }
 
 fn some_count(edit rng: random.Rng) -> Int? {
@@ -38,8 +39,8 @@ fn some_features(edit rng: random.Rng) -> List<Text>? {
   if rng.below(2) == 0 { none } else { lists[rng.below(lists.size)] }
 }
 
-fn PlainDesk.save_room_type(edit self, desk: TestClient, edit rng: random.Rng, code: Str) {
-  var form = json.object(), plain = @room_types.get(code) else PlainType {}
+fn AskedFor.save_room_type(edit self, desk: TestClient, edit rng: random.Rng, code: Str) {
+  var form = json.object(), plain = @room_types.get(code) else AskedRoomType {}
   plain.rooms = rng.below(4)
   form = form.put("name", "Room {rng.below(9)}").put("rank", 1).put("rooms", plain.rooms)
   if some_count(edit rng) is some(held) {
@@ -61,11 +62,11 @@ fn PlainDesk.save_room_type(edit self, desk: TestClient, edit rng: random.Rng, c
   }
 }
 
-fn PlainType.suits(self, booking: PlainBooking) -> Bool {
+fn AskedRoomType.suits(self, booking: AskedBooking) -> Bool {
   booking.requires.all(feature => @features.has(feature))
 }
 
-fn PlainDesk.save_booking(
+fn AskedFor.save_booking(
   edit self,
   desk: TestClient,
   edit rng: random.Rng,
@@ -75,7 +76,7 @@ fn PlainDesk.save_booking(
   room_type = @room_types.get(code) else return
   earlier = @bookings.get(reference)
   requires = some_features(edit rng)
-  plain = PlainBooking { room_type: code, requires: requires else earlier?.requires else [] }
+  plain = AskedBooking { room_type: code, requires: requires else earlier?.requires else [] }
   may_overbook = rng.below(2) == 0
   overbook: Bool? = if may_overbook { true } else { none }
   reply = book(desk, reference, code, first_night, first_night + 1, "A Guest", requires, overbook)
@@ -93,12 +94,12 @@ fn PlainDesk.save_booking(
   }
 }
 
-fn PlainDesk.cancel(edit self, desk: TestClient, reference: Str) {
+fn AskedFor.cancel(edit self, desk: TestClient, reference: Str) {
   status = desk.delete("/desk/bookings/{reference}").status()
   expect status == if @bookings.swap_remove(reference) is none { 404 } else { 204 }
 }
 
-fn PlainDesk.save_nights(edit self, desk: TestClient, edit rng: random.Rng, code: Str) {
+fn AskedFor.save_nights(edit self, desk: TestClient, edit rng: random.Rng, code: Str) {
   first = first_night + rng.below(last_night - first_night + 1)
   last = first + rng.below(last_night - first + 1)
   (rooms, held) = (some_count(edit rng), some_count(edit rng))
@@ -115,7 +116,7 @@ fn PlainDesk.save_nights(edit self, desk: TestClient, edit rng: random.Rng, code
   }
 }
 
-fn PlainDesk.check(self, desk: TestClient) {
+fn AskedFor.check(self, desk: TestClient) {
   for reference, plain in @bookings {
     shown = desk.get("/desk/bookings/{reference}")
     expect shown.text_at("room_type") == plain.room_type
@@ -143,7 +144,7 @@ test "whatever the desk edits, nothing changes but what it asked for" (seed: u64
   set_time_limit(5m)
   with_server(() => {
     desk = log_in("manager")
-    var rng = random.new(seed), plain = PlainDesk {}
+    var rng = random.new(seed), plain = AskedFor {}
     for _ in 0..50 {
       (code, reference) = (codes[rng.below(codes.size)], "B{rng.below(2)}")
       match rng.below(10) {
