@@ -4,6 +4,7 @@ import server/saved_state { Tx }
 import ./hotel { Booking }
 import ./state { Charge, ChargeStatus, State }
 
+// `State.rules` says why each has a `kept_…` name and a `proved require`.
 pub fn guard(before: State, after: State, edit tx: Tx) {
   bookings_agree = after.bookings.all_changes(before.bookings, (reference, earlier, saved) => {
     if earlier?.upgrade == saved?.upgrade and earlier?.stay == saved?.stay { return true }

@@ -14,7 +14,8 @@
 //   `booking_edits.save_booking`.
 // - Ending an upgrade oversells a room type, or changes another booking. See upgrade_rules.stet and
 //   the claims on `booking_edits.end_upgrade`.
-// - A loser's booking changes, or a guest loses a required feature. `State.rules` refuses both.
+// - A loser's booking changes, or a guest loses a required feature. See access_rules.stet and
+//   feature_rules.stet.
 // - An offer is seen too early, or by another guest. See access.stet, secrecy.stet and the claims
 //   below.
 // - A guest is shown the price of an upgrade that another account won. A guest's routes show a

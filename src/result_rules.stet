@@ -5,6 +5,7 @@ import ./hotel { Booking }
 import ./state { OfferKey, Round, State, desk_role }
 import ./upgrades { Outcome }
 
+// `State.rules` says why each has a `kept_…` name and a `proved require`.
 pub fn guard(before: State, after: State, edit tx: Tx) {
   is_desk = tx.role >= desk_role
   rounds_advance = after.rounds.all_changes(before.rounds, (_, earlier, saved) => {
@@ -69,8 +70,9 @@ pub fn guard(before: State, after: State, edit tx: Tx) {
     earlier is none and settles(before, after, key.0)
   })
 
-  kept_5 = tx.keeps_rule("a round's report is saved as it's settled", chains_stay and nights_stay)
-  proved require kept_5
+  kept_report =
+    tx.keeps_rule("a round's report is saved as it's settled", chains_stay and nights_stay)
+  proved require kept_report
 }
 
 // Whether this is the change that settles the round.

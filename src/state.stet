@@ -6,8 +6,10 @@ import time { Date }
 import server/private_rows { Private }
 import server/saved_state { Tx }
 import server/store
+import ./access_rules
 import ./charge_rules
-import ./hotel { Booking, Day, Money, Nightly, RoomCount, RoomType, Stay, Stock, day_of }
+import ./feature_rules
+import ./hotel { Booking, Day, Money, Nightly, RoomCount, RoomType, Stay, Stock }
 import ./result_rules
 import ./upgrade_rules
 import ./upgrades { Offer, Outcome, Reason }
@@ -247,13 +249,17 @@ pub State is saved_state.Stored {
   keeps_members = true
   keeps_jobs = true
 
+  // The store runs this on every change, whichever route or job made it. Each rule ends with two
+  // lines. `kept_x = tx.keeps_rule(…)` refuses a change that breaks it, as the server runs. Then
+  // `proved require kept_x` has `stet prove` show that no route or job can make such a change. That
+  // line never runs, so it can't make the call itself, and needs a name for the answer.
   fn rules(before: State, after: State, edit tx: Tx) {
-    // A new table won't compile until it's listed here.
+    // A new table won't compile until it's listed here, so that its rules aren't forgotten.
     State {
-      room_types,
-      overrides,
-      bookings,
-      offers,
+      room_types: _,
+      overrides: _,
+      bookings: _,
+      offers: _,
       rounds: _,
       outcomes: _,
       chains: _,
@@ -261,65 +267,14 @@ pub State is saved_state.Stored {
       charges: _,
     } = after
 
-    is_desk = tx.role >= desk_role
-    desk_sets_stock = room_types.all_changes(before.room_types, (_, _, _) => is_desk)
-      and overrides.all_changes(before.overrides, (_, _, _) => is_desk)
-    kept_desk_sets_stock = tx.keeps_rule("only the desk changes room stock", desk_sets_stock)
-    proved require kept_desk_sets_stock
-
-    desk_keeps_bookings = bookings.all_changes(before.bookings, (_, earlier, saved) => {
-      if is_desk { return true }
-      (some(was), some(now)) = (earlier, saved) else return false
-      is_redeemed(was, now, tx.user_id) or Booking { ..now, upgrade: none } == was
-    })
-
-    kept_desk_keeps_bookings =
-      tx.keeps_rule("only the desk changes a booking's terms", desk_keeps_bookings)
-    proved require kept_desk_keeps_bookings
-
-    has_features = bookings.all_changes(before.bookings, (_, earlier, saved) => {
-      booking = saved else return true
-
-      // A room type may have lost a feature since its guest left, so a new holder isn't tested.
-      if earlier is some(was) and booking == Booking { ..was, holder: booking.holder } {
-        return true
-      }
-
-      after.room_type(booking.current_type()).has_all(booking.requires)
-    })
-
-    kept_has_features =
-      tx.keeps_rule("a booking's room type has the features that it requires", has_features)
-    proved require kept_has_features
-
-    keeps_features = room_types.all_changes(before.room_types, (code, earlier, saved) => {
-      was = earlier else return true
-      now = saved else return false
-      not after.would_lose_feature(code, was, now, day_of(tx.now))
-    })
-
-    kept_keeps_features =
-      tx.keeps_rule("a room type keeps each feature that its guests require", keeps_features)
-    proved require kept_keeps_features
-
-    // This doesn't call `takes_offers`, or a slip there would pass both the routes and the rule.
-    own_offers = offers.all_changes(before.offers, (key, _, saved) => {
-      key.guest == tx.user_id
-        and (saved?.owner else tx.user_id) == tx.user_id
-        and before.round(key.round).status is :open
-        and tx.now < before.round(key.round).closes_at
-    })
-
-    kept_own_offers =
-      tx.keeps_rule("only its guest changes an offer, and only before closing", own_offers)
-    proved require kept_own_offers
-
+    access_rules.guard(before, after, edit tx)
+    feature_rules.guard(before, after, edit tx)
     upgrade_rules.guard(before, after, edit tx)
     result_rules.guard(before, after, edit tx)
     charge_rules.guard(before, after, edit tx)
-  }
-}
 
-fn is_redeemed(was: Booking, now: Booking, member: Str) -> Bool {
-  was.holder is :code(_) and now == Booking { ..was, holder: :member(member) }
+    // Only a function with such a line of its own passes the rules' lines on to the routes and
+    // jobs. Without this one, they'd have to hold for any two states at all.
+    proved require true
+  }
 }

@@ -1,17 +1,14 @@
-// The rules about upgrades, which the store checks on every change, whichever route or job made it.
-// They look only at the saved rows. They share `State.spare` with the auction, so it has a claim.
+// The rules about upgrades. They look only at the saved rows. They share `State.spare` with the
+// auction and the desk's edits, so it has a claim.
 import server/saved_state { Tx }
 import ./access
 import ./hotel { Booking, Stay, Upgrade, day_of }
 import ./state { OfferKey, State }
 
+// `State.rules` says why each has a `kept_…` name and a `proved require`.
 pub fn guard(before: State, after: State, edit tx: Tx) {
   has_room = all_new_upgrades(before, after, (_, booking, upgrade) => {
-    for night in booking.stay.check_in..booking.stay.check_out {
-      if after.spare(upgrade.to, night) < 0 { return false }
-    }
-
-    true
+    fits_on_gained_nights(after, upgrade.to, booking.stay, had: none)
   })
 
   kept_has_room = tx.keeps_rule("an upgrade oversells nothing, and takes no held room", has_room)
@@ -58,7 +55,7 @@ pub fn guard(before: State, after: State, edit tx: Tx) {
   moves_safely = after.bookings.all_changes(before.bookings, (_, earlier, saved) => {
     (some(was), some(now)) = (earlier, saved) else return true
     upgrade = was.upgrade else return true
-    now.stay == was.stay or fits_on_gained_nights(after, upgrade.to, was.stay, now.stay)
+    now.stay == was.stay or fits_on_gained_nights(after, upgrade.to, now.stay, had: was.stay)
   })
 
   kept_moves_safely =
@@ -76,9 +73,10 @@ pub fn guard(before: State, after: State, edit tx: Tx) {
   proved require kept_ends_safely
 }
 
-fn fits_on_gained_nights(state: State, code: Str, was: Stay, now: Stay) -> Bool {
-  for night in now.check_in..now.check_out {
-    is_gained = night < was.check_in or night >= was.check_out
+// `had` has the nights on which the booking was in that room type already.
+fn fits_on_gained_nights(state: State, code: Str, stay: Stay, had: Stay?) -> Bool {
+  for night in stay.check_in..stay.check_out {
+    is_gained = had is not some(was) or night < was.check_in or night >= was.check_out
     if is_gained and state.spare(code, night) < 0 { return false }
   }
 
