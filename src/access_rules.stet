@@ -1,7 +1,8 @@
 // The rules about who may change stock, bookings and offers.
 import server/saved_state { Tx }
 import ./hotel { Booking }
-import ./state { State, desk_role }
+import ./roles { desk_role }
+import ./state { State }
 
 // `State.rules` says why each has a `kept_…` name and a `proved require`.
 pub fn guard(before: State, after: State, edit tx: Tx) {

@@ -3,7 +3,8 @@ import error
 import server/http { Anyone, NoLimit, Request, Response, SignedIn, Staff }
 import server/members
 import server/verbs { Verbs }
-import ./state { database, desk_role, guest_role, manager_role }
+import ./roles { desk_role, guest_role, manager_role }
+import ./state { database }
 
 pub fn add_routes(edit router: http.Router<Text>) {
   router.write("POST /logout", log_out)

@@ -48,11 +48,12 @@ import ./nights
 import ./offers
 import ./old_charges
 import ./reports
+import ./roles { desk_role }
 import ./rooms
 import ./rounds
 import ./secrecy
 import ./settlement
-import ./state { database, desk_role }
+import ./state { database }
 
 // These are the only ways to look inside a stored offer. package.stet says who may call `unsealed`.
 claim never uses private_rows.read_as except [access.own_offer, access.unsealed]

@@ -2,7 +2,8 @@
 // and no other change adds to them, edits them or removes them.
 import server/saved_state { Tx }
 import ./hotel { Booking }
-import ./state { OfferKey, Round, State, desk_role }
+import ./roles { desk_role }
+import ./state { OfferKey, Round, State }
 import ./upgrades { Outcome }
 
 // `State.rules` says why each has a `kept_…` name and a `proved require`.

@@ -3,6 +3,7 @@
 import random
 import ./helpers/plain_hotel
 import ./hotel { Nightly, Upgrade }
+import ./roles { desk_role, guest_role }
 
 const stay = Stay { check_in: 10, check_out: 12 }
 const anns_key = OfferKey { round: "r", booking: "A", to: "suite", guest: "ann" }
