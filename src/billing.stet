@@ -5,7 +5,7 @@ import time { Date }
 import server/http { Request, Staff }
 import server/verbs { Verbs }
 import ./booking_views
-import ./hotel { Day, Money, date_of }
+import ./hotel { DateRange, Money, date_of }
 import ./paging { Paging }
 import ./state { Charge, ChargeStatus, database, State }
 
@@ -55,9 +55,11 @@ fn view(state: State, reference: Str, round: Str, charge: Charge) -> ChargeRow {
   row
 }
 
-fn total_owed(state: State, first: Day, last: Day) -> Money {
+fn total_owed(state: State, departures: DateRange) -> Money {
   var cents = 0
-  for day in first..=last { cents += state.charges.sum_by(it => it.cents_owed, day) }
+  for day in departures.first..=departures.last {
+    cents += state.charges.sum_by(it => it.cents_owed, day)
+  }
 
   Money.units(cents)
 }
@@ -65,20 +67,18 @@ fn total_owed(state: State, first: Day, last: Day) -> Money {
 data Departures is http.Query { first_departure: Date, last_departure: Date }
 
 fn list(_: Staff<Text>, request: Request, range: Departures, paging: Paging) -> ChargePage {
-  // This isn't a `Stay`, which couldn't include a departure on the last date that there is.
-  (first, last) = (range.first_departure.day_number(), range.last_departure.day_number())
-  _ = error.check_field(
+  departures = error.check_field(
     "last_departure",
-    if 0 <= last - first <= 365 { some(last) } else { none },
+    DateRange.of_dates(range.first_departure, range.last_departure),
     "must be 0 to 365 days after first_departure",
   )
 
   database.read(request, state => {
-    rows = state.charges.all_by(it => it.departure).from(first).through(last)
+    rows = state.charges.all_by(it => it.departure).from(departures.first).through(departures.last)
     page = rows.page(paging.cursor, paging.limit, ((reference, round), charge) => {
       view(state, reference, round, charge)
     })
 
-    ChargePage { charges: page.items, total_owed: total_owed(state, first, last), next: page.next }
+    ChargePage { charges: page.items, total_owed: total_owed(state, departures), next: page.next }
   })
 }

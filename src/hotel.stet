@@ -1,4 +1,4 @@
-// The hotel's own terms, as plain values: kinds of room, stays and bookings.
+// The hotel's own terms, as plain values: kinds of room, dates, stays and bookings.
 import time { Date }
 
 // A name that fits in a path, for a room type, a feature or a booking.
@@ -48,10 +48,6 @@ pub fn Stay.between(check_in: Date, check_out: Date) -> Stay? {
   if 1 <= end - first <= max_nights { Stay { check_in: first, check_out: end } } else { none }
 }
 
-pub fn Stay.through(first_night: Date, last_night: Date) -> Stay? {
-  Stay.between(first_night, try last_night.plus_days(1))
-}
-
 pub fn Stay.covers(self, night: Int) -> Bool { @check_in <= night < @check_out }
 
 pub fn Stay.nights(self) -> Size { @check_out - @check_in }
@@ -60,6 +56,19 @@ pub fn Stay.price(self, nightly: Nightly) -> Money {
   claim result.units == nightly.units * (@check_out - @check_in)
 
   nightly * @nights()
+}
+
+// The nights, arrivals or departures that the desk names, from `first` through `last`.
+pub data DateRange { first: Day, last: Day } where 0 <= last - first <= 365
+
+pub fn DateRange.of_dates(first_date: Date, last_date: Date) -> DateRange? {
+  (first, last) = (first_date.day_number(), last_date.day_number())
+  if 0 <= last - first <= 365 { DateRange { first, last } } else { none }
+}
+
+// For dates on which a night begins. It ends on the next date, so there has to be one.
+pub fn DateRange.of_nights(first_date: Date, last_date: Date) -> DateRange? {
+  if last_date.plus_days(1) is none { none } else { DateRange.of_dates(first_date, last_date) }
 }
 
 // Who may act as a booking's guest: nobody yet, whoever has the code with this hash, or a member.

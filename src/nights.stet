@@ -4,7 +4,7 @@ import json { Json }
 import time { Date }
 import server/http { Request, Response, Staff }
 import server/verbs { Verbs }
-import ./hotel { Code, Day, RoomCount, Stay, date_of }
+import ./hotel { Code, DateRange, Day, RoomCount, date_of }
 import ./state { database, State, StockOverride }
 
 pub fn add_routes(edit router: http.Router<Text>) {
@@ -26,15 +26,15 @@ fn view(state: State, code: Str, night: Day) -> NightView {
   }
 }
 
-fn list(state: State, code: Str, nights: Stay) -> NightList {
+fn list(state: State, code: Str, nights: DateRange) -> NightList {
   var views = List<NightView>()
-  for night in nights.check_in..nights.check_out { views.push(view(state, code, night)) }
+  for night in nights.first..=nights.last { views.push(view(state, code, night)) }
 
   NightList { nights: views }
 }
 
-fn nights_between(first_night: Date, last_night: Date) -> Stay {
-  nights = Stay.through(first_night, last_night)
+fn nights_between(first_night: Date, last_night: Date) -> DateRange {
+  nights = DateRange.of_nights(first_night, last_night)
   error.check_field("last_night", nights, "must be 0 to 365 days after first_night")
 }
 
@@ -61,17 +61,17 @@ fn save(desk: Staff<Text>, request: Request, code: Code, form: NightsForm) -> Re
   })
 }
 
-fn set_counts(edit state: State, code: Text, nights: Stay, form: NightsForm) {
+fn set_counts(edit state: State, code: Text, nights: DateRange, form: NightsForm) {
   // A night's own count changes only if the desk sent that count for that night, or sent neither.
   claim every key: (Text, Int) {
     (was, now) = ((old state).overrides.row(key), state.overrides.row(key))
-    is_named = key.0 == code and nights.check_in <= key.1 < nights.check_out
+    is_named = key.0 == code and nights.first <= key.1 <= nights.last
     is_reset = form.rooms is none and form.held is none
     (now?.rooms == was?.rooms or (is_named and (form.rooms is not none or is_reset)))
       and (now?.held == was?.held or (is_named and (form.held is not none or is_reset)))
   }
 
-  for night in nights.check_in..nights.check_out {
+  for night in nights.first..=nights.last {
     if form.rooms is none and form.held is none {
       state.overrides.remove((code, night))
     } else {

@@ -7,7 +7,7 @@ import server/http { Request, Response, Staff }
 import server/jobs
 import server/saved_state { Tx }
 import server/verbs { Verbs }
-import ./hotel { Stay, date_of }
+import ./hotel { DateRange, date_of }
 import ./paging { Paging }
 import ./settlement
 import ./state { database, Round, State, Summary }
@@ -39,8 +39,8 @@ data RoundPage is Json { rounds: List<RoundView>, next: Text? }
 fn view(id: Str, round: Round) -> RoundView {
   RoundView {
     id,
-    first_arrival: date_of(round.arrivals.check_in),
-    last_arrival: date_of(round.arrivals.check_out - 1),
+    first_arrival: date_of(round.arrival_dates().first),
+    last_arrival: date_of(round.arrival_dates().last),
     closes_at: round.closes_at,
     status: round.status.name,
     summary: round.summary,
@@ -52,7 +52,7 @@ data RoundForm is Json { first_arrival: Date, last_arrival: Date, closes_at: Mom
 fn open(desk: Staff<Text>, request: Request, form: RoundForm) -> Response {
   arrivals = error.check_field(
     "last_arrival",
-    Stay.through(form.first_arrival, form.last_arrival),
+    DateRange.of_nights(form.first_arrival, form.last_arrival),
     "must be 0 to 365 days after first_arrival",
   )
   error.check(
@@ -62,11 +62,11 @@ fn open(desk: Staff<Text>, request: Request, form: RoundForm) -> Response {
 
   database.write(request, desk, (state, tx) => {
     error.check(tx.now < form.closes_at, "closes_at must be in the future")
-    if state.unsettled_round(arrivals.check_in, arrivals.check_out - 1) is not none {
+    if state.unsettled_round(arrivals.first, arrivals.last) is not none {
       fail error.conflict("an unsettled round has some of those dates", code: "rounds_overlap")
     }
 
-    (id, round) = (tx.new_id(), Round { arrivals, closes_at: form.closes_at })
+    (id, round) = (tx.new_id(), Round(arrivals, form.closes_at))
     state.rounds.insert(id, round)
     http.json_of(201, view(id, round))
   })

@@ -1,4 +1,5 @@
 import server/scenarios { kill, start, wait }
+import ./helpers/calendar { day_for }
 import ./helpers/requests { close_round, make_offer, open_round, refusal, result_for }
 import ./helpers/scenes { with_ann_and_bo, with_hotel }
 
@@ -37,6 +38,16 @@ test "a round closes in the future, and an hour before its first stay begins" {
     expect open_round(desk, 10, 12, "2035-06-09T23:00:01Z").status() == 400
     expect open_round(desk, 12, 10, "2035-06-09T23:00:00Z").status() == 400
     expect open_round(desk, 10, 12, "2035-06-09T23:00:00Z").status() == 201
+  })
+}
+
+test "a round has 1 to 366 arrival dates, on each of which a stay can begin" {
+  with_hotel(desk => {
+    end = day_for("9999-12-31")
+    expect open_round(desk, 1, 367).status() == 400
+    expect open_round(desk, 1, 366).text_at("last_arrival") == "2036-05-31"
+    expect open_round(desk, end - 1, end).status() == 400
+    expect open_round(desk, end - 1, end - 1).text_at("last_arrival") == "9999-12-30"
   })
 }
 

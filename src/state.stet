@@ -9,7 +9,7 @@ import server/store
 import ./access_rules
 import ./charge_rules
 import ./feature_rules
-import ./hotel { Booking, Day, Money, Nightly, RoomCount, RoomType, Stay, Stock }
+import ./hotel { Booking, DateRange, Day, Money, Nightly, RoomCount, RoomType, Stay, Stock }
 import ./result_rules
 import ./upgrade_rules
 import ./upgrades { Offer, Outcome, Reason }
@@ -53,12 +53,21 @@ pub type Status = open | closed | settled
 pub data Summary { offers: Int, upgrades: Int, total: Money, is_best: Bool }
 pub Summary is Json
 
-// `arrivals` has the first nights of the stays that it takes offers for.
+// A round takes offers for the stays that begin on some dates. Those are saved as the nights of a
+// `Stay`, which only `new` and `arrival_dates` need to know.
 pub data Round {
   arrivals: Stay,
   closes_at: Moment,
   status: Status = :open,
   summary: Summary? = none,
+}
+
+pub fn Round.new(arrivals: DateRange, closes_at: Moment) -> Round {
+  Round { arrivals: Stay { check_in: arrivals.first, check_out: arrivals.last + 1 }, closes_at }
+}
+
+pub fn Round.arrival_dates(self) -> DateRange {
+  DateRange { first: @arrivals.check_in, last: @arrivals.check_out - 1 }
 }
 
 // The step that closes a round may run late, so this looks at the time too.
@@ -72,7 +81,7 @@ pub data RoundIndexes {
 pub RoundIndexes is store.Indexes<Text, Round> {
   fn add_keys(edit self, _id: Text, round: Round) {
     if round.status is :open { @closes.add(round.closes_at) }
-    if round.status is not :settled { @unsettled.add(round.arrivals.check_out - 1) }
+    if round.status is not :settled { @unsettled.add(round.arrival_dates().last) }
   }
 }
 
@@ -181,7 +190,7 @@ pub fn State.charge(self, reference: Str, round: Str) -> Charge {
 // overlap, so only the one that ends soonest has to be looked at.
 pub fn State.unsettled_round(self, first: Day, last: Day) -> (Text, Round)? {
   soonest = @rounds.all_by(it => it.unsettled).from(first).limit(1).to_list()
-  soonest.first_where(((_, round)) => round.arrivals.check_in <= last)
+  soonest.first_where(((_, round)) => round.arrival_dates().first <= last)
 }
 
 pub const database = saved_state.Database<State>.new()
