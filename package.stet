@@ -7,8 +7,9 @@ limits src/main.stet
   // `including` lets an operator link a subfolder to another disk, which they name in MORE_DATA.
   may edit ($DATA or data) including $MORE_DATA
   nobody may use saved_state.Tx.skip_proof
-  // Once a round has closed, `unsealed` opens anyone's offer. No guest's route may reach it.
-  only src/entries, src/old_charges, src/reports, src/upgrade_rules may use src/access.unsealed
+  // Once a round has closed, these two open anyone's offer. No guest's route may reach them.
+  only src/entries, src/upgrade_rules may use src/access.unsealed
+  only src/old_charges, src/reports may use src/access.settled_offer
   only src/settlement may use src/entries.entries_for
   only src/bookings may use src/booking_edits.stet, src/booking_views.desk_view
   only src/main may use src/old_charges.stet

@@ -27,7 +27,8 @@ pub spec fn offer_at(state: State, key: OfferKey) -> Offer? {
   stored.read(private_rows.read_as(stored.owner))
 }
 
-// Opens an offer for the settlement or the desk. Returns none until its round has closed.
+// Opens anyone's offer, or returns none until its round has closed. It's for settling the round,
+// checking the rules on upgrades, and `settled_offer`.
 pub fn unsealed(state: State, key: OfferKey, stored: Private<Offer>) -> Offer? {
   claim if result is not none {
     state.rounds.row(key.round) is some(round) and round.status is not :open
@@ -35,4 +36,10 @@ pub fn unsealed(state: State, key: OfferKey, stored: Private<Offer>) -> Offer? {
 
   if state.round(key.round).status is :open { return none }
   stored.read(private_rows.read_as(stored.owner))
+}
+
+// Opens an offer that has a result, for the desk's reports or to give an old upgrade its charge.
+pub fn settled_offer(state: State, key: OfferKey) -> Offer {
+  stored = state.offers.get(key) else panic("a settled offer is never removed")
+  unsealed(state, key, stored) else panic("the round is settled")
 }

@@ -3,6 +3,7 @@
 import server/rules
 import ./access
 import ./charges
+import ./hotel { Stay, Upgrade }
 import ./state { database, OfferKey, State }
 
 const batch_size = 2000
@@ -26,23 +27,26 @@ fn uncharged_winners(state: State) -> List<OfferKey> {
     if not state.charges.has((key.booking, key.round)) { winners.push(key) }
   }
 
-  winners.sort_by(key => (stands(state, key), state.round(key.round).closes_at))
+  winners.sort_by(key => {
+    (standing_upgrade(state, key) is not none, state.round(key.round).closes_at)
+  })
+
   winners
 }
 
-fn stands(state: State, won: OfferKey) -> Bool {
-  state.bookings.get(won.booking)?.upgrade?.round == some(won.round)
+// The upgrade that this offer won, and the stay that it's for, if the booking still has it.
+fn standing_upgrade(state: State, won: OfferKey) -> (Upgrade, Stay)? {
+  booking = try state.bookings.get(won.booking)
+  upgrade = try booking.upgrade
+  if upgrade.round == won.round { (upgrade, booking.stay) } else { none }
 }
 
 fn add(edit state: State, won: OfferKey) {
-  if state.bookings.get(won.booking) is some(booking)
-      and booking.upgrade is some(upgrade)
-      and upgrade.round == won.round {
+  if standing_upgrade(state, won) is some((upgrade, stay)) {
     if upgrade.to != won.to { panic("a booking wins once in a round") }
-    return charges.add(edit state, won, upgrade.nightly, booking.stay, :due)
+    return charges.add(edit state, won, upgrade.nightly, stay, :due)
   }
 
-  stored = state.offers.get(won) else panic("a settled offer is never removed")
-  offer = access.unsealed(state, won, stored) else panic("the round is settled")
+  offer = access.settled_offer(state, won)
   charges.add(edit state, won, offer.nightly, offer.stay, :canceled)
 }

@@ -1,7 +1,7 @@
 import server/private_rows { Private }
 import server/scenarios { kill, power_loss, start }
 import ./helpers/requests { book, charges_path, log_in, the_list }
-import ./hotel { Booking, Stay, Upgrade }
+import ./hotel { Booking }
 import ./main
 import ./state { Charge, Round }
 import ./upgrades { Offer }

@@ -26,8 +26,7 @@ fn check_settled(state: State, round: Str) {
 }
 
 fn offer_view(state: State, key: OfferKey) -> OfferView {
-  stored = state.offers.get(key) else panic("a settled offer is never removed")
-  offer = access.unsealed(state, key, stored) else panic("the round is settled")
+  offer = access.settled_offer(state, key)
   outcome = state.outcomes.get(key) else panic("a settled offer has an outcome")
   blocked_nights: List<Date>? = match outcome {
     :won => none

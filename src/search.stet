@@ -6,7 +6,8 @@
 import ./auction { Auction, Slot }
 import ./simplex { Limit, Relaxation, Term, tolerance }
 
-// About 15 seconds. It's a count and not a time, so that every machine finds the same winners.
+// It's a count and not a time, so that every machine finds the same winners. Using it all has taken
+// from 15 to 55 seconds, depending on the round and the machine.
 pub const usual_work = 4_000_000_000
 
 // `is_best` says that the search ran to its end, so no other winners pay more.

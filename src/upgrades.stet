@@ -13,7 +13,8 @@ pub fn Offer.is_for(self, booking: Booking, guest: Str) -> Bool {
   booking.is_held_by(guest) and booking.room_type == @from and booking.stay == @stay
 }
 
-// Why an offer is refused, or loses.
+// Why an offer is refused, or loses. The desk's edits of a booking are refused with two of these as
+// well: `already_upgraded` and `missing_feature`.
 pub table Reason   | message: error.Sentence {
   no_room          | "that room type is full on a night of the stay"
   other_offer_won  | "another offer for this booking won"
