@@ -1,20 +1,21 @@
 # Chains of Room Upgrades
 
-An HTTP service that settles hotel guests' sealed upgrade offers, using each room freed by one
-upgrade to make another possible.
+This is an HTTP service that settles hotel guests' sealed offers for better rooms. It uses each room
+that one upgrade frees to make another possible.
 
-The desk enters room stock, holds and bookings, and opens a *round* for some arrival dates. Guests
-offer a nightly sum for a better room type. At closing the service looks for the winners who pay
-most together, so 50 for the suite and 40 for the room that frees beat a lone 80 for the suite.
-[NOTES.md](NOTES.md) has the rules.
+The reservation desk enters room stock, bookings and the rooms to hold for late sales, and opens a
+*round* for some arrival dates. Guests offer a nightly sum for a better room type. At closing the
+service looks for the winners who pay most together, so 50 for the suite and 40 for the room that
+frees beat a lone 80 for the suite. It records what each winner owes, and charges no card.
 
 ## Running it
 
     stet build
     MANAGER_NAME=manager MANAGER_PASSWORD='a long password' tmp/main
 
-It listens on `HOST:PORT` (127.0.0.1:8080), and saves its data in the folder `DATA` (data). The two
-`MANAGER_` settings create the first account, which can appoint desk staff. This settles a chain:
+The server listens on `HOST:PORT` (127.0.0.1:8080), and saves its data in the folder `DATA` (data).
+The two `MANAGER_` settings create the first account. Run this in another terminal to settle a
+chain:
 
 ```sh
 api() { curl -s -X "$2" "127.0.0.1:8080$3" -H "Authorization: Bearer $1" ${4:+--json "$4"}; echo; }
@@ -44,20 +45,14 @@ api $bo GET /offers
 api $desk GET /desk/rounds/$round/chains
 ```
 
-**To replace the manager,** restart with a `MANAGER_NAME` that nobody has, and a `MANAGER_PASSWORD` for
-it. Before any request is answered, every earlier manager and clerk becomes an ordinary guest. They
-keep their accounts and bookings, and the new manager may appoint them as clerks. A new password alone
-does nothing, so replace the manager if hers gets out. A start that adds nobody, as when the name is
-taken, changes nobody's role, so check that the new manager can use the desk.
-
-**No name is verified, even an email address.** Anyone can join as `dee@example.com`, so before you
-appoint a name, ask the person herself which one she joined with.
+The last two replies show that Bo has won and owes 80, and a chain worth 280, in which he takes the
+room that Ann frees.
 
 ## Routes
 
 Bodies are JSON, and `?` marks a field that may be left out. An error has a code and a message, as
-in `{"error":"sold_out","message":"…"}`. Long lists come in pages: pass `limit` (up to 500), and
-the reply's `next` as `cursor`.
+in `{"error":"sold_out","message":"…"}`. Long lists come in pages: pass `limit` (up to 500), and the
+reply's `next` as `cursor`.
 
 | Guests | |
 |-|-|
@@ -73,7 +68,7 @@ the reply's `next` as `cursor`.
 |-|-|
 | `PUT`, `DELETE /desk/staff/:name` | The manager appoints or dismisses someone who has joined |
 | `PUT /desk/room-types/:code`, `GET /desk/room-types` | `name`, `rank`, `rooms`, `held`?, `features`? |
-| `PUT /desk/room-types/:code/nights` | `first_night`, `last_night`, `rooms`?, `held`?. A count that's left out stays as it was on each night, so one that was following the usual count goes on following it. Sending neither puts both back to the usual counts |
+| `PUT /desk/room-types/:code/nights` | `first_night`, `last_night`, `rooms`?, `held`?. Sending neither count puts both back to the usual ones |
 | `GET /desk/room-types/:code/nights?first_night=…&last_night=…` | Rooms, held, booked and spare on each night |
 | `PUT`, `GET`, `DELETE /desk/bookings/:reference`, `GET /desk/bookings` | `guest_name`, `room_type`, `check_in`, `check_out`, `requires`? (features), `overbook`?. `PUT` and `DELETE` take `?confirm=true` |
 | `DELETE /desk/bookings/:reference/upgrade` | Puts the guest back in the room type that she booked, and returns the booking |
@@ -86,167 +81,105 @@ the reply's `next` as `cursor`.
 | `GET /desk/rounds/:id/offers` | Every offer and its result, with a loser's `blocked_nights` |
 | `GET /desk/rounds/:id/blocked-nights` | Each night that blocked offers, with its rooms, holds and bookings |
 
-When a room type or a booking is saved again, a `held`, `features` or `requires` that's left out keeps
-its value, and the rules are checked against what's kept. `0` or `[]` clears it, and a new one starts
-that way. `overbook` applies to its own request alone.
+## Using it
 
-Two things get 409 unless the desk confirms them, by adding `?confirm=true` to the save or the
-cancellation. That applies to its own request alone, and lifts no other refusal. They come ahead of every
-other 409, in this order, and change nothing:
-- `stay_over`, for canceling an upgraded stay that's over, or saving it with other dates. It's over from
-  00:00 UTC on its present check-out date. Confirm that for a no-show or a mistyped year, since the
-  charge goes or moves with the booking.
-- `another_guest`, for a save with any other `guest_name` once a code has been issued for the booking.
-  Confirm that to correct a name. A confirmed save keeps the booking's account or code, so **for another
-  guest, cancel the booking first,** and then save the new one.
+**Entering rooms and bookings.** When the desk saves a room type or a booking again, a `held`,
+`features` or `requires` that's left out stays as it was. `0` or `[]` clears it, and a new one
+starts that way. A night likewise keeps the one count that's left out. The desk may sell held rooms,
+but oversells a room type only if that request has `"overbook": true`. A guest gets her booking by
+redeeming its code.
 
-A booking's `upgrade` has the room type `to`, the price as `nightly` and `total`, and
-`offered_by_holder`. That's true just when the account that has the booking now made the winning
-offer, so it's false while a code waits to be redeemed. When it's false, a guest is shown the booking
-without `nightly` and `total`. The desk always sees them, and the bidder still sees their own offer.
+**Running a round.** A guest may offer for several room types, and may change or withdraw an offer
+until closing. She wins at most one. An offer loses for `no_room`, `other_offer_won`,
+`booking_changed`, `missing_feature`, `not_better`, `already_upgraded` or `stay_begun`. Check a
+round's dates before you open it, because **a round can't be corrected or called off.** It keeps
+other rounds off its arrival dates until it's settled, and closing it early awards and charges the
+offers so far.
 
-The desk may shorten or move an upgraded booking by saving it with other dates. It keeps its upgrade
-and its `nightly`, its `total` is for the new stay, and its charge moves with it. After the two above,
-the save gets the first of these that applies: `already_upgraded` for more nights than it has now or
-another room type, `missing_feature`, or `sold_out` with the first gained night on which the upgraded
-room type has no spare room. A held room isn't spare, and `overbook` makes no difference.
+**Charging the winners.** A winner's booking has an `upgrade`, with the room type `to`, and the
+price as `nightly` and `total`. If `offered_by_holder` is false, the account that has the booking
+didn't make the offer, and only the desk is shown that price. Each upgrade has a charge. While it's
+`due`, `owed` is `nightly` times the stay's present nights. Once the upgrade is `ended` or its
+booking `canceled`, `owed` is 0.
 
-Ending an upgrade gets the first of these that applies: 404 if there's none, `too_late` once the
-present check-in date has ended (UTC), `missing_feature`, or `sold_out` with the first full night.
+**Changing an upgraded stay.** The desk shortens or moves it by saving the booking with other dates,
+and its upgrade, nightly price and charge go with it. It can't have more nights than it has now, so
+**a stay that's shortened by mistake can't get them back.** Each night that it gains needs an
+upgraded room that's free and isn't held, even with `overbook`. The desk may end an upgrade until
+its present check-in date has ended (UTC), if the booked room type has the required features and a
+free or held room each night.
 
-Each upgrade that was won has a charge. While it's `due`, `owed` is `nightly` times the stay's present
-nights. Once the upgrade is `ended`, or its booking `canceled`, `owed` is 0. The list is in order of
-check-out, then reference, then earliest won. A row has `booking`, `round`, `to`, `nightly`,
-`check_in`, `check_out`, `status` and `owed`, and if it's due, `guest_name` and `offered_by_holder`.
-Every page has the whole range's `total_owed`.
+**Confirming a likely slip.** Two edits get 409 unless that request has `?confirm=true`:
+- Canceling an upgraded stay or changing its dates gets `stay_over`, from 00:00 UTC on its check-out
+  date. Confirm that for a no-show or a mistyped year, since the charge goes or moves with the
+  booking.
+- Changing `guest_name` gets `another_guest` once a code has been issued. Confirm that to correct a
+  name. The booking keeps its account or code, so **for another guest, cancel the booking first.**
 
-On data from before charges were kept, the server adds them as it starts. Earlier builds then refuse
-that data, so take a backup first.
+**Managing staff.** No name is verified, even an email address, and names that look alike are
+different accounts. So before you appoint someone, ask her which name she joined with. No route
+lists the staff. A password can't be changed, so replace the manager if hers gets out: restart with
+a `MANAGER_NAME` that nobody has, and a `MANAGER_PASSWORD` for it. Every earlier manager and clerk
+then becomes an ordinary guest. If the name is taken or the password is too short, nobody's role
+changes, so check that the new manager can use the desk.
 
-An offer loses for `no_room`, `other_offer_won`, `booking_changed`, `missing_feature`, `not_better`,
-`already_upgraded` or `stay_begun`.
+**Opening old data.** If the data is from before charges were kept, the server adds them as it
+starts. Earlier builds then refuse that data, so take a backup first.
 
-A hotel may have 100 room types, and a stay 366 nights. A round takes 5,000 offers, for 50,000 nights
-in all, and refuses more with `round_full`. The search stops after about 15 seconds of work, which
-large rounds can use up, most of all with many nights short of rooms. It then takes the best winners
-that it has found, and the summary's `is_best` is false. When that happens, open shorter rounds, with
-fewer arrival dates in each. `is_best` is also false if the desk changed what was on offer during the
-search, or if offers in the millions made the search's arithmetic too rough to be sure.
+## Limits
 
-## What's proved, and what's tested
+A hotel may have 100 room types, and a stay 366 nights. A round takes 5,000 offers, for 50,000
+nights in all, and refuses more with `round_full`.
 
-**Proved of settling a round,** whichever winners the search proposes:
-- On every night of a winner's stay, all the guests in their new room type fit in its rooms that
-  aren't held. No other room type or night gains guests. They're counted from the bookings themselves.
-- A booking stays exactly as it was unless it wins. A winner gets the room type and the nightly price
-  of their own offer, which was made for that whole stay. The room type is a better one with every
-  required feature, and the stay hasn't begun or been upgraded.
-- A guest whose offer could win is left without an upgrade only if that room type ends up with no
-  spare room on a night of their stay.
-- Every offer gets one result, which says "won" just when its guest got that upgrade. The summary has
-  the number of offers, the number of winners and the sum that they owe at closing.
-- Each winner gets a charge that's due, at their price and for their stay. No other charge changes.
-- Saving the results, which includes breaking ties, comes to an end. That doesn't say how soon.
+**The largest rounds can take a minute, and need 1 GB of memory.** One with 5,000 offers for stays
+of 5 to 14 nights, in 10 room types and over 200 arrival dates, took 50 to 55 seconds and about 440
+MB. Another like it, on another machine, took 20 seconds and 570 MB. Both settled with
+`STET_MEMORY=1G`, and ran out of memory with `512M`. Such a round stays `closed` until the server
+has more, and only the log says why.
 
-**Proved of every route and job,** and checked again as each change is saved. So no rule can refuse a
-settlement.
-- An upgrade is won before the stay begins, for a better room type, at the price and for the dates of
-  a winning offer. It oversells nothing and takes no held room.
-- Afterward its room type and price never change, and its stay never gets longer.
-- On each night that an upgraded stay gains by a move, all the guests in its upgraded room type fit in
-  the rooms that aren't held.
-- An upgrade can't be ended once its present check-in date is over, or if that would oversell the booked
-  room type. Nothing else about the booking changes. A canceled booking owes nothing, even after the
-  stay.
-- A change to an upgrade, its dates or its charge leaves the two in agreement. The charge is due just
-  while the upgrade stands, at its price and for its present nights.
-- A charge is never removed, never gets longer, and keeps its nightly price. One that's ended or
-  canceled never changes again.
-- A booking is never put in a room type that lacks a feature that it requires. A room type doesn't
-  lose a feature if a guest who hasn't left is found to require it. Finding them is only tested.
-- Only the desk changes stock, changes a booking's terms, cancels it, or closes a round early. Only
-  its guest changes an offer, and only before closing.
-- A round is settled once. That one change saves a result for each offer and a matching summary, and
-  no other change adds, edits or removes a result, a chain or a blocked night.
+The search does a fixed amount of work. A few hundred offers can use it up, most of all with many
+nights short of rooms. It then takes the best winners that it has found, who may pay several percent
+less than the best, and the summary's `is_best` is false. If that happens, open rounds with fewer
+arrival dates.
 
-**Proved of the desk's edits,** in the function that saves each:
-- Setting nights changes a night's own `rooms` or `held` only if that count was sent for that night,
-  or neither was.
-- Saving a room type changes its `features` or `held`, and saving a booking changes its `requires`,
-  only to a value that was sent for it. Neither changes those of another room type or booking.
-- That a value that's sent does get saved, and that no other route changes these, are only tested.
+[NOTES.md](NOTES.md) has the rules that must always hold, and the finer points.
 
-**Proved of what the desk has to confirm,** in the functions that save and cancel a booking and end an
-upgrade:
-- Unless it's confirmed, none of them changes a charge whose check-out date has begun (UTC).
-- A save keeps a booking's account or code. If it has either, it keeps its guest's name too, unless
-  that's confirmed.
-- Canceling a booking works just when it's confirmed, has no upgrade or isn't over. A refusal changes
-  nothing.
-- That the routes pass these the right date and confirmation, and that no other route changes such a
-  name or charge, are only tested.
+## What's proved, and what's only tested
 
-**Proved of moving or shortening an upgraded stay,** in the function that saves it:
-- It works just when it's confirmed or needn't be, the booked room type is the same, the stay is no
-  longer, and the upgraded room type has every required feature and a spare room on each night gained.
-  A refusal changes nothing. Which refusal is given is only tested.
-- The booking gets the new dates, keeps its upgrade and its nightly price, and owes no more.
-- No other booking or charge changes, and no room type gains a guest on a night when it has no spare
-  room for her.
+`stet prove` proves these, whichever winners the search proposes:
+- **Winning.** An upgrade is won before the stay begins, for a better room type, at the price and
+  for the dates of its guest's offer. It oversells nothing and takes no held room.
+- **Settling.** A round is settled once, with a result for every offer and a summary that adds up,
+  and its results never change. A booking that doesn't win stays as it was. A guest whose offer
+  could win goes without an upgrade only if that room type ends up with no spare room on a night of
+  her stay.
+- **Later changes.** An upgrade keeps its room type and price, and its stay never gets longer.
+  Moving it oversells nothing and takes no held room. Ending it oversells nothing. Neither changes
+  anyone else's booking.
+- **Charges.** Each winner gets a charge, and every change to an upgrade or its charge leaves the
+  two in agreement. `owed` is as described above, and a charge that's ended or canceled never
+  changes again.
+- **Features.** A booking is never put in a room type that lacks a feature that it requires. A room
+  type keeps a feature if a guest who hasn't left is found to require it. Finding her is only
+  tested.
+- **Who may edit.** Only the desk changes stock or a booking's terms, cancels a booking or closes a
+  round early. Only its guest changes an offer, and only before closing.
+- **The desk's edits.** The functions that make them keep what a save leaves out, as described
+  above. Without confirmation they change neither the charge for a stay that's over, nor the name on
+  a booking that has an account or a code. That no other route changes these is only tested.
+- **Sealed offers.** Before closing, a stored offer is opened only for its guest, or to count its
+  nights. A guest's view of a booking has a price only if its holder's own offer won. That no reply
+  gives an offer away is only tested.
 
-**Proved of ending an upgrade,** in the function that does it:
-- It works just when there's an upgrade, it isn't too late, and the booked room type has every required
-  feature and a free or held room on each night. A refusal changes nothing. Which refusal is given is
-  only tested.
-- No other booking changes, and no room type gains a guest on a night when it has no room for her.
+The proofs trust the store, the clock and sign-in. They judge an upgrade when it's won or moved, so
+the desk can still overbook its room type later. They don't rule out a panic, which saves nothing.
+That a charge agreed with its booking beforehand is checked on every edit of it, which panics if
+not.
 
-**Proved of what's owed:**
-- The `total` that the desk sees on an upgraded booking is its nightly price times its present nights.
-  So is `owed`, on a winner's offer and in the desk's list, or it's 0 if the charge isn't due.
-- A guest's offer shows a charge just if it won.
-- The `total` that a guest sees on her booking is only tested. So are which rows the list has, their
-  order and `total_owed`.
-
-**Proved of offers:**
-- An offer that's accepted is saved with the sum that was read from the request, for the stay of its
-  guest's own booking.
-- Before closing, a stored offer is opened only for the guest who made it, or to count its nights toward
-  the round's limit. After closing it may also be opened to settle the round, check the rules, write
-  the desk's reports, or give an old upgrade its charge.
-- That no reply gives an offer away is only tested. Any of the code can see who has offered for which
-  room type, see the results and the charges, and check an exact guess at a whole offer.
-- A guest's view of a booking has a price only if its holder's own offer won that upgrade. That every
-  reply to a guest uses this view, and what `offered_by_holder` says, are only tested.
-- One thing is shown on purpose, as NOTES.md says: that a round is full.
-
-**Where the proofs stop.**
-- They judge an upgrade at the moment when it's won or moved. The desk can later overbook its room type,
-  cut the stock or change the ranks, and the upgrade stands.
-- Reading a request and its dates, and writing the reply, are only tested. The proofs trust the store,
-  the clock, and sign-in's word for who is calling.
-- They don't rule out a panic, which saves nothing. A settlement that panics is tried again. That a
-  charge agreed with its booking beforehand is checked on every save, ending or cancellation of an
-  upgraded booking, and it panics if not.
-
-**Only tested:**
-- That settling doesn't panic, and survives crashes and races. Generated hotels are settled and
-  compared with plain lists of their rows, and test/run.stet runs the largest rounds through the built
-  server.
-- That the search ends, and that `is_best` means the largest total, against trying every set of
-  winners on small rounds.
-- That every upgrade from before charges were kept gets one, on data that the older build wrote.
-- That the replies about a booking, its offer and its charge agree. Generated wins, edits, moves,
-  endings and cancellations are compared with a plain record of what's owed.
-- Whether a withdrawal after closing gets 404 or `no_open_round`, against the guest's own list of
-  offers.
-- Each loser's reason, and what the chains and blocked nights say.
-- That nobody who wins nothing loses to a lower offer for the same move, or to an equal and later
-  one. It's proved of the auction's bids, but putting the offers in order of time is only tested.
-- That a booking goes only to someone who has its code, and that only the manager appoints staff,
-  by any name that can join.
-- That only the latest manager and her clerks have the desk. Generated starts, appointments and
-  dismissals are compared with a plain record, and a start is tried with crashes.
-- That valid requests are accepted, what replies contain, and who may read each route.
-- That no reply gives an offer away: to the desk before closing, or to another guest before or after.
-  In a nearly full round, the replies are the same whoever made an offer, for whatever room type and
-  price, if it's for as many nights.
+Everything else is only tested, by `stet test --scripts`. That includes:
+- That the search ends, that `is_best` means the largest total, and that the earlier of two equal
+  offers wins. Small rounds are compared with trying every set of winners.
+- Reading requests, which refusal they get, and what replies say, such as a loser's reason, the
+  chains, the blocked nights and the list of charges.
+- Who may read each route, who has the desk, and that a booking goes only to someone with its code.
+- That settling survives crashes and races, and that old data gets its charges.
