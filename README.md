@@ -98,9 +98,9 @@ offers so far.
 
 **Charging the winners.** A winner's booking has an `upgrade`, with the room type `to`, and the
 price as `nightly` and `total`. If `offered_by_holder` is false, the account that has the booking
-didn't make the offer, and only the desk is shown that price. Each upgrade has a charge. While it's
-`due`, `owed` is `nightly` times the stay's present nights. Once the upgrade is `ended` or its
-booking `canceled`, `owed` is 0.
+didn't make the offer, and isn't shown the price. Each upgrade has a charge. While it's `due`,
+`owed` is `nightly` times the stay's present nights. Once the upgrade is `ended` or its booking
+`canceled`, `owed` is 0.
 
 **Changing an upgraded stay.** The desk shortens or moves it by saving the booking with other dates,
 and its upgrade, nightly price and charge go with it. It can't have more nights than it has now, so
@@ -176,7 +176,7 @@ the desk can still overbook its room type later. They don't rule out a panic, wh
 That a charge agreed with its booking beforehand is checked on every edit of it, which panics if
 not.
 
-Everything else is only tested, by `stet test --scripts`. That includes:
+Take everything else as only tested, by `stet test --scripts`. That includes:
 - That the search ends, that `is_best` means the largest total, and that the earlier of two equal
   offers wins. Small rounds are compared with trying every set of winners.
 - Reading requests, which refusal they get, and what replies say, such as a loser's reason, the
