@@ -1,5 +1,5 @@
-// What a scene sends to the server, and reads back. Each request has one helper, which returns the
-// reply unless its comment says otherwise. A date is a day of June 2035.
+// What a scene sends to the server, and reads back. No request has more than one helper, and a
+// plain GET or DELETE may have none. A date is a day of June 2035.
 import json
 import server/scenarios { Reply, TestClient, anonymous, as_user, becomes_true }
 import ./calendar { june }
