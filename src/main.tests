@@ -42,9 +42,15 @@ test "a late sale and a changed offer that race with closing each count in full 
     round = open_round(desk, 10, 19).text_at("id")
     expect make_offer(ann, "ann", "suite", "50").status() == 201
     expect make_offer(bo, "bo", "deluxe", "40").status() == 201
+
+    // Settling takes more steps than a sale, so it seldom comes first unless the sale is held back.
+    holds_back_sale = each(false, true)
     statuses = simulate(only: [], () => tasks.map_index(3, i => match i {
       0 => desk.post("/desk/rounds/{round}/close", "").status()
-      1 => book(desk, "late", "suite", 11, 13).status()
+      1 => {
+        if holds_back_sale { _ = tasks.sleep(1s) }
+        book(desk, "late", "suite", 11, 13).status()
+      }
       else => make_offer(ann, "ann", "suite", "70").status()
     }))
 
